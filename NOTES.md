@@ -3,7 +3,7 @@
 ## Open questions
 The brief is silent on these. Each says what the app does today.
 
-- **How much joist does a joint need?** Each of the two board ends needs half an inch under it. So a joint may be ¼″ off the middle of a single joist, or 1″ off the middle of a doubled one.
+- **How much joist does a joint need?** Each of the two board ends needs half an inch under it. So a joint may be ¼" off the middle of a single joist, or 1" off the middle of a doubled one.
 - **Do joints that line up stop an approval?** No. They're marked, and the homeowner is told before approving. Only joints at exactly the same place, or on the same joist, count as lined up.
 - **Who sets a deck's size, and picks its people?** Whoever starts the deck, who is called its builder.
 - **Is the supply of boards limited?** No. The finisher says which lengths the yard has, and the cut list says how many to buy.
@@ -25,7 +25,7 @@ The brief is silent on these. Each says what the app does today.
 
 ### The plan
 1. Each row's pieces add up exactly to the deck's width.
-2. Nothing is off the deck, no two joists overlap, and no piece is shorter than 6″.
+2. Nothing is off the deck, no two joists overlap, and no piece is shorter than 6".
 3. Only the framer changes the joists, and only the finisher changes the boards.
 4. Nobody has two parts on one deck.
 
@@ -42,11 +42,11 @@ The brief is silent on these. Each says what the app does today.
 ## Other rules
 - The builder's own part is chosen at the start and stays, so that they can't get at both layers by swapping.
 - An invitation works once, for 14 days. A new one for the same part ends the old one.
-- A deck is 4′ to 60′ each way. It has a rim joist at each side, which is always there and carries no joints. It may have up to 200 other joists and 2,500 joints.
-- Joists are 1½″ thick, or 3″ if doubled, and are placed by their middles, from the left edge.
-- Row 1 is at the house. The last row is ripped to fit, and less than 1″ left over isn't a row.
-- Joists more than 24″ apart are marked, but don't stop an approval.
+- A deck is 4' to 60' each way. It has a rim joist at each side, which is always there and carries no joints. It may have up to 200 other joists and 2,500 joints.
+- Joists are 1½" thick, or 3" if doubled, and are placed by their middles, from the left edge.
+- Row 1 is at the house. The last row is ripped to fit, and less than 1" left over isn't a row.
+- Joists more than 24" apart are marked, but don't stop an approval.
 - The framer and the finisher work on a draft, which nobody else sees until it's saved. Saving a layer unchanged cancels nothing, and nor does a new name or a note.
 - A save is refused if that layer was saved from another screen since the draft began.
 - A deck can't be made smaller while a joist or a joint is in the way.
-- The cut list allows ⅛″ for each saw cut, and nothing for a gap at a joint.
+- The cut list allows ⅛" for each saw cut, and nothing for a gap at a joint.

@@ -1,0 +1,68 @@
+// The first screen has the decks that someone is on, and starts a new one.
+import icons { Icon }
+import widgets/dialog
+import ../../share/lengths
+import ../../src/decks { ListedDeck }
+import ./layout { Field, Shell }
+
+view DecksScreen(before: Text? = none) at "/" in Shell {
+  live page = await Server.decks.list(before)
+  var is_starting = false
+
+  <title>"Your decks"</title>
+  <header>
+    <h1>"Your decks"</h1>
+    <button class="primary" on.click={@is_starting = true}>
+      <Icon name={icons.plus}/>
+      "Start a deck"
+    </button>
+  </header>
+  if @page.decks.is_empty() {
+    <div class="empty">
+      <h2>"No decks yet"</h2>
+      <p>"Start one, or open the invitation link that your builder sent you."</p>
+    </div>
+  }
+  <ul class="deck-cards">
+    for deck in @page.decks { <DeckCard deck={deck}/> }
+  </ul>
+  <nav class="row" aria-label="Pages">
+    if before is not none { <a href="/">"Newest decks"</a> }
+    if @page.next is some(next) {
+      <a href="/?before={next}" class="end">"Older decks"</a>
+    }
+  </nav>
+  if @is_starting { <StartDialog on.close={@is_starting = false}/> }
+}
+
+view DeckCard(deck: ListedDeck) {
+  live outline = deck.plan.outline
+
+  <li class="card">
+    <h2>{deck.name}</h2>
+    <p class="muted">"{lengths.show(@outline.width)} × {lengths.show(@outline.depth)}"</p>
+  </li>
+}
+
+view StartDialog(on.close) {
+  <dialog.Dialog aria-label="Start a deck" on.close={on.close()}>
+    <form
+      on.submit={
+        _ = await Server.decks.start(form)
+        on.close()
+      }
+    >
+      <h2>"Start a deck"</h2>
+      <Field label="Name" name="name" placeholder="14 Alder Street" required autofocus/>
+      <div class="field-pair">
+        <Field label="Width, along the house" name="width" placeholder="20" required/>
+        <Field label="Depth, out from it" name="depth" placeholder="12' 6\"" required/>
+      </div>
+      <small class="muted">"The boards run along the width. A plain number is in feet."</small>
+      <footer>
+        <button type="button" on.click={on.close()}>"Cancel"</button>
+        <button class="primary">"Start"</button>
+      </footer>
+    </form>
+  </dialog.Dialog>
+}
