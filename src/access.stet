@@ -1,13 +1,82 @@
 // Who may see and do what. Decks are private rows, so queries and mutations can only get one from
 // these functions.
+import calls
 import server/backend { User }
 import server/private_rows { Private }
-import ./deck { Deck }
+import ../share/parts { Part }
+import ./deck { Deck, Invitation }
+import ./state { State }
+
+pub type Action = view | manage | leave
+
+// The first row that matches wins.
+table refusal(action: Action, part: Part?, is_builder: Bool) -> Str? {
+  :view   | _ | _     => none
+  :manage | _ | true  => none
+  :manage | _ | false => "Only the builder, who started this deck, can do that."
+  :leave  | _ | true  => "The builder can't leave a deck."
+  :leave  | _ | false => none
+}
 
 // Returns none unless the user is on this deck.
 pub fn open(user: User, stored: Private<Deck>) -> Deck? {
-  claim if result is some(found) { found.includes(user.id) }
+  claim if result is some(found) {
+    found.builder_id == user.id
+      or found.crew.framer == user.id
+      or found.crew.finisher == user.id
+      or found.crew.homeowner == user.id
+  }
 
   found = try stored.read(private_rows.read_as(stored.owner))
   if found.includes(user.id) { found } else { none }
+}
+
+// Returns the deck if the user may do `action` to it. A stranger isn't told whether it exists.
+pub fn deck(db: State, user: User, id: Str, action: Action) -> Deck {
+  missing = calls.not_found("That deck has been deleted, or you aren't on it.")
+  stored = db.decks.get(id) else fail missing
+  found = open(user, stored) else fail missing
+  if refusal_for(user, found, action) is some(reason) { fail calls.forbidden(reason) }
+  found
+}
+
+// The page is sent these, so that it offers only what the server would allow.
+pub fn allowed(user: User, saved: Deck) -> List<Action> {
+  Action.all.filter(action => refusal_for(user, saved, action) is none)
+}
+
+fn refusal_for(user: User, saved: Deck, action: Action) -> Str? {
+  refusal(action, saved.crew.part_of(user.id), saved.builder_id == user.id)
+}
+
+// Whoever has a code can take the part, so only the builder is shown it.
+pub fn invitation_to_show(user: User, saved: Deck, part: Part, now: Moment) -> Invitation? {
+  claim if result is not none { saved.builder_id == user.id }
+
+  if saved.builder_id == user.id { saved.open_invitation(part, now) } else { none }
+}
+
+pub data Invited { deck_id: Text, deck: Deck, part: Part }
+
+// This is the only way into a deck for someone who isn't on it yet.
+pub fn by_invitation(db: State, code: Str, now: Moment) -> Invited {
+  claim if succeeds {
+    any it in result.deck.invitations {
+      it.code == code and it.part == result.part and now < it.expires
+    }
+  }
+
+  ended =
+    calls.not_found("That invitation has been used or has ended. Ask the builder for a new one.")
+  (deck_id, stored) = db.decks.find(it => it.invitation, code) else fail ended
+  found = stored.read(private_rows.read_as(stored.owner)) else fail ended
+  invitation =
+    found.invitations.first_where(it => it.code == code and now < it.expires) else fail ended
+  Invited { deck_id, deck: found, part: invitation.part }
+}
+
+pub fn check_may_join(user: User, saved: Deck) {
+  if saved.includes(user.id) {
+    fail calls.forbidden("You're already on this deck, and can't take another part on it.")
+  }
 }

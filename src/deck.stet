@@ -1,9 +1,54 @@
 // A deck as it's saved.
+import ../share/parts { Part }
 import ../share/plan { Plan }
 
 pub type DeckName = Text
   where not it.is_blank() and it.char_count() <= 80, "Enter a name of up to 80 characters."
 
-pub data Deck { name: DeckName, builder_id: Text, plan: Plan }
+// The id of whoever has each part. Nobody has two.
+pub data Crew { framer: Text? = none, finisher: Text? = none, homeowner: Text? = none }
+  where (framer is none or (framer != finisher and framer != homeowner))
+    and (finisher is none or finisher != homeowner)
 
-pub fn Deck.includes(self, user_id: Str) -> Bool { @builder_id == user_id }
+pub data Invitation { part: Part, code: Text, expires: Moment }
+
+pub data Deck {
+  name: DeckName,
+  builder_id: Text,
+  crew: Crew,
+  plan: Plan,
+  invitations: List<Invitation> = [],
+}
+
+pub fn Crew.holder(self, part: Part) -> Text? {
+  match part {
+    :framer => @framer
+    :finisher => @finisher
+    :homeowner => @homeowner
+  }
+}
+
+pub fn Crew.with_holder(self, part: Part, take user_id: Text?) -> Crew {
+  match part {
+    :framer => Crew { ..self, framer: user_id }
+    :finisher => Crew { ..self, finisher: user_id }
+    :homeowner => Crew { ..self, homeowner: user_id }
+  }
+}
+
+pub fn Crew.part_of(self, user_id: Str) -> Part? {
+  if @framer == user_id { return :framer }
+  if @finisher == user_id { return :finisher }
+  if @homeowner == user_id { return :homeowner }
+  none
+}
+
+pub fn Deck.includes(self, user_id: Str) -> Bool {
+  @builder_id == user_id or @crew.part_of(user_id) is not none
+}
+
+pub fn Deck.open_invitation(self, part: Part, now: Moment) -> Invitation? {
+  @invitations.first_where(it => it.part == part and now < it.expires)
+}
+
+pub fn Deck.vacate(edit self, part: Part) { @crew = @crew.with_holder(part, none) }

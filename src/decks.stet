@@ -1,11 +1,14 @@
 // Starting a deck, and finding one's own.
 import calls
-import server/backend { Tx, User }
+import server/backend { Now, Tx, User }
 import server/private_rows { Private }
 import ../share/lengths { Feet }
+import ../share/parts { Part }
 import ../share/plan { Outline, Plan, Side }
 import ./access
-import ./deck { Deck, DeckName }
+import ./account
+import ./crew
+import ./deck { Crew, Deck, DeckName }
 import ./state { State }
 
 // What the builder says about a deck.
@@ -19,11 +22,19 @@ fn side(typed: Feet, field: Str) -> Side {
   Side.of(typed.length) else fail calls.invalid("Enter a {field} from 4' to 60'.", field: field)
 }
 
-export mutation start(user: User, edit db: State, edit tx: Tx, details: Details) -> Text {
+// `part` is the one that the builder takes, if any.
+export mutation start(
+  user: User,
+  edit db: State,
+  edit tx: Tx,
+  details: Details,
+  part: Part?,
+) -> Text {
   id = tx.new_id()
   started = Deck {
     name: details.name,
     builder_id: user.id,
+    crew: if part is some(own) { Crew {}.with_holder(own, user.id) } else { Crew {} },
     plan: Plan { outline: details.outline() },
   }
 
@@ -31,7 +42,31 @@ export mutation start(user: User, edit db: State, edit tx: Tx, details: Details)
   id
 }
 
-pub data ListedDeck { key id: Text, name: Text, plan: Plan }
+// A deck as one of its people sees it.
+pub data ShownDeck {
+  id: Text,
+  name: DeckName,
+  plan: Plan,
+  builder_name: Text,
+  seats: List<crew.Seat>,
+  my_part: Part?,
+  allowed: List<access.Action>,
+}
+
+export query get(user: User, db: State, now: Now, id: Text) -> ShownDeck {
+  saved = access.deck(db, user, id, :view)
+  ShownDeck {
+    id,
+    name: saved.name,
+    plan: saved.plan,
+    builder_name: account.name_of(db, saved.builder_id),
+    seats: crew.seats(db, user, saved, now),
+    my_part: saved.crew.part_of(user.id),
+    allowed: access.allowed(user, saved),
+  }
+}
+
+pub data ListedDeck { key id: Text, name: Text, plan: Plan, my_part: Part? }
 
 // `next` is what to pass as `before` for the following page, if there is one.
 pub data DeckPage { decks: List<ListedDeck>, next: Text? }
@@ -43,7 +78,7 @@ export query list(user: User, db: State, before: Text?) -> DeckPage {
   newest_first = db.decks.all_with_key(it => it.person, user.id).reversed()
   page = newest_first.page<ListedDeck>(before else "", page_size, (id, stored) => {
     saved = try access.open(user, stored)
-    ListedDeck { id, name: saved.name, plan: saved.plan }
+    ListedDeck { id, name: saved.name, plan: saved.plan, my_part: saved.crew.part_of(user.id) }
   })
 
   DeckPage { decks: page.items, next: page.next }

@@ -1,16 +1,8 @@
 import test_tabs { css }
 import server/scenarios
-import ../share/lengths { foot }
 import ./account { joined }
 import ./main { play }
-
-pub fn details(name: DeckName, width_feet: Size, depth_feet: Size) -> Details {
-  Details {
-    name,
-    width: Feet { length: width_feet * foot },
-    depth: Feet { length: depth_feet * foot },
-  }
-}
+import ./team { details }
 
 test "a builder starts a deck, once its size makes sense" with scenarios, test_tabs {
   play(() => {
@@ -32,7 +24,7 @@ test "the list has only one's own decks, newest first, a page at a time" with sc
   play(() => {
     (bea, sam) = (joined("bea"), joined("sam"))
     for number in 1..=14 {
-      _ = bea.send(Server.decks.start(details("{number}", 20, 12)))
+      _ = bea.send(Server.decks.start(details("{number}", 20, 12), none))
     }
 
     first = bea.send(Server.decks.list(none))

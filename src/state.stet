@@ -4,18 +4,26 @@ import server/members
 import server/private_rows { Private }
 import server/saved_state
 import server/store
+import ../share/parts { Part }
 import ./deck { Deck }
+import ./deck_rules
 import ./roles { Role }
 
 // A form shows the message that follows each `where`.
 pub type UserName = Text
   where not it.is_blank() and it.char_count() <= 100, "Enter a name of up to 100 characters."
 
-pub data DeckIndexes { person: store.Index<Text> }
+pub data DeckIndexes { person: store.Index<Text>, invitation: store.Index<Text> }
 
 pub DeckIndexes is store.Indexes<Text, Private<Deck>> {
   fn add_keys(edit self, _id: Text, stored: Private<Deck>) {
-    @person.add(stored.read_for_index(@person).builder_id)
+    saved = stored.read_for_index(@person)
+    @person.add(saved.builder_id)
+    for part in Part.all {
+      if saved.crew.holder(part) is some(id) and id != saved.builder_id { @person.add(id) }
+    }
+
+    for invitation in saved.invitations { @invitation.add_unique(invitation.code) }
   }
 }
 
@@ -49,7 +57,7 @@ pub State is saved_state.Stored {
   // This runs after every change, whichever mutation, job or sign-up made it. If a rule is broken,
   // nothing is saved.
   fn rules(before: State, after: State, edit tx: saved_state.Tx) {
-    State { names, decks } = after
+    State { names, decks: _ } = after
 
     only_own_name = names.all_changes(before.names, (member_id, _, _) => member_id == tx.user_id)
     tx.guard_rule(
@@ -57,13 +65,35 @@ pub State is saved_state.Stored {
       only_own_name or tx.role >= Role.staff.rank(),
     )
 
-    by_builder = decks.all_changes(before.decks, (_, old_row, new_row) => {
-      (contents(old_row) else contents(new_row))?.builder_id == tx.user_id
-    })
-
-    kept_builder = tx.keeps_rule("only its builder starts or changes a deck", by_builder)
+    kept_builder = tx.keeps_rule(
+      "only its builder starts, renames, resizes or deletes a deck, or invites people to it",
+      all_decks(before, after, tx, deck_rules.builder_runs_the_deck),
+    )
     proved require kept_builder
+
+    kept_parts = tx.keeps_rule(
+      "a part is taken by invitation, and ended by its holder or the builder",
+      all_decks(before, after, tx, deck_rules.parts_go_by_invitation),
+    )
+    proved require kept_parts
   }
+}
+
+// Whether `rule` is true of each deck that has changed.
+inline fn all_decks(
+  before: State,
+  after: State,
+  tx: saved_state.Tx,
+  rule: fn(deck_rules.Change) -> Bool,
+) -> Bool {
+  after.decks.all_changes(before.decks, (_, old_row, new_row) => {
+    rule(deck_rules.Change {
+      before: contents(old_row),
+      after: contents(new_row),
+      user_id: tx.user_id,
+      now: tx.now,
+    })
+  })
 }
 
 // The rules have to look inside every deck. Nothing else may call this.
@@ -71,3 +101,5 @@ fn contents(row: Private<Deck>?) -> Deck? {
   stored = try row
   stored.read(private_rows.read_as(stored.owner))
 }
+
+pub fn State.put_deck(edit self, id: Str, take saved: Deck) { @decks.put(id, Private(id, saved)) }

@@ -1,32 +1,67 @@
 // These tests break each rule in `State.rules` on purpose. The mutations never do, so nothing else
 // would notice if a rule were weakened or removed.
-import ../share/plan { Outline, Plan }
+import ../share/plan { plan_of }
+import ./deck { Crew, Invitation }
 
-const anns_deck = Deck {
-  name: "Alder Street",
-  builder_id: "ann",
-  plan: Plan { outline: Outline { width: 3840, depth: 2304 } },
+// Bea is its builder. It has an invitation for a homeowner.
+fn sample_deck() -> Deck {
+  Deck {
+    name: "Alder Street",
+    builder_id: "bea",
+    crew: Crew { framer: "fred", finisher: "fin" },
+    plan: plan_of(16, 4, joists: [48], joints: [(1, 48)]),
+    invitations: [Invitation { part: :homeowner, code: "code", expires: Moment.epoch() + 1h }],
+  }
 }
 
-// Returns whether the rules let `user_id` make this edit, starting from a State in which Ann has
-// one deck.
-fn is_allowed(user_id: Str, role: Int = 0, make_edit: fn(edit State)) -> Bool {
+// Returns whether the rules let `user_id` make this edit, to a State that has just this deck.
+fn is_allowed(user_id: Str, saved: Deck, role: Int = 0, make_edit: fn(edit State)) -> Bool {
   var before = State {}
-  before.decks.insert("1", Private("1", anns_deck))
+  before.put_deck("1", saved)
   var after = copy before, tx = saved_state.fake_tx(user_id, Moment.epoch(), role)
   make_edit(edit after)
   saved_state.run_rules(before, after, edit tx)
-  tx.broken_rule is none  // It's an Error, whose text() is the rule's message, or else its name.
+  tx.broken_rule is none
+}
+
+// Everyone whom the rules let make this edit to the deck. Sam is a stranger.
+fn who_may(saved: Deck = sample_deck(), make_edit: fn(edit Deck)) -> List<Text> {
+  var changed = copy saved
+  make_edit(edit changed)
+  people: List<Text> = ["bea", "fred", "fin", "hana", "sam", ""]
+  people.filter(id => is_allowed(id, saved, state => state.put_deck("1", changed)))
 }
 
 test "only staff can set someone else's name" {
-  expect is_allowed("ann", current => current.names.put("ann", "Ann"))
-  expect not is_allowed("bo", current => current.names.put("ann", "Ann"))
-  expect is_allowed("bo", Role.staff.rank(), current => current.names.put("ann", "Ann"))
+  expect is_allowed("ann", sample_deck(), state => state.names.put("ann", "Ann"))
+  expect not is_allowed("bo", sample_deck(), state => state.names.put("ann", "Ann"))
+  expect is_allowed("bo", sample_deck(), Role.staff.rank(), state => state.names.put("ann", "Ann"))
 }
 
-test "only its builder starts or changes a deck" {
-  expect is_allowed("ann", current => current.decks.remove("1"))
-  expect not is_allowed("bo", current => current.decks.remove("1"))
-  expect not is_allowed("bo", current => current.decks.put("2", Private("2", anns_deck)))
+test "only its builder renames, resizes or deletes a deck, or invites people to it" {
+  expect who_may(it => { it.name = "Elm Street" }) == ["bea"]
+  expect who_may(it => { it.plan.outline.depth += 16 }) == ["bea"]
+  expect who_may(it => { it.invitations[0].code = "known" }) == ["bea"]
+  expect who_may(it => { it.builder_id = "sam" }).is_empty()
+  expect is_allowed("bea", sample_deck(), state => state.decks.remove("1"))
+  expect not is_allowed("fred", sample_deck(), state => state.decks.remove("1"))
+}
+
+test "nobody starts a deck for someone else, or with someone else on it" {
+  empty = Deck { name: "New", builder_id: "bea", crew: Crew {}, plan: plan_of(16, 4) }
+  expect is_allowed("bea", sample_deck(), state => state.put_deck("2", empty))
+  expect not is_allowed("sam", sample_deck(), state => state.put_deck("2", empty))
+  crewed = Deck { ..empty, crew: Crew { finisher: "fin" } }
+  expect not is_allowed("bea", sample_deck(), state => state.put_deck("2", crewed))
+}
+
+test "a part is taken by invitation, and ended by its holder or the builder" {
+  expect who_may(it => { it.crew.homeowner = "hana" }) == ["hana"]
+  expect who_may(it => { it.crew.homeowner = "bea" }).is_empty()
+  expect who_may(it => { it.crew.framer = "sam" }).is_empty()
+  expect who_may(it => { it.crew.framer = none }) == ["bea", "fred"]
+
+  var expired = sample_deck()
+  expired.invitations[0].expires = Moment.epoch()
+  expect who_may(expired, it => { it.crew.homeowner = "hana" }).is_empty()
 }

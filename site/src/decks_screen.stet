@@ -2,6 +2,7 @@
 import icons { Icon }
 import widgets/dialog
 import ../../share/lengths
+import ../../share/parts { Part }
 import ../../src/decks { ListedDeck }
 import ./layout { Field, Shell }
 
@@ -59,6 +60,14 @@ view StartDialog(on.close) {
         <Field label="Depth, out from it" name="depth" placeholder="12' 6\"" required/>
       </div>
       <small class="muted">"The boards run along the width. A plain number is in feet."</small>
+      <label>
+        "Your part"
+        <select name="part" value="">
+          <option value="">"None, I'm running the job"</option>
+          for part in Part.all { <option value={part.name}>{part.title}</option> }
+        </select>
+        <small>"This can't be changed later. You'll invite the others next."</small>
+      </label>
       <footer>
         <button type="button" on.click={on.close()}>"Cancel"</button>
         <button class="primary">"Start"</button>
