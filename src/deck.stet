@@ -1,4 +1,6 @@
 // A deck as it's saved.
+import calls
+import ../share/flaws
 import ../share/parts { Part }
 import ../share/plan { Plan }
 
@@ -17,6 +19,7 @@ pub data Deck {
   builder_id: Text,
   crew: Crew,
   plan: Plan,
+  revision: Int = 1,  // It goes up with each change to the plan.
   invitations: List<Invitation> = [],
 }
 
@@ -52,3 +55,11 @@ pub fn Deck.open_invitation(self, part: Part, now: Moment) -> Invitation? {
 }
 
 pub fn Deck.vacate(edit self, part: Part) { @crew = @crew.with_holder(part, none) }
+
+// Every change to a plan goes through here.
+pub fn Deck.revise(edit self, take plan: Plan) {
+  if plan == @plan { return }
+  if flaws.first_flaw(plan) is some(flaw) { fail calls.invalid(flaw.explanation()) }
+  @plan = plan
+  @revision += 1
+}

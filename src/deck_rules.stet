@@ -1,5 +1,7 @@
 // How a saved deck may change. Each function is one of the rules in `State.rules`.
+import ../share/flaws
 import ../share/parts { Part }
+import ../share/plan { Boards, Frame }
 import ./deck { Deck }
 
 // `before` is none for a deck that's being started, and `after` for one that's being deleted.
@@ -39,4 +41,30 @@ fn is_fairly_held(change: Change, part: Part) -> Bool {
     }
     (earlier, later) => earlier == later
   }
+}
+
+pub fn only_the_framer_changes_joists(change: Change) -> Bool {
+  after = change.after else return true
+  before = change.before else return after.plan.frame == Frame {}
+  after.plan.frame == before.plan.frame or before.crew.framer == change.user_id
+}
+
+pub fn only_the_finisher_changes_boards(change: Change) -> Bool {
+  after = change.after else return true
+  before = change.before else return after.plan.boards == Boards {}
+  after.plan.boards == before.plan.boards or before.crew.finisher == change.user_id
+}
+
+pub fn each_plan_is_a_new_revision(change: Change) -> Bool {
+  (some(before), some(after)) = (change.before, change.after) else return true
+  if after.plan == before.plan {
+    after.revision == before.revision
+  } else {
+    after.revision > before.revision
+  }
+}
+
+pub fn the_plan_is_possible(change: Change) -> Bool {
+  after = change.after else return true
+  change.before?.plan == after.plan or flaws.first_flaw(after.plan) is none
 }

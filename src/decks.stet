@@ -47,6 +47,7 @@ pub data ShownDeck {
   id: Text,
   name: DeckName,
   plan: Plan,
+  revision: Int,
   builder_name: Text,
   seats: List<crew.Seat>,
   my_part: Part?,
@@ -59,6 +60,7 @@ export query get(user: User, db: State, now: Now, id: Text) -> ShownDeck {
     id,
     name: saved.name,
     plan: saved.plan,
+    revision: saved.revision,
     builder_name: account.name_of(db, saved.builder_id),
     seats: crew.seats(db, user, saved, now),
     my_part: saved.crew.part_of(user.id),

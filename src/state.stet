@@ -76,6 +76,30 @@ pub State is saved_state.Stored {
       all_decks(before, after, tx, deck_rules.parts_go_by_invitation),
     )
     proved require kept_parts
+
+    kept_joists = tx.keeps_rule(
+      "only the framer changes the joists",
+      all_decks(before, after, tx, deck_rules.only_the_framer_changes_joists),
+    )
+    proved require kept_joists
+
+    kept_boards = tx.keeps_rule(
+      "only the finisher changes the boards",
+      all_decks(before, after, tx, deck_rules.only_the_finisher_changes_boards),
+    )
+    proved require kept_boards
+
+    kept_revisions = tx.keeps_rule(
+      "a revision number stands for one plan",
+      all_decks(before, after, tx, deck_rules.each_plan_is_a_new_revision),
+    )
+    proved require kept_revisions
+
+    kept_possible = tx.keeps_rule(
+      "nothing in a plan overlaps, is too short or is off the deck",
+      all_decks(before, after, tx, deck_rules.the_plan_is_possible),
+    )
+    proved require kept_possible
   }
 }
 

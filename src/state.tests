@@ -1,6 +1,6 @@
 // These tests break each rule in `State.rules` on purpose. The mutations never do, so nothing else
 // would notice if a rule were weakened or removed.
-import ../share/plan { plan_of }
+import ../share/plan { Plan, joint_at, plan_of }
 import ./deck { Crew, Invitation }
 
 // Bea is its builder. It has an invitation for a homeowner.
@@ -32,6 +32,13 @@ fn who_may(saved: Deck = sample_deck(), make_edit: fn(edit Deck)) -> List<Text> 
   people.filter(id => is_allowed(id, saved, state => state.put_deck("1", changed)))
 }
 
+fn who_may_revise(make_edit: fn(edit Plan)) -> List<Text> {
+  who_may(it => {
+    make_edit(edit it.plan)
+    it.revision += 1
+  })
+}
+
 test "only staff can set someone else's name" {
   expect is_allowed("ann", sample_deck(), state => state.names.put("ann", "Ann"))
   expect not is_allowed("bo", sample_deck(), state => state.names.put("ann", "Ann"))
@@ -40,7 +47,7 @@ test "only staff can set someone else's name" {
 
 test "only its builder renames, resizes or deletes a deck, or invites people to it" {
   expect who_may(it => { it.name = "Elm Street" }) == ["bea"]
-  expect who_may(it => { it.plan.outline.depth += 16 }) == ["bea"]
+  expect who_may_revise(it => { it.outline.depth += 16 }) == ["bea"]
   expect who_may(it => { it.invitations[0].code = "known" }) == ["bea"]
   expect who_may(it => { it.builder_id = "sam" }).is_empty()
   expect is_allowed("bea", sample_deck(), state => state.decks.remove("1"))
@@ -64,4 +71,22 @@ test "a part is taken by invitation, and ended by its holder or the builder" {
   var expired = sample_deck()
   expired.invitations[0].expires = Moment.epoch()
   expect who_may(expired, it => { it.crew.homeowner = "hana" }).is_empty()
+}
+
+test "each layer has one person who may change it" {
+  expect who_may_revise(it => { it.frame.joists[0].at += 1 }) == ["fred"]
+  expect who_may_revise(it => it.boards.joints.clear()) == ["fin"]
+  expect who_may_revise(it => { it.boards.wood = :ipe }) == ["fin"]
+}
+
+test "a deck can't be started with a layer already drawn" {
+  plan = each(plan_of(16, 4, joists: [48]), plan_of(16, 4, joints: [(1, 48)]))
+  drawn = Deck { name: "New", builder_id: "bea", crew: Crew {}, plan }
+  expect not is_allowed("bea", sample_deck(), state => state.put_deck("2", drawn))
+}
+
+test "a plan can't change without a new revision, or become impossible" {
+  expect who_may(it => it.plan.boards.joints.clear()).is_empty()
+  expect who_may(it => { it.revision -= 1 }).is_empty()
+  expect who_may_revise(it => it.boards.joints.push(joint_at(1, 200))).is_empty()
 }

@@ -2,10 +2,12 @@
 import server/scenarios { TestClient }
 import ../share/lengths { Feet, foot }
 import ../share/parts { Part }
+import ../share/plan { Boards, joint_at, plan_of }
 import ./account { joined }
 import ./crew
 import ./deck { DeckName }
 import ./decks { Details, ShownDeck }
+import ./layers
 
 pub data Team {
   id: Text,
@@ -52,4 +54,17 @@ pub fn Team.deck(self) -> ShownDeck { @builder.send(Server.decks.get(@id)) }
 
 pub fn Team.holder(self, part: Part) -> crew.Holder {
   @deck().seats[Int(part)].holder else panic("that part is empty")
+}
+
+// The joists' positions are in inches.
+pub fn Team.save_joists(self, joists: [Int]) {
+  frame = plan_of(60, 60, joists: joists).frame
+  @framer.send(Server.layers.save_frame(@id, @deck().plan.frame, frame))
+}
+
+// Each joint is a row and a position in inches.
+pub fn Team.save_joints(self, joints: [(Int, Int)]) {
+  saved = @deck().plan.boards
+  boards = Boards { ..saved, joints: joints.map(((row, at)) => joint_at(row, at)) }
+  @finisher.send(Server.layers.save_boards(@id, saved, boards))
 }
