@@ -71,6 +71,24 @@ pub fn is_ready(plan: Plan) -> Bool {
     and long_pieces(plan).is_empty()
 }
 
+// Says why a plan isn't ready, in a sentence for each reason.
+pub fn obstacles(plan: Plan) -> List<Text> {
+  claim result.is_empty() == is_ready(plan)
+
+  var reasons = List<Text>()
+  (hanging, too_long) = (hanging_joints(plan).size, long_pieces(plan).size)
+  if plan.frame.joists.is_empty() { reasons.push("There are no joists yet.") }
+  if hanging > 0 {
+    reasons.push("{hanging.with_noun("joint hangs", "joints hang")} in the air.")
+  }
+
+  if too_long > 0 {
+    reasons.push("{too_long.with_noun("piece is", "pieces are")} longer than any board available.")
+  }
+
+  reasons
+}
+
 // The rule in a carpenter's terms, apart from the code that it checks: a joint is within a quarter
 // of an inch of a joist's middle, or within an inch of a doubled one's.
 spec fn rests_on_a_joist(plan: Plan, joint: Joint) -> Bool {

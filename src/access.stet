@@ -7,19 +7,21 @@ import ../share/parts { Part }
 import ./deck { Deck, Invitation }
 import ./state { State }
 
-pub type Action = view | change_joists | change_boards | manage | leave
+pub type Action = view | change_joists | change_boards | approve | manage | leave
 
 // The first row that matches wins.
 table refusal(action: Action, part: Part?, is_builder: Bool) -> Str? {
-  :view          | _               | _     => none
-  :change_joists | some(:framer)   | _     => none
-  :change_joists | _               | _     => "Only the framer can change the joists."
-  :change_boards | some(:finisher) | _     => none
-  :change_boards | _               | _     => "Only the finisher can change the boards."
-  :manage        | _               | true  => none
-  :manage        | _               | false => "Only the builder, who started this deck, can do that."
-  :leave         | _               | true  => "The builder can't leave a deck."
-  :leave         | _               | false => none
+  :view          | _                | _     => none
+  :change_joists | some(:framer)    | _     => none
+  :change_joists | _                | _     => "Only the framer can change the joists."
+  :change_boards | some(:finisher)  | _     => none
+  :change_boards | _                | _     => "Only the finisher can change the boards."
+  :approve       | some(:homeowner) | _     => none
+  :approve       | _                | _     => "Only the homeowner can approve the plan, or take that back."
+  :manage        | _                | true  => none
+  :manage        | _                | false => "Only the builder, who started this deck, can do that."
+  :leave         | _                | true  => "The builder can't leave a deck."
+  :leave         | _                | false => none
 }
 
 // Returns none unless the user is on this deck.

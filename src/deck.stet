@@ -20,6 +20,7 @@ pub data Deck {
   crew: Crew,
   plan: Plan,
   revision: Int = 1,  // It goes up with each change to the plan.
+  approved_at: Moment? = none,
   invitations: List<Invitation> = [],
 }
 
@@ -54,7 +55,10 @@ pub fn Deck.open_invitation(self, part: Part, now: Moment) -> Invitation? {
   @invitations.first_where(it => it.part == part and now < it.expires)
 }
 
-pub fn Deck.vacate(edit self, part: Part) { @crew = @crew.with_holder(part, none) }
+pub fn Deck.vacate(edit self, part: Part) {
+  @crew = @crew.with_holder(part, none)
+  if part is :homeowner { @approved_at = none }
+}
 
 // Every change to a plan goes through here.
 pub fn Deck.revise(edit self, take plan: Plan) {
@@ -62,4 +66,5 @@ pub fn Deck.revise(edit self, take plan: Plan) {
   if flaws.first_flaw(plan) is some(flaw) { fail calls.invalid(flaw.explanation()) }
   @plan = plan
   @revision += 1
+  @approved_at = none
 }

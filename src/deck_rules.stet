@@ -1,4 +1,5 @@
 // How a saved deck may change. Each function is one of the rules in `State.rules`.
+import ../share/checks
 import ../share/flaws
 import ../share/parts { Part }
 import ../share/plan { Boards, Frame }
@@ -67,4 +68,26 @@ pub fn each_plan_is_a_new_revision(change: Change) -> Bool {
 pub fn the_plan_is_possible(change: Change) -> Bool {
   after = change.after else return true
   change.before?.plan == after.plan or flaws.first_flaw(after.plan) is none
+}
+
+pub fn a_change_cancels_approval(change: Change) -> Bool {
+  after = change.after else return true
+  before = change.before else return after.approved_at is none
+  after.approved_at is none or is_same_offer(before, after)
+}
+
+// Whether the same homeowner is being offered the same plan.
+fn is_same_offer(before: Deck, after: Deck) -> Bool {
+  after.plan == before.plan and after.crew.homeowner == before.crew.homeowner
+}
+
+pub fn only_the_homeowner_decides(change: Change) -> Bool {
+  (some(before), some(after)) = (change.before, change.after) else return true
+  is_canceled = after.approved_at is none and not is_same_offer(before, after)
+  after.approved_at == before.approved_at or is_canceled or before.crew.homeowner == change.user_id
+}
+
+pub fn only_a_ready_plan_is_approved(change: Change) -> Bool {
+  after = change.after else return true
+  after.approved_at is none or change.before?.approved_at is not none or checks.is_ready(after.plan)
 }

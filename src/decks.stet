@@ -7,6 +7,7 @@ import ../share/parts { Part }
 import ../share/plan { Outline, Plan, Side }
 import ./access
 import ./account
+import ./approval
 import ./crew
 import ./deck { Crew, Deck, DeckName }
 import ./state { State }
@@ -47,7 +48,7 @@ pub data ShownDeck {
   id: Text,
   name: DeckName,
   plan: Plan,
-  revision: Int,
+  standing: approval.Standing,
   builder_name: Text,
   seats: List<crew.Seat>,
   my_part: Part?,
@@ -60,7 +61,7 @@ export query get(user: User, db: State, now: Now, id: Text) -> ShownDeck {
     id,
     name: saved.name,
     plan: saved.plan,
-    revision: saved.revision,
+    standing: approval.standing(saved),
     builder_name: account.name_of(db, saved.builder_id),
     seats: crew.seats(db, user, saved, now),
     my_part: saved.crew.part_of(user.id),
@@ -68,7 +69,7 @@ export query get(user: User, db: State, now: Now, id: Text) -> ShownDeck {
   }
 }
 
-pub data ListedDeck { key id: Text, name: Text, plan: Plan, my_part: Part? }
+pub data ListedDeck { key id: Text, name: Text, plan: Plan, is_approved: Bool, my_part: Part? }
 
 // `next` is what to pass as `before` for the following page, if there is one.
 pub data DeckPage { decks: List<ListedDeck>, next: Text? }
@@ -80,7 +81,13 @@ export query list(user: User, db: State, before: Text?) -> DeckPage {
   newest_first = db.decks.all_with_key(it => it.person, user.id).reversed()
   page = newest_first.page<ListedDeck>(before else "", page_size, (id, stored) => {
     saved = try access.open(user, stored)
-    ListedDeck { id, name: saved.name, plan: saved.plan, my_part: saved.crew.part_of(user.id) }
+    ListedDeck {
+      id,
+      name: saved.name,
+      plan: saved.plan,
+      is_approved: saved.approved_at is not none,
+      my_part: saved.crew.part_of(user.id),
+    }
   })
 
   DeckPage { decks: page.items, next: page.next }

@@ -40,7 +40,7 @@ test "the framer and the finisher save at once, and both layers last through a c
     )
     kill()
     start([])
-    expect team.deck().plan == drawn() and team.deck().revision == 3
+    expect team.deck().plan == drawn() and team.deck().standing.revision == 3
   })
 }
 
@@ -64,6 +64,6 @@ test "an impossible layer is refused, with the reason" with scenarios {
       and e.message == `The joists at 48" and 49" would overlap.`
     expect team.save_joints([(3, 250)]) fails e
       and e.message == `The joint at 250" in row 3 would be off the deck.`
-    expect team.deck().revision == 1
+    expect team.deck().standing.revision == 1
   })
 }

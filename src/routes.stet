@@ -3,6 +3,7 @@ import server/backend
 import server/http
 import ./account
 import ./account_mail
+import ./approval
 import ./crew
 import ./decks
 import ./layers
@@ -20,6 +21,7 @@ pub fn config() -> http.Config {
 // A file's add_routes serves its queries and mutations.
 pub fn add(edit router: backend.Router) {
   account.add_routes(edit router)
+  approval.add_routes(edit router)
   crew.add_routes(edit router)
   decks.add_routes(edit router)
   layers.add_routes(edit router)

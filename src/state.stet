@@ -100,6 +100,24 @@ pub State is saved_state.Stored {
       all_decks(before, after, tx, deck_rules.the_plan_is_possible),
     )
     proved require kept_possible
+
+    kept_canceling = tx.keeps_rule(
+      "a change to the plan or the homeowner cancels the approval",
+      all_decks(before, after, tx, deck_rules.a_change_cancels_approval),
+    )
+    proved require kept_canceling
+
+    kept_decider = tx.keeps_rule(
+      "only the homeowner approves, or takes that back",
+      all_decks(before, after, tx, deck_rules.only_the_homeowner_decides),
+    )
+    proved require kept_decider
+
+    kept_ready = tx.keeps_rule(
+      "no plan is approved with a hanging joint, a piece too long or no joists",
+      all_decks(before, after, tx, deck_rules.only_a_ready_plan_is_approved),
+    )
+    proved require kept_ready
   }
 }
 

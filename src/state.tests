@@ -90,3 +90,33 @@ test "a plan can't change without a new revision, or become impossible" {
   expect who_may(it => { it.revision -= 1 }).is_empty()
   expect who_may_revise(it => it.boards.joints.push(joint_at(1, 200))).is_empty()
 }
+
+fn with_homeowner(is_approved: Bool) -> Deck {
+  var saved = sample_deck()
+  saved.crew.homeowner = "hana"
+  if is_approved { saved.approved_at = Moment.epoch() }
+  saved
+}
+
+test "only the homeowner approves, or takes that back" {
+  expect who_may(with_homeowner(false), it => { it.approved_at = Moment.epoch() }) == ["hana"]
+  expect who_may(with_homeowner(true), it => { it.approved_at = none }) == ["hana"]
+}
+
+test "a plan with a hanging joint can't be approved" {
+  var hanging = with_homeowner(false)
+  hanging.plan.boards.joints.push(joint_at(2, 60))
+  expect who_may(hanging, it => { it.approved_at = Moment.epoch() }).is_empty()
+}
+
+test "an approval can't outlast its plan or its homeowner" {
+  expect who_may(with_homeowner(true), it => { it.crew.homeowner = none }).is_empty()
+  keeps_approval = each(true, false)
+  people = who_may(with_homeowner(true), it => {
+    it.plan.boards.wood = :ipe
+    it.revision += 1
+    if not keeps_approval { it.approved_at = none }
+  })
+
+  expect people.join(" ") == if keeps_approval { "" } else { "fin" }
+}

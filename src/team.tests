@@ -1,9 +1,11 @@
 // A deck with someone in each part, for scenes to start from.
+import calls { Seen }
 import server/scenarios { TestClient }
 import ../share/lengths { Feet, foot }
 import ../share/parts { Part }
 import ../share/plan { Boards, joint_at, plan_of }
 import ./account { joined }
+import ./approval
 import ./crew
 import ./deck { DeckName }
 import ./decks { Details, ShownDeck }
@@ -68,3 +70,16 @@ pub fn Team.save_joints(self, joints: [(Int, Int)]) {
   boards = Boards { ..saved, joints: joints.map(((row, at)) => joint_at(row, at)) }
   @finisher.send(Server.layers.save_boards(@id, saved, boards))
 }
+
+// Gives the usual deck a plan that can be approved. Its joists are 24" apart, and its rows have a
+// joint at 4', 16', 4' and so on.
+pub fn Team.draw(self) {
+  @save_joists(List.filled_by(9, i => 24 * (i + 1)))
+  @save_joints(List.filled_by(9, i => (i + 1, if i % 2 == 0 { 48 } else { 192 })))
+}
+
+pub fn Team.approve(self) {
+  @homeowner.send(Server.approval.approve(@id, Seen.of(@deck().standing)))
+}
+
+pub fn Team.is_approved(self) -> Bool { @deck().standing.approved_at is not none }

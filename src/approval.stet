@@ -1,0 +1,36 @@
+// The homeowner's decision.
+import calls { Seen }
+import server/backend { Tx, User }
+import ../share/checks
+import ./access
+import ./deck { Deck }
+import ./state { State }
+
+// What the homeowner was looking at. A revision stands for one plan, so that needn't be sent back.
+pub data Standing { revision: Int, approved_at: Moment? }
+
+pub fn standing(saved: Deck) -> Standing {
+  Standing { revision: saved.revision, approved_at: saved.approved_at }
+}
+
+const changed = "The deck has changed since you saw it. Have another look before you decide."
+
+export mutation approve(user: User, edit db: State, edit tx: Tx, id: Text, seen: Seen<Standing>) {
+  var saved = access.deck(db, user, id, :approve)
+  seen.check_unchanged(standing(saved), message: changed)
+  if saved.approved_at is not none { return }
+  if not checks.is_ready(saved.plan) {
+    fail calls.invalid("This can't be approved yet. {checks.obstacles(saved.plan).join(" ")}")
+  }
+
+  saved.approved_at = tx.now
+  db.put_deck(id, saved)
+}
+
+export mutation withdraw(user: User, edit db: State, id: Text, seen: Seen<Standing>) {
+  var saved = access.deck(db, user, id, :approve)
+  if saved.approved_at is none { return }
+  seen.check_unchanged(standing(saved), message: changed)
+  saved.approved_at = none
+  db.put_deck(id, saved)
+}

@@ -1,0 +1,111 @@
+import tasks
+import server/scenarios
+import ../share/plan { Boards, Frame }
+import ./main { play }
+import ./team { new_team }
+import ./layers
+import ./crew
+
+test "a plan can't be approved until everything lands, and the homeowner is told why"
+    with scenarios {
+  play(() => {
+    team = new_team()
+    expect team.approve() fails e
+      and e.message
+        == "This can't be approved yet. There are no joists yet. 9 pieces are longer than any board available."
+    team.draw()
+    team.save_joists([48, 191])
+    expect team.approve() fails e
+      and e.message == "This can't be approved yet. 4 joints hang in the air."
+    team.save_joists([48, 192])
+    team.approve()
+    expect team.is_approved()
+  })
+}
+
+test "only the homeowner approves, or takes that back" with scenarios {
+  play(() => {
+    team = new_team()
+    team.draw()
+    others = [copy team.builder, copy team.framer, copy team.finisher]
+    approving = Server.approval.approve(team.id, Seen.of(team.deck().standing))
+    for person in others {
+      expect person.send(approving) fails e and e.kind is :forbidden
+    }
+
+    team.homeowner.send(approving)
+
+    withdrawing = Server.approval.withdraw(team.id, Seen.of(team.deck().standing))
+    for person in others {
+      expect person.send(withdrawing) fails e and e.kind is :forbidden
+    }
+
+    team.homeowner.send(withdrawing)
+    expect not team.is_approved()
+  })
+}
+
+test "a change to either layer cancels the approval, and changing back doesn't restore it"
+    with scenarios {
+  play(() => {
+    team = new_team()
+    team.draw()
+    team.approve()
+    team.draw()
+    expect team.is_approved()
+
+    team.save_joists([48, 192])
+    expect not team.is_approved()
+    team.draw()
+    expect not team.is_approved()
+
+    team.approve()
+    boards = team.deck().plan.boards
+    team.finisher.send(Server.layers.save_boards(team.id, boards, Boards { ..boards, wood: :ipe }))
+    expect not team.is_approved()
+  })
+}
+
+test "the approval goes with the homeowner, but not with anyone else" with scenarios {
+  play(() => {
+    team = new_team()
+    team.draw()
+    team.approve()
+    team.framer.send(Server.crew.leave(team.id))
+    expect team.is_approved()
+    team.builder.send(Server.crew.remove(team.id, Seen.of(team.holder(:homeowner))))
+    expect not team.is_approved()
+  })
+}
+
+test "the homeowner can't approve a plan that they haven't seen" with scenarios {
+  play(() => {
+    team = new_team()
+    team.draw()
+    seen = Seen.of(team.deck().standing)
+    team.save_joists([48, 192])
+    expect team.homeowner.send(Server.approval.approve(team.id, seen)) fails e
+      and e.message == changed
+    expect not team.is_approved()
+  })
+}
+
+test "an approval that races with a change doesn't stand, whichever comes first" with scenarios {
+  (approval_delay, save_delay) = each((0ms, 0ms), (0ms, 50ms), (50ms, 0ms))
+  play(() => {
+    team = new_team()
+    team.draw()
+    seen = team.deck()
+    _ = tasks.all(
+      () => {
+        _ = tasks.sleep(approval_delay)
+        team.homeowner.post_call(Server.approval.approve(team.id, Seen.of(seen.standing)))
+      },
+      () => {
+        _ = tasks.sleep(save_delay)
+        team.framer.send(Server.layers.save_frame(team.id, seen.plan.frame, Frame {}))
+      },
+    )
+    expect team.deck().plan.frame == Frame {} and not team.is_approved()
+  })
+}
