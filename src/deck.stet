@@ -23,6 +23,7 @@ pub data Deck {
   approved_at: Moment? = none,
   invitations: List<Invitation> = [],
 }
+  where approved_at is none or crew.homeowner is not none
 
 pub fn Crew.holder(self, part: Part) -> Text? {
   match part {
@@ -56,8 +57,8 @@ pub fn Deck.open_invitation(self, part: Part, now: Moment) -> Invitation? {
 }
 
 pub fn Deck.vacate(edit self, part: Part) {
-  @crew = @crew.with_holder(part, none)
   if part is :homeowner { @approved_at = none }
+  @crew = @crew.with_holder(part, none)
 }
 
 // Every change to a plan goes through here.

@@ -109,8 +109,7 @@ test "a plan with a hanging joint can't be approved" {
   expect who_may(hanging, it => { it.approved_at = Moment.epoch() }).is_empty()
 }
 
-test "an approval can't outlast its plan or its homeowner" {
-  expect who_may(with_homeowner(true), it => { it.crew.homeowner = none }).is_empty()
+test "an approval can't outlast its plan" {
   keeps_approval = each(true, false)
   people = who_may(with_homeowner(true), it => {
     it.plan.boards.wood = :ipe
