@@ -3,8 +3,10 @@
 import calls
 import server/backend { User }
 import server/private_rows { Private }
+import server/store
 import ../share/parts { Part }
 import ./deck { Deck, Invitation }
+import ./events { Event }
 import ./state { State }
 
 pub type Action = view | change_joists | change_boards | approve | manage | leave
@@ -53,6 +55,23 @@ pub fn allowed(user: User, saved: Deck) -> List<Action> {
 
 fn refusal_for(user: User, saved: Deck, action: Action) -> Str? {
   refusal(action, saved.crew.part_of(user.id), saved.builder_id == user.id)
+}
+
+// A page of a deck's history, newest first, with each event's id.
+pub fn history(
+  db: State,
+  user: User,
+  id: Str,
+  cursor: Str,
+  limit: Int,
+) -> store.Page<(Text, Event)> {
+  claim before private_rows.read_as(owner) { deck(id: owner) returned _ }
+
+  _ = deck(db, user, id, :view)
+  reader = private_rows.read_as(id)
+  db.events.all().under(id).reversed().page<(Text, Event)>(cursor, limit, (key, stored) => {
+    (key.1, try stored.read(reader))
+  })
 }
 
 // Whoever has a code can take the part, so only the builder is shown it.

@@ -4,6 +4,7 @@ import server/backend { Tx, User }
 import ../share/checks
 import ./access
 import ./deck { Deck }
+import ./history
 import ./state { State }
 
 // What the homeowner was looking at. A revision stands for one plan, so that needn't be sent back.
@@ -16,7 +17,8 @@ pub fn standing(saved: Deck) -> Standing {
 const changed = "The deck has changed since you saw it. Have another look before you decide."
 
 export mutation approve(user: User, edit db: State, edit tx: Tx, id: Text, seen: Seen<Standing>) {
-  var saved = access.deck(db, user, id, :approve)
+  before = access.deck(db, user, id, :approve)
+  var saved = copy before
   seen.check_unchanged(standing(saved), message: changed)
   if saved.approved_at is not none { return }
   if not checks.is_ready(saved.plan) {
@@ -24,13 +26,14 @@ export mutation approve(user: User, edit db: State, edit tx: Tx, id: Text, seen:
   }
 
   saved.approved_at = tx.now
-  db.put_deck(id, saved)
+  history.save_change(edit db, edit tx, id, before, saved, :approved)
 }
 
-export mutation withdraw(user: User, edit db: State, id: Text, seen: Seen<Standing>) {
-  var saved = access.deck(db, user, id, :approve)
+export mutation withdraw(user: User, edit db: State, edit tx: Tx, id: Text, seen: Seen<Standing>) {
+  before = access.deck(db, user, id, :approve)
+  var saved = copy before
   if saved.approved_at is none { return }
   seen.check_unchanged(standing(saved), message: changed)
   saved.approved_at = none
-  db.put_deck(id, saved)
+  history.save_change(edit db, edit tx, id, before, saved, :withdrew)
 }

@@ -6,6 +6,7 @@ import ../share/parts { Part }
 import ./access
 import ./account
 import ./deck { Deck, Invitation }
+import ./history
 import ./state { State }
 
 const invitation_life = 14 * 24h
@@ -64,27 +65,30 @@ export query offer(user: User, db: State, now: Now, code: Text) -> Offer {
 // Returns the deck's id.
 export mutation accept(user: User, edit db: State, edit tx: Tx, code: Text) -> Text {
   invited = access.by_invitation(db, code, tx.now)
-  var saved = invited.deck
+  before = invited.deck
+  var saved = copy before
   access.check_may_join(user, saved)
   if saved.crew.holder(invited.part) is not none { panic("a part that's taken has no invitation") }
   saved.crew = saved.crew.with_holder(invited.part, user.id)
   saved.invitations.retain(it => it.part != invited.part)
-  db.put_deck(invited.deck_id, saved)
+  history.save_change(edit db, edit tx, invited.deck_id, before, saved, :joined(invited.part))
   invited.deck_id
 }
 
-export mutation remove(user: User, edit db: State, id: Text, seen: Seen<Holder>) {
-  var saved = access.deck(db, user, id, :manage)
+export mutation remove(user: User, edit db: State, edit tx: Tx, id: Text, seen: Seen<Holder>) {
+  before = access.deck(db, user, id, :manage)
+  var saved = copy before
   holder = holder_of(db, saved, seen.value.part) else return
   seen.check_unchanged(holder)
   if holder.user_id == saved.builder_id { fail calls.forbidden("The builder can't leave a deck.") }
   saved.vacate(holder.part)
-  db.put_deck(id, saved)
+  history.save_change(edit db, edit tx, id, before, saved, :removed(holder.part))
 }
 
-export mutation leave(user: User, edit db: State, id: Text) {
-  var saved = access.deck(db, user, id, :leave)
+export mutation leave(user: User, edit db: State, edit tx: Tx, id: Text) {
+  before = access.deck(db, user, id, :leave)
+  var saved = copy before
   part = saved.crew.part_of(user.id) else panic("only the builder can have no part")
   saved.vacate(part)
-  db.put_deck(id, saved)
+  history.save_change(edit db, edit tx, id, before, saved, :left(part))
 }

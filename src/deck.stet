@@ -22,8 +22,7 @@ pub data Deck {
   revision: Int = 1,  // It goes up with each change to the plan.
   approved_at: Moment? = none,
   invitations: List<Invitation> = [],
-}
-  where approved_at is none or crew.homeowner is not none
+} where approved_at is none or crew.homeowner is not none
 
 pub fn Crew.holder(self, part: Part) -> Text? {
   match part {

@@ -10,6 +10,7 @@ import ./account
 import ./approval
 import ./crew
 import ./deck { Crew, Deck, DeckName }
+import ./history
 import ./state { State }
 
 // What the builder says about a deck.
@@ -40,6 +41,7 @@ export mutation start(
   }
 
   db.decks.insert(id, Private(id, started))
+  history.record(edit db, edit tx, id, :started, started.revision)
   id
 }
 

@@ -2,29 +2,40 @@
 // that their draft began from, so neither can undo the other's work or their own from another
 // screen.
 import calls
-import server/backend { User }
+import server/backend { Tx, User }
 import ../share/plan { Boards, Frame, Plan }
 import ./access
+import ./history
 import ./state { State }
 
-export mutation save_frame(user: User, edit db: State, id: Text, began_from: Frame, frame: Frame) {
-  var saved = access.deck(db, user, id, :change_joists)
+export mutation save_frame(
+  user: User,
+  edit db: State,
+  edit tx: Tx,
+  id: Text,
+  began_from: Frame,
+  frame: Frame,
+) {
+  before = access.deck(db, user, id, :change_joists)
+  var saved = copy before
   if saved.plan.frame != began_from { fail saved_elsewhere("joists") }
   saved.revise(Plan { ..saved.plan, frame })
-  db.put_deck(id, saved)
+  history.save_change(edit db, edit tx, id, before, saved, :saved_joists(frame.joists.size))
 }
 
 export mutation save_boards(
   user: User,
   edit db: State,
+  edit tx: Tx,
   id: Text,
   began_from: Boards,
   boards: Boards,
 ) {
-  var saved = access.deck(db, user, id, :change_boards)
+  before = access.deck(db, user, id, :change_boards)
+  var saved = copy before
   if saved.plan.boards != began_from { fail saved_elsewhere("boards") }
   saved.revise(Plan { ..saved.plan, boards })
-  db.put_deck(id, saved)
+  history.save_change(edit db, edit tx, id, before, saved, :saved_boards(boards.joints.size))
 }
 
 fn saved_elsewhere(layer: Str) -> calls.CallError {

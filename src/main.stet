@@ -17,8 +17,13 @@ import ./people
 import ./routes
 import ./state { database }
 
-// Only these can look inside a saved deck.
-claim never uses private_rows.read_as except [access.open, access.by_invitation, state.State.rules]
+// Only these can look inside a saved deck, or its history.
+claim never uses private_rows.read_as except [
+  access.open,
+  access.history,
+  access.by_invitation,
+  state.State.rules,
+]
 
 fn main() {
   system.private_file_modes()  // so that this machine's other users can't read what it saves

@@ -6,6 +6,7 @@ import ./account_mail
 import ./approval
 import ./crew
 import ./decks
+import ./history
 import ./layers
 import ./people
 import ./reset
@@ -24,6 +25,7 @@ pub fn add(edit router: backend.Router) {
   approval.add_routes(edit router)
   crew.add_routes(edit router)
   decks.add_routes(edit router)
+  history.add_routes(edit router)
   layers.add_routes(edit router)
   people.add_routes(edit router)
   reset.add_routes(edit router)

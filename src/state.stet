@@ -7,6 +7,7 @@ import server/store
 import ../share/parts { Part }
 import ./deck { Deck }
 import ./deck_rules
+import ./events { Event }
 import ./roles { Role }
 
 // A form shows the message that follows each `where`.
@@ -32,6 +33,7 @@ pub type State {
   // By user id. Show these to others, and not email addresses.
   pub names: store.Table<Text, UserName> = store.Table(),
   pub decks: store.Table<Text, Private<Deck>, store.InMemory, DeckIndexes> = store.Table(),
+  pub events: store.Table<(Text, Text), Private<Event>> = store.Table(),  // by deck and id
 }
 
 pub State is store.Tables
@@ -57,7 +59,7 @@ pub State is saved_state.Stored {
   // This runs after every change, whichever mutation, job or sign-up made it. If a rule is broken,
   // nothing is saved.
   fn rules(before: State, after: State, edit tx: saved_state.Tx) {
-    State { names, decks: _ } = after
+    State { names, decks, events } = after
 
     only_own_name = names.all_changes(before.names, (member_id, _, _) => member_id == tx.user_id)
     tx.guard_rule(
@@ -118,6 +120,18 @@ pub State is saved_state.Stored {
       all_decks(before, after, tx, deck_rules.only_a_ready_plan_is_approved),
     )
     proved require kept_ready
+
+    only_grows = events.all_changes(before.events, (key, old_row, new_row) => {
+      if old_row is none {
+        contents(new_row)?.user_id == tx.user_id
+      } else {
+        new_row is none and not decks.has(key.0)
+      }
+    })
+
+    kept_history =
+      tx.keeps_rule("nobody rewrites a deck's history, or adds to it in another's name", only_grows)
+    proved require kept_history
   }
 }
 
@@ -138,8 +152,8 @@ inline fn all_decks(
   })
 }
 
-// The rules have to look inside every deck. Nothing else may call this.
-fn contents(row: Private<Deck>?) -> Deck? {
+// The rules have to look inside every row. Nothing else may call this.
+fn contents<T: Copy>(row: Private<T>?) -> T? {
   stored = try row
   stored.read(private_rows.read_as(stored.owner))
 }

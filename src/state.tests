@@ -14,10 +14,15 @@ fn sample_deck() -> Deck {
   }
 }
 
+fn event_by(user_id: Str) -> Private<Event> {
+  Private("1", Event { user_id, at: Moment.epoch(), what: :started, revision: 1 })
+}
+
 // Returns whether the rules let `user_id` make this edit, to a State that has just this deck.
 fn is_allowed(user_id: Str, saved: Deck, role: Int = 0, make_edit: fn(edit State)) -> Bool {
   var before = State {}
   before.put_deck("1", saved)
+  before.events.put(("1", "a"), event_by("bea"))
   var after = copy before, tx = saved_state.fake_tx(user_id, Moment.epoch(), role)
   make_edit(edit after)
   saved_state.run_rules(before, after, edit tx)
@@ -118,4 +123,19 @@ test "an approval can't outlast its plan" {
   })
 
   expect people.join(" ") == if keeps_approval { "" } else { "fin" }
+}
+
+test "nobody rewrites a deck's history, or adds to it in another's name" {
+  expect is_allowed("fin", sample_deck(), state => state.events.put(("1", "b"), event_by("fin")))
+  expect not is_allowed(
+    "fin",
+    sample_deck(),
+    state => state.events.put(("1", "b"), event_by("bea")),
+  )
+  expect not is_allowed(
+    "fin",
+    sample_deck(),
+    state => state.events.put(("1", "a"), event_by("fin")),
+  )
+  expect not is_allowed("bea", sample_deck(), state => state.events.remove(("1", "a")))
 }
