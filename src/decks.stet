@@ -1,5 +1,5 @@
-// Starting a deck, and finding one's own.
-import calls
+// Starting, reading, resizing and deleting decks.
+import calls { Edit, Seen }
 import server/backend { Now, Tx, User }
 import server/private_rows { Private }
 import ../share/lengths { Feet }
@@ -15,6 +15,11 @@ import ./state { State }
 
 // What the builder says about a deck.
 pub data Details { name: DeckName, width: Feet, depth: Feet }
+
+fn details_of(saved: Deck) -> Details {
+  Outline { width, depth } = saved.plan.outline
+  Details { name: saved.name, width: Feet { length: width }, depth: Feet { length: depth } }
+}
 
 fn Details.outline(self) -> Outline {
   Outline { width: side(@width, "width"), depth: side(@depth, "depth") }
@@ -45,10 +50,40 @@ export mutation start(
   id
 }
 
+// This never moves a joist or a joint, so it's refused if one is in the way.
+export mutation update(
+  user: User,
+  edit db: State,
+  edit tx: Tx,
+  id: Text,
+  change: Edit<Details>,
+) -> Details {
+  before = access.deck(db, user, id, :manage)
+  details = change.over(details_of(before))
+  outline = details.outline()
+  var saved = copy before
+  saved.name = details.name
+  saved.revise(Plan { ..before.plan, outline })
+  if outline == before.plan.outline {
+    db.put_deck(id, saved)
+  } else {
+    history.save_change(edit db, edit tx, id, before, saved, :resized(outline))
+  }
+
+  details
+}
+
+export mutation delete(user: User, edit db: State, id: Text, seen: Seen<approval.Standing>) {
+  saved = access.deck(db, user, id, :manage)
+  seen.check_unchanged(approval.standing(saved))
+  db.decks.remove(id)
+  _ = db.events.remove_range(:under(id))
+}
+
 // A deck as one of its people sees it.
 pub data ShownDeck {
   id: Text,
-  name: DeckName,
+  details: Details,
   plan: Plan,
   standing: approval.Standing,
   builder_name: Text,
@@ -61,7 +96,7 @@ export query get(user: User, db: State, now: Now, id: Text) -> ShownDeck {
   saved = access.deck(db, user, id, :view)
   ShownDeck {
     id,
-    name: saved.name,
+    details: details_of(saved),
     plan: saved.plan,
     standing: approval.standing(saved),
     builder_name: account.name_of(db, saved.builder_id),

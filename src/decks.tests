@@ -1,8 +1,8 @@
 import test_tabs { css }
-import server/scenarios
+import server/scenarios { stored_rows }
 import ./account { joined }
 import ./main { play }
-import ./team { details }
+import ./team { details, new_team }
 
 test "a builder starts a deck, once its size makes sense" with scenarios, test_tabs {
   play(() => {
@@ -31,5 +31,55 @@ test "the list has only one's own decks, newest first, a page at a time" with sc
     expect first.decks.size == 12 and first.decks[0].name == "14"
     expect bea.send(Server.decks.list(first.next)).decks.map(it => copy it.name) == ["2", "1"]
     expect sam.send(Server.decks.list(none)).decks.is_empty()
+  })
+}
+
+test "a new size cancels the approval, and a new name doesn't" with scenarios {
+  play(() => {
+    team = new_team()
+    team.draw()
+    team.approve()
+    renamed = details("Elm Street", 20, 4)
+    _ = team.builder.send(Server.decks.update(team.id, Edit.of(team.deck().details, renamed)))
+    expect team.is_approved() and team.deck().details == renamed
+
+    _ = team.builder.send(
+      Server.decks.update(team.id, Edit.of(renamed, details("Elm Street", 19, 4)))
+    )
+    expect not team.is_approved()
+    expect team.deck().plan.pieces_in(1).map(it => it.length() / 192) == [4, 15]
+  })
+}
+
+test "a deck can't shrink past someone's work" with scenarios {
+  play(() => {
+    team = new_team(depth_feet: 5)
+    team.save_joists([216])
+    team.save_joints([(11, 216)])
+    was = team.deck().details
+    expect team.builder.send(
+      Server.decks.update(team.id, Edit.of(was, details("Alder", 18, 5)))
+    ) fails e and e.message == `The joist at 216" wouldn't be inside the rim joists.`
+    expect team.builder.send(
+      Server.decks.update(team.id, Edit.of(was, details("Alder", 20, 4)))
+    ) fails e and e.message == "There would be a joint in row 11, which is off the deck."
+    expect team.deck().details == was
+  })
+}
+
+test "only the builder changes or deletes a deck, and its history goes with it" with scenarios {
+  play(() => {
+    team = new_team()
+    team.homeowner.send(Server.history.add_note(team.id, "Lovely."))
+    renaming = Server.decks.update(team.id, Edit.of(team.deck().details, details("Mine", 20, 4)))
+    deleting = Server.decks.delete(team.id, Seen.of(team.deck().standing))
+    for person in [copy team.framer, copy team.finisher, copy team.homeowner] {
+      expect person.send(renaming) fails e and e.kind is :forbidden
+      expect person.send(deleting) fails e and e.kind is :forbidden
+    }
+
+    team.builder.send(deleting)
+    expect team.framer.send(Server.decks.list(none)).decks.is_empty()
+    expect stored_rows().all(row => row.table != "events")
   })
 }
