@@ -1,9 +1,15 @@
+import calls { Edit, Seen }
 import server/access_test { Customer }
-import server/scenarios { anonymous }
+import server/scenarios { TestClient, anonymous }
 import server/two_worlds
 import ./account { joined, signed_in }
 import ./main { play }
 import ./people { invited }
+import ./team { Team, details, invitation_code, seated }
+import ./decks
+import ./crew
+import ./approval
+import ./history
 
 // This fails if a user can see or change what's another's, or use what's only for staff. It finds
 // each export by itself, so keep it when you replace the example. If the app is meant to share
@@ -13,6 +19,9 @@ test "each route keeps users apart" with scenarios {
   access_test.run(play, set_up_users, [
     :shared("/_calls/account/join"),
     :shared("/_calls/reset/*"),
+    // An invitation works for whoever has its link.
+    :shared_input("POST /_calls/crew/offer", "code"),
+    :shared_input("POST /_calls/crew/accept", "code"),
   ])
 }
 
@@ -23,11 +32,25 @@ test "only staff can tell what a member's email address is" with scenarios {
   set_time_limit(5m)
   two_worlds.run(play, worlds => {
     (admin, (bo, _)) = (signed_in("admin"), invited("bo"))
+    _ = bo.send(Server.decks.start(details("Elm Street", 12, 8), :framer))
     _ = worlds.secretly_either(
       owner: admin,
       outsiders: [bo, anonymous()],
       () => admin.post_call(Server.people.invite("Ann", "ann@example.com", :member)),
       () => admin.post_call(Server.people.invite("Ann", "amy@example.com", :member)),
+    )
+  })
+}
+
+test "nobody else, not even an admin, can tell that a deck exists" with scenarios {
+  set_time_limit(5m)
+  two_worlds.run(play, worlds => {
+    (bea, sam, admin) = (joined("Bea"), joined("Sam"), signed_in("admin"))
+    _ = sam.send(Server.decks.start(details("Elm Street", 12, 8), :framer))
+    _ = worlds.secretly(
+      owner: bea,
+      outsiders: [sam, admin, anonymous()],
+      () => bea.post_call(Server.decks.start(details("Alder Street", 20, 4), :framer)),
     )
   })
 }
@@ -43,13 +66,42 @@ const only_for_admins = """
 fn set_up_users(name: Str) -> Customer {
   (user, signed_out, admin) = (joined(name), joined("old-{name}"), signed_in("admin"))
   expect signed_out.post("/_calls/sign_out", "").status() == 204
-  ((clerk, _), (leaver, leaver_id)) =
-    (invited("clerk-{name}", :staff), invited("left-{name}", :staff))
+  (clerk, _) = invited("clerk-{name}", :staff)
+  team = busy_team(user, name)
+
+  // A second deck has a part that's still open, and a framer whose account will be disabled.
+  // Someone who is only taken off a deck keeps their own, so crew.tests covers that.
+  id = user.send(Server.decks.start(details("{name}'s porch", 12, 4), none))
+  leaver = seated(user, id, :framer, "left-{name}")
+  _ = team.finisher.send(Server.crew.offer(invitation_code(user, id, :finisher)))
+  holder = user.send(Server.decks.get(id)).seats[0].holder else panic("they've just accepted")
   Customer {
-    people: [user],
-    staff: [copy admin, copy clerk],  // They may see every user's data.
+    people: [copy user, copy team.framer, copy team.finisher, copy team.homeowner],
+    staff: [copy admin, copy clerk],
     staff_only: ["/_calls/people/*"],
     refused: [(signed_out, "/_calls/account/my_name"), (clerk, only_for_admins)],
-    leavers: [(leaver, admin.new_call(Server.people.set_disabled(leaver_id, true)))],
+    leavers: [(leaver, admin.new_call(Server.people.set_disabled(holder.user_id, true)))],
   }
+}
+
+// A deck that has been through each kind of change.
+fn busy_team(builder: TestClient, name: Str) -> Team {
+  id = builder.send(Server.decks.start(details("{name}'s deck", 20, 5), none))
+  team = Team {
+    framer: seated(builder, id, :framer, "framer-{name}"),
+    finisher: seated(builder, id, :finisher, "finisher-{name}"),
+    homeowner: seated(builder, id, :homeowner, "homeowner-{name}"),
+    id,
+    builder,
+  }
+
+  _ = builder.send(
+    Server.decks.update(id, Edit.of(team.deck().details, details("{name}'s deck", 20, 4)))
+  )
+  team.draw()
+  team.approve()
+  team.homeowner.send(Server.approval.withdraw(id, Seen.of(team.deck().standing)))
+  team.approve()
+  team.homeowner.send(Server.history.add_note(id, "A note about {name}'s deck"))
+  team
 }

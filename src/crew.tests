@@ -1,8 +1,10 @@
 import server/scenarios { move_clock }
+import ../share/plan { Boards, Frame }
 import ./account { joined, signed_in }
 import ./decks
 import ./main { play }
 import ./team { details, invitation_code, new_team, seated }
+import ./layers
 
 test "an invitation gives its part to the first person who accepts it" with scenarios {
   play(() => {
@@ -62,6 +64,15 @@ test "someone who leaves or is removed loses the deck" with scenarios {
     team.finisher.send(Server.crew.leave(team.id))
     for person in [copy team.framer, copy team.finisher] {
       expect person.send(Server.decks.get(team.id)) fails e and e.kind is :not_found
+      expect person.send(Server.history.list(team.id, none)) fails e and e.kind is :not_found
+      for call in [
+        Server.layers.save_frame(team.id, Frame {}, Frame {}),
+        Server.layers.save_boards(team.id, Boards {}, Boards {}),
+        Server.history.add_note(team.id, "Hello"),
+      ] {
+        expect person.send(call) fails e and e.kind is :not_found
+      }
+
       expect person.send(Server.decks.list(none)).decks.is_empty()
     }
   })

@@ -78,8 +78,9 @@ test "only the builder changes or deletes a deck, and its history goes with it" 
       expect person.send(deleting) fails e and e.kind is :forbidden
     }
 
+    expect stored_rows("events").size == 5
     team.builder.send(deleting)
     expect team.framer.send(Server.decks.list(none)).decks.is_empty()
-    expect stored_rows().all(row => row.table != "events")
+    expect stored_rows("events").is_empty()
   })
 }
