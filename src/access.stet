@@ -65,7 +65,7 @@ pub fn history(
   cursor: Str,
   limit: Int,
 ) -> store.Page<(Text, Event)> {
-  claim before private_rows.read_as(owner) { deck(id: owner) returned _ }
+  claim if succeeds { deck(user: user, id: id) returned _ }
 
   _ = deck(db, user, id, :view)
   reader = private_rows.read_as(id)
