@@ -14,3 +14,31 @@ fieldset[name=code] { display: contents }
 .account-link { display: flex; align-items: center; gap: 0.5rem; color: inherit; text-decoration: none }
 .field-pair { display: grid; grid-template-columns: 1fr 1fr; gap: 0.75rem }
 .deck-cards { display: grid; grid-template-columns: repeat(auto-fill, minmax(17rem, 1fr)); gap: 1rem; padding: 0; list-style: none }
+.deck-cards .card { position: relative; display: grid; gap: 0.5rem; margin: 0 }
+.deck-cards .card:hover { border-color: var(--primary) }
+.deck-cards h2 { font-size: 1.1rem; margin-top: 0.5rem; overflow-wrap: anywhere }
+.deck-cards a { color: inherit; text-decoration: none }
+.deck-cards a::after { content: ""; position: absolute; inset: 0 }
+
+:root {
+  --joist: light-dark(#1f5f8b, #6db3e2);
+  --joist-text: light-dark(#1f5f8b, #8cc5ea);
+  --problem: #d11a2a;
+  --caution: #ffc233;
+}
+
+.wood-cedar { --wood: #d39a5e }
+.wood-pine { --wood: #cfbd85 }
+.wood-redwood { --wood: #bd7355 }
+.wood-ipe { --wood: #8f6240 }
+.wood-composite { --wood: #a3a19c }
+
+h1 { overflow-wrap: anywhere }
+.workbench { display: grid; grid-template-columns: minmax(0, 1fr) 20rem; gap: 1rem; align-items: start }
+.workbench h2 { font-size: 1rem }
+.workbench aside { --gap: 0.75rem }
+.sheet { width: 100%; min-width: min(100%, 12rem); margin-inline: auto }
+
+@media (max-width: 60rem), print {
+  .workbench { grid-template-columns: minmax(0, 1fr) }
+}

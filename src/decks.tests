@@ -15,8 +15,11 @@ test "a builder starts a deck, once its size makes sense" with scenarios, test_t
     tab.click("Start")
     expect tab.is_visible("Enter a width from 4' to 60'.")
     tab.type("Width, along the house", "20")
+    tab.type("Your part", "finisher")
     tab.click("Start")
-    expect tab.texts(css(".deck-cards p")) == [`20' × 12' 6"`]
+    expect tab.is_visible(`20' × 12' 6" · Revision 1 · You're the finisher`)
+    tab.click("Boards over Joists")
+    expect tab.texts(css(".deck-cards p")) == [`20' × 12' 6" · Finisher`]
   })
 }
 

@@ -1,5 +1,6 @@
 // A deck with someone in each part, for scenes to start from.
 import calls { Seen }
+import test_tabs { BrowserTab }
 import server/scenarios { TestClient }
 import ../share/lengths { Feet, foot }
 import ../share/parts { Part }
@@ -83,3 +84,5 @@ pub fn Team.approve(self) {
 }
 
 pub fn Team.is_approved(self) -> Bool { @deck().standing.approved_at is not none }
+
+pub fn Team.open(self, person: TestClient) -> BrowserTab { person.open_tab("/decks/{@id}") }

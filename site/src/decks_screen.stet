@@ -1,10 +1,13 @@
 // The first screen has the decks that someone is on, and starts a new one.
 import icons { Icon }
+import router
 import widgets/dialog
 import ../../share/lengths
 import ../../share/parts { Part }
 import ../../src/decks { ListedDeck }
+import ./drawing { Thumbnail }
 import ./layout { Field, Shell }
+import ./status_badge { StatusBadge }
 
 view DecksScreen(before: Text? = none) at "/" in Shell {
   live page = await Server.decks.list(before)
@@ -40,8 +43,14 @@ view DeckCard(deck: ListedDeck) {
   live outline = deck.plan.outline
 
   <li class="card">
-    <h2>{deck.name}</h2>
-    <p class="muted">"{lengths.show(@outline.width)} × {lengths.show(@outline.depth)}"</p>
+    <Thumbnail plan={deck.plan}/>
+    <h2><a href="/decks/{deck.id}">{deck.name}</a></h2>
+    <div class="row">
+      <p class="muted">
+        "{lengths.show(@outline.width)} × {lengths.show(@outline.depth)} · {deck.my_part?.title else "Builder"}"
+      </p>
+      <span class="end"><StatusBadge plan={deck.plan} is_approved={deck.is_approved}/></span>
+    </div>
   </li>
 }
 
@@ -49,8 +58,8 @@ view StartDialog(on.close) {
   <dialog.Dialog aria-label="Start a deck" on.close={on.close()}>
     <form
       on.submit={
-        _ = await Server.decks.start(form)
-        on.close()
+        id = await Server.decks.start(form)
+        router.push("/decks/{id}")
       }
     >
       <h2>"Start a deck"</h2>
@@ -66,8 +75,10 @@ view StartDialog(on.close) {
           <option value="">"None, I'm running the job"</option>
           for part in Part.all { <option value={part.name}>{part.title}</option> }
         </select>
-        <small>"This can't be changed later. You'll invite the others next."</small>
       </label>
+      <small class="muted">
+        "Your part can't be changed later. You'll invite the others next."
+      </small>
       <footer>
         <button type="button" on.click={on.close()}>"Cancel"</button>
         <button class="primary">"Start"</button>
