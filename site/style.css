@@ -42,3 +42,7 @@ h1 { overflow-wrap: anywhere }
 @media (max-width: 60rem), print {
   .workbench { grid-template-columns: minmax(0, 1fr) }
 }
+
+.approval { --gap: 0.5rem }
+.approval h2 { display: flex; align-items: center; gap: 0.4rem }
+.approval p { color: var(--muted-foreground) }

@@ -1,6 +1,7 @@
 // The drawing, with each person's tools beside it.
 import extra/zoomable { Zoomable }
 import ../../src/decks { ShownDeck }
+import ./approval_card { ApprovalCard }
 import ./checks_panel { ChecksPanel }
 import ./drawing { Drawing, Layers }
 import ./sheet { Sheet }
@@ -26,6 +27,6 @@ pub view PlanTab(deck: ShownDeck) {
         <Zoomable label="Plan"><Drawing plan={deck.plan} layers={@layers}></Drawing></Zoomable>
       </div>
     </div>
-    <aside class="stack"><ChecksPanel plan={deck.plan}/></aside>
+    <aside class="stack"><ApprovalCard deck={deck}/><ChecksPanel plan={deck.plan}/></aside>
   </div>
 }
