@@ -6,6 +6,7 @@ import ./layout { Layout }
 import ./account_screen
 import ./deck_screen
 import ./decks_screen
+import ./join_screen
 import ./people_screen
 import ./reset_screens
 import ./sign_in { SignInForm }

@@ -1,10 +1,17 @@
 // One deck.
+import widgets/tabs
 import ../../src/decks
 import ./layout { Shell }
+import ./people_tab { PeopleTab }
 import ./plan_tab { PlanTab }
 import ./status_badge { StatusBadge }
 
-view DeckScreen(id: Text) at "/decks/{id}" in Shell {
+table Tab | label: Str {
+  plan    | "Plan"
+  people  | "People"
+}
+
+view DeckScreen(id: Text, edit tab: Tab = :plan) at "/decks/{id}" in Shell {
   live deck = await Server.decks.get(id)
   live details = @deck.details
 
@@ -18,5 +25,19 @@ view DeckScreen(id: Text) at "/decks/{id}" in Shell {
     </hgroup>
     <StatusBadge plan={@deck.plan} is_approved={@deck.standing.approved_at is not none}/>
   </header>
-  <PlanTab deck={@deck}/>
+  <tabs.Tabs
+    id="deck"
+    aria-label="This deck"
+    items={Tab.all}
+    selected={@tab}
+    on.select={@tab = value}
+  >
+    view label(item) { {item.label} }
+  </tabs.Tabs>
+  <tabs.Panel id="deck">
+    match @tab {
+      :plan => <PlanTab deck={@deck}/>
+      :people => <PeopleTab deck={@deck}/>
+    }
+  </tabs.Panel>
 }

@@ -59,7 +59,7 @@ view StartDialog(on.close) {
     <form
       on.submit={
         id = await Server.decks.start(form)
-        router.push("/decks/{id}")
+        router.push("/decks/{id}?tab=people")
       }
     >
       <h2>"Start a deck"</h2>

@@ -1,0 +1,56 @@
+// The People tab, and the screen that an invitation opens.
+import test_tabs { becomes_true, css, open_tab }
+import server/scenarios
+import ../account { join_by_form, joined }
+import ../decks
+import ../main { play }
+import ../team { details, new_team }
+
+test "someone with no account follows a link, joins and takes their part"
+    with scenarios, test_tabs {
+  play(() => {
+    bea = joined("Bea")
+    id = bea.send(Server.decks.start(details("Alder Street", 20, 4), :framer))
+    office = bea.open_tab("/decks/{id}?tab=people")
+    office.click("Invite a homeowner")
+    office.click("Copy link")
+    link = office.value("Link for the homeowner")
+    expect office.copied() == link and link.starts_with("http")
+
+    path: Text = "/join/{link.cut_last('/').1 else ""}"
+    phone = open_tab(path, browser: "phone")
+    join_by_form(phone, "hana")
+    expect phone.is_visible(
+      "Bea has invited you to be this deck's homeowner, who approves the pattern."
+    )
+    phone.click("Join as the homeowner")
+    expect phone.has_text(css("hgroup"), "You're the homeowner")
+    expect becomes_true(5s, () => office.texts(css(".seats strong")) == ["Bea", "hana"])
+
+    phone.click("People")
+    expect phone.is_visible("Nobody yet") and not phone.is_visible("Invite a finisher")
+    expect joined("Sam").open_tab(path).has_text(css("h1"), "That invitation has been used")
+  })
+}
+
+test "the builder removes someone, and another leaves" with scenarios, test_tabs {
+  play(() => {
+    team = new_team()
+    (office, framing, finishing) =
+      (team.open(team.builder), team.open(team.framer), team.open(team.finisher))
+    office.click("People")
+    office.click("Remove Fred")
+    office.click("Remove")
+    expect becomes_true(
+      5s,
+      () => framing.is_visible("That deck has been deleted, or you aren't on it."),
+    )
+
+    finishing.click("People")
+    expect not finishing.is_visible("Remove Hana")
+    finishing.click("Leave")
+    finishing.click("Leave the deck")
+    expect finishing.is_visible("No decks yet")
+    expect becomes_true(5s, () => office.texts(css(".seats strong")) == ["Hana"])
+  })
+}
