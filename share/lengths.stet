@@ -105,3 +105,16 @@ pub Feet is FromText {
 
   fn read(text: Str) -> Feet? { Feet { length: try Size.of(try parse(text, foot)) } }
 }
+
+// A length in a field where a plain number means inches.
+pub data Inches { length: Size }
+
+pub Inches is Shown {
+  fn text(self) -> Text { show_inches(@length) }
+}
+
+pub Inches is FromText {
+  misfit = "must be a length, such as 48 or 4' 6 1/2\""
+
+  fn read(text: Str) -> Inches? { Inches { length: try Size.of(try parse(text, inch)) } }
+}

@@ -49,3 +49,12 @@ h1 { overflow-wrap: anywhere }
 
 .seats { display: grid; grid-template-columns: repeat(auto-fit, minmax(17rem, 1fr)); gap: 1rem; margin: 0; padding: 0; list-style: none }
 .seats .card { align-content: start; margin: 0 }
+
+.draft-bar { --gap: 0.25rem }
+.workbench aside .card { --gap: 0.6rem; gap: var(--gap); margin: 0; padding: 0.9rem }
+.workbench aside form.card > button { justify-self: stretch }
+.chips { display: flex; flex-wrap: wrap; gap: 0.3rem }
+.chips [aria-pressed=true] { background: var(--primary); border-color: var(--primary); color: var(--primary-foreground) }
+.chosen { --gap: 0.4rem; padding: 0.6rem; border-radius: var(--radius); background: var(--muted) }
+.field-and-button { display: grid; grid-template-columns: minmax(0, 1fr) auto; gap: 0.4rem; align-items: end }
+.field-and-button .form-error { grid-column: 1 / -1 }

@@ -1,8 +1,11 @@
 // One deck.
+import router
+import widgets/shortcuts { Command }
 import widgets/tabs
 import ../../src/decks
 import ./layout { Shell }
 import ./people_tab { PeopleTab }
+import ./plan_draft { plan_draft }
 import ./plan_tab { PlanTab }
 import ./status_badge { StatusBadge }
 
@@ -11,33 +14,71 @@ table Tab | label: Str {
   people  | "People"
 }
 
+type Shortcut = undo | redo | save
+
+const commands: List<Command<Shortcut>> = [
+  Command { id: Shortcut.undo, label: "Undo", keys: "mod+z" },
+  Command { id: Shortcut.redo, label: "Redo", keys: "mod+shift+z" },
+  Command { id: Shortcut.save, label: "Save", keys: "mod+s" },
+]
+
 view DeckScreen(id: Text, edit tab: Tab = :plan) at "/decks/{id}" in Shell {
   live deck = await Server.decks.get(id)
-  live details = @deck.details
+  live draft = plan_draft(@deck)
+  var listener = shortcuts.Listener()
 
-  <title>{@details.name}</title>
-  <header>
+  task guard_unsaved_work {
+    run while @draft.has_changes
+
+    await router.ask_before_leaving("Leave without saving your changes?")
+  }
+
+  <div
+    class="stack"
+    on.keydown={
+      if @tab is not :plan { return }
+      shortcut = @listener.press(event, commands) else return
+      match shortcut {
+        :undo => @draft.undo_step()
+        :redo => @draft.redo_step()
+        :save => @draft.save()
+      }
+    }
+  >
+    <title>{@deck.details.name}</title>
+    <Heading deck={@deck} has_changes={@draft.has_changes}/>
+    <tabs.Tabs
+      id="deck"
+      aria-label="This deck"
+      items={Tab.all}
+      selected={@tab}
+      on.select={@tab = value}
+    >
+      view label(item) { {item.label} }
+    </tabs.Tabs>
+    <tabs.Panel id="deck">
+      match @tab {
+        :plan => <PlanTab deck={@deck} draft={@draft}/>
+        :people => <PeopleTab deck={@deck}/>
+      }
+    </tabs.Panel>
+  </div>
+}
+
+view Heading(deck: decks.ShownDeck, has_changes: Bool) {
+  <header class="row deck-heading">
     <hgroup>
-      <h1>{@details.name}</h1>
+      <h1>{deck.details.name}</h1>
       <p>
-        "{@details.width} × {@details.depth} · Revision {@deck.standing.revision} · You're the {@deck.my_part?.name else "builder"}"
+        "{deck.details.width} × {deck.details.depth} · Revision {deck.standing.revision} · You're the {deck.my_part?.name else "builder"}"
       </p>
     </hgroup>
-    <StatusBadge plan={@deck.plan} is_approved={@deck.standing.approved_at is not none}/>
+    <div class="row end">
+      if has_changes {
+        <span class="badge primary">"Unsaved draft"</span>
+      } else {
+        <StatusBadge plan={deck.plan} is_approved={deck.standing.approved_at is not none}/>
+      }
+    </div>
   </header>
-  <tabs.Tabs
-    id="deck"
-    aria-label="This deck"
-    items={Tab.all}
-    selected={@tab}
-    on.select={@tab = value}
-  >
-    view label(item) { {item.label} }
-  </tabs.Tabs>
-  <tabs.Panel id="deck">
-    match @tab {
-      :plan => <PlanTab deck={@deck}/>
-      :people => <PeopleTab deck={@deck}/>
-    }
-  </tabs.Panel>
 }

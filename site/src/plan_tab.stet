@@ -3,11 +3,18 @@ import extra/zoomable { Zoomable }
 import ../../src/decks { ShownDeck }
 import ./approval_card { ApprovalCard }
 import ./checks_panel { ChecksPanel }
+import ./draft_bar { DraftBar, OutdatedAlert }
 import ./drawing { Drawing, Layers }
+import ./framer_tools { FramerTools }
+import ./plan_draft { plan_draft }
 import ./sheet { Sheet }
 
-pub view PlanTab(deck: ShownDeck) {
-  var layers = if deck.my_part is some(:framer) { Layers.joists } else { Layers.both }
+pub view PlanTab(deck: ShownDeck, draft: plan_draft) {
+  live is_framer = deck.allowed.has(:change_joists)
+  live is_finisher = deck.allowed.has(:change_boards)
+  live has_layer = @is_framer or @is_finisher
+  var layers = if deck.allowed.has(:change_joists) { Layers.joists } else { Layers.both }
+  var chosen_joist: Int? = none
 
   <div class="workbench">
     <div class="card stack">
@@ -19,14 +26,22 @@ pub view PlanTab(deck: ShownDeck) {
             </button>
           }
         </div>
+        if @has_layer { <DraftBar draft={draft}/> }
       </div>
+      <OutdatedAlert draft={draft}/>
       <div
         class="sheet"
-        style.max-width="{(Sheet(deck.plan.outline).shape() * 66.0).round_to(1)}vh"
+        style.max-width="{(Sheet(deck.plan.outline).shape() * 64.0).round_to(1)}vh"
       >
-        <Zoomable label="Plan"><Drawing plan={deck.plan} layers={@layers}></Drawing></Zoomable>
+        <Zoomable label="Plan"><Drawing plan={draft.plan} layers={@layers}></Drawing></Zoomable>
       </div>
     </div>
-    <aside class="stack"><ApprovalCard deck={deck}/><ChecksPanel plan={deck.plan}/></aside>
+    <aside class="stack">
+      if not @has_layer or deck.standing.approved_at is not none { <ApprovalCard deck={deck}/> }
+      <ChecksPanel plan={draft.plan}/>
+      if @is_framer {
+        <FramerTools draft={draft} chosen_at={edit @chosen_joist}/>
+      }
+    </aside>
   </div>
 }

@@ -1,0 +1,110 @@
+// The framer's or the finisher's unsaved work. It holds only their own layer, so the other one
+// follows the server while they work.
+import calls
+import extra/undo
+import widgets/dialog
+import widgets/toasts
+import ../../share/flaws
+import ../../share/plan { Boards, Frame, Plan, shortest_piece }
+import ../../src/decks { ShownDeck }
+import ../../src/layers
+import ./approval_card { homeowner_name }
+
+type Layer = joists(Frame) | boards(Boards)
+
+data Unsaved { began_from: Layer, layer: Layer }
+
+fn own_layer(deck: ShownDeck, plan: Plan) -> Layer {
+  if deck.allowed.has(:change_joists) { :joists(plan.frame) } else { :boards(plan.boards) }
+}
+
+// If the deck has shrunk or lost rows since the layer was drawn, what no longer fits is left out.
+fn with_layer(plan: Plan, layer: Layer) -> Plan {
+  var merged = copy plan
+  width = plan.outline.width
+  match layer {
+    :joists(frame) =>
+      merged.frame.joists = frame.joists.filter(it => flaws.is_between_rims(it, width))
+    :boards(boards) => {
+      merged.boards = boards
+      row_count = merged.row_count()
+      merged.boards.joints.retain(it => it.row <= row_count and it.at <= width - shortest_piece)
+    }
+  }
+
+  merged
+}
+
+pub helper plan_draft(deck: ShownDeck) {
+  var unsaved: Unsaved? = none
+  var steps = undo.History<Layer>.new()
+  live saved_layer = own_layer(deck, deck.plan)
+
+  pub live plan = if @unsaved is some(work) { with_layer(deck.plan, work.layer) } else { deck.plan }
+  pub live has_changes = @plan != deck.plan
+  pub live can_undo = @steps.can_undo()
+  pub live can_redo = @steps.can_redo()
+
+  // Whether this layer has been saved from another screen since the draft began.
+  pub live is_outdated = @has_changes and @unsaved?.began_from != @saved_layer and not save.running
+
+  fn show(layer: Layer) {
+    began_from = if @has_changes { @unsaved?.began_from else @saved_layer } else { @saved_layer }
+    @unsaved = if layer == @saved_layer { none } else { Unsaved { began_from, layer } }
+  }
+
+  // Fails, with a message for the person, if the plan is impossible.
+  pub fn change(changed: Plan) {
+    if changed == @plan { return }
+    if flaws.first_flaw(changed) is some(flaw) { fail calls.invalid(flaw.explanation()) }
+    @steps.record(own_layer(deck, @plan))
+    show(own_layer(deck, changed))
+  }
+
+  pub fn undo_step() {
+    var layer = own_layer(deck, @plan)
+    if @steps.undo(edit layer) { show(layer) }
+  }
+
+  pub fn redo_step() {
+    var layer = own_layer(deck, @plan)
+    if @steps.redo(edit layer) { show(layer) }
+  }
+
+  pub fn discard() { change(deck.plan) }
+
+  // Lets the draft replace what was saved from another screen.
+  pub fn keep_mine() {
+    if edit @unsaved is some(work) { work.began_from = @saved_layer }
+  }
+
+  pub action save() {
+    skip if running
+
+    if not @has_changes or not await may_cancel_approval(deck) { return }
+    work = copy (@unsaved else return)
+    sent = own_layer(deck, @plan)
+    match (work.began_from, sent) {
+      (:joists(began_from), :joists(frame)) =>
+        await Server.layers.save_frame(deck.id, began_from, frame)
+      (:boards(began_from), :boards(boards)) =>
+        await Server.layers.save_boards(deck.id, began_from, boards)
+      else => panic("a person has only one layer")
+    }
+
+    // They may have gone on working while it was being sent.
+    if @unsaved?.layer == work.layer { @unsaved = none }
+    if edit @unsaved is some(later) { later.began_from = sent }
+    toasts.show("Saved.", kind: :success)
+  }
+}
+
+fn may_cancel_approval(deck: ShownDeck) -> Bool {
+  if deck.standing.approved_at is none { return true }
+  await dialog.confirm(
+    "Cancel the approval?",
+    detail: "{homeowner_name(deck) else "The homeowner"} has approved this plan, and will have to approve it again.",
+    accept: "Save anyway",
+    decline: "Don't save",
+  )
+}
