@@ -58,3 +58,6 @@ h1 { overflow-wrap: anywhere }
 .chosen { --gap: 0.4rem; padding: 0.6rem; border-radius: var(--radius); background: var(--muted) }
 .field-and-button { display: grid; grid-template-columns: minmax(0, 1fr) auto; gap: 0.4rem; align-items: end }
 .field-and-button .form-error { grid-column: 1 / -1 }
+.row-picker { --gap: 0.1rem }
+.board-choices { display: grid; grid-template-columns: 1fr 1fr; gap: 0.5rem }
+.board-choices > :first-child { grid-column: 1 / -1 }

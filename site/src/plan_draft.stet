@@ -5,10 +5,11 @@ import extra/undo
 import widgets/dialog
 import widgets/toasts
 import ../../share/flaws
-import ../../share/plan { Boards, Frame, Plan, shortest_piece }
+import ../../share/plan { Boards, Frame, Plan }
 import ../../src/decks { ShownDeck }
 import ../../src/layers
 import ./approval_card { homeowner_name }
+import ./finishing
 
 type Layer = joists(Frame) | boards(Boards)
 
@@ -18,21 +19,15 @@ fn own_layer(deck: ShownDeck, plan: Plan) -> Layer {
   if deck.allowed.has(:change_joists) { :joists(plan.frame) } else { :boards(plan.boards) }
 }
 
-// If the deck has shrunk or lost rows since the layer was drawn, what no longer fits is left out.
+// If the deck has shrunk since the layer was drawn, what no longer fits is left out.
 fn with_layer(plan: Plan, layer: Layer) -> Plan {
-  var merged = copy plan
-  width = plan.outline.width
   match layer {
-    :joists(frame) =>
-      merged.frame.joists = frame.joists.filter(it => flaws.is_between_rims(it, width))
-    :boards(boards) => {
-      merged.boards = boards
-      row_count = merged.row_count()
-      merged.boards.joints.retain(it => it.row <= row_count and it.at <= width - shortest_piece)
+    :joists(frame) => {
+      joists = frame.joists.filter(joist => flaws.is_between_rims(joist, plan.outline.width))
+      Plan { ..plan, frame: Frame { joists } }
     }
+    :boards(boards) => finishing.with_boards(plan, boards)
   }
-
-  merged
 }
 
 pub helper plan_draft(deck: ShownDeck) {

@@ -5,6 +5,7 @@ import ./approval_card { ApprovalCard }
 import ./checks_panel { ChecksPanel }
 import ./draft_bar { DraftBar, OutdatedAlert }
 import ./drawing { Drawing, Layers }
+import ./finisher_tools { FinisherTools }
 import ./framer_tools { FramerTools }
 import ./plan_draft { plan_draft }
 import ./sheet { Sheet }
@@ -15,6 +16,7 @@ pub view PlanTab(deck: ShownDeck, draft: plan_draft) {
   live has_layer = @is_framer or @is_finisher
   var layers = if deck.allowed.has(:change_joists) { Layers.joists } else { Layers.both }
   var chosen_joist: Int? = none
+  var chosen_row = 1
 
   <div class="workbench">
     <div class="card stack">
@@ -42,6 +44,7 @@ pub view PlanTab(deck: ShownDeck, draft: plan_draft) {
       if @is_framer {
         <FramerTools draft={draft} chosen_at={edit @chosen_joist}/>
       }
+      if @is_finisher { <FinisherTools draft={draft} row={edit @chosen_row}/> }
     </aside>
   </div>
 }
