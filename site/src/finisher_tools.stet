@@ -8,6 +8,8 @@ import ../../share/plan { BoardWidth, Boards, Gap, Joint, StockLength, Wood }
 import ./finishing
 import ./framer_tools { position_of }
 import ./layout { Field }
+import ./patterns
+import ./patterns { Pattern }
 import ./plan_draft { plan_draft }
 
 const usual_lengths: List<StockLength> = [6, 8, 10, 12, 14, 16, 18, 20, 24].map(feet => feet * foot)
@@ -23,8 +25,30 @@ pub view FinisherTools(draft: plan_draft, edit row: Int) {
   if not checks.hanging_joints(draft.plan).is_empty() {
     <button on.click={land_hanging_joints()}>"Move hanging joints onto joists"</button>
   }
+  <PatternCard draft={draft}/>
   <RowCard draft={draft} row={min(@row, draft.plan.row_count())} on.choose={@row = value}/>
   <BoardsCard draft={draft}/>
+}
+
+view PatternCard(draft: plan_draft) {
+  fn lay(pattern: Pattern) {
+    laid = patterns.lay(draft.plan, pattern, u64(Random.below(1 << 32))) else fail calls.invalid(
+      "These boards can't cross the deck from joist to joist. It needs more joists, or longer boards."
+    )
+    draft.change(laid)
+    if laid.boards.joints.is_empty() {
+      toasts.show("One board crosses the deck, so no row needs a joint.")
+    }
+  }
+
+  <section class="card stack">
+    <h2>"Lay every row in a pattern"</h2>
+    <div class="chips">
+      for pattern in Pattern.all {
+        <button class="small" on.click={lay(pattern)}>{pattern.label}</button>
+      }
+    </div>
+  </section>
 }
 
 view RowCard(draft: plan_draft, row: Int, on.choose: Int) {

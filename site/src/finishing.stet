@@ -11,7 +11,9 @@ pub fn with_boards(plan: Plan, boards: Boards) -> Plan {
 }
 
 pub fn with_joints(plan: Plan, joints: [Joint]) -> Plan {
-  Plan { ..plan, boards: Boards { ..plan.boards, joints: joints.sorted_by(it => (it.row, it.at)) } }
+  var changed = copy plan
+  changed.boards.joints = joints.sorted_by(joint => (joint.row, joint.at))
+  changed
 }
 
 pub fn add(plan: Plan, joint: Joint) -> Plan { with_joints(plan, plan.boards.joints + [joint]) }

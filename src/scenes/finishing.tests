@@ -96,3 +96,18 @@ test "each person is offered only their own tools" with scenarios, test_tabs {
       == [(true, false, true), (false, true, true), (false, false, false), (false, false, false)]
   })
 }
+
+test "a pattern needs joists, and then makes the plan ready" with scenarios, test_tabs {
+  play(() => {
+    team = new_team()
+    tab = team.open(team.finisher)
+    tab.click("Stepped")
+    expect tab.has_text(css("body"), "It needs more joists, or longer boards.")
+    team.save_joists([48, 96, 144, 192])
+    expect becomes_true(5s, () => tab.count(css(".joist")) == 4)
+    tab.click("Stepped")
+    expect tab.texts(css(".row-sum")) == ["4' + 16' = 20'"]
+    tab.click("Save")
+    expect tab.is_visible("Awaiting approval") and team.deck().plan.boards.joints.size == 9
+  })
+}
