@@ -37,7 +37,7 @@ h1 { overflow-wrap: anywhere }
 .workbench { display: grid; grid-template-columns: minmax(0, 1fr) 20rem; gap: 1rem; align-items: start }
 .workbench h2 { font-size: 1rem }
 .workbench aside { --gap: 0.75rem }
-.sheet { width: 100%; min-width: min(100%, 12rem); margin-inline: auto }
+.hint { font-size: 0.9em; text-align: center }
 
 @media (max-width: 60rem), print {
   .workbench { grid-template-columns: minmax(0, 1fr) }

@@ -1,20 +1,28 @@
 // The drawing, with each person's tools beside it.
-import extra/zoomable { Zoomable }
 import ../../src/decks { ShownDeck }
 import ./approval_card { ApprovalCard }
+import ./canvas { Canvas }
 import ./checks_panel { ChecksPanel }
 import ./draft_bar { DraftBar, OutdatedAlert }
-import ./drawing { Drawing, Layers }
+import ./drawing { Layers }
 import ./finisher_tools { FinisherTools }
 import ./framer_tools { FramerTools }
 import ./plan_draft { plan_draft }
-import ./sheet { Sheet }
+import ./pointing { Tool }
+
+fn tool_for(deck: ShownDeck) -> Tool? {
+  if deck.allowed.has(:change_joists) { return :joists }
+  if deck.allowed.has(:change_boards) { :joints } else { none }
+}
+
+table hint_for(tool: Tool) -> Str {
+  :joists => "Click the deck to add a joist. Drag one to move it, or click it for more."
+  :joints => "Click a row to add a joint on the nearest joist. Drag one to move it, or click it to take it out."
+}
 
 pub view PlanTab(deck: ShownDeck, draft: plan_draft) {
-  live is_framer = deck.allowed.has(:change_joists)
-  live is_finisher = deck.allowed.has(:change_boards)
-  live has_layer = @is_framer or @is_finisher
-  var layers = if deck.allowed.has(:change_joists) { Layers.joists } else { Layers.both }
+  live tool = tool_for(deck)
+  var layers = if tool_for(deck) is some(:joists) { Layers.joists } else { Layers.both }
   var chosen_joist: Int? = none
   var chosen_row = 1
 
@@ -28,23 +36,25 @@ pub view PlanTab(deck: ShownDeck, draft: plan_draft) {
             </button>
           }
         </div>
-        if @has_layer { <DraftBar draft={draft}/> }
+        if @tool is not none { <DraftBar draft={draft}/> }
       </div>
       <OutdatedAlert draft={draft}/>
-      <div
-        class="sheet"
-        style.max-width="{(Sheet(deck.plan.outline).shape() * 64.0).round_to(1)}vh"
-      >
-        <Zoomable label="Plan"><Drawing plan={draft.plan} layers={@layers}></Drawing></Zoomable>
-      </div>
+      <Canvas
+        draft={draft}
+        layers={@layers}
+        tool={@tool}
+        chosen_joist={edit @chosen_joist}
+        chosen_row={edit @chosen_row}
+      />
+      if @tool is some(tool) { <p class="muted hint">{hint_for(tool)}</p> }
     </div>
     <aside class="stack">
-      if not @has_layer or deck.standing.approved_at is not none { <ApprovalCard deck={deck}/> }
+      if @tool is none or deck.standing.approved_at is not none { <ApprovalCard deck={deck}/> }
       <ChecksPanel plan={draft.plan}/>
-      if @is_framer {
+      if @tool is some(:joists) {
         <FramerTools draft={draft} chosen_at={edit @chosen_joist}/>
       }
-      if @is_finisher { <FinisherTools draft={draft} row={edit @chosen_row}/> }
+      if @tool is some(:joints) { <FinisherTools draft={draft} row={edit @chosen_row}/> }
     </aside>
   </div>
 }
