@@ -1,0 +1,41 @@
+import ../../share/lengths { foot }
+
+fn cuts_of(inches: [Int]) -> List<Cut> {
+  List.filled_by(inches.size, i => Cut { row: i + 1, index: 0, length: inches[i] * inch })
+}
+
+fn feet_bought(inches: [Int], stock: Stock = [8 * foot, 12 * foot, 16 * foot]) -> List<Int> {
+  order_for(cuts_of(inches), stock).boards.map(board => board.length / foot)
+}
+
+test "a piece that's a whole board needs no saw cut, but two halves do" {
+  expect feet_bought([96], [8 * foot]) == [8]
+  expect feet_bought([48, 48], [8 * foot]) == [8, 8]
+  expect feet_bought([48, 47], [8 * foot]) == [8]
+}
+
+test "short pieces come out of what the long ones leave" {
+  expect feet_bought([60, 130, 96, 60, 130]) == [16, 16, 8]
+}
+
+test "a piece that no board can make is reported, and not counted as waste" {
+  order = order_for(cuts_of([200, 72]), [8 * foot])
+  expect order.left_out.map(cut => cut.label()) == ["1A"] and order.waste_percent() == 25
+  expect order_for(cuts_of([200]), [8 * foot]).waste_percent() == 0
+}
+
+test "a row can have more pieces than there are letters" {
+  expect Cut { row: 3, index: 1, length: 1 }.label() == "3B"
+  expect Cut { row: 3, index: 27, length: 1 }.label() == "3BB"
+}
+
+test "every piece is in one batch, on a board that it fits" (inches: List<u8>, stock: Stock) {
+  cuts = cuts_of(inches.map(it => Int(it) + 6))
+  order = order_for(cuts, stock)
+  boards = order.batches().flat_map(batch => copy batch.boards)
+  listed = boards.flat_map(board => copy board.cuts) + order.left_out
+  expect listed.sorted_by(cut => cut.row) == cuts
+  expect boards.all(
+    board => board.cuts.sum(cut => cut.length) + 2 * (board.cuts.size - 1) <= board.length
+  )
+}
