@@ -61,3 +61,7 @@ h1 { overflow-wrap: anywhere }
 .row-picker { --gap: 0.1rem }
 .board-choices { display: grid; grid-template-columns: 1fr 1fr; gap: 0.5rem }
 .board-choices > :first-child { grid-column: 1 / -1 }
+
+@media print {
+  .screen-only, .toolbar, .hint, [role=tablist] { display: none }
+}

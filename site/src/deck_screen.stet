@@ -3,6 +3,7 @@ import router
 import widgets/shortcuts { Command }
 import widgets/tabs
 import ../../src/decks
+import ./cuts_tab { CutsTab }
 import ./layout { Shell }
 import ./people_tab { PeopleTab }
 import ./plan_draft { plan_draft }
@@ -11,6 +12,7 @@ import ./status_badge { StatusBadge }
 
 table Tab | label: Str {
   plan    | "Plan"
+  cuts    | "Cut list"
   people  | "People"
 }
 
@@ -59,6 +61,7 @@ view DeckScreen(id: Text, edit tab: Tab = :plan) at "/decks/{id}" in Shell {
     <tabs.Panel id="deck">
       match @tab {
         :plan => <PlanTab deck={@deck} draft={@draft}/>
+        :cuts => <CutsTab plan={@draft.plan}/>
         :people => <PeopleTab deck={@deck}/>
       }
     </tabs.Panel>

@@ -1,0 +1,12 @@
+h2 { font-size: 1.1rem }
+section { align-content: start }
+.columns { --column-width: 22rem; --gap: 2rem; align-items: start }
+.row-pieces { display: flex; flex-wrap: wrap; gap: 0.1rem 1rem; white-space: nowrap }
+.row-pieces > :not(.badge) { min-width: 4.5rem }
+.row-pieces small { color: var(--muted-foreground) }
+.batches { display: grid; gap: 1rem; margin: 0; padding: 0; list-style: none }
+.batches li { display: grid; gap: 0.2rem; margin: 0; break-inside: avoid }
+
+/* What shows past the pieces is the offcut. */
+.board { display: flex; border-radius: 3px; overflow: hidden; background: repeating-linear-gradient(135deg, var(--border) 0 3px, var(--muted) 3px 7px); print-color-adjust: exact }
+.board span { flex: none; overflow: hidden; white-space: nowrap; text-align: center; line-height: 1.9; font-weight: 600; color: #20150c; background: color-mix(in oklab, var(--wood), white 30%); box-shadow: inset -2px 0 var(--background) }

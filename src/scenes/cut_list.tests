@@ -1,0 +1,46 @@
+// The Cut list tab. Each figure here was worked out by hand.
+import test_tabs { css }
+import server/scenarios
+import ../main { play }
+import ../team { new_team }
+
+test "the cut list has each row's pieces, and the boards to cut them from"
+    with scenarios, test_tabs {
+  play(() => {
+    team = new_team()
+    team.draw()
+    tab = team.open(team.homeowner)
+    tab.click("Cut list")
+
+    // Nine 16' pieces take a board each, and the nine 4' ones come three to a board.
+    expect tab.texts(css(".stats dd")) == ["18", "12", "192", "6%"]
+    expect tab.texts(css(".purchase-table td"))
+      == ["Deck boards", "16'", "12", "Joists, with both rims", "4'", "11"]
+    expect tab.texts(css(".batches strong")) == ["9 × 16'", "3 × 16'"]
+    expect tab.texts(css(".batches .board span")) == ["16'", "4'", "4'", "4'"]
+    expect tab.texts(css(".batches small"))
+      == ["For 1B, 2A, 3B, 4A, 5B, 6A, 7B, 8A, 9B", "For 1A + 2B + 3A, 4B + 5A + 6B, 7A + 8B + 9A"]
+
+    pieces = tab.texts(css(".row-pieces > span"))
+    expect pieces[..4] == ["1A 4'", "1B 16'", "2A 16'", "2B 4'"]
+    expect pieces[16..] == ["9A 4'", "9B 16'", `Rip to 2½"`]
+    expect tab.count(css(".row-table td", text: "20'")) == 9
+  })
+}
+
+test "the cut list follows a draft, and says what it can't cut" with scenarios, test_tabs {
+  play(() => {
+    team = new_team()
+    team.save_joists([48])
+    team.save_joints([(1, 100)])
+    tab = team.open(team.framer)
+    tab.click(css("button", text: `48"`))
+    tab.click("Doubled")
+    tab.click("Cut list")
+    expect tab.is_visible("This list is short by 8 pieces that no board is long enough for.")
+    expect tab.count(css(".row-pieces .danger")) == 8
+    expect tab.texts(css(".purchase-table td"))
+      == ["Deck boards", "12'", "2", "Joists, with both rims", "4'", "4"]
+    expect tab.texts(css(".stats dd")) == ["10", "2", "24", "17%"]
+  })
+}
