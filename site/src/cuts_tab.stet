@@ -101,11 +101,9 @@ Purchase is fields.Fields
 // The joists include the two rims, and a doubled one counts twice.
 fn purchases(plan: Plan, order: Order) -> List<Purchase> {
   var lines = List<Purchase>()
-  for length in plan.boards.stock {
+  for length in Set.of(order.boards.map(board => board.length).sorted()) {
     count = order.boards.count(board => board.length == length)
-    if count > 0 {
-      lines.push(Purchase { item: "Deck boards", length: show(length), count })
-    }
+    lines.push(Purchase { item: "Deck boards", length: show(length), count })
   }
 
   joists = plan.frame.joists + plan.outline.rim_joists()

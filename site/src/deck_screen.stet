@@ -4,6 +4,7 @@ import widgets/shortcuts { Command }
 import widgets/tabs
 import ../../src/decks
 import ./cuts_tab { CutsTab }
+import ./history_tab { HistoryTab }
 import ./layout { Shell }
 import ./people_tab { PeopleTab }
 import ./plan_draft { plan_draft }
@@ -13,6 +14,7 @@ import ./status_badge { StatusBadge }
 table Tab | label: Str {
   plan    | "Plan"
   cuts    | "Cut list"
+  history | "Notes and history"
   people  | "People"
 }
 
@@ -62,6 +64,7 @@ view DeckScreen(id: Text, edit tab: Tab = :plan) at "/decks/{id}" in Shell {
       match @tab {
         :plan => <PlanTab deck={@deck} draft={@draft}/>
         :cuts => <CutsTab plan={@draft.plan}/>
+        :history => <HistoryTab id={id}/>
         :people => <PeopleTab deck={@deck}/>
       }
     </tabs.Panel>

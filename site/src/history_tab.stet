@@ -1,0 +1,75 @@
+// Notes between a deck's people, among the record of who changed what.
+import avatar { Avatar }
+import widgets/relative_time { RelativeTime }
+import ../../share/lengths { show }
+import ../../src/events { Happening }
+import ../../src/history { Entry }
+
+pub view HistoryTab(id: Text) {
+  var before: Text? = none
+  live page = Server.history.list(id, @before)
+
+  <div class="stack history">
+    <form
+      key={id}
+      on.submit={
+        await Server.history.add_note(id, form)
+        form.reset()
+        @before = none
+      }
+    >
+      <label>
+        "A note for everyone on this deck"
+        <textarea
+          name="text"
+          rows="2"
+          placeholder="Could we keep joints away from the back door?"
+          required
+        ></textarea>
+      </label>
+      <button class="primary">"Post note"</button>
+    </form>
+    if @page is some(page) {
+      <ul class="list">
+        for entry in page.entries { <EntryRow entry={entry}/> }
+      </ul>
+      <div class="row">
+        if @before is not none { <button on.click={@before = none}>"Newest"</button> }
+        if page.next is some(next) {
+          <button class="end" on.click={@before = next}>"Older"</button>
+        }
+      </div>
+    }
+  </div>
+}
+
+view EntryRow(entry: Entry) {
+  <li>
+    <Avatar name={entry.name}/>
+    <div>
+      <p class="summary"><strong>{entry.name}</strong>" {describe(entry.what)}"</p>
+      if entry.what is :note(text) { <p class="note">{text}</p> }
+      <small>"Revision {entry.revision} · "<RelativeTime at={entry.at} is_past={true}/></small>
+    </div>
+    if entry.ended_approval and entry.what is not :withdrew {
+      <span class="badge warning">"Approval canceled"</span>
+    } else if entry.what is :approved {
+      <span class="badge success">"Approved"</span>
+    }
+  </li>
+}
+
+fn describe(what: Happening) -> Text {
+  match what {
+    :started => "started the deck"
+    :resized(outline) => "resized the deck to {show(outline.width)} × {show(outline.depth)}"
+    :joined(part) => "joined as the {part.name}"
+    :left(part) => "left, and is no longer the {part.name}"
+    :removed(part) => "removed the {part.name}"
+    :saved_joists(count) => "saved the frame, with {count.with_noun("joist", "joists")}"
+    :saved_boards(count) => "saved the boards, with {count.with_noun("joint", "joints")}"
+    :approved => "approved the plan"
+    :withdrew => "took back the approval"
+    :note(_) => "wrote"
+  }
+}
