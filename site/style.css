@@ -12,6 +12,7 @@
 fieldset[name=code] { display: contents }
 
 .account-link { display: flex; align-items: center; gap: 0.5rem; color: inherit; text-decoration: none }
+.apart { margin-inline-end: auto }
 .field-pair { display: grid; grid-template-columns: 1fr 1fr; gap: 0.75rem }
 .deck-cards { display: grid; grid-template-columns: repeat(auto-fill, minmax(17rem, 1fr)); gap: 1rem; padding: 0; list-style: none }
 .deck-cards .card { position: relative; display: grid; gap: 0.5rem; margin: 0 }

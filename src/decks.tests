@@ -87,3 +87,24 @@ test "only the builder changes or deletes a deck, and its history goes with it" 
     expect stored_rows("events").is_empty()
   })
 }
+
+test "the builder resizes a deck from its screen, and then deletes it" with scenarios, test_tabs {
+  play(() => {
+    team = new_team()
+    team.draw()
+    expect not team.open(team.framer).is_visible("Edit deck")
+    tab = team.open(team.builder)
+    tab.click("Edit deck")
+    tab.type("Width, along the house", "17")
+    tab.click("Save changes")
+    expect tab.is_visible(`The joist at 216" wouldn't be inside the rim joists.`)
+    tab.type("Width, along the house", `19' 6 1/2"`)
+    tab.click("Save changes")
+    expect tab.has_text(css("hgroup"), `19' 6½" × 4' · Revision 4`)
+
+    tab.click("Edit deck")
+    tab.click("Delete deck")
+    tab.click("Delete")
+    expect tab.is_visible("No decks yet")
+  })
+}

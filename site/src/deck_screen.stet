@@ -4,6 +4,7 @@ import widgets/shortcuts { Command }
 import widgets/tabs
 import ../../src/decks
 import ./cuts_tab { CutsTab }
+import ./deck_settings { DeckSettings }
 import ./history_tab { HistoryTab }
 import ./layout { Shell }
 import ./people_tab { PeopleTab }
@@ -72,6 +73,8 @@ view DeckScreen(id: Text, edit tab: Tab = :plan) at "/decks/{id}" in Shell {
 }
 
 view Heading(deck: decks.ShownDeck, has_changes: Bool) {
+  var is_editing = false
+
   <header class="row deck-heading">
     <hgroup>
       <h1>{deck.details.name}</h1>
@@ -85,6 +88,12 @@ view Heading(deck: decks.ShownDeck, has_changes: Bool) {
       } else {
         <StatusBadge plan={deck.plan} is_approved={deck.standing.approved_at is not none}/>
       }
+      if deck.allowed.has(:manage) {
+        <button class="screen-only" on.click={@is_editing = true}>"Edit deck"</button>
+      }
     </div>
   </header>
+  if @is_editing {
+    <DeckSettings deck={deck} on.close={@is_editing = false}/>
+  }
 }
