@@ -37,8 +37,13 @@ fieldset[name=code] { display: contents }
 h1 { overflow-wrap: anywhere }
 .workbench { display: grid; grid-template-columns: minmax(0, 1fr) 20rem; gap: 1rem; align-items: start }
 .workbench h2 { font-size: 1rem }
-.workbench aside { --gap: 0.75rem }
-.hint { font-size: 0.9em; text-align: center }
+.workbench aside, .tools { --gap: 0.75rem }
+.hint { max-width: none; font-size: 0.9em; text-align: center }
+
+/* The drawing stays in view while the tools beside it scroll. */
+@media screen and (min-width: 60.01rem) and (min-height: 50rem) {
+  .workbench > .card { position: sticky; top: 4rem }
+}
 
 @media (max-width: 60rem), print {
   .workbench { grid-template-columns: minmax(0, 1fr) }
@@ -53,16 +58,19 @@ h1 { overflow-wrap: anywhere }
 
 .draft-bar { --gap: 0.25rem }
 .workbench aside .card { --gap: 0.6rem; gap: var(--gap); margin: 0; padding: 0.9rem }
-.workbench aside form.card > button { justify-self: stretch }
+.workbench aside button { justify-self: stretch }
+.tools > button, .approval > button { width: 100% }
+.chips:empty { display: none }
 .chips { display: flex; flex-wrap: wrap; gap: 0.3rem }
 .chips [aria-pressed=true] { background: var(--primary); border-color: var(--primary); color: var(--primary-foreground) }
 .chosen { --gap: 0.4rem; padding: 0.6rem; border-radius: var(--radius); background: var(--muted) }
-.field-and-button { display: grid; grid-template-columns: minmax(0, 1fr) auto; gap: 0.4rem; align-items: end }
+.field-and-button { display: grid; grid-template-columns: minmax(0, 1fr) auto; gap: 0.4rem; align-items: start }
+.field-and-button > button { margin-top: calc(1lh + 0.3rem) }
 .field-and-button .form-error { grid-column: 1 / -1 }
 .row-picker { --gap: 0.1rem }
 .board-choices { display: grid; grid-template-columns: 1fr 1fr; gap: 0.5rem }
 .board-choices > :first-child { grid-column: 1 / -1 }
 
 @media print {
-  .screen-only, .toolbar, .hint, [role=tablist] { display: none }
+  .screen-only, .toolbar, .tools, .hint, [role=tablist] { display: none }
 }

@@ -59,6 +59,9 @@ pub view Canvas(
   fn begin(event: PointerEvent) {
     own = tool else return
     if event.button != 0 { return }
+
+    // A second finger makes it a pinch, so neither one is a click.
+    if @press.take() is not none { return }
     spot = pointing.spot_of(event, @sheet)
     held = pointing.thing_at(draft.plan, own, spot)
     @press = Press { spot, client_x: event.client_x, client_y: event.client_y, held }
@@ -74,7 +77,7 @@ pub view Canvas(
     held = down.held else return
     if down.moved is none and not down.has_strayed(event) { return }
     moved = pointing.dragged(draft.plan, held, spot)
-    if is_possible(pointing.add(pointing.remove(draft.plan, held), moved)) {
+    if moved != down.moved and is_possible(pointing.add(pointing.remove(draft.plan, held), moved)) {
       @press = Press { ..down, moved }
     }
   }
@@ -92,6 +95,7 @@ pub view Canvas(
 
   fn click(spot: Spot, held: Thing?) {
     own = tool else return
+    if pointing.row_at(draft.plan, spot) is some(row) { @chosen_row = row }
     thing = (held else pointing.new_thing(draft.plan, own, spot)) else return
     choose(thing)
     if held is none {
@@ -118,28 +122,30 @@ pub view Canvas(
     on.pointercancel={@press = none}
   >
     <Zoomable label="Plan" zoom={edit @zoom}>
-      <Drawing
-        plan={@shown}
-        layers={layers}
-        on.pointerdown={begin(event)}
-        on.pointermove={follow(event)}
-        on.pointerleave={@hover = none}
-      >
-        if tool is some(:joints) {
-          <ChosenRow plan={@shown} row={min(@chosen_row, @shown.row_count())} unit={@sheet.unit}/>
-        }
-        for joist in @shown.frame.joists if @chosen_joist == Int(joist.at) key joist.at {
-          <rect
-            class="chosen-outline"
-            x={joist.left()}
-            width={joist.thickness()}
-            height={@shown.outline.depth + @sheet.unit}
-          />
-        }
-        if @pointed_at is some(thing) {
-          <Pointer plan={@shown} thing={thing} unit={@sheet.unit}/>
-        }
-      </Drawing>
+      <div class="above-buttons">
+        <Drawing
+          plan={@shown}
+          layers={layers}
+          on.pointerdown={begin(event)}
+          on.pointermove={follow(event)}
+          on.pointerleave={@hover = none}
+        >
+          if tool is some(:joints) {
+            <ChosenRow plan={@shown} row={min(@chosen_row, @shown.row_count())} unit={@sheet.unit}/>
+          }
+          for joist in @shown.frame.joists if @chosen_joist == Int(joist.at) key joist.at {
+            <rect
+              class="chosen-outline"
+              x={joist.left()}
+              width={joist.thickness()}
+              height={@shown.outline.depth + @sheet.unit}
+            />
+          }
+          if @pointed_at is some(thing) {
+            <Pointer plan={@shown} thing={thing} unit={@sheet.unit}/>
+          }
+        </Drawing>
+      </div>
     </Zoomable>
   </div>
 }

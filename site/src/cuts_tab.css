@@ -3,7 +3,7 @@ section { align-content: start }
 .columns { --column-width: 22rem; --gap: 2rem; align-items: start }
 .row-pieces { display: flex; flex-wrap: wrap; gap: 0.1rem 1rem; white-space: nowrap }
 .row-pieces > :not(.badge) { min-width: 4.5rem }
-.row-pieces small { color: var(--muted-foreground) }
+.row-pieces small { display: inline; color: var(--muted-foreground) }
 .batches { display: grid; gap: 1rem; margin: 0; padding: 0; list-style: none }
 .batches li { display: grid; gap: 0.2rem; margin: 0; break-inside: avoid }
 

@@ -63,9 +63,9 @@ fn row_line(plan: Plan, row: Int) -> RowLine {
 view RowTable(plan: Plan) {
   live lines = plan.rows().map(row => row_line(plan, row))
   live columns = [
-    data_table.column("row", "Row", sortable: false),
+    data_table.column("row", "Row", sortable: false, width: 56),
     data_table.column("pieces", "Pieces, from the left", sortable: false),
-    data_table.column("total", "Total", sortable: false, numeric: true),
+    data_table.column("total", "Total", sortable: false, width: 88, numeric: true),
   ]
 
   live table = data_table.table(@lines, line => "{line.row}", @columns, is_paged: false)

@@ -1,4 +1,5 @@
 // One deck.
+import icons { Icon }
 import router
 import widgets/shortcuts { Command }
 import widgets/tabs
@@ -75,7 +76,15 @@ view DeckScreen(id: Text, edit tab: Tab = :plan) at "/decks/{id}" in Shell {
 view Heading(deck: decks.ShownDeck, has_changes: Bool) {
   var is_editing = false
 
-  <header class="row deck-heading">
+  <header class="row">
+    <a
+      class="button ghost icon screen-only wide-only"
+      href="/"
+      aria-label="Your decks"
+      data-tip="Your decks"
+    >
+      <Icon name={icons.arrow_left}/>
+    </a>
     <hgroup>
       <h1>{deck.details.name}</h1>
       <p>

@@ -22,8 +22,8 @@ path, line, rect, circle { vector-effect: non-scaling-stroke }
 .show-boards :is(.joists, .joist-labels, .wide-span) { display: none }
 .show-joists .boards { opacity: 0.22 }
 .show-joists .ground { fill: none }
-.show-joists .seams line { stroke: var(--foreground) }
-.show-joists .too-long { opacity: 0.35 }
+.show-joists .seams line { stroke: var(--foreground); stroke-width: 6 }
+.show-joists .too-long { display: none }
 
 .wide-span { fill: var(--caution) }
 .too-long { stroke: var(--problem); stroke-width: 2; stroke-dasharray: 7 6 }

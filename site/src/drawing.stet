@@ -139,7 +139,7 @@ view Margins(plan: Plan, unit: Int) {
 
 // Each kind of mark has its own shape, so that it doesn't rest on color alone.
 view Marks(plan: Plan, unit: Int) {
-  live size = max(unit * 3 / 4, min(2 * inch, 3 * unit / 2))
+  live size = max(unit, min(2 * inch, 3 * unit / 2))
 
   for i, span in checks.wide_spans(plan) key i {
     <rect

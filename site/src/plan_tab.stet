@@ -1,4 +1,5 @@
 // The drawing, with each person's tools beside it.
+import icons { Icon }
 import ../../src/decks { ShownDeck }
 import ./approval_card { ApprovalCard }
 import ./canvas { Canvas }
@@ -17,7 +18,7 @@ fn tool_for(deck: ShownDeck) -> Tool? {
 
 table hint_for(tool: Tool) -> Str {
   :joists => "Click the deck to add a joist. Drag one to move it, or click it for more."
-  :joints => "Click a row to add a joint on the nearest joist. Drag one to move it, or click it to take it out."
+  :joints => "Click a row to add a joint on the nearest joist. Drag one to move it, or click it to take it out. Click a row's number to see its pieces."
 }
 
 pub view PlanTab(deck: ShownDeck, draft: plan_draft) {
@@ -36,7 +37,13 @@ pub view PlanTab(deck: ShownDeck, draft: plan_draft) {
             </button>
           }
         </div>
-        if @tool is not none { <DraftBar draft={draft}/> }
+        if @tool is none {
+          <button class="ghost end" on.click={Window.print()}>
+            <Icon name={icons.printer}/>"Print"
+          </button>
+        } else {
+          <DraftBar draft={draft}/>
+        }
       </div>
       <OutdatedAlert draft={draft}/>
       <Canvas
@@ -51,10 +58,12 @@ pub view PlanTab(deck: ShownDeck, draft: plan_draft) {
     <aside class="stack">
       if @tool is none or deck.standing.approved_at is not none { <ApprovalCard deck={deck}/> }
       <ChecksPanel plan={draft.plan}/>
-      if @tool is some(:joists) {
-        <FramerTools draft={draft} chosen_at={edit @chosen_joist}/>
-      }
-      if @tool is some(:joints) { <FinisherTools draft={draft} row={edit @chosen_row}/> }
+      <div class="stack tools">
+        if @tool is some(:joists) {
+          <FramerTools draft={draft} chosen_at={edit @chosen_joist}/>
+        }
+        if @tool is some(:joints) { <FinisherTools draft={draft} row={edit @chosen_row}/> }
+      </div>
     </aside>
   </div>
 }

@@ -43,9 +43,9 @@ test "each problem is marked and listed, until someone mends it" with scenarios,
     for summary in tab.texts(css(".checks summary")) { tab.click(css("summary", text: summary)) }
     expect tab.texts(css(".checks li"))
       == [`Row 3 at 100"`, "Row 5: 18'", `Row 1 at 48"`, `Row 2 at 48"`, `144" to 192"`]
-    expect drawn(tab, ".hanging", ["transform"]) == ["translate(1600 226) scale(32)"]
+    expect drawn(tab, ".hanging", ["transform"]) == ["translate(1600 226) scale(38)"]
     expect drawn(tab, ".lined-up", ["transform"])
-      == ["translate(768 44) scale(32)", "translate(768 135) scale(32)"]
+      == ["translate(768 44) scale(38)", "translate(768 135) scale(38)"]
     expect drawn(tab, ".too-long", ["y1"]) == ["408"]
     expect drawn(tab, ".wide-span", ["x", "width"]) == ["2304 768"]
     expect tab.is_visible("Joints hanging")

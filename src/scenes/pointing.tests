@@ -35,8 +35,27 @@ test "the finisher's joints land on the nearest joist, and stay in their rows"
     expect tab.is_visible("Row 4") and tab.is_visible("1 joint hangs in the air")
     click_at(tab, 4, 120.0)
     drag(tab, 3, 64.0, 185.0)
+    click_at(tab, 7, -4.0)
+    expect tab.is_visible("Row 7")
     tab.click("Save")
     expect team.deck().plan.boards.joints == [joint_at(1, 48), joint_at(3, 192)]
+  })
+}
+
+test "a tap adds a joint, and a pinch doesn't" with scenarios, test_tabs {
+  play(() => {
+    team = new_team(depth_feet: 12)
+    team.save_joists([48, 120])
+    (tab, drawing) = (team.open(team.finisher), css("svg.drawing"))
+    tab.finger_down(drawing, 800.0, 44.0)
+    tab.finger_up()
+    wait(1s)
+    tab.finger_down(drawing, 1500.0, 1000.0, finger: 1)
+    tab.finger_down(drawing, 1900.0, 1200.0, finger: 2)
+    tab.finger_up(finger: 2)
+    tab.finger_up(finger: 1)
+    tab.click("Save")
+    expect team.deck().plan.boards.joints == [joint_at(1, 48)]
   })
 }
 
