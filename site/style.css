@@ -74,3 +74,6 @@ h1 { overflow-wrap: anywhere }
 @media print {
   .screen-only, .toolbar, .tools, .hint, [role=tablist] { display: none }
 }
+
+.welcome { display: grid; gap: 0.75rem; text-align: center }
+.welcome svg { height: auto; border-radius: var(--radius) }

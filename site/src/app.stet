@@ -10,6 +10,7 @@ import ./join_screen
 import ./people_screen
 import ./reset_screens
 import ./sign_in { SignInForm }
+import ./welcome { Welcome }
 
 // The page's settings, which an ordinary app leaves as they are.
 const config = site.Config {}
@@ -19,6 +20,7 @@ const config = site.Config {}
 view ErrorPage(error: CallError) at else in Layout {
   // If a session has just ended, the layout is already offering a sign-in.
   if error.kind is :signed_out and not Server.session_ended {
+    <Welcome/>
     <SignInForm/>
   } else {
     <h1>{error.message}</h1>

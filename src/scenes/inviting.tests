@@ -19,6 +19,7 @@ test "someone with no account follows a link, joins and takes their part"
 
     path: Text = "/join/{link.cut_last('/').1 else ""}"
     phone = open_tab(path, browser: "phone")
+    expect phone.has_text(css(".welcome"), "You've been invited to a deck.")
     join_by_form(phone, "hana")
     expect phone.is_visible(
       "Bea has invited you to be this deck's homeowner, who approves the pattern."
