@@ -1,0 +1,29 @@
+import test_tabs { css }
+import server/scenarios
+import ../main { play }
+import ../team { new_team }
+
+test "the largest deck, in the smallest boards, can be laid, saved, cut and approved"
+    with scenarios, test_tabs {
+  set_time_limit(3m)
+  play(() => {
+    team = new_team(width_feet: 60, depth_feet: 60)
+    team.save_joists(List.filled_by(59, i => 12 * (i + 1)))
+    tab = team.open(team.finisher)
+    tab.type("Width", "narrow")
+    tab.type("Gap", "tight")
+    for length in ["6'", "8'", "12'", "16'"] { tab.click(css(".chips button", text: length)) }
+    for pattern in ["Scattered", "Stepped"] {
+      tab.click(pattern)
+      tab.click("Save")
+    }
+
+    plan = team.deck().plan
+    expect plan.row_count() == 199 and plan.boards.joints.size >= 199 * 9
+    expect team.deck().standing.revision == 4
+    tab.click("Cut list")
+    expect tab.texts(css(".stats dd"))[0] == "{plan.boards.joints.size + 199}"
+    team.approve()
+    expect team.is_approved()
+  })
+}
