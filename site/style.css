@@ -72,8 +72,10 @@ h1 { overflow-wrap: anywhere }
 .board-choices > :first-child { grid-column: 1 / -1 }
 
 @media print {
-  .screen-only, .toolbar, .tools, .hint, [role=tablist] { display: none }
+  .screen-only, .shell > header, .approval button, .toolbar, .tools, .hint, [role=tablist] { display: none }
 }
 
+.lone-column { max-width: 26rem; margin-inline: auto; padding: 3rem 1rem }
 .welcome { display: grid; gap: 0.75rem; text-align: center }
+.welcome > * { margin: 0 }
 .welcome svg { height: auto; border-radius: var(--radius) }

@@ -1,7 +1,7 @@
 .sheet { width: 100%; min-width: min(100%, 12rem); margin-inline: auto }
 .can-add :global(.drawing) { cursor: crosshair }
 .can-drag :global(.drawing) { cursor: ew-resize }
-.above-buttons { padding-bottom: 2.25rem }
+.sheet :global(.drawing) { margin-bottom: 2.25rem } /* Room for the zoom buttons. */
 rect, line, text { pointer-events: none }
 rect, line { vector-effect: non-scaling-stroke }
 .chosen-outline { fill: rgb(255 255 255 / 0.2); stroke: var(--foreground); stroke-width: 1.5 }

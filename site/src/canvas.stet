@@ -122,30 +122,28 @@ pub view Canvas(
     on.pointercancel={@press = none}
   >
     <Zoomable label="Plan" zoom={edit @zoom}>
-      <div class="above-buttons">
-        <Drawing
-          plan={@shown}
-          layers={layers}
-          on.pointerdown={begin(event)}
-          on.pointermove={follow(event)}
-          on.pointerleave={@hover = none}
-        >
-          if tool is some(:joints) {
-            <ChosenRow plan={@shown} row={min(@chosen_row, @shown.row_count())} unit={@sheet.unit}/>
-          }
-          for joist in @shown.frame.joists if @chosen_joist == Int(joist.at) key joist.at {
-            <rect
-              class="chosen-outline"
-              x={joist.left()}
-              width={joist.thickness()}
-              height={@shown.outline.depth + @sheet.unit}
-            />
-          }
-          if @pointed_at is some(thing) {
-            <Pointer plan={@shown} thing={thing} unit={@sheet.unit}/>
-          }
-        </Drawing>
-      </div>
+      <Drawing
+        plan={@shown}
+        layers={layers}
+        on.pointerdown={begin(event)}
+        on.pointermove={follow(event)}
+        on.pointerleave={@hover = none}
+      >
+        if tool is some(:joints) {
+          <ChosenRow plan={@shown} row={min(@chosen_row, @shown.row_count())} unit={@sheet.unit}/>
+        }
+        for joist in @shown.frame.joists if @chosen_joist == Int(joist.at) key joist.at {
+          <rect
+            class="chosen-outline"
+            x={joist.left()}
+            width={joist.thickness()}
+            height={@shown.outline.depth + @sheet.unit}
+          />
+        }
+        if @pointed_at is some(thing) {
+          <Pointer plan={@shown} thing={thing} unit={@sheet.unit}/>
+        }
+      </Drawing>
     </Zoomable>
   </div>
 }

@@ -163,7 +163,7 @@ view Marks(plan: Plan, unit: Int) {
   }
   for i, joint in checks.hanging_joints(plan) key i {
     <g class="hanging" transform={centered_on(plan, joint, @size)}>
-      <circle r="0.9"/>
+      <circle r="1.1"/>
       <path d="M -0.4 -0.4 L 0.4 0.4 M 0.4 -0.4 L -0.4 0.4"/>
     </g>
   }

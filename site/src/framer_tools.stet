@@ -101,6 +101,7 @@ view JoistForm(draft: plan_draft, joist: Joist, on.move: Int) {
   }
 
   <div class="stack chosen">
+    // allow(unchecked-edit): this changes only the draft, whose save is checked.
     <form
       class="field-and-button"
       data-never-store=""

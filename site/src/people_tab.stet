@@ -85,8 +85,10 @@ view RemoveButton(id: Text, holder: Holder) {
 }
 
 view InvitationLink(id: Text, invitation: Invitation) {
-  var origin = window.origin
+  var origin = ""
   live link: Text = "{@origin}/join/{invitation.code}"
+
+  task read_origin { @origin = window.origin }
 
   <input aria-label="Link for the {invitation.part.name}" value={@link} readonly/>
   <small class="muted">

@@ -56,7 +56,9 @@ pub view PlanTab(deck: ShownDeck, draft: plan_draft) {
       if @tool is some(tool) { <p class="muted hint">{hint_for(tool)}</p> }
     </div>
     <aside class="stack">
-      if @tool is none or deck.standing.approved_at is not none { <ApprovalCard deck={deck}/> }
+      if @tool is none or (deck.standing.approved_at is not none and not draft.has_changes) {
+        <ApprovalCard deck={deck}/>
+      }
       <ChecksPanel plan={draft.plan}/>
       <div class="stack tools">
         if @tool is some(:joists) {

@@ -68,3 +68,14 @@ test "the list of decks says how far along each is" with scenarios, test_tabs {
     expect becomes_true(5s, () => tab.is_visible("Approved"))
   })
 }
+
+test "the drawing fills its card, and fits on a phone" with scenarios, test_tabs {
+  play(() => {
+    team = new_team()
+    tab = team.open(team.finisher)
+    expect tab.bounding_box(css("svg.drawing")).width > 700.0
+    tab.resize(390, 800)
+    expect tab.bounding_box(css("svg.drawing")).width > 300.0
+      and not tab.overflows_horizontally(css("body"))
+  })
+}
