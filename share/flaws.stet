@@ -13,6 +13,15 @@ pub type Flaw =
 pub fn first_flaw(plan: Plan) -> Flaw? { frame_flaw(plan) else boards_flaw(plan) }
 
 pub fn frame_flaw(plan: Plan) -> Flaw? {
+  // Every joist is on the deck, and any two have at least a joist's thickness between their
+  // middles.
+  claim if result is none {
+    every i, a in plan.frame.joists {
+      0 < a.at < plan.outline.width
+        and every j in 0..i { (a.at - plan.frame.joists[j].at).abs() >= 24 }
+    }
+  }
+
   joists = plan.frame.joists
   if joists.size > max_joists { return :too_many_joists }
   for i, joist in joists {
@@ -33,6 +42,11 @@ fn overlap(a: Joist, b: Joist) -> Bool { a.left() < b.right() and b.left() < a.r
 
 // A joint that's past the edge, or on top of another, makes a piece that's too short.
 pub fn boards_flaw(plan: Plan) -> Flaw? {
+  // No row adds up only because one of its pieces is a sliver, or less than nothing.
+  claim if result is none {
+    every piece in plan.pieces() { piece.to - piece.from >= 6 * 16 }
+  }
+
   joints = plan.boards.joints
   if joints.size > max_joints { return :too_many_joints }
   if joints.first_where(joint => joint.row > plan.row_count()) is some(joint) {

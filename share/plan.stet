@@ -99,6 +99,11 @@ pub fn Plan.row_width(self, row: Int) -> Int {
 pub fn Plan.pieces_in(self, row: Int) -> List<Piece> {
   claim result.sum(piece => piece.length()) == @outline.width
   claim result.size == @boards.joints.count(joint => joint.row == row) + 1
+  claim every joint in @boards.joints {
+    if joint.row == row {
+      any piece in result { piece.to == joint.at }
+    }
+  }
 
   var pieces = List<Piece>(), from: Position = 0
   for joint in @boards.joints.filter(joint => joint.row == row).sorted_by(joint => joint.at) {

@@ -62,6 +62,9 @@ pub fn Deck.vacate(edit self, part: Part) {
 
 // Every change to a plan goes through here.
 pub fn Deck.revise(edit self, take plan: Plan) {
+  claim if succeeds { @plan == old plan } else { identical(self, old self) }
+  claim if @plan == old @plan { @approved_at == old @approved_at } else { @approved_at is none }
+
   if plan == @plan { return }
   if flaws.first_flaw(plan) is some(flaw) { fail calls.invalid(flaw.explanation()) }
   @plan = plan

@@ -3,7 +3,7 @@ import ../share/checks
 import ../share/flaws
 import ../share/parts { Part }
 import ../share/plan { Boards, Frame }
-import ./deck { Deck }
+import ./deck { Crew, Deck }
 
 // `before` is none for a deck that's being started, and `after` for one that's being deleted.
 pub data Change { before: Deck?, after: Deck?, user_id: Text, now: Moment }
@@ -21,16 +21,17 @@ pub fn builder_runs_the_deck(change: Change) -> Bool {
 }
 
 pub fn parts_go_by_invitation(change: Change) -> Bool {
-  is_fairly_held(change, :framer)
-    and is_fairly_held(change, :finisher)
-    and is_fairly_held(change, :homeowner)
+  is_fairly_held(change, :framer, crew => copy crew.framer)
+    and is_fairly_held(change, :finisher, crew => copy crew.finisher)
+    and is_fairly_held(change, :homeowner, crew => copy crew.homeowner)
 }
 
-fn is_fairly_held(change: Change, part: Part) -> Bool {
+// This doesn't use `Crew.holder`, so that a slip there can't change both the code and its rule.
+fn is_fairly_held(change: Change, part: Part, holder_in: fn(Crew) -> Text?) -> Bool {
   after = change.after else return true
-  holder = after.crew.holder(part)
+  holder = holder_in(after.crew)
   before = change.before else return holder is none or holder == change.user_id
-  match (before.crew.holder(part), holder) {
+  match (holder_in(before.crew), holder) {
     (none, some(joiner)) => {
       joiner == change.user_id
         and joiner != before.builder_id
