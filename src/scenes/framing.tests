@@ -139,3 +139,19 @@ test "the framer is asked before a save cancels the approval" with scenarios, te
     expect becomes_true(5s, () => homeowner.is_visible("Ready for your approval"))
   })
 }
+
+test "a save that can't get through leaves the draft to be saved later" with scenarios, test_tabs {
+  play(() => {
+    team = new_team()
+    tab = team.open(team.framer)
+    add_joist(tab, "48")
+    tab.set_network(:offline)
+    tab.click("Save")
+    wait(1m)
+    expect tab.is_visible("Unsaved draft") and not tab.is_visible("Saved.")
+    tab.set_network(:ok)
+    wait(1m)
+    tab.click("Save")
+    expect team.deck().plan == plan_of(20, 4, joists: [48])
+  })
+}
