@@ -66,13 +66,16 @@ fn best_length(waiting: [Cut], stock: Stock) -> Int? {
   Int(try long_enough.min_by(length => (offcut(length, waiting) * 1_000 / length, length)))
 }
 
+// Sawdust counts as waste too.
 fn offcut(length: Int, waiting: [Cut]) -> Int {
-  var room = length + kerf
+  var room = length + kerf, used = 0
   for cut in waiting {
-    if cut.length + kerf <= room { room -= cut.length + kerf }
+    if cut.length + kerf > room { continue }
+    room -= cut.length + kerf
+    used += cut.length
   }
 
-  room
+  length - used
 }
 
 // Returns a board with each cut that still fits on it, and the cuts that don't.

@@ -68,3 +68,14 @@ test "an approval whose reply is lost still shows" with scenarios, test_tabs {
     expect not tab.has_text(css("body"), "has changed since")
   })
 }
+
+test "the homeowner is warned of joists that are far apart" with scenarios, test_tabs {
+  play(() => {
+    team = new_team()
+    team.draw()
+    team.save_joists([48, 192])
+    tab = team.open(team.homeowner)
+    tab.click("Approve this plan")
+    expect tab.is_visible("Some joists are far enough apart that the boards may sag.")
+  })
+}

@@ -44,3 +44,16 @@ test "the cut list follows a draft, and says what it can't cut" with scenarios, 
     expect tab.texts(css(".stats dd")) == ["10", "2", "24", "17%"]
   })
 }
+
+test "a board's diagram is to scale" with scenarios, test_tabs {
+  play(() => {
+    team = new_team(width_feet: 6)
+    tab = team.open(team.homeowner)
+    tab.click("Cut list")
+
+    // Two 6' pieces and a saw cut need a 16' board, which wastes no less than two 8' ones.
+    expect tab.texts(css(".batches strong")) == ["9 × 8'"]
+    expect (tab.attribute(css(".board"), "style") else "").contains("50%")
+    expect (tab.attribute(css(".board span"), "style") else "").contains("75%")
+  })
+}

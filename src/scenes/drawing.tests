@@ -22,6 +22,8 @@ test "the drawing has each joist and piece in its place" with scenarios, test_ta
     pieces = drawn(tab, ".piece", ["x", "y", "width", "height"])
     expect pieces.size == 10 and pieces[9] == "0 728 1920 40"
     expect pieces[..3] == ["0 0 1920 88", "0 91 960 88", "960 91 960 88"]
+    expect drawn(tab, ".seams > line", ["x1", "x2", "y1", "y2"]) == ["960 960 91 179"]
+    expect tab.texts(css(".dimensions text")) == ["10'", "4'"]
     expect tab.texts(css(".joist-labels text")) == [`24"`, `60"`]
   })
 }

@@ -22,6 +22,7 @@ test "a row's pieces always add up to the width, as joints come and go" with sce
     add_joint(tab, "16'")
     add_joint(tab, "50 1/4")
     expect tab.texts(css(".row-sum")) == [`4' 2¼" + 11' 9¾" + 4' = 20'`]
+    expect tab.texts(css(".measure")) == [`4' 2¼"`, `11' 9¾"`, "4'"]
     add_joint(tab, "190")
     expect tab.is_visible(`Row 2 would have a piece under 6" long.`)
     tab.click(`Remove the joint at 50¼"`)
