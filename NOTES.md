@@ -40,7 +40,7 @@ The brief is silent on these. Each says what the app does today.
 10. Nobody rewrites a deck's history, or writes in it under another's name.
 
 ## Other rules
-- The builder's own part is chosen at the start and stays, so that they can't get at both layers by swapping.
+- The builder's own part is chosen at the start and stays, so that they can't get at both layers by swapping. Anyone else who leaves can be invited back to another part.
 - An invitation works once, for 14 days. A new one for the same part ends the old one.
 - A deck is 4' to 60' each way. It has a rim joist at each side, which is always there and carries no joints. It may have up to 200 other joists and 2,500 joints.
 - Joists are 1½" thick, or 3" if doubled, and are placed by their middles, from the left edge.
@@ -48,5 +48,8 @@ The brief is silent on these. Each says what the app does today.
 - Joists more than 24" apart are marked, but don't stop an approval.
 - The framer and the finisher work on a draft, which nobody else sees until it's saved. Saving a layer unchanged cancels nothing, and nor does a new name or a note.
 - A save is refused if that layer was saved from another screen since the draft began.
-- A deck can't be made smaller while a joist or a joint is in the way.
+- A draft lasts only while its screen is open, and the page asks before it's left.
+- A deck can't be made smaller while a saved joist or joint is in the way. A draft just loses what no longer fits, and so do the joints in rows that wider boards do away with.
+- A click or a drag snaps a joint to the nearest joist within 12", and a joist to a joint that it's nearly under. Otherwise, or with Alt held, it goes to the nearest inch.
+- Spacing joists evenly replaces all of them, and a pattern replaces all the joints. Both can be undone.
 - The cut list allows ⅛" for each saw cut, and nothing for a gap at a joint.
