@@ -83,9 +83,20 @@ pub fn Boards.pitch(self) -> Int { @width.face + @gap.length }
 
 pub fn Boards.longest(self) -> Int { @stock.max() else panic("the stock is never empty") }
 
-pub fn Plan.row_count(self) -> Int { (@outline.depth - narrowest_row) / @boards.pitch() + 1 }
+pub fn Plan.row_count(self) -> Int {
+  // There's at least an inch of deck for the last row, and less than that for one more.
+  spec row_and_gap = @boards.width.face + @boards.gap.length
+  claim @outline.depth - (result - 1) * row_and_gap >= 16
+  claim @outline.depth - result * row_and_gap < 16
 
-pub fn Plan.rows(self) -> List<Int> { List.filled_by(@row_count(), index => index + 1) }
+  (@outline.depth - narrowest_row) / @boards.pitch() + 1
+}
+
+pub fn Plan.rows(self) -> List<Int> {
+  claim result == range_list(1, @row_count() + 1)
+
+  List.filled_by(@row_count(), index => index + 1)
+}
 
 // How far a row is from the house.
 pub fn Plan.row_start(self, row: Int) -> Int { (row - 1) * @boards.pitch() }
@@ -105,6 +116,15 @@ pub fn Plan.pieces_in(self, row: Int) -> List<Piece> {
     }
   }
 
+  // They run end to end from one edge to the other, and meet only at the row's joints, in order.
+  claim every piece in result { piece.row == row }
+  claim result[0].from == 0 and result[result.size - 1].to == @outline.width
+  claim every i in 1..result.size {
+    result[i].from == result[i - 1].to
+      and result[i - 1].from <= result[i].from
+      and any joint in @boards.joints { joint.row == row and joint.at == result[i].from }
+  }
+
   var pieces = List<Piece>(), from: Position = 0
   for joint in @boards.joints.filter(joint => joint.row == row).sorted_by(joint => joint.at) {
     pieces.push(Piece { row, from, to: joint.at })
@@ -115,4 +135,23 @@ pub fn Plan.pieces_in(self, row: Int) -> List<Piece> {
   pieces
 }
 
-pub fn Plan.pieces(self) -> List<Piece> { @rows().flat_map(row => @pieces_in(row)) }
+pub fn Plan.pieces(self) -> List<Piece> {
+  // It has each row's pieces, once and in order, and no others.
+  claim every row in 1..=@row_count() {
+    result.filter(piece => piece.row == row) == @pieces_in(row)
+  }
+
+  claim every piece in result { 1 <= piece.row <= @row_count() }
+
+  var pieces = List<Piece>()
+  for row in 1..@row_count() + 1 {
+    invariant every piece in pieces { 1 <= piece.row < row }
+    invariant every done in 1..row {
+      pieces.filter(piece => piece.row == done) == @pieces_in(done)
+    }
+
+    pieces.append(@pieces_in(row))
+  }
+
+  pieces
+}
