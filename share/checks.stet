@@ -66,6 +66,15 @@ pub fn is_ready(plan: Plan) -> Bool {
         any length in plan.boards.stock { piece.to - piece.from <= length }
       })
 
+  // No row is passed over, so the finisher never meets a piece that they can't cut.
+  claim if result {
+    every row in 1..=plan.row_count() {
+      every piece in plan.pieces_in(row) {
+        any length in plan.boards.stock { piece.to - piece.from <= length }
+      }
+    }
+  }
+
   not plan.frame.joists.is_empty()
     and hanging_joints(plan).is_empty()
     and long_pieces(plan).is_empty()

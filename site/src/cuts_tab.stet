@@ -8,8 +8,7 @@ import ./cutting
 import ./cutting { Batch, Order }
 
 pub view CutsTab(plan: Plan) {
-  live cuts = cutting.all_cuts(plan)
-  live order = cutting.order_for(@cuts, plan.boards.stock)
+  live order = cutting.order_of(plan)
 
   <div class="stack cut-list">
     <div class="row">
@@ -26,7 +25,7 @@ pub view CutsTab(plan: Plan) {
       </p>
     }
     <dl class="stats">
-      <div><dt>"Pieces"</dt><dd>{@cuts.size}</dd></div>
+      <div><dt>"Pieces"</dt><dd>{@order.piece_count()}</dd></div>
       <div><dt>"Boards to buy"</dt><dd>{@order.boards.size}</dd></div>
       <div><dt>"Linear feet"</dt><dd>{(@order.bought() / foot).with_commas()}</dd></div>
       <div><dt>"Offcuts"</dt><dd>"{@order.waste_percent()}%"</dd></div>

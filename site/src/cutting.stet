@@ -1,4 +1,5 @@
 // Works out which boards to buy, and which pieces to cut from each.
+import ../../share/checks
 import ../../share/lengths { inch }
 import ../../share/plan { Plan, Stock }
 
@@ -17,18 +18,73 @@ pub fn Cut.label(self) -> Text {
 }
 
 pub fn cuts_in(plan: Plan, row: Int) -> List<Cut> {
+  // They're the row's pieces, counted from the left, and add up to the deck's width.
+  claim result.map(cut => cut.length) == plan.pieces_in(row).map(piece => piece.to - piece.from)
+  claim every i, cut in result { cut.row == row and cut.index == i }
+  claim result.sum(cut => cut.length) == plan.outline.width
+  claim if checks.is_ready(plan) and 1 <= row <= plan.row_count() {
+    can_be_bought(result, plan.boards.stock)
+  }
+
   pieces = plan.pieces_in(row)
   List.filled_by(pieces.size, index => Cut { row, index, length: pieces[index].length() })
 }
 
-pub fn all_cuts(plan: Plan) -> List<Cut> { plan.rows().flat_map(row => cuts_in(plan, row)) }
+fn all_cuts(plan: Plan) -> List<Cut> {
+  // It has each row's cuts, once and in order, and no others.
+  claim every row in 1..=plan.row_count() {
+    result.filter(cut => cut.row == row) == cuts_in(plan, row)
+  }
+
+  claim every cut in result { 1 <= cut.row <= plan.row_count() }
+  claim every row in 1..=plan.row_count() { length_in(result, row) == plan.outline.width }
+  claim if checks.is_ready(plan) { can_be_bought(result, plan.boards.stock) }
+
+  var cuts = List<Cut>()
+  for row in 1..plan.row_count() + 1 {
+    invariant every done in 1..row { length_in(cuts, done) == plan.outline.width }
+    invariant if checks.is_ready(plan) { can_be_bought(cuts, plan.boards.stock) }
+    invariant every cut in cuts { 1 <= cut.row < row }
+    invariant every done in 1..row { cuts.filter(cut => cut.row == done) == cuts_in(plan, done) }
+
+    cuts.append(cuts_in(plan, row))
+  }
+
+  cuts
+}
+
+spec fn length_in(cuts: [Cut], row: Int) -> Int {
+  cuts.sum(cut => if cut.row == row { cut.length } else { 0 })
+}
+
+spec fn can_be_bought(cuts: [Cut], stock: Stock) -> Bool {
+  every cut in cuts {
+    any length in stock { cut.length <= length }
+  }
+}
 
 // `left_out` has the pieces that are longer than any board.
 pub data Order { boards: List<Board>, left_out: List<Cut> }
 
+// The order that the cut list shows.
+pub fn order_of(plan: Plan) -> Order {
+  // Whoever cuts all that it lists gets just enough for each row, and nothing for any other.
+  spec listed = result.boards.flat_map(board => board.cuts) + result.left_out
+  claim is_permutation(listed, all_cuts(plan))
+  claim every row in 1..=plan.row_count() { length_in(listed, row) == plan.outline.width }
+
+  // A plan that can be approved can be cut in full, from the lengths that it says are available.
+  claim if checks.is_ready(plan) { result.left_out.is_empty() }
+  claim every board in result.boards {
+    any length in plan.boards.stock { length == board.length }
+  }
+
+  order_for(all_cuts(plan), plan.boards.stock)
+}
+
 // Takes the longest piece that's left, and buys whichever length it and the others fill best. That
 // wastes little, though not always the least possible.
-pub fn order_for(cuts: [Cut], stock: Stock) -> Order {
+fn order_for(cuts: [Cut], stock: Stock) -> Order {
   // Every piece is cut just once, or is reported.
   claim is_permutation(result.boards.flat_map(board => board.cuts) + result.left_out, cuts)
   claim every cut in result.left_out {
@@ -101,6 +157,8 @@ fn fill(length: Int, waiting: [Cut]) -> (Board, List<Cut>) {
   (Board { length, cuts }, rest)
 }
 
+pub fn Order.piece_count(self) -> Int { @boards.sum(board => board.cuts.size) + @left_out.size }
+
 pub fn Order.bought(self) -> Int { @boards.sum(board => board.length) }
 
 pub fn Order.waste_percent(self) -> Int {
@@ -113,8 +171,30 @@ pub fn Order.waste_percent(self) -> Int {
 pub data Batch { length: Int, cut_lengths: List<Int>, boards: List<Board> }
 
 pub fn Order.batches(self) -> List<Batch> {
+  // Each board is in one batch, whose diagram shows how that board is cut.
+  claim every board: Board {
+    result.sum(batch => batch.boards.count(it => it == board)) == @boards.count(it => it == board)
+  }
+
+  claim every batch in result {
+    every board in batch.boards {
+      board.length == batch.length and board.cuts.map(cut => cut.length) == batch.cut_lengths
+    }
+  }
+
   var batches = Map<(Int, List<Int>), Batch>()
-  for board in @boards {
+  for done, board in @boards {
+    invariant every counted: Board {
+      batches.values().sum(batch => batch.boards.count(it => it == counted))
+        == @boards[..done].count(it => it == counted)
+    }
+
+    invariant every key, batch in batches {
+      key.0 == batch.length and key.1 == batch.cut_lengths and every it in batch.boards {
+        it.length == batch.length and it.cuts.map(cut => cut.length) == batch.cut_lengths
+      }
+    }
+
     cut_lengths = board.cuts.map(cut => cut.length)
     batch = Batch { length: board.length, cut_lengths, boards: [] }
     batches.get_or_insert((board.length, copy cut_lengths), batch).boards.push(board)

@@ -57,3 +57,19 @@ test "a board's diagram is to scale" with scenarios, test_tabs {
     expect (tab.attribute(css(".board span"), "style") else "").contains("75%")
   })
 }
+
+test "each length of board is counted by itself" with scenarios, test_tabs {
+  play(() => {
+    team = new_team()
+    team.save_joints(List.filled_by(9, i => (i + 1, if i < 2 { 48 } else { 96 })))
+    tab = team.open(team.homeowner)
+    tab.click("Cut list")
+
+    // Seven rows are 8' and 12', and two are 4' and 16'. The two 4' pieces share a 12' board, since
+    // the saw cut keeps them off an 8' one.
+    expect tab.texts(css(".purchase-table td"))[..9]
+      == ["Deck boards", "8'", "7", "Deck boards", "12'", "8", "Deck boards", "16'", "2"]
+    expect tab.texts(css(".batches strong")) == ["2 × 16'", "7 × 12'", "1 × 12'", "7 × 8'"]
+    expect tab.texts(css(".stats dd")) == ["18", "17", "184", "2%"]
+  })
+}
