@@ -106,6 +106,11 @@ pub fn Plan.row_width(self, row: Int) -> Int {
   min(@boards.width.face, @outline.depth - @row_start(row))
 }
 
+// A row's joints, from left to right.
+pub fn Plan.joints_in(self, row: Int) -> List<Joint> {
+  @boards.joints.filter(joint => joint.row == row).sorted_by(joint => joint.at)
+}
+
 // A row's pieces, from left to right.
 pub fn Plan.pieces_in(self, row: Int) -> List<Piece> {
   claim result.sum(piece => piece.length()) == @outline.width
@@ -125,8 +130,10 @@ pub fn Plan.pieces_in(self, row: Int) -> List<Piece> {
       and any joint in @boards.joints { joint.row == row and joint.at == result[i].from }
   }
 
+  claim every i, joint in @joints_in(row) { result[i].to == joint.at }
+
   var pieces = List<Piece>(), from: Position = 0
-  for joint in @boards.joints.filter(joint => joint.row == row).sorted_by(joint => joint.at) {
+  for joint in @joints_in(row) {
     pieces.push(Piece { row, from, to: joint.at })
     from = joint.at
   }
