@@ -17,43 +17,89 @@ pub fn is_supported(plan: Plan, joint: Joint) -> Bool {
 }
 
 pub fn hanging_joints(plan: Plan) -> List<Joint> {
-  claim every joint in plan.boards.joints { result.has(joint) == not rests_on_a_joist(plan, joint) }
+  claim result == plan.boards.joints.filter(joint => not rests_on_a_joist(plan, joint))
 
   plan.boards.joints.filter(joint => not is_supported(plan, joint))
 }
 
 // Two joints on one joist make one seam, even if they're a little apart.
 fn line_up(plan: Plan, a: Joint, b: Joint) -> Bool {
+  claim result == ((b.row == a.row - 1 or b.row == a.row + 1) and are_in_line(plan, a, b))
+
   (a.row - b.row).abs() == 1
     and (a.at == b.at
       or plan.frame.joists.any(joist => carries(joist, a.at) and carries(joist, b.at)))
 }
 
 pub fn lined_up_joints(plan: Plan) -> List<Joint> {
+  claim result == plan.boards.joints.filter(joint => makes_a_seam(plan, joint))
+
+  // Neither half of a seam goes unmarked.
   claim every a in plan.boards.joints {
     every b in plan.boards.joints {
-      if a.row + 1 == b.row and a.at == b.at { result.has(a) and result.has(b) }
+      if a.row + 1 == b.row and are_in_line(plan, a, b) { result.has(a) and result.has(b) }
     }
   }
 
   joints = plan.boards.joints
+  prove every joint in joints {
+    joints.any(other => line_up(plan, joint, other)) == makes_a_seam(plan, joint)
+  }
+
+  proof filter_same(
+    joints,
+    joint => joints.any(other => line_up(plan, joint, other)),
+    joint => makes_a_seam(plan, joint),
+  )
   joints.filter(joint => joints.any(other => line_up(plan, joint, other)))
 }
 
 // The pieces that can't be cut from any board that's available.
 pub fn long_pieces(plan: Plan) -> List<Piece> {
+  claim result == plan.pieces()
+    .filter(piece => every length in plan.boards.stock { piece.to - piece.from > length })
+
   plan.pieces().filter(piece => piece.length() > plan.boards.longest())
 }
 
 // From the middle of one joist to the middle of the next.
 pub data Span { from: Int, to: Int }
 
+// The rims are among them.
+fn joist_middles(plan: Plan) -> List<Int> {
+  claim result.size >= 2
+  claim every i in 1..result.size { result[i - 1] <= result[i] }
+  claim every at: Int { result.has(at) == has_joist_at(plan, at) }
+
+  (plan.frame.joists + plan.outline.rim_joists()).map(joist => Int(joist.at)).sorted()
+}
+
 pub fn spans(plan: Plan) -> List<Span> {
-  middles = (plan.frame.joists + plan.outline.rim_joists()).map(joist => Int(joist.at)).sorted()
-  List.filled_by(middles.size - 1, i => Span { from: middles[i], to: middles[i + 1] })
+  claim every span: Span {
+    if span.from < span.to { result.has(span) == is_a_gap(plan, span) }
+  }
+
+  middles = joist_middles(plan)
+  spans = List.filled_by(middles.size - 1, i => Span { from: middles[i], to: middles[i + 1] })
+  prove every span in spans { is_a_gap(plan, span) }
+  prove every span: Span {
+    if span.from < span.to and is_a_gap(plan, span) { spans.has(span) }
+  } by {
+    spec i = middles.find_last_where(at => at == span.from) else 0
+    prove middles[i] == span.from and i + 1 < middles.size
+    prove middles[i + 1] == span.to
+    prove spans[i] == span
+  }
+
+  spans
 }
 
 pub fn wide_spans(plan: Plan) -> List<Span> {
+  // It has each pair of joists, counting the rims, that are over 24" apart with none between them.
+  claim every span: Span {
+    result.has(span) == (is_a_gap(plan, span) and span.to - span.from > 24 * 16)
+  }
+
   spans(plan).filter(span => span.to - span.from > widest_spacing)
 }
 
@@ -98,10 +144,33 @@ pub fn obstacles(plan: Plan) -> List<Text> {
   reasons
 }
 
-// The rule in a carpenter's terms, apart from the code that it checks: a joint is within a quarter
-// of an inch of a joist's middle, or within an inch of a doubled one's.
+// These give the rules in a carpenter's terms, apart from the code that they check. A joint is on a
+// joist if it's within a quarter of an inch of the middle, or within an inch of a doubled one's.
+spec fn is_on(joint: Joint, joist: Joist) -> Bool {
+  (joint.at - joist.at).abs() <= if joist.is_doubled { 16 } else { 4 }
+}
+
 spec fn rests_on_a_joist(plan: Plan, joint: Joint) -> Bool {
-  any joist in plan.frame.joists {
-    (joint.at - joist.at).abs() <= if joist.is_doubled { 16 } else { 4 }
+  any joist in plan.frame.joists { is_on(joint, joist) }
+}
+
+spec fn are_in_line(plan: Plan, a: Joint, b: Joint) -> Bool {
+  a.at == b.at or any joist in plan.frame.joists { is_on(a, joist) and is_on(b, joist) }
+}
+
+spec fn makes_a_seam(plan: Plan, joint: Joint) -> Bool {
+  any other in plan.boards.joints {
+    (other.row == joint.row - 1 or other.row == joint.row + 1) and are_in_line(plan, joint, other)
   }
+}
+
+// A rim's middle is ¾" in from the edge.
+spec fn has_joist_at(plan: Plan, at: Int) -> Bool {
+  at == 12 or at == plan.outline.width - 12 or any joist in plan.frame.joists { joist.at == at }
+}
+
+spec fn is_a_gap(plan: Plan, span: Span) -> Bool {
+  has_joist_at(plan, span.from)
+    and has_joist_at(plan, span.to)
+    and every at in span.from + 1..span.to { not has_joist_at(plan, at) }
 }
