@@ -93,6 +93,15 @@ pub data ShownDeck {
 }
 
 export query get(user: User, db: State, now: Now, id: Text) -> ShownDeck {
+  // A plan is sent with its own revision, which is what the homeowner's approval names.
+  claim if succeeds {
+    db.saved_deck(id) is some(shown)
+      and result.id == id
+      and result.plan == shown.plan
+      and (result.standing.revision, result.standing.approved_at)
+        == (shown.revision, shown.approved_at)
+  }
+
   saved = access.deck(db, user, id, :view)
   ShownDeck {
     id,

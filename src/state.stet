@@ -158,4 +158,7 @@ fn contents<T: Copy>(row: Private<T>?) -> T? {
   stored.read(private_rows.read_as(stored.owner))
 }
 
+// The deck that's saved under `id`, for a claim to speak of.
+pub spec fn State.saved_deck(self, id: Str) -> Deck? { contents(@decks.row(id)) }
+
 pub fn State.put_deck(edit self, id: Str, take saved: Deck) { @decks.put(id, Private(id, saved)) }
