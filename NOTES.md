@@ -48,7 +48,7 @@ The brief is silent on these. Each says what the app does today.
 - Joists more than 24" apart are marked, but don't stop an approval.
 - The framer and the finisher work on a draft, which nobody else sees until it's saved. Saving a layer unchanged cancels nothing, and nor does a new name or a note.
 - A save is refused if that layer was saved from another screen since the draft began.
-- A draft lasts only while its screen is open, and the page asks before it's left.
+- A draft lasts only while its screen is open and its author has that part. The page asks before the screen is left.
 - A deck can't be made smaller while a saved joist or joint is in the way. A draft just loses what no longer fits, and so do the joints in rows that wider boards do away with.
 - A click or a drag snaps a joint to the nearest joist within 12", and a joist to a joint that it's nearly under. Otherwise, or with Alt held, it goes to the nearest inch.
 - Spacing joists evenly replaces all of them, and a pattern replaces all the joints. Both can be undone.

@@ -30,7 +30,14 @@ const commands: List<Command<Shortcut>> = [
 
 view DeckScreen(id: Text, edit tab: Tab = :plan) at "/decks/{id}" in Shell {
   live deck = await Server.decks.get(id)
-  live draft = plan_draft(@deck)
+
+  // A draft belongs to a part. Otherwise a framer who came back as the homeowner could approve the
+  // saved plan while looking at their old draft.
+  <DeckTabs key={@deck.my_part?.name else "builder"} deck={@deck} tab={edit @tab}/>
+}
+
+view DeckTabs(deck: decks.ShownDeck, edit tab: Tab) {
+  live draft = plan_draft(deck)
   var listener = shortcuts.Listener()
 
   task guard_unsaved_work {
@@ -51,8 +58,8 @@ view DeckScreen(id: Text, edit tab: Tab = :plan) at "/decks/{id}" in Shell {
       }
     }
   >
-    <title>{@deck.details.name}</title>
-    <Heading deck={@deck} has_changes={@draft.has_changes}/>
+    <title>{deck.details.name}</title>
+    <Heading deck={deck} has_changes={@draft.has_changes}/>
     <tabs.Tabs
       id="deck"
       aria-label="This deck"
@@ -64,10 +71,10 @@ view DeckScreen(id: Text, edit tab: Tab = :plan) at "/decks/{id}" in Shell {
     </tabs.Tabs>
     <tabs.Panel id="deck">
       match @tab {
-        :plan => <PlanTab deck={@deck} draft={@draft}/>
+        :plan => <PlanTab deck={deck} draft={@draft}/>
         :cuts => <CutsTab plan={@draft.plan}/>
-        :history => <HistoryTab id={id}/>
-        :people => <PeopleTab deck={@deck}/>
+        :history => <HistoryTab id={deck.id}/>
+        :people => <PeopleTab deck={deck}/>
       }
     </tabs.Panel>
   </div>

@@ -1,8 +1,9 @@
 // The homeowner's screen.
 import test_tabs { becomes_true, css, wait }
 import server/scenarios
+import ../crew
 import ../main { play }
-import ../team { new_team }
+import ../team { invitation_code, new_team }
 
 test "the homeowner approves once it's ready, and can take that back" with scenarios, test_tabs {
   play(() => {
@@ -77,5 +78,40 @@ test "the homeowner is warned of joists that are far apart" with scenarios, test
     tab = team.open(team.homeowner)
     tab.click("Approve this plan")
     expect tab.is_visible("Some joists are far enough apart that the boards may sag.")
+  })
+}
+
+test "Approve anyway is stopped if the plan changes behind the warning" with scenarios, test_tabs {
+  play(() => {
+    team = new_team()
+    team.draw()
+    team.save_joists([48, 192])
+    tab = team.open(team.homeowner)
+    tab.click("Approve this plan")
+    team.save_joists([48, 120, 192])
+    expect becomes_true(5s, () => tab.has_text(css("hgroup"), "Revision 5"))
+    tab.click("Approve anyway")
+    expect tab.has_text(css("body"), "has changed since") and not team.is_approved()
+  })
+}
+
+test "a framer who comes back as the homeowner sees the saved plan, and not their old draft"
+    with scenarios, test_tabs {
+  play(() => {
+    team = new_team()
+    team.draw()
+    tab = team.open(team.framer)
+    tab.click(css("button", text: `48"`))
+    tab.click("Doubled")
+    expect tab.is_visible("Unsaved draft")
+
+    // This screen misses the moment when they're off the deck.
+    tab.set_network(:offline)
+    team.framer.send(Server.crew.leave(team.id))
+    team.homeowner.send(Server.crew.leave(team.id))
+    _ = team.framer.send(Server.crew.accept(invitation_code(team.builder, team.id, :homeowner)))
+    tab.set_network(:ok)
+    expect becomes_true(1m, () => tab.is_visible("Approve this plan"))
+    expect not tab.is_visible("Unsaved draft")
   })
 }
