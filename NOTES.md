@@ -35,13 +35,13 @@ The brief is silent on these. Each says what the app does today.
 7. Any change to the joists, the boards or the size cancels the approval. So does the homeowner's leaving.
 
 ### People and history
-8. Nobody gets a part without the builder's invitation, and only they or the builder can end it.
+8. Nobody gets a part without the builder's invitation, and only they or the builder can end that part. An invitation works once, and only the builder can end it unused.
 9. Only the builder renames, resizes or deletes a deck.
 10. Nobody rewrites a deck's history, or writes in it under another's name.
 
 ## Other rules
 - The builder's own part is chosen at the start and stays, so that they can't get at both layers by swapping. Anyone else who leaves can be invited back to another part.
-- An invitation works once, for 14 days. A new one for the same part ends the old one.
+- An invitation lasts 14 days. A new one for the same part ends the old one.
 - A deck is 4' to 60' each way. It has a rim joist at each side, which is always there and carries no joints. It may have up to 200 other joists and 2,500 joints.
 - Joists are 1½" thick, or 3" if doubled, and are placed by their middles, from the left edge.
 - Row 1 is at the house. The last row is ripped to fit, and less than 1" left over isn't a row.

@@ -17,22 +17,6 @@ pub fn standing(saved: Deck) -> Standing {
 const changed = "The deck has changed since you saw it. Have another look before you decide."
 
 export mutation approve(user: User, edit db: State, edit tx: Tx, id: Text, seen: Seen<Standing>) {
-  // It approves the revision that the homeowner saw, and touches no other deck.
-  claim if succeeds {
-    db.saved_deck(id) is some(after)
-      and after.approved_at is not none
-      and after.revision == seen.value.revision
-  }
-
-  claim db.decks.differs_only_at((old db).decks, id)
-
-  // It's refused only for a reason that NOTES.md gives.
-  claim succeeds
-    == ((old db).saved_deck(id) is some(was)
-      and was.crew.homeowner == user.id
-      and (was.revision, was.approved_at) == (seen.value.revision, seen.value.approved_at)
-      and (was.approved_at is not none or checks.is_ready(was.plan)))
-
   before = access.deck(db, user, id, :approve)
   var saved = copy before
   seen.check_unchanged(standing(saved), message: changed)

@@ -1,3 +1,4 @@
+import tasks
 import server/scenarios { move_clock }
 import ../share/plan { Boards, Frame }
 import ./account { joined, signed_in }
@@ -22,6 +23,19 @@ test "an invitation gives its part to the first person who accepts it" with scen
     expect bea.send(Server.crew.invite(id, :finisher)) fails e and e.message.contains("already has")
     expect bea.send(Server.crew.cancel_invitation(id, :finisher)) fails e
       and e.message.contains("accepted")
+  })
+}
+
+test "when several people accept at once, one of them gets the part" with scenarios {
+  play(() => {
+    (bea, people) = (joined("Bea"), [joined("Fin"), joined("Flo"), joined("Fay")])
+    id = bea.send(Server.decks.start(details("Alder Street", 20, 4), none))
+    accepting = Server.crew.accept(invitation_code(bea, id, :finisher))
+    statuses = tasks.map(people, person => person.post_call(accepting).status())
+    expect statuses.sorted() == [200, 404, 404]
+    for i, person in people {
+      expect person.post_call(Server.decks.get(id)).status() == statuses[i]
+    }
   })
 }
 

@@ -45,6 +45,25 @@ fn is_fairly_held(change: Change, part: Part, holder_in: fn(Crew) -> Text?) -> B
   }
 }
 
+// An open invitation stays until the builder ends it or someone uses it, and then it's gone.
+pub fn an_invitation_works_once(change: Change) -> Bool {
+  (some(before), some(after)) = (change.before, change.after) else return true
+  none_is_lost = before.invitations.all(it => {
+    after.invitations.has(it) or it.expires <= change.now or is_taken(before, after, it.part)
+  })
+
+  (none_is_lost or before.builder_id == change.user_id)
+    and after.invitations.all(it => not is_taken(before, after, it.part))
+}
+
+fn is_taken(before: Deck, after: Deck, part: Part) -> Bool {
+  match part {
+    :framer => before.crew.framer is none and after.crew.framer is not none
+    :finisher => before.crew.finisher is none and after.crew.finisher is not none
+    :homeowner => before.crew.homeowner is none and after.crew.homeowner is not none
+  }
+}
+
 pub fn only_the_framer_changes_joists(change: Change) -> Bool {
   after = change.after else return true
   before = change.before else return after.plan.frame == Frame {}

@@ -79,6 +79,12 @@ pub State is saved_state.Stored {
     )
     proved require kept_parts
 
+    kept_invitations = tx.keeps_rule(
+      "an invitation works once, and only the builder ends it unused",
+      all_decks(before, after, tx, deck_rules.an_invitation_works_once),
+    )
+    proved require kept_invitations
+
     kept_joists = tx.keeps_rule(
       "only the framer changes the joists",
       all_decks(before, after, tx, deck_rules.only_the_framer_changes_joists),

@@ -67,15 +67,36 @@ test "nobody starts a deck for someone else, or with someone else on it" {
   expect not is_allowed("bea", sample_deck(), state => state.put_deck("2", crewed))
 }
 
+// Makes `user_id` the homeowner, and uses up the invitation.
+fn seat(edit saved: Deck, user_id: Str) {
+  saved.crew.homeowner = user_id
+  saved.invitations.retain(it => it.part is not :homeowner)
+}
+
 test "a part is taken by invitation, and ended by its holder or the builder" {
-  expect who_may(it => { it.crew.homeowner = "hana" }) == ["hana"]
-  expect who_may(it => { it.crew.homeowner = "bea" }).is_empty()
+  expect who_may(it => seat(edit it, "hana")) == ["hana"]
+  expect who_may(it => seat(edit it, "bea")).is_empty()
   expect who_may(it => { it.crew.framer = "sam" }).is_empty()
   expect who_may(it => { it.crew.framer = none }) == ["bea", "fred"]
 
   var expired = sample_deck()
   expired.invitations[0].expires = Moment.epoch()
-  expect who_may(expired, it => { it.crew.homeowner = "hana" }).is_empty()
+  expect who_may(expired, it => seat(edit it, "hana")).is_empty()
+}
+
+test "an invitation works once, and only the builder ends it unused" {
+  expect who_may(it => it.invitations.clear()) == ["bea"]
+  expect who_may(it => { it.crew.homeowner = "hana" }).is_empty()
+
+  // Whoever takes one part can't end the invitation for another.
+  var two_open = sample_deck()
+  two_open.crew.framer = none
+  two_open.invitations.push(Invitation { ..two_open.invitations[0], part: :framer, code: "other" })
+  expect who_may(two_open, it => seat(edit it, "hana")) == ["hana"]
+  expect who_may(two_open, it => {
+    seat(edit it, "hana")
+    it.invitations.clear()
+  }).is_empty()
 }
 
 test "each layer has one person who may change it" {

@@ -1,0 +1,40 @@
+// What a mutation does with its arguments, which `State.rules` can't see. Each function calls the
+// real export, and is only here to be proved. A claim on the export itself would hide its code from
+// the proofs of the rules.
+import calls { Seen }
+import server/backend { Tx, User }
+import ../share/checks
+import ./approval
+import ./crew
+import ./state { State }
+
+pub fn approving(user: User, edit db: State, edit tx: Tx, id: Text, seen: Seen<approval.Standing>) {
+  // It approves the revision that the homeowner saw, and touches no other deck.
+  claim if succeeds {
+    db.saved_deck(id) is some(after)
+      and after.approved_at is not none
+      and after.revision == seen.value.revision
+  }
+
+  claim db.decks.differs_only_at((old db).decks, id)
+
+  // It's refused only for a reason that NOTES.md gives.
+  claim succeeds
+    == ((old db).saved_deck(id) is some(was)
+      and was.crew.homeowner == user.id
+      and (was.revision, was.approved_at) == (seen.value.revision, seen.value.approved_at)
+      and (was.approved_at is not none or checks.is_ready(was.plan)))
+
+  approval.approve(user, edit db, edit tx, id, seen)
+}
+
+pub fn accepting(user: User, edit db: State, edit tx: Tx, code: Text) -> Text {
+  // It takes the code of an invitation to that deck, and gives the part that it was for.
+  claim if succeeds {
+    (old db).saved_deck(result) is some(was)
+      and db.saved_deck(result) is some(after)
+      and any it in was.invitations { it.code == code and after.crew.part_of(user.id) == it.part }
+  }
+
+  crew.accept(user, edit db, edit tx, code)
+}
