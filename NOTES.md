@@ -37,7 +37,8 @@ The brief is silent on these. Each says what the app does today.
 ### People and history
 8. Nobody gets a part without the builder's invitation, and only they or the builder can end that part. An invitation works once, and only the builder can end it unused.
 9. Only the builder renames, resizes or deletes a deck.
-10. Nobody rewrites a deck's history, or writes in it under another's name.
+10. Nobody rewrites a deck's history. Only the deck's own people write in it, and never under another's name.
+11. Each change to a deck's plan, approval or people has a line in its history, and no line tells of a change that didn't happen.
 
 ## Other rules
 - The builder's own part is chosen at the start and stays, so that they can't get at both layers by swapping. Anyone else who leaves can be invited back to another part.

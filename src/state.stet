@@ -8,6 +8,7 @@ import ../share/parts { Part }
 import ./deck { Deck }
 import ./deck_rules
 import ./events { Event }
+import ./history_rules
 import ./roles { Role }
 
 // A form shows the message that follows each `where`.
@@ -138,6 +139,29 @@ pub State is saved_state.Stored {
     kept_history =
       tx.keeps_rule("nobody rewrites a deck's history, or adds to it in another's name", only_grows)
     proved require kept_history
+
+    kept_writers = tx.keeps_rule(
+      "only a deck's own people add to its history",
+      all_new_lines(before, after, tx, (change, _) => history_rules.writer_is_on_the_deck(change)),
+    )
+    proved require kept_writers
+
+    kept_truth = tx.keeps_rule(
+      "a line of history tells just what has happened",
+      all_new_lines(before, after, tx, history_rules.line_is_true),
+    )
+    proved require kept_truth
+
+    is_recorded = decks.all_changes(before.decks, (id, old_row, new_row) => {
+      events.count_under(id) > before.events.count_under(id)
+        or not history_rules.needs_a_line(change_of(old_row, new_row, tx))
+    })
+
+    kept_record = tx.keeps_rule(
+      "each change to a plan, its approval or its people is in the history",
+      is_recorded,
+    )
+    proved require kept_record
   }
 }
 
@@ -148,14 +172,37 @@ inline fn all_decks(
   tx: saved_state.Tx,
   rule: fn(deck_rules.Change) -> Bool,
 ) -> Bool {
-  after.decks.all_changes(before.decks, (_, old_row, new_row) => {
-    rule(deck_rules.Change {
-      before: contents(old_row),
-      after: contents(new_row),
-      user_id: tx.user_id,
-      now: tx.now,
-    })
+  after.decks.all_changes(
+    before.decks,
+    (_, old_row, new_row) => rule(change_of(old_row, new_row, tx)),
+  )
+}
+
+// Whether `rule` is true of each line that's added to a history, and of what its deck went through.
+inline fn all_new_lines(
+  before: State,
+  after: State,
+  tx: saved_state.Tx,
+  rule: fn(deck_rules.Change, Event) -> Bool,
+) -> Bool {
+  after.events.all_changes(before.events, (key, _, new_row) => {
+    line = contents(new_row) else return true
+    new_row?.owner == key.0
+      and rule(change_of(before.decks.get(key.0), after.decks.get(key.0), tx), line)
   })
+}
+
+fn change_of(
+  old_row: Private<Deck>?,
+  new_row: Private<Deck>?,
+  tx: saved_state.Tx,
+) -> deck_rules.Change {
+  deck_rules.Change {
+    before: contents(old_row),
+    after: contents(new_row),
+    user_id: tx.user_id,
+    now: tx.now,
+  }
 }
 
 // The rules have to look inside every row. Nothing else may call this.

@@ -2,6 +2,7 @@
 // would notice if a rule were weakened or removed.
 import ../share/plan { Plan, joint_at, plan_of }
 import ./deck { Crew, Invitation }
+import ./events { Happening }
 
 // Bea is its builder. It has an invitation for a homeowner.
 fn sample_deck() -> Deck {
@@ -14,27 +15,67 @@ fn sample_deck() -> Deck {
   }
 }
 
-fn event_by(user_id: Str) -> Private<Event> {
-  Private("1", Event { user_id, at: Moment.epoch(), what: :started, revision: 1 })
-}
-
-// Returns whether the rules let `user_id` make this edit, to a State that has just this deck.
-fn is_allowed(user_id: Str, saved: Deck, role: Int = 0, make_edit: fn(edit State)) -> Bool {
+// Returns the rule that stops `user_id` making this edit, to a State that has just this deck.
+fn broken_rule(user_id: Str, saved: Deck, role: Int = 0, make_edit: fn(edit State)) -> Text? {
   var before = State {}
   before.put_deck("1", saved)
-  before.events.put(("1", "a"), event_by("bea"))
+  before.events.put(("1", "a"), Private("1", line_by("bea", :started)))
   var after = copy before, tx = saved_state.fake_tx(user_id, Moment.epoch(), role)
   make_edit(edit after)
   saved_state.run_rules(before, after, edit tx)
-  tx.broken_rule is none
+  tx.broken_rule.map(error => "{error.text()}")
 }
 
-// Everyone whom the rules let make this edit to the deck. Sam is a stranger.
+fn is_allowed(user_id: Str, saved: Deck, role: Int = 0, make_edit: fn(edit State)) -> Bool {
+  broken_rule(user_id, saved, role, state => make_edit(edit state)) is none
+}
+
+fn line_by(user_id: Str, what: Happening, revision: Int = 1) -> Event {
+  Event { user_id, at: Moment.epoch(), what, revision }
+}
+
+fn State.add_line(edit self, line: Event, deck_id: Str = "1") {
+  @events.put((deck_id, "b"), Private(deck_id, line))
+}
+
+// What the history should say of a change.
+fn happening(before: Deck, after: Deck) -> Happening {
+  if after.plan.outline != before.plan.outline { return :resized(after.plan.outline) }
+  if after.plan.frame != before.plan.frame { return :saved_joists(1) }
+  if after.plan.boards != before.plan.boards { return :saved_boards(1) }
+  if after.crew != before.crew { return :joined(:homeowner) }
+  if after.approved_at == before.approved_at { return :note("Nothing much.") }
+  if after.approved_at is none { :withdrew } else { :approved }
+}
+
+// Everyone whom the rules let make this edit to the deck, with a proper line in its history. Sam is
+// a stranger.
 fn who_may(saved: Deck = sample_deck(), make_edit: fn(edit Deck)) -> List<Text> {
   var changed = copy saved
   make_edit(edit changed)
   people: List<Text> = ["bea", "fred", "fin", "hana", "sam", ""]
-  people.filter(id => is_allowed(id, saved, state => state.put_deck("1", changed)))
+  people.filter(id => {
+    var line = line_by(id, happening(saved, changed), changed.revision)
+    line.ended_approval = saved.approved_at is not none and changed.approved_at is none
+    broken = broken_rule(id, saved, state => {
+      state.put_deck("1", changed)
+      if line.what is not :note(_) { state.add_line(line) }
+    })
+
+    // Those rules come last, and mustn't stand in for one that's been weakened.
+    expect not (broken else "").contains("history")
+    broken is none
+  })
+}
+
+fn may_start(user_id: Str, started: Deck) -> Bool {
+  broken = broken_rule(user_id, sample_deck(), state => {
+    state.put_deck("2", started)
+    state.add_line(line_by(user_id, :started), deck_id: "2")
+  })
+
+  expect not (broken else "").contains("history")
+  broken is none
 }
 
 fn who_may_revise(make_edit: fn(edit Plan)) -> List<Text> {
@@ -61,10 +102,10 @@ test "only its builder renames, resizes or deletes a deck, or invites people to 
 
 test "nobody starts a deck for someone else, or with someone else on it" {
   empty = Deck { name: "New", builder_id: "bea", crew: Crew {}, plan: plan_of(16, 4) }
-  expect is_allowed("bea", sample_deck(), state => state.put_deck("2", empty))
-  expect not is_allowed("sam", sample_deck(), state => state.put_deck("2", empty))
+  expect may_start("bea", empty)
+  expect not may_start("sam", empty)
   crewed = Deck { ..empty, crew: Crew { finisher: "fin" } }
-  expect not is_allowed("bea", sample_deck(), state => state.put_deck("2", crewed))
+  expect not may_start("bea", crewed)
 }
 
 // Makes `user_id` the homeowner, and uses up the invitation.
@@ -108,7 +149,7 @@ test "each layer has one person who may change it" {
 test "a deck can't be started with a layer already drawn" {
   plan = each(plan_of(16, 4, joists: [48]), plan_of(16, 4, joints: [(1, 48)]))
   drawn = Deck { name: "New", builder_id: "bea", crew: Crew {}, plan }
-  expect not is_allowed("bea", sample_deck(), state => state.put_deck("2", drawn))
+  expect not may_start("bea", drawn)
 }
 
 test "a plan can't change without a new revision, or become impossible" {
@@ -146,17 +187,83 @@ test "an approval can't outlast its plan" {
   expect people.join(" ") == if keeps_approval { "" } else { "fin" }
 }
 
+fn note_by(user_id: Str) -> Event { line_by(user_id, :note("Hello")) }
+
 test "nobody rewrites a deck's history, or adds to it in another's name" {
-  expect is_allowed("fin", sample_deck(), state => state.events.put(("1", "b"), event_by("fin")))
+  expect is_allowed("fin", sample_deck(), state => state.add_line(note_by("fin")))
+  expect not is_allowed("fin", sample_deck(), state => state.add_line(note_by("bea")))
   expect not is_allowed(
     "fin",
     sample_deck(),
-    state => state.events.put(("1", "b"), event_by("bea")),
-  )
-  expect not is_allowed(
-    "fin",
-    sample_deck(),
-    state => state.events.put(("1", "a"), event_by("fin")),
+    state => state.events.put(("1", "a"), Private("1", note_by("fin"))),
   )
   expect not is_allowed("bea", sample_deck(), state => state.events.remove(("1", "a")))
+}
+
+test "only a deck's own people add to its history" {
+  people: List<Text> = ["bea", "fred", "fin", "hana", "sam", ""]
+  expect people.filter(
+    id => is_allowed(id, with_homeowner(false), state => state.add_line(note_by(id)))
+  ) == ["bea", "fred", "fin", "hana"]
+  expect not is_allowed("bea", sample_deck(), state => state.add_line(note_by("bea"), deck_id: "2"))
+}
+
+test "a line can't tell of something that didn't happen" {
+  note = note_by("hana")
+  untrue = each(
+    line_by("hana", :started),
+    line_by("hana", :resized(sample_deck().plan.outline)),
+    line_by("hana", :saved_joists(1)),
+    line_by("hana", :saved_boards(1)),
+    line_by("hana", :left(:homeowner)),
+    line_by("hana", :approved),
+    line_by("hana", :withdrew),
+    Event { ..note, ended_approval: true },
+    Event { ..note, revision: 2 },
+    Event { ..note, at: Moment.epoch() + 1h },
+  )
+  expect broken_rule("hana", with_homeowner(true), state => state.add_line(untrue))
+    == "a line of history tells just what has happened"
+}
+
+test "a change needs its own line, where the deck's people can read it" {
+  var saved = with_homeowner(false), changed = with_homeowner(false)
+  user_id = each("bea", "fred", "fin", "hana")
+  match user_id {
+    "bea" => changed.plan.outline.depth += 16
+    "fred" => changed.plan.frame.joists.clear()
+    "fin" => changed.plan.boards.joints.clear()
+    else => match each(0, 1, 2) {
+      0 => changed.approved_at = Moment.epoch()
+      1 => saved.approved_at = Moment.epoch()
+      else => changed.crew.homeowner = none
+    }
+  }
+
+  if changed.plan != saved.plan { changed.revision += 1 }
+  line = line_by(user_id, happening(saved, changed), changed.revision)
+  rows: List<Private<Event>?> = [
+    Private("1", line),
+    none,
+    Private("1", Event { ..line, what: :note("Nothing to see.") }),
+    Private("another deck", line),
+  ]
+
+  verdicts = rows.map(row => is_allowed(user_id, saved, state => {
+    state.put_deck("1", changed)
+    if row is some(added) { state.events.put(("1", "b"), added) }
+  }))
+
+  expect verdicts == [true, false, false, false]
+}
+
+test "a line can't hide that its change ended the approval" {
+  var changed = with_homeowner(false)
+  changed.plan.boards.wood = :ipe
+  changed.revision += 1
+  ended_approval = each(true, false)
+  expect ended_approval == is_allowed("fin", with_homeowner(true), state => {
+    state.put_deck("1", changed)
+    state.add_line(Event { ..line_by("fin", :saved_boards(1), 2), ended_approval })
+  })
 }

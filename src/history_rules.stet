@@ -1,0 +1,57 @@
+// How a deck's history has to follow the deck. Each pub function serves one of the rules in
+// `State.rules`.
+import ./deck { Deck }
+import ./deck_rules { Change }
+import ./events { Event }
+
+// What a change may touch, and a line may tell of.
+type Topic = start | size | joists | boards | people | approval_given | approval_ended
+
+fn touches(change: Change, topic: Topic) -> Bool {
+  after = change.after else return false
+  before = change.before else return topic is :start
+  match topic {
+    :start => false
+    :size => after.plan.outline != before.plan.outline
+    :joists => after.plan.frame != before.plan.frame
+    :boards => after.plan.boards != before.plan.boards
+    :people => after.crew != before.crew
+    :approval_given => after.approved_at is not none and after.approved_at != before.approved_at
+    :approval_ended => after.approved_at is none and before.approved_at is not none
+  }
+}
+
+fn tells_of(line: Event, topic: Topic) -> Bool {
+  match topic {
+    :start => line.what is :started
+    :size => line.what is :resized(_)
+    :joists => line.what is :saved_joists(_)
+    :boards => line.what is :saved_boards(_)
+    :people => line.what is :joined(_) | :left(_) | :removed(_)
+    :approval_given => line.what is :approved
+    :approval_ended => line.what is :withdrew or line.ended_approval
+  }
+}
+
+// Someone who is just joining or leaving counts.
+pub fn writer_is_on_the_deck(change: Change) -> Bool {
+  change.after is not none
+    and (is_on(change.before, change.user_id) or is_on(change.after, change.user_id))
+}
+
+// This doesn't use `Deck.includes`, so that a slip there can't change both the code and its rule.
+fn is_on(saved: Deck?, user_id: Str) -> Bool {
+  Deck { builder_id, crew, .. } = saved else return false
+  builder_id == user_id
+    or crew.framer == user_id
+    or crew.finisher == user_id
+    or crew.homeowner == user_id
+}
+
+pub fn line_is_true(change: Change, line: Event) -> Bool {
+  line.at == change.now
+    and change.after?.revision == line.revision
+    and Topic.all.all(topic => tells_of(line, topic) == touches(change, topic))
+}
+
+pub fn needs_a_line(change: Change) -> Bool { Topic.all.any(topic => touches(change, topic)) }
