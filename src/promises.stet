@@ -4,8 +4,11 @@
 import calls { Seen }
 import server/backend { Tx, User }
 import ../share/checks
+import ../share/flaws
+import ../share/plan { Boards, Frame, Plan }
 import ./approval
 import ./crew
+import ./layers
 import ./state { State }
 
 pub fn approving(user: User, edit db: State, edit tx: Tx, id: Text, seen: Seen<approval.Standing>) {
@@ -37,4 +40,44 @@ pub fn accepting(user: User, edit db: State, edit tx: Tx, code: Text) -> Text {
   }
 
   crew.accept(user, edit db, edit tx, code)
+}
+
+pub fn saving_joists(
+  user: User,
+  edit db: State,
+  edit tx: Tx,
+  id: Text,
+  began_from: Frame,
+  frame: Frame,
+) {
+  // It saves the joists that were sent, and never over ones that the framer hasn't seen.
+  claim if succeeds { db.saved_deck(id)?.plan.frame == frame }
+  claim db.decks.differs_only_at((old db).decks, id)
+  claim succeeds
+    == ((old db).saved_deck(id) is some(was)
+      and was.crew.framer == user.id
+      and was.plan.frame == began_from
+      and (frame == began_from or flaws.first_flaw(Plan { ..was.plan, frame }) is none))
+
+  layers.save_frame(user, edit db, edit tx, id, began_from, frame)
+}
+
+pub fn saving_boards(
+  user: User,
+  edit db: State,
+  edit tx: Tx,
+  id: Text,
+  began_from: Boards,
+  boards: Boards,
+) {
+  // It saves the boards that were sent, and never over ones that the finisher hasn't seen.
+  claim if succeeds { db.saved_deck(id)?.plan.boards == boards }
+  claim db.decks.differs_only_at((old db).decks, id)
+  claim succeeds
+    == ((old db).saved_deck(id) is some(was)
+      and was.crew.finisher == user.id
+      and was.plan.boards == began_from
+      and (boards == began_from or flaws.first_flaw(Plan { ..was.plan, boards }) is none))
+
+  layers.save_boards(user, edit db, edit tx, id, began_from, boards)
 }
