@@ -17,6 +17,18 @@ pub data Holder { part: Part, user_id: Text, name: Text }
 pub data Seat { key part: Part, holder: Holder?, invitation: Invitation?, may_remove: Bool }
 
 pub fn seats(db: State, user: User, saved: Deck, now: Moment) -> List<Seat> {
+  // Anyone but the builder is only told who has each part.
+  claim if saved.builder_id != user.id {
+    result.size == 3 and every i, part in Part.all {
+      identical(result[i], Seat {
+        part,
+        holder: holder_of(db, saved, part),
+        invitation: none,
+        may_remove: false,
+      })
+    }
+  }
+
   may_manage = access.allowed(user, saved).has(:manage)
   Part.all.map(part => Seat {
     part,

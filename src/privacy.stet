@@ -1,0 +1,67 @@
+// Each function calls the real queries twice, with a secret changed in between, and is only here to
+// be proved. `fails nothing` makes sure that the refusals are compared too.
+import server/backend { Now, User }
+import ./deck { Deck, Invitation }
+import ./decks
+import ./history
+import ./state { State }
+
+type Outcome<T, E> = replied(T) | refused(E)
+
+fn outcome<T, E>(query: fn() -> T fails E) -> Outcome<T, E> {
+  :replied(query() catch refusal { return :refused(refusal) })
+}
+
+// Someone who asks for a deck that they aren't on, or for its history, is told just what they would
+// be if it didn't exist.
+pub fn a_stranger_learns_nothing(
+  user: User,
+  edit db: State,
+  now: Now,
+  id: Text,
+  cursor: Text?,
+  hidden: Deck,
+) -> ProofOnly<Bool> fails nothing {
+  claim result
+
+  // This doesn't use `Deck.includes`, so that a slip there can't change the claim too.
+  if hidden.builder_id == user.id
+      or hidden.crew.framer == user.id
+      or hidden.crew.finisher == user.id
+      or hidden.crew.homeowner == user.id {
+    return proof_only(true)
+  }
+
+  db.decks.remove(id)
+  without =
+    (outcome(() => decks.get(user, db, now, id)), outcome(() => history.list(user, db, id, cursor)))
+  db.put_deck(id, hidden)
+  with_it =
+    (outcome(() => decks.get(user, db, now, id)), outcome(() => history.list(user, db, id, cursor)))
+  proof_only(identical(without, with_it))
+}
+
+// A deck looks the same to all but its builder, whatever invitations it has.
+pub fn only_the_builder_sees_invitations(
+  user: User,
+  edit db: State,
+  now: Now,
+  id: Text,
+  saved: Deck,
+  invitations: List<Invitation>,
+) -> ProofOnly<Bool> fails nothing {
+  claim result
+
+  if saved.builder_id == user.id { return proof_only(true) }
+  db.put_deck(id, saved)
+  before = outcome(() => decks.get(user, db, now, id))
+  db.put_deck(id, Deck { ..saved, invitations })
+  after = outcome(() => decks.get(user, db, now, id))
+  prove if before is :replied(a) and after is :replied(b) { identical(a.allowed, b.allowed) }
+  prove if before is :replied(a) and after is :replied(b) {
+    every i in 0..3 { identical(a.seats[i], b.seats[i]) }
+  }
+
+  prove if before is :replied(a) and after is :replied(b) { identical(a.seats, b.seats) }
+  proof_only(identical(before, after))
+}
