@@ -1,15 +1,19 @@
 import calls { Edit, Seen }
 import server/access_test { Customer }
-import server/scenarios { TestClient, anonymous }
+import server/scenarios { TestClient, anonymous, checkpoint }
 import server/two_worlds
-import ./account { joined, signed_in }
+import ../share/parts { Part }
+import ../share/plan { Boards, Frame, Plan }
+import ./account { joined, mailed_code, signed_in }
 import ./main { play }
 import ./people { invited }
-import ./team { Team, details, invitation_code, seated }
+import ./team { Team, details, invitation_code, new_team, seated }
 import ./decks
 import ./crew
 import ./approval
 import ./history
+import ./layers
+import ./reset
 
 // This fails if a user can see or change what's another's, or use what's only for staff. It finds
 // each export by itself, so keep it when you replace the example. If the app is meant to share
@@ -52,6 +56,41 @@ test "nobody else, not even an admin, can tell that a deck exists" with scenario
       outsiders: [sam, admin, anonymous()],
       () => bea.post_call(Server.decks.start(details("Alder Street", 20, 4), :framer)),
     )
+
+    // The test can't make up a mailed code.
+    for i, outsider in [sam, admin, anonymous()] {
+      (_, since) = (joined("flo{i}"), checkpoint())
+      outsider.send(Server.reset.send_link("flo{i}@example.com"))
+      outsider.send(Server.reset.set_password(mailed_code("flo{i}", since), "a-password"))
+    }
+  })
+}
+
+test "someone whose account is disabled can't play their part until it's enabled" with scenarios {
+  play(() => {
+    team = new_team()
+    team.draw()
+    (admin, deck) = (signed_in("admin"), team.deck())
+    Plan { frame, boards, .. } = deck.plan
+    (name, part, call) = match each(0..4) {
+      0 => ("Fred", Part.framer, Server.layers.save_frame(team.id, frame, Frame {}))
+      1 => ("Fin", Part.finisher, Server.layers.save_boards(team.id, boards, Boards {}))
+      2 => ("Hana", Part.homeowner, Server.approval.approve(team.id, Seen.of(deck.standing)))
+      else => {
+        team.approve()
+        ("Hana", Part.homeowner, Server.approval.withdraw(team.id, Seen.of(team.deck().standing)))
+      }
+    }
+
+    (session, user_id, before) = (signed_in(name), team.holder(part).user_id, team.deck().standing)
+    admin.send(Server.people.set_disabled(user_id, true))
+    expect session.send(call) fails e and e.kind is :signed_out
+    expect session.send(Server.decks.get(team.id)) fails e and e.kind is :signed_out
+    expect team.deck().standing == before
+
+    admin.send(Server.people.set_disabled(user_id, false))
+    signed_in(name).send(call)
+    expect team.deck().standing != before
   })
 }
 
@@ -67,14 +106,16 @@ fn set_up_users(name: Str) -> Customer {
   (user, signed_out, admin) = (joined(name), joined("old-{name}"), signed_in("admin"))
   expect signed_out.post("/_calls/sign_out", "").status() == 204
   (clerk, _) = invited("clerk-{name}", :staff)
-  team = busy_team(user, name)
 
   // A second deck has a part that's still open, and a framer whose account will be disabled.
   // Someone who is only taken off a deck keeps their own, so crew.tests covers that.
   id = user.send(Server.decks.start(details("{name}'s porch", 12, 4), none))
   leaver = seated(user, id, :framer, "left-{name}")
-  _ = team.finisher.send(Server.crew.offer(invitation_code(user, id, :finisher)))
   holder = user.send(Server.decks.get(id)).seats[0].holder else panic("they've just accepted")
+
+  // This comes after the leaver, so that they can try its calls that only work once.
+  team = busy_team(user, name)
+  _ = team.finisher.send(Server.crew.offer(invitation_code(user, id, :finisher)))
   Customer {
     people: [copy user, copy team.framer, copy team.finisher, copy team.homeowner],
     staff: [copy admin, copy clerk],
