@@ -53,4 +53,5 @@ The brief is silent on these. Each says what the app does today.
 - A deck can't be made smaller while a saved joist or joint is in the way. A draft just loses what no longer fits, and so do the joints in rows that wider boards do away with.
 - A click or a drag snaps a joint to the nearest joist within 12", and a joist to a joint that it's nearly under. Otherwise, or with Alt held, it goes to the nearest inch.
 - Spacing joists evenly replaces all of them, and a pattern replaces all the joints. Both can be undone.
+- A pattern only puts joints on joists' middles, and lines one up with the row before only if that row leaves no other way.
 - The cut list allows ⅛" for each saw cut, and nothing for a gap at a joint.
