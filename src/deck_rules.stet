@@ -1,4 +1,4 @@
-// How a saved deck may change. Each function is one of the rules in `State.rules`.
+// How a saved deck may change. Each pub function is one of the rules in state.stet.
 import ../share/checks
 import ../share/flaws
 import ../share/parts { Part }
@@ -85,11 +85,6 @@ pub fn each_plan_is_a_new_revision(change: Change) -> Bool {
   }
 }
 
-pub fn the_plan_is_possible(change: Change) -> Bool {
-  after = change.after else return true
-  change.before?.plan == after.plan or flaws.first_flaw(after.plan) is none
-}
-
 pub fn a_change_cancels_approval(change: Change) -> Bool {
   after = change.after else return true
   before = change.before else return after.approved_at is none
@@ -107,7 +102,13 @@ pub fn only_the_homeowner_decides(change: Change) -> Bool {
   after.approved_at == before.approved_at or is_canceled or before.crew.homeowner == change.user_id
 }
 
-pub fn only_a_ready_plan_is_approved(change: Change) -> Bool {
-  after = change.after else return true
-  after.approved_at is none or change.before?.approved_at is not none or checks.is_ready(after.plan)
+// These two are in `State.invariants`, so `before` is also none for each deck that a new release
+// starts with.
+pub fn the_plan_is_possible(before: Deck?, after: Deck) -> Bool {
+  before?.plan == after.plan or flaws.first_flaw(after.plan) is none
+}
+
+pub fn only_a_ready_plan_is_approved(before: Deck?, after: Deck) -> Bool {
+  was_approved = before is some(was) and was.approved_at is not none and was.plan == after.plan
+  after.approved_at is none or was_approved or checks.is_ready(after.plan)
 }

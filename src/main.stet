@@ -25,6 +25,7 @@ claim never uses private_rows.read_as except [
   access.history,
   access.by_invitation,
   state.State.rules,
+  state.State.invariants,
 ]
 
 fn main() {

@@ -104,12 +104,6 @@ pub State is saved_state.Stored {
     )
     proved require kept_revisions
 
-    kept_possible = tx.keeps_rule(
-      "nothing in a plan overlaps, is too short or is off the deck",
-      all_decks(before, after, tx, deck_rules.the_plan_is_possible),
-    )
-    proved require kept_possible
-
     kept_canceling = tx.keeps_rule(
       "a change to the plan or the homeowner cancels the approval",
       all_decks(before, after, tx, deck_rules.a_change_cancels_approval),
@@ -121,12 +115,6 @@ pub State is saved_state.Stored {
       all_decks(before, after, tx, deck_rules.only_the_homeowner_decides),
     )
     proved require kept_decider
-
-    kept_ready = tx.keeps_rule(
-      "no plan is approved with a hanging joint, a piece too long or no joists",
-      all_decks(before, after, tx, deck_rules.only_a_ready_plan_is_approved),
-    )
-    proved require kept_ready
 
     only_grows = events.all_changes(before.events, (key, old_row, new_row) => {
       if old_row is none {
@@ -163,6 +151,22 @@ pub State is saved_state.Stored {
     )
     proved require kept_record
   }
+
+  // These run after every change too. A release also tests them on all the decks that it starts
+  // with, since an upgrade or a new limit could break them without any change being made.
+  fn invariants(before: State, after: State, edit checks: saved_state.Checks) {
+    kept_possible = checks.keeps_rule(
+      "nothing in a plan overlaps, is too short or is off the deck",
+      all_saved_decks(before, after, deck_rules.the_plan_is_possible),
+    )
+    proved require kept_possible
+
+    kept_ready = checks.keeps_rule(
+      "no plan is approved with a hanging joint, a piece too long or no joists",
+      all_saved_decks(before, after, deck_rules.only_a_ready_plan_is_approved),
+    )
+    proved require kept_ready
+  }
 }
 
 // Whether `rule` is true of each deck that has changed.
@@ -176,6 +180,13 @@ inline fn all_decks(
     before.decks,
     (_, old_row, new_row) => rule(change_of(old_row, new_row, tx)),
   )
+}
+
+// Whether `rule` is true of each deck that has been added or edited.
+inline fn all_saved_decks(before: State, after: State, rule: fn(Deck?, Deck) -> Bool) -> Bool {
+  after.decks.all_changes(before.decks, (_, old_row, new_row) => {
+    rule(contents(old_row), contents(new_row) else return true)
+  })
 }
 
 // Whether `rule` is true of each line that's added to a history, and of what its deck went through.

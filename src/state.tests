@@ -123,6 +123,12 @@ test "a part is taken by invitation, and ended by its holder or the builder" {
   var expired = sample_deck()
   expired.invitations[0].expires = Moment.epoch()
   expect who_may(expired, it => seat(edit it, "hana")).is_empty()
+
+  // An invitation is for one part, and the builder's own part stays.
+  var saved = sample_deck()
+  saved.crew = Crew { finisher: "bea" }
+  expect who_may(saved, it => { it.crew.framer = "sam" }).is_empty()
+  expect who_may(saved, it => { it.crew.finisher = none }).is_empty()
 }
 
 test "an invitation works once, and only the builder ends it unused" {
@@ -266,4 +272,13 @@ test "a line can't hide that its change ended the approval" {
     state.put_deck("1", changed)
     state.add_line(Event { ..line_by("fin", :saved_boards(1), 2), ended_approval })
   })
+}
+
+test "a release looks at the whole of each deck that it starts with" {
+  var saved = with_homeowner(true)
+  expect deck_rules.the_plan_is_possible(none, saved)
+  expect deck_rules.only_a_ready_plan_is_approved(none, saved)
+  saved.plan.boards.joints.push(joint_at(10, 60))
+  expect not deck_rules.the_plan_is_possible(none, saved)
+  expect not deck_rules.only_a_ready_plan_is_approved(none, saved)
 }
