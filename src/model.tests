@@ -1,0 +1,195 @@
+// Five people take generated steps on one deck, and the server has to agree with a plain model of
+// NOTES.md. The rules' proofs say what can't happen, and this also says what has to.
+import calls { Edit, Seen }
+import server/scenarios { kill, start, stored_rows }
+import ../share/parts { Part }
+import ../share/plan { Plan, plan_of }
+import ./account { joined }
+import ./approval
+import ./crew
+import ./decks
+import ./history
+import ./layers
+import ./main { play }
+import ./team { details, invitation_code, new_team }
+
+// Bea is the builder, and Sam starts as a stranger.
+type Person = bea | fred | fin | hana | sam
+
+// Where the one joist is, or every row's joint: nowhere, at 4' or at 16'.
+type Place = nowhere | near | far
+
+type Action =
+  | accept(Part)
+  | leave
+  | remove(Part)
+  | place_joist(Place)
+  | place_joints(Place)
+  | resize(is_wide: Bool)
+  | approve(is_stale: Bool)
+  | withdraw
+  | note
+
+// Most steps that name a person are refused, so the rest go to whoever's job they are.
+data Step { action: Action, by: Person?, then_crash: Bool }
+type Steps = List<Step> where it.size <= 24
+
+// The deck is 16' wide, which one board crosses, or 20'.
+data Layout { is_wide: Bool, joist: Place, joints: Place }
+
+data Model {
+  holders: List<Person?> = [some(:fred), some(:fin), some(:hana)],
+  layout: Layout = Layout { is_wide: true, joist: :near, joints: :near },
+  revision: Int = 3,
+  is_approved: Bool = true,
+  lines: Int = 7,
+}
+
+fn Layout.plan(self) -> Plan {
+  inches: List<List<Int>> = [[], [48], [192]]
+  joints = inches[Int(@joints)].flat_map(at => List.filled_by(9, i => (i + 1, at)))
+  plan_of(if @is_wide { 20 } else { 16 }, 4, joists: inches[Int(@joist)], joints: joints)
+}
+
+fn Layout.is_ready(self) -> Bool {
+  @joist is not :nowhere and (@joints == @joist or (@joints is :nowhere and not @is_wide))
+}
+
+fn Model.part_of(self, who: Person) -> Part? {
+  Part.all.first_where(it => @holders[Int(it)] == who)
+}
+
+fn Model.includes(self, who: Person) -> Bool { who is :bea or @part_of(who) is not none }
+
+fn Model.usual_person(self, action: Action) -> Person? {
+  match action {
+    :accept(_) => Person.all.first_where(who => not @includes(who))
+    :place_joist(_) => @holders[0]
+    :place_joints(_) => @holders[1]
+    :approve(_) | :withdraw | :leave => @holders[2]
+    else => none
+  }
+}
+
+// Returns the layout that an action asks for.
+fn Layout.after(self, action: Action) -> Layout {
+  match action {
+    :place_joist(joist) => Layout { ..self, joist }
+    :place_joints(joints) => Layout { ..self, joints }
+    :resize(is_wide) => Layout { ..self, is_wide }
+    else => self
+  }
+}
+
+fn Model.accepts(self, who: Person, action: Action) -> Bool {
+  (part, next) = (@part_of(who), @layout.after(action))
+  fits = next.is_wide or (next.joist is not :far and next.joints is not :far)
+  match action {
+    :accept(wanted) => @holders[Int(wanted)] is none and not @includes(who)
+    :leave => part is not none
+    :remove(_) => who is :bea
+    :place_joist(_) => part == :framer and fits
+    :place_joints(_) => part == :finisher and fits
+    :resize(_) => who is :bea and fits
+    :approve(is_stale) => part == :homeowner and not is_stale and @layout.is_ready()
+    :withdraw => part == :homeowner
+    :note => @includes(who)
+  }
+}
+
+fn Model.take_step(edit self, who: Person, action: Action) {
+  before = copy self
+  @layout = @layout.after(action)
+  match action {
+    :accept(part) => @holders[Int(part)] = who
+    :leave => @holders = @holders.map(holder => if holder == who { none } else { holder })
+    :remove(part) => @holders[Int(part)] = none
+    :approve(_) => @is_approved = true
+    :withdraw => @is_approved = false
+    else => {}
+  }
+
+  if @layout != before.layout { @revision += 1 }
+  if @layout != before.layout or @holders[2] is none { @is_approved = false }
+  if self != before or action is :note { @lines += 1 }
+}
+
+test "the server agrees with a plain model" (steps: Steps) with scenarios {
+  set_time_limit(2m)
+  play(() => {
+    team = new_team()
+    people = [
+      copy team.builder,
+      copy team.framer,
+      copy team.finisher,
+      copy team.homeowner,
+      joined("Sam"),
+    ]
+    team.save_joists([48])
+    team.save_joints(List.filled_by(9, i => (i + 1, 48)))
+    team.approve()
+
+    var model = Model {}
+    for step in steps {
+      who = step.by else model.usual_person(step.action) else :bea
+      (person, id, shown) = (people[Int(who)], team.id, team.deck())
+      next = model.layout.after(step.action)
+      reply = match step.action {
+        :accept(part) => {
+          // If the part is taken, they try a made-up link.
+          code = if shown.seats[Int(part)].holder is none {
+            invitation_code(team.builder, id, part)
+          } else {
+            "made-up"
+          }
+
+          person.post_call(Server.crew.accept(code))
+        }
+        :leave => person.post_call(Server.crew.leave(id))
+        :remove(part) => {
+          holder = shown.seats[Int(part)].holder else crew.Holder { part, user_id: "", name: "" }
+          person.post_call(Server.crew.remove(id, Seen.of(holder)))
+        }
+        :place_joist(_) =>
+          person.post_call(Server.layers.save_frame(id, shown.plan.frame, next.plan().frame))
+        :place_joints(_) =>
+          person.post_call(Server.layers.save_boards(id, shown.plan.boards, next.plan().boards))
+        :resize(is_wide) => {
+          resized = details("Alder Street", if is_wide { 20 } else { 16 }, 4)
+          person.post_call(Server.decks.update(id, Edit.of(shown.details, resized)))
+        }
+        :approve(is_stale) => {
+          var seen = copy shown.standing
+          if is_stale { seen.revision -= 1 }
+          person.post_call(Server.approval.approve(id, Seen.of(seen)))
+        }
+        :withdraw => person.post_call(Server.approval.withdraw(id, Seen.of(shown.standing)))
+        :note => person.post_call(Server.history.add_note(id, "Hello"))
+      }
+
+      if model.accepts(who, step.action) {
+        expect 200 <= reply.status() < 300
+        model.take_step(who, step.action)
+      } else {
+        expect 400 <= reply.status() < 500
+      }
+
+      if step.then_crash {
+        kill()
+        start([])
+      }
+
+      deck = team.deck()
+      expect deck.plan == model.layout.plan() and deck.standing.revision == model.revision
+      expect (deck.standing.approved_at is not none) == model.is_approved
+      expect deck.seats.map(seat => seat.holder?.name.lower_ascii())
+        == model.holders.map(it => it.map(holder => Text(holder.name)))
+      expect stored_rows("events").size == model.lines
+      for viewer in Person.all {
+        listed = people[Int(viewer)].send(Server.decks.list(none)).decks
+        expect listed.map(it => (it.my_part, it.is_approved))
+          == if model.includes(viewer) { [(model.part_of(viewer), model.is_approved)] } else { [] }
+      }
+    }
+  })
+}
