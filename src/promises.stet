@@ -32,11 +32,17 @@ pub fn approving(user: User, edit db: State, edit tx: Tx, id: Text, seen: Seen<a
 }
 
 pub fn accepting(user: User, edit db: State, edit tx: Tx, code: Text) -> Text {
-  // It takes the code of an invitation to that deck, and gives the part that it was for.
+  // It takes the code of an open invitation to that deck, and gives the part that it was for.
   claim if succeeds {
     (old db).saved_deck(result) is some(was)
       and db.saved_deck(result) is some(after)
-      and any it in was.invitations { it.code == code and after.crew.part_of(user.id) == it.part }
+      and any it in was.invitations {
+        it.code == code and tx.now < it.expires and match it.part {
+          :framer => after.crew.framer == user.id
+          :finisher => after.crew.finisher == user.id
+          :homeowner => after.crew.homeowner == user.id
+        }
+      }
   }
 
   crew.accept(user, edit db, edit tx, code)
