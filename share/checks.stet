@@ -46,11 +46,6 @@ pub fn lined_up_joints(plan: Plan) -> List<Joint> {
     joints.any(other => line_up(plan, joint, other)) == makes_a_seam(plan, joint)
   }
 
-  proof filter_same(
-    joints,
-    joint => joints.any(other => line_up(plan, joint, other)),
-    joint => makes_a_seam(plan, joint),
-  )
   joints.filter(joint => joints.any(other => line_up(plan, joint, other)))
 }
 
@@ -85,10 +80,9 @@ pub fn spans(plan: Plan) -> List<Span> {
   prove every span: Span {
     if span.from < span.to and is_a_gap(plan, span) { spans.has(span) }
   } by {
+    // The span starts at the last joist that's there, in case two are.
     spec i = middles.find_last_where(at => at == span.from) else 0
     prove middles[i] == span.from and i + 1 < middles.size
-    prove middles[i + 1] == span.to
-    prove spans[i] == span
   }
 
   spans

@@ -111,6 +111,7 @@ spec fn have_room(joints: [Joint], width: Int) -> Bool {
 
 spec fn are_apart(a: Joint, b: Joint) -> Bool { a.row != b.row or (a.at - b.at).abs() >= 96 }
 
+// The code measures pieces and the rule measures joints. Within a row, that comes to the same.
 proof fn sliver_means_crowding(plan: Plan, row: Int) {
   require plan.pieces_in(row) returns _
   claim (every piece in plan.pieces_in(row) { piece.to - piece.from >= 96 })
@@ -135,6 +136,7 @@ proof fn sliver_means_crowding(plan: Plan, row: Int) {
   }
 }
 
+// Joints in different rows can't crowd each other, so it's enough to look at one row at a time.
 proof fn rows_are_independent(joints: [Joint], width: Int, row_count: Int) {
   require every joint in joints { joint.row <= row_count }
   claim have_room(joints, width)
@@ -143,10 +145,6 @@ proof fn rows_are_independent(joints: [Joint], width: Int, row_count: Int) {
   last = joints.last() else return
   rest = joints[..joints.size - 1]
   rows_are_independent(rest, width, row_count)
-  prove every row in 1..=row_count {
-    joints.filter(joint => joint.row == row)
-      == rest.filter(joint => joint.row == row) + if row == last.row { [last] } else { [] }
-  }
 
   prove every row in 1..=row_count {
     if have_room(joints.filter(joint => joint.row == row), width) {

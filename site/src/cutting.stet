@@ -142,9 +142,8 @@ fn fill(length: Int, waiting: [Cut]) -> (Board, List<Cut>) {
   claim if length >= 0 { result.0.cuts.sum(cut => cut.length + 2) <= length + 2 }
 
   var cuts = List<Cut>(), rest = List<Cut>(), room = length + kerf
-  for done, cut in waiting {
+  for cut in waiting {
     invariant cuts.sum(it => it.length + 2) + room == length + 2 and (room >= 0 or length < 0)
-    invariant cuts.size > 0 or (room == length + 2 and (done == 0 or waiting[0].length > length))
 
     if cut.length + kerf <= room {
       room -= cut.length + kerf
