@@ -9,33 +9,46 @@ A shared plan for a rectangular deck. The framer places the joists, the finisher
 Create an account, start a deck, and send the links on its People tab to the others. Each part needs its own account, so to try it alone, use private windows.
 
 ## What's proved
-These hold for every mutation, including any that's added later (src/deck_rules.stet).
+**For every mutation,** including any that's added later (src/state.stet):
 - Only the framer changes the joists, and only the finisher changes the boards.
-- Any change to the plan, or of homeowner, cancels the approval. Otherwise only the homeowner gives it or takes it back.
-- An approved plan has joists, each of its joints sits on one, and no piece is longer than the longest board available.
-- Each row's pieces add up exactly to the deck's width, and no piece in a saved plan is under 6".
-- Only the builder renames, resizes or deletes a deck, or invites people. Anyone else gets a part only while an invitation for it is open.
-- Nobody changes a deck's history while the deck exists, or adds to it in another's name.
+- A saved plan has nothing off the deck, no joist that overlaps another or a rim, and no piece under 6".
+- Any change to the plan gives it a new revision number. That, or a change of homeowner, cancels the approval. Otherwise only the homeowner gives it or takes it back.
+- An approved plan has joists, each of its joints sits on one, and no piece in any row is longer than the longest board available.
+- Only the builder renames, resizes or deletes a deck, or invites people. Anyone else gets a part only while an invitation for it is open, and uses that up. Only the builder ends an open invitation in any other way, and only its holder or the builder ends a part.
+- Nobody changes a deck's history while the deck exists. Only its own people add to it, and in their own names.
+- Each change to a deck's plan, approval or people adds a line to its history. A line has the right time, revision and kind of change: size, joists, boards, people or approval. Its details, such as how many joists, or who joined or left which part, are only tested.
 
-These are proved of the functions that work them out.
-- The joints that are found to hang are exactly those with no joist under them. Joints at the same place in neighboring rows are all found to line up.
-- The cutting plan has each piece that it's given once, on a board that's available and is long enough for its pieces and saw cuts. It leaves a piece out only if no board is that long.
-- A deck is only opened for someone who is on it or has an open invitation's code. The compiler checks that only src/access.stet and the rules can look inside a saved deck or its history.
+**Of today's exports** (src/promises.stet, src/privacy.stet). A new one would need claims of its own.
+- A deck's plan is sent with its own revision number, and Approve only approves the revision that it's given. It's accepted just when it comes from the homeowner, is up to date and the plan is ready. That the page sends the revision that's on the screen is only tested.
+- A layer's save is accepted just when it comes from that layer's owner, began from what's saved and fits the deck. It saves what was sent.
+- Accepting takes the code of an open invitation to that deck, and gives the part that it was for.
+- A stranger who asks for a deck or its history is told just what they would be if it didn't exist. Opening a deck tells nobody but its builder anything of its invitations. Neither proof covers timing.
 
-The proofs take Stet's store on trust. That nobody has two parts is checked on every change.
+**Of the functions that work things out** (share/, site/src/cutting.stet). Drawing their answers is only tested.
+- The rows cover the deck's depth, to within an inch and a gap. Each row's pieces run end to end, meet just at its joints, and add up exactly to the deck's width.
+- The cut list has every row's pieces once and no others, so each of its rows adds up to the width too. Each piece is on a board that's available and is long enough for its pieces and saw cuts, and each board is under a diagram of its own cuts. A piece is left out only if no board is that long, which never happens in a plan that can be approved.
+- The marks are exactly the joints that hang, the joints that line up with the next row's at one place or on one joist, the pieces that are too long, and the spans over 24".
+- The function that opens a deck does so only for someone who is on it, and the one that takes an invitation's code only while that's open. The compiler checks that only src/access.stet and the rules can look inside a saved deck or its history.
+
+The proofs take Stet's store and sign-in on trust, and say nothing of a call that panics.
+
+## What's checked as it runs
+- On every change: that nobody has two parts on a deck, and that only staff set someone else's name.
+- When a release starts on decks that another saved: that each plan is possible, and that each approved one is ready.
 
 ## What's only tested
-- That a proper save or approval is accepted, and that one from an out-of-date screen is refused.
-- That no reply tells a stranger anything about a deck, and that an invitation works only once.
-- How many rows a deck has, and the rest of the rules for overlapping joists, lined-up joints and wide spans.
-- Reading and writing lengths, the patterns, and how much a cutting plan wastes, which isn't always the least possible.
+- That the other proper requests are accepted and do what they should. src/model.tests compares the server with a plain model, through crashes, as five people take generated steps.
+- That no other reply, such as the list of decks, tells a stranger anything, and that a disabled account can do nothing.
+- That an invitation lasts 14 days, and that a deck's history is deleted with it.
+- The patterns, against a plain model on uneven and doubled joists and mixed boards. The other drafting tools have examples, and even spacing has generated decks too.
+- Reading and writing lengths, the totals of what to buy, and how much a cutting plan wastes, which isn't always the least possible.
 - Everything on the screens. src/scenes/ opens them for several people at once, with lost replies and outages.
 
 The app checks a layout, and not a structure. It knows nothing of loads, beams or building codes.
 
 ## Where things are
 - share/ has the plan's geometry and checks, which the server and the page both use.
-- src/ is the server. Start with deck.stet, deck_rules.stet and access.stet.
+- src/ is the server. Start with deck.stet, deck_rules.stet, history_rules.stet and access.stet.
 - site/src/ is the page. Start with deck_screen.stet and plan_draft.stet.
 
 The page uses Stet's look, data tables, zoomable frame, undo, dialogs, tabs, toasts, tooltips and shortcuts. It leaves out menus, since every choice fits a button or a plain select.
