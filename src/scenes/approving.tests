@@ -1,6 +1,8 @@
 // The homeowner's screen.
+import calls { Seen }
 import test_tabs { becomes_true, css, wait }
 import server/scenarios
+import ../approval
 import ../crew
 import ../main { play }
 import ../team { invitation_code, new_team }
@@ -113,5 +115,23 @@ test "a framer who comes back as the homeowner sees the saved plan, and not thei
     tab.set_network(:ok)
     expect becomes_true(1m, () => tab.is_visible("Approve this plan"))
     expect not tab.is_visible("Unsaved draft")
+  })
+}
+
+test "an Approve that's held up doesn't bring back an approval that has been taken back"
+    with scenarios, test_tabs {
+  play(() => {
+    team = new_team()
+    team.draw()
+    tab = team.open(team.homeowner)
+    tab.set_network(:late_request(20s))
+    tab.click("Approve this plan")
+
+    // The homeowner gives up on that screen, and decides on another.
+    team.approve()
+    team.homeowner.send(Server.approval.withdraw(team.id, Seen.of(team.deck().standing)))
+    wait(1m)
+    expect not team.is_approved()
+    expect tab.has_text(css("body"), "has changed since")
   })
 }
