@@ -1,8 +1,9 @@
 import tasks
 import server/scenarios
+import ../share/lengths { inch }
 import ../share/plan { Boards, Frame }
 import ./main { play }
-import ./team { new_team }
+import ./team { Team, invitation_code, new_team }
 import ./layers
 import ./crew
 
@@ -107,5 +108,44 @@ test "an approval that races with a change doesn't stand, whichever comes first"
       },
     )
     expect team.deck().plan.frame == Frame {} and not team.is_approved()
+  })
+}
+
+type Move = approve | withdraw | move_a_joist | leave_and_return
+
+fn Team.make(self, move: Move) {
+  match move {
+    :approve => @approve()
+    :withdraw => @homeowner.send(Server.approval.withdraw(@id, Seen.of(@deck().standing)))
+    :move_a_joist =>
+      @save_joists([48, if @deck().plan.frame.joists[1].at == 96 * inch { 120 } else { 96 }, 192])
+    :leave_and_return => {
+      @homeowner.send(Server.crew.leave(@id))
+      _ = @homeowner.send(Server.crew.accept(invitation_code(@builder, @id, :homeowner)))
+    }
+  }
+}
+
+test "a decision does nothing once the plan or its approval has changed, even back again"
+    with scenarios {
+  set_time_limit(2m)
+  moves = [Move.all[each(0..4)], Move.all[each(0..4)], Move.all[each(0..4)]]
+  play(() => {
+    team = new_team()
+    team.draw()
+    var overtaken = List<Standing>()
+    for move in moves {
+      (seen, was_approved) = (team.deck().standing, team.is_approved())
+      team.make(move)
+      if move is :move_a_joist or team.is_approved() != was_approved { overtaken.push(seen) }
+    }
+
+    latest = team.deck().standing
+    for seen in overtaken {
+      _ = team.homeowner.post_call(Server.approval.approve(team.id, Seen.of(seen)))
+      expect team.deck().standing == latest
+      _ = team.homeowner.post_call(Server.approval.withdraw(team.id, Seen.of(seen)))
+      expect team.deck().standing == latest
+    }
   })
 }
