@@ -30,7 +30,7 @@ The brief is silent on these. Each says what the app does today.
 4. Nobody has two parts on one deck.
 
 ### Approval
-5. Only the homeowner approves, and only the plan that they were looking at.
+5. Only the homeowner approves, and only the plan that they were looking at. A decision that arrives late never undoes a newer one.
 6. An approved plan has joists, every joint in it sits on one, and every piece can be cut from a length that's available.
 7. Any change to the joists, the boards or the size cancels the approval. So does the homeowner's leaving.
 

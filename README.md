@@ -12,7 +12,7 @@ Create an account, start a deck, and send the links on its People tab to the oth
 **For every mutation,** including any that's added later (src/state.stet):
 - Only the framer changes the joists, and only the finisher changes the boards.
 - A saved plan has nothing off the deck, no joist that overlaps another or a rim, and no piece under 6".
-- Any change to the plan gives it a new revision number. That, or a change of homeowner, cancels the approval. Otherwise only the homeowner gives it or takes it back.
+- Any change to the plan gives it a new revision number. That, or a change of homeowner, cancels the approval. Otherwise only the homeowner gives it or takes it back. Each approval is counted, so an Approve that was sent before it is out of date even after it has ended.
 - An approved plan has joists, each of its joints sits on one, and no piece in any row is longer than the longest board available.
 - Only the builder renames, resizes or deletes a deck, or invites people. Anyone else gets a part only while an invitation for it is open, and uses that up. Only the builder ends an open invitation in any other way. A part is ended only by whoever has it, or by the builder.
 - Nobody changes a deck's history while the deck exists. Only its own people add to it, and in their own names.

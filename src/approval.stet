@@ -8,10 +8,15 @@ import ./history
 import ./state { State }
 
 // What the homeowner was looking at. A revision stands for one plan, so that needn't be sent back.
-pub data Standing { revision: Int, approved_at: Moment? }
+// The count tells a plan whose approval has ended from the same plan before it was approved.
+pub data Standing { revision: Int, approved_at: Moment?, approval_count: Int }
 
 pub fn standing(saved: Deck) -> Standing {
-  Standing { revision: saved.revision, approved_at: saved.approved_at }
+  Standing {
+    revision: saved.revision,
+    approved_at: saved.approved_at,
+    approval_count: saved.approval_count,
+  }
 }
 
 const changed = "The deck has changed since you saw it. Have another look before you decide."
@@ -26,6 +31,7 @@ export mutation approve(user: User, edit db: State, edit tx: Tx, id: Text, seen:
   }
 
   saved.approved_at = tx.now
+  saved.approval_count += 1
   history.save_change(edit db, edit tx, id, before, saved, :approved)
 }
 

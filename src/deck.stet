@@ -21,6 +21,7 @@ pub data Deck {
   plan: Plan,
   revision: Int = 1,  // It goes up with each change to the plan.
   approved_at: Moment? = none,
+  approval_count: Int = 0,  // It goes up with each approval, and stays when that ends.
   invitations: List<Invitation> = [],
 } where approved_at is none or crew.homeowner is not none
 

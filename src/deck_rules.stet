@@ -102,6 +102,16 @@ pub fn only_the_homeowner_decides(change: Change) -> Bool {
   after.approved_at == before.approved_at or is_canceled or before.crew.homeowner == change.user_id
 }
 
+// So a deck never returns to where it stood, and a decision that arrives late can't pass for new.
+pub fn each_approval_is_counted(change: Change) -> Bool {
+  (some(before), some(after)) = (change.before, change.after) else return true
+  if after.approved_at is none or after.approved_at == before.approved_at {
+    after.approval_count == before.approval_count
+  } else {
+    after.approval_count > before.approval_count
+  }
+}
+
 // These two are in `State.invariants`, so `before` is also none for each deck that a new release
 // starts with.
 pub fn the_plan_is_possible(before: Deck?, after: Deck) -> Bool {

@@ -100,6 +100,7 @@ export query get(user: User, db: State, now: Now, id: Text) -> ShownDeck {
       and result.plan == shown.plan
       and (result.standing.revision, result.standing.approved_at)
         == (shown.revision, shown.approved_at)
+      and result.standing.approval_count == shown.approval_count
   }
 
   saved = access.deck(db, user, id, :view)

@@ -26,6 +26,7 @@ pub fn approving(user: User, edit db: State, edit tx: Tx, id: Text, seen: Seen<a
     == ((old db).saved_deck(id) is some(was)
       and was.crew.homeowner == user.id
       and (was.revision, was.approved_at) == (seen.value.revision, seen.value.approved_at)
+      and was.approval_count == seen.value.approval_count
       and (was.approved_at is not none or checks.is_ready(was.plan)))
 
   approval.approve(user, edit db, edit tx, id, seen)

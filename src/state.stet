@@ -116,6 +116,12 @@ pub State is saved_state.Stored {
     )
     proved require kept_decider
 
+    kept_count = tx.keeps_rule(
+      "each approval is counted",
+      all_decks(before, after, tx, deck_rules.each_approval_is_counted),
+    )
+    proved require kept_count
+
     only_grows = events.all_changes(before.events, (key, old_row, new_row) => {
       if old_row is none {
         contents(new_row)?.user_id == tx.user_id

@@ -164,6 +164,11 @@ test "a plan can't change without a new revision, or become impossible" {
   expect who_may_revise(it => it.boards.joints.push(joint_at(1, 200))).is_empty()
 }
 
+fn approve(edit saved: Deck) {
+  saved.approved_at = Moment.epoch()
+  saved.approval_count += 1
+}
+
 fn with_homeowner(is_approved: Bool) -> Deck {
   var saved = sample_deck()
   saved.crew.homeowner = "hana"
@@ -172,14 +177,22 @@ fn with_homeowner(is_approved: Bool) -> Deck {
 }
 
 test "only the homeowner approves, or takes that back" {
-  expect who_may(with_homeowner(false), it => { it.approved_at = Moment.epoch() }) == ["hana"]
+  expect who_may(with_homeowner(false), it => approve(edit it)) == ["hana"]
   expect who_may(with_homeowner(true), it => { it.approved_at = none }) == ["hana"]
+}
+
+test "each approval is counted" {
+  expect who_may(with_homeowner(false), it => { it.approved_at = Moment.epoch() }).is_empty()
+  expect who_may(with_homeowner(true), it => {
+    it.approved_at = none
+    it.approval_count -= 1
+  }).is_empty()
 }
 
 test "a plan with a hanging joint can't be approved" {
   var hanging = with_homeowner(false)
   hanging.plan.boards.joints.push(joint_at(2, 60))
-  expect who_may(hanging, it => { it.approved_at = Moment.epoch() }).is_empty()
+  expect who_may(hanging, it => approve(edit it)).is_empty()
 }
 
 test "an approval can't outlast its plan" {
@@ -240,7 +253,7 @@ test "a change needs its own line, where the deck's people can read it" {
     "fred" => changed.plan.frame.joists.clear()
     "fin" => changed.plan.boards.joints.clear()
     else => match each(0, 1, 2) {
-      0 => changed.approved_at = Moment.epoch()
+      0 => approve(edit changed)
       1 => saved.approved_at = Moment.epoch()
       else => changed.crew.homeowner = none
     }
