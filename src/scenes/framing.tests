@@ -155,3 +155,16 @@ test "a save that can't get through leaves the draft to be saved later" with sce
     expect team.deck().plan == plan_of(20, 4, joists: [48])
   })
 }
+
+test "a joist that's taken out during a slow save doesn't come back" with scenarios, test_tabs {
+  play(() => {
+    team = new_team()
+    tab = team.open(team.framer)
+    add_joist(tab, "48")
+    tab.set_network(:late_request(5s))
+    tab.click("Save")
+    tab.click("Remove joist")
+    wait(20s)
+    expect joists_listed(tab) == "" and tab.is_visible("Unsaved draft")
+  })
+}
