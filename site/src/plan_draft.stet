@@ -45,7 +45,10 @@ pub helper plan_draft(deck: ShownDeck) {
 
   fn show(layer: Layer) {
     began_from = if @has_changes { @unsaved?.began_from else @saved_layer } else { @saved_layer }
-    @unsaved = if layer == @saved_layer { none } else { Unsaved { began_from, layer } }
+
+    // While a save is on its way, going back to the old layer is a change too.
+    is_saved = layer == @saved_layer and not save.running
+    @unsaved = if is_saved { none } else { Unsaved { began_from, layer } }
   }
 
   // Fails, with a message for the person, if the plan is impossible.

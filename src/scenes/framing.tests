@@ -5,7 +5,9 @@ import ../../share/plan { Joist, plan_of }
 import ../main { play }
 import ../team { new_team }
 
-pub fn joists_listed(tab: BrowserTab) -> Text { tab.texts(css("[aria-label=Joists] button")).join(" ") }
+pub fn joists_listed(tab: BrowserTab) -> Text {
+  tab.texts(css("[aria-label=Joists] button")).join(" ")
+}
 
 pub fn add_joist(tab: BrowserTab, at: Str) {
   tab.type("New joist, in inches from the left", at)
