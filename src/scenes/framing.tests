@@ -170,3 +170,16 @@ test "a joist that's taken out during a slow save doesn't come back" with scenar
     expect joists_listed(tab) == "" and tab.is_visible("Unsaved draft")
   })
 }
+
+test "a draft that's been saved from another screen doesn't come back" with scenarios, test_tabs {
+  play(() => {
+    team = new_team()
+    tab = team.open(team.framer)
+    add_joist(tab, "48")
+    team.save_joists([48])
+    expect becomes_true(5s, () => not tab.is_visible("Unsaved draft"))
+    team.save_joists([60])
+    wait(5s)
+    expect joists_listed(tab) == `60"` and not tab.is_visible("Unsaved draft")
+  })
+}
