@@ -43,12 +43,17 @@ pub helper plan_draft(deck: ShownDeck) {
   // Whether this layer has been saved from another screen since the draft began.
   pub live is_outdated = @has_changes and @unsaved?.began_from != @saved_layer and not save.running
 
+  // A draft ends once it's the same as what's saved, whichever of them changed. It waits for a save
+  // that's on its way, since going back to the old layer is then a change too.
+  task end_finished_draft {
+    run while @unsaved is not none and not @has_changes and not save.running
+
+    @unsaved = none
+  }
+
   fn show(layer: Layer) {
     began_from = if @has_changes { @unsaved?.began_from else @saved_layer } else { @saved_layer }
-
-    // While a save is on its way, going back to the old layer is a change too.
-    is_saved = layer == @saved_layer and not save.running
-    @unsaved = if is_saved { none } else { Unsaved { began_from, layer } }
+    @unsaved = Unsaved { began_from, layer }
   }
 
   // Fails, with a message for the person, if the plan is impossible.

@@ -83,6 +83,21 @@ test "a draft loses only what's off the deck when the builder shrinks it"
   })
 }
 
+test "a draft that's all off the deck has ended, and doesn't hide a later save"
+    with scenarios, test_tabs {
+  play(() => {
+    team = new_team()
+    tab = team.open(team.finisher)
+    add_joint(tab, "16'")
+    _ = team.builder.send(
+      Server.decks.update(team.id, Edit.of(team.deck().details, details("Alder", 12, 4)))
+    )
+    expect becomes_true(5s, () => not tab.is_visible("Unsaved draft"))
+    team.save_joints([(1, 48)])
+    expect becomes_true(5s, () => tab.is_visible("4' + 8' = 12'"))
+  })
+}
+
 test "each person is offered only their own tools" with scenarios, test_tabs {
   play(() => {
     team = new_team()
