@@ -43,3 +43,15 @@ test "older entries are a page away" with scenarios, test_tabs {
     expect tab.texts(css(".note")) == ["Note 1"] and tab.is_visible("Bea started the deck")
   })
 }
+
+test "a half-written note is still there after a look at the plan" with scenarios, test_tabs {
+  play(() => {
+    team = new_team()
+    tab = team.open(team.homeowner)
+    tab.click("Notes and history")
+    tab.type("A note for everyone on this deck", "Could we move the joint in row")
+    tab.click("Plan")
+    tab.click("Notes and history")
+    expect tab.value("A note for everyone on this deck") == "Could we move the joint in row"
+  })
+}
