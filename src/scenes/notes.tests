@@ -1,5 +1,5 @@
 // The Notes and history tab.
-import test_tabs { becomes_true, css }
+import test_tabs { BrowserTab, becomes_true, css, wait }
 import server/scenarios
 import ../history
 import ../main { play }
@@ -53,5 +53,57 @@ test "a half-written note is still there after a look at the plan" with scenario
     tab.click("Plan")
     tab.click("Notes and history")
     expect tab.value("A note for everyone on this deck") == "Could we move the joint in row"
+  })
+}
+
+const note_box = "A note for everyone on this deck"
+
+type Detour = plan | cut_list | people | reload | link_and_back
+
+fn go_and_return(tab: BrowserTab, detour: Detour) {
+  match detour {
+    :plan => tab.click("Plan")
+    :cut_list => tab.click("Cut list")
+    :people => tab.click("People")
+    :reload => tab.reload()
+    :link_and_back => {
+      tab.click("Boards over Joists")
+      tab.back()
+    }
+  }
+
+  tab.click("Notes and history")
+}
+
+test "a note stays in its box until it's posted, wherever its writer goes, and no longer"
+    with scenarios, test_tabs {
+  detour = Detour.all[each(0..5)]
+  play(() => {
+    team = new_team()
+    tab = team.open(team.homeowner)
+    tab.click("Notes and history")
+    tab.type(note_box, "Row 3, please.")
+    go_and_return(tab, detour)
+    expect tab.value(note_box) == "Row 3, please."
+    tab.click("Post note")
+    go_and_return(tab, detour)
+    expect tab.value(note_box) == "" and tab.texts(css(".note")) == ["Row 3, please."]
+  })
+}
+
+test "a slow post takes only its own note out of the box" with scenarios, test_tabs {
+  (looks_away, types_more) = (each(false, true), each(false, true))
+  play(() => {
+    team = new_team()
+    tab = team.open(team.homeowner)
+    tab.click("Notes and history")
+    tab.type(note_box, "Row 3, please.")
+    tab.set_network(:late_request(5s))
+    tab.click("Post note")
+    if looks_away { go_and_return(tab, :plan) }
+    if types_more { tab.type(note_box, "And row 4.") }
+    wait(20s)
+    expect tab.value(note_box) == if types_more { "And row 4." } else { "" }
+    expect tab.texts(css(".note")) == ["Row 3, please."]
   })
 }
