@@ -73,9 +73,10 @@ view DeckTabs(deck: decks.ShownDeck, edit tab: Tab) {
       match @tab {
         :plan => <PlanTab deck={deck} draft={@draft}/>
         :cuts => <CutsTab plan={@draft.plan}/>
-        :history => <HistoryTab id={deck.id}/>
+        :history => {}
         :people => <PeopleTab deck={deck}/>
       }
+      <HistoryTab id={deck.id} is_shown={@tab is :history}/>
     </tabs.Panel>
   </div>
 }

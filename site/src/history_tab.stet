@@ -5,11 +5,11 @@ import ../../share/lengths { show }
 import ../../src/events { Happening }
 import ../../src/history { Entry }
 
-pub view HistoryTab(id: Text) {
+// It's hidden behind the other tabs, and not removed, so that it keeps a half-written note.
+pub view HistoryTab(id: Text, is_shown: Bool) {
   var before: Text? = none
-  live page = Server.history.list(id, @before)
 
-  <div class="stack history">
+  <div class="stack history" hidden={not is_shown}>
     <form
       key={id}
       on.submit={
@@ -29,18 +29,24 @@ pub view HistoryTab(id: Text) {
       </label>
       <button class="primary">"Post note"</button>
     </form>
-    if @page is some(page) {
-      <ul class="list">
-        for entry in page.entries { <EntryRow entry={entry}/> }
-      </ul>
-      <div class="row">
-        if @before is not none { <button on.click={@before = none}>"Newest"</button> }
-        if page.next is some(next) {
-          <button class="end" on.click={@before = next}>"Older"</button>
-        }
-      </div>
-    }
+    if is_shown { <Entries id={id} before={edit @before}/> }
   </div>
+}
+
+view Entries(id: Text, edit before: Text?) {
+  live page = Server.history.list(id, @before)
+
+  if @page is some(page) {
+    <ul class="list">
+      for entry in page.entries { <EntryRow entry={entry}/> }
+    </ul>
+    <div class="row">
+      if @before is not none { <button on.click={@before = none}>"Newest"</button> }
+      if page.next is some(next) {
+        <button class="end" on.click={@before = next}>"Older"</button>
+      }
+    </div>
+  }
 }
 
 view EntryRow(entry: Entry) {

@@ -51,6 +51,7 @@ test "a half-written note is still there after a look at the plan" with scenario
     tab.click("Notes and history")
     tab.type("A note for everyone on this deck", "Could we move the joint in row")
     tab.click("Plan")
+    expect not tab.is_visible("Post note")
     tab.click("Notes and history")
     expect tab.value("A note for everyone on this deck") == "Could we move the joint in row"
   })
