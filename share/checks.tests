@@ -37,3 +37,16 @@ test "lined-up joints and wide spans don't stop an approval, but the rest do" {
   expect not is_ready(plan_of(16, 4, joists: [48], joints: [(1, 48), (9, 49)]))
   expect not is_ready(plan_of(17, 4, joists: [48], joints: [(1, 48)]))
 }
+
+// Stet stops a test after a fixed number of steps, so this fails if the marks get much slower.
+test "a crowded deck can be marked again and again, as it is during a drag" {
+  var plan = plan_of(60, 60)
+  plan.frame.joists = List.filled_by(200, i => Joist { at: 50 + 56 * i })
+  for row in 1..=21 {
+    for i in 0..116 {
+      plan.boards.joints.push(Joint { row, at: 100 + 97 * i + row % 2 * 48 })
+    }
+  }
+
+  for _ in 0..30 { expect lined_up_joints(plan).is_empty() }
+}
