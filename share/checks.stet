@@ -1,4 +1,5 @@
 // What's wrong with a plan. Some things stop its approval, and the rest are only marked.
+import cost
 import ./lengths { inch }
 import ./plan { Joint, Joist, Piece, Plan }
 
@@ -40,6 +41,10 @@ pub fn lined_up_joints(plan: Plan) -> List<Joint> {
       if a.row + 1 == b.row and are_in_line(plan, a, b) { result.has(a) and result.has(b) }
     }
   }
+
+  // The server draws this for anyone's deck, so a pair of joints mustn't cost a look at each joist.
+  spec joint_count = plan.boards.joints.size
+  claim cost.steps() <= 4 * (joint_count + 1) * (joint_count + plan.frame.joists.size + 1)
 
   joints = plan.boards.joints
   prove every joint in joints {
