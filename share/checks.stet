@@ -23,13 +23,36 @@ pub fn hanging_joints(plan: Plan) -> List<Joint> {
   plan.boards.joints.filter(joint => not is_supported(plan, joint))
 }
 
-// Two joints on one joist make one seam, even if they're a little apart.
-fn line_up(plan: Plan, a: Joint, b: Joint) -> Bool {
-  claim result == ((b.row == a.row - 1 or b.row == a.row + 1) and are_in_line(plan, a, b))
+// The first and last places that are in line with a joint. Two joints on one joist make one seam,
+// even if they're a little apart.
+fn seam_around(plan: Plan, joint: Joint) -> (Int, Int) {
+  claim every other: Joint {
+    (result.0 <= other.at <= result.1) == are_in_line(plan, joint, other)
+  }
 
-  (a.row - b.row).abs() == 1
-    and (a.at == b.at
-      or plan.frame.joists.any(joist => carries(joist, a.at) and carries(joist, b.at)))
+  var first = Int(joint.at), last = Int(joint.at)
+  for done, joist in plan.frame.joists {
+    invariant first <= joint.at <= last
+    invariant every other: Joint {
+      (first <= other.at <= last)
+        == (other.at == joint.at
+          or any it in plan.frame.joists[..done] { is_on(joint, it) and is_on(other, it) })
+    }
+
+    if carries(joist, joint.at) {
+      first = min(first, joist.left() + bearing)
+      last = max(last, joist.right() - bearing)
+    }
+  }
+
+  (first, last)
+}
+
+fn is_lined_up(plan: Plan, joint: Joint) -> Bool {
+  claim result == makes_a_seam(plan, joint)
+
+  (first, last) = seam_around(plan, joint)
+  plan.boards.joints.any(other => (other.row - joint.row).abs() == 1 and first <= other.at <= last)
 }
 
 pub fn lined_up_joints(plan: Plan) -> List<Joint> {
@@ -46,12 +69,7 @@ pub fn lined_up_joints(plan: Plan) -> List<Joint> {
   spec joint_count = plan.boards.joints.size
   claim cost.steps() <= 4 * (joint_count + 1) * (joint_count + plan.frame.joists.size + 1)
 
-  joints = plan.boards.joints
-  prove every joint in joints {
-    joints.any(other => line_up(plan, joint, other)) == makes_a_seam(plan, joint)
-  }
-
-  joints.filter(joint => joints.any(other => line_up(plan, joint, other)))
+  plan.boards.joints.filter(joint => is_lined_up(plan, joint))
 }
 
 // The pieces that can't be cut from any board that's available.
