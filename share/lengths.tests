@@ -13,6 +13,10 @@ test "a length can be typed in any of the usual ways" {
   expect parse(typed, each(foot, inch)) == 2408
 }
 
+test "a fraction's sign may stand apart from its number, and so may a dash" {
+  expect parse(each(`150 ½`, `12' 6 ½"`, `12' - 6 1/2"`, "150  1/2"), inch) == 2408
+}
+
 test "a plain number is in the field's own unit" {
   expect parse("12.5", foot) == 2400
   expect parse("12.5", inch) == 200
