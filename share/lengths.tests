@@ -33,4 +33,18 @@ test "what's shown reads back as the same length" (length: u16) {
   expect parse(show_inches(length), foot) == Int(length)
 }
 
+type Spacing = Int where 0 <= it <= 2
+
+test "spaces between a length's parts don't change it" (
+  feet: u8,
+  inches: u8,
+  spacing: [Spacing; 6],
+) {
+  gaps = spacing.map(count => " ".repeat(count))
+  (dash, half) = (each("", "-"), each("½", " 1/2", "-1/2"))
+  typed: Text =
+    "{gaps[0]}{feet}{gaps[1]}'{gaps[2]}{dash}{gaps[3]}{inches}{gaps[4]}{half}{gaps[5]}\""
+  expect parse(typed, inch) == Int(feet) * 192 + Int(inches) * 16 + 8
+}
+
 test "no text makes the reader panic" (typed: Text) { _ = parse(typed, foot) }
