@@ -45,7 +45,7 @@ pub fn parse(typed: Str, plain_unit: Int) -> Int? {
   match (inches_text else text).cut('\'') {
     (feet, some(inches)) if inches.is_blank() => amount(feet, foot)
     (feet, some(inches)) => {
-      (try amount(feet, foot)) + (try amount(inches.strip_prefix("-") else inches, inch))
+      (try amount(feet, foot)) + (try amount(inches.trim().strip_prefix("-") else inches, inch))
     }
     (number, none) => amount(number, if inches_text is none { plain_unit } else { inch })
   }
@@ -65,12 +65,17 @@ fn in_plain_signs(typed: Str) -> Text {
 
 // Reads 6, 6.5, 1/2, 6 1/2 or 6-1/2 of a unit.
 fn amount(text: Str, unit: Int) -> Int? {
-  match text.trim().replace("-", " ").split(' ').list()[..] {
+  if text.cut('-') is (whole, some(part)) { return mixed(whole.trim(), part.trim(), unit) }
+  match text.words().list()[..] {
     [number] if number.has('/') => fraction(number, unit)
     [number] => decimal(number, unit)
-    [whole, part] => (try digits(whole)) * unit + (try fraction(part, unit))
+    [whole, part] => mixed(whole, part, unit)
     else => none
   }
+}
+
+fn mixed(whole: Str, part: Str, unit: Int) -> Int? {
+  (try digits(whole)) * unit + (try fraction(part, unit))
 }
 
 fn fraction(text: Str, unit: Int) -> Int? {

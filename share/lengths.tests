@@ -26,6 +26,7 @@ test "a plain number is in the field's own unit" {
 test "what isn't a length is refused" {
   typed = each("", "-4", "4-", "four", "1/0", "1.2.3", "12 6", "'", "1' 2' 3", "1e9", "9999999999")
   expect parse(typed, inch) is none
+  expect parse(each("-½", "- 4", "12-6", "6--1/2", "6-1-1/2", "12' - -6", "6 1 1/2"), inch) is none
 }
 
 test "what's shown reads back as the same length" (length: u16) {
