@@ -5,6 +5,7 @@ import server/scenarios
 import ../../share/lengths { foot }
 import ../../share/plan { Boards, joint_at }
 import ../decks
+import ../layers
 import ../main { play }
 import ../team { details, new_team }
 
@@ -49,6 +50,18 @@ test "the finisher chooses the boards, and longer ones clear the marks" with sce
     tab.click("Save")
     expect team.deck().plan.boards
       == Boards { wood: :redwood, width: :narrow, gap: :loose, stock: [20 * foot] }
+  })
+}
+
+test "an unusual length that's been saved is shown, and can be taken away"
+    with scenarios, test_tabs {
+  play(() => {
+    team = new_team()
+    boards = Boards { stock: [8 * foot, 22 * foot] }
+    team.finisher.send(Server.layers.save_boards(team.id, Boards {}, boards))
+    tab = team.open(team.finisher)
+    tab.click(css(".chips button", text: "22'"))
+    expect tab.is_visible("9 pieces are over 8' long")
   })
 }
 
