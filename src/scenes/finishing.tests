@@ -2,8 +2,8 @@
 import calls { Edit }
 import test_tabs { BrowserTab, becomes_true, css }
 import server/scenarios
-import ../../share/lengths { foot }
-import ../../share/plan { Boards, joint_at }
+import ../../share/lengths { foot, show }
+import ../../share/plan { Boards, Stock, joint_at }
 import ../decks
 import ../layers
 import ../main { play }
@@ -62,6 +62,17 @@ test "an unusual length that's been saved is shown, and can be taken away"
     tab = team.open(team.finisher)
     tab.click(css(".chips button", text: "22'"))
     expect tab.is_visible("9 pieces are over 8' long")
+  })
+}
+
+test "the lengths that are shown as available are the ones that are saved" (stock: Stock)
+    with scenarios, test_tabs {
+  play(() => {
+    team = new_team()
+    team.finisher.send(Server.layers.save_boards(team.id, Boards {}, Boards { stock }))
+    shown =
+      team.open(team.finisher).texts(css("[aria-label='Lengths available'] [aria-pressed=true]"))
+    expect Set.of(shown) == Set.of(stock.map(length => show(length)))
   })
 }
 
