@@ -117,18 +117,22 @@ view RowCard(draft: plan_draft, row: Int, on.choose: Int) {
 view BoardsCard(draft: plan_draft) {
   live boards = draft.plan.boards
 
+  // The server takes other lengths too, and none that's in use may be hidden.
+  live offered = Set.of((usual_lengths + @boards.stock).sorted())
+
   fn change(changed: Boards) { draft.change(finishing.with_boards(draft.plan, changed)) }
 
   fn toggle(length: StockLength) {
-    stock = finishing.toggle_length(@boards.stock, length)
-      else fail calls.invalid("Keep at least one length.")
+    stock = finishing.toggle_length(@boards.stock, length) else fail calls.invalid(
+      if @boards.stock.has(length) { "Keep at least one length." } else { "Take a length away first." }
+    )
     change(Boards { ..@boards, stock })
   }
 
   <section class="card stack" data-never-store="">
     <h2>"Lengths available"</h2>
     <div class="chips" role="group" aria-label="Lengths available">
-      for length in usual_lengths key length {
+      for length in @offered key length {
         <button class="small" aria-pressed={@boards.stock.has(length)} on.click={toggle(length)}>
           {show(length)}
         </button>

@@ -26,7 +26,7 @@ pub fn move(plan: Plan, joint: Joint, to: Position) -> Plan {
   add(remove(plan, joint), Joint { row: joint.row, at: to })
 }
 
-// Adds a length or takes it away. It's none if that would leave no lengths at all.
+// Adds a length or takes it away. It's none if that would leave no lengths, or too many.
 pub fn toggle_length(stock: Stock, length: StockLength) -> Stock? {
   Stock.of(
     if stock.has(length) { stock.filter(it => it != length) } else { (stock + [length]).sorted() }
