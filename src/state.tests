@@ -295,3 +295,12 @@ test "a release looks at the whole of each deck that it starts with" {
   expect not deck_rules.the_plan_is_possible(none, saved)
   expect not deck_rules.only_a_ready_plan_is_approved(none, saved)
 }
+
+// Any query can read an index, without going through access.stet.
+test "the index of invitations doesn't give their codes away" {
+  var saved = sample_deck(), state = State {}
+  saved.invitations[0].code = "secret"
+  state.put_deck("1", saved)
+  keys = state.decks.all_by(it => it.invitation).map(row => copy row.walk_key())
+  expect keys.size == 1 and keys[0][..].find_bytes("secret") is none
+}
