@@ -7,7 +7,7 @@ import server/store
 import ../share/parts { Part }
 import ./deck { Deck, Invitation }
 import ./events { Event }
-import ./state { State }
+import ./state { State, invitation_key }
 
 pub type Action = view | change_joists | change_boards | approve | manage | leave
 
@@ -93,7 +93,7 @@ pub fn by_invitation(db: State, code: Str, now: Moment) -> Invited {
 
   ended =
     calls.not_found("That invitation has been used or has ended. Ask the builder for a new one.")
-  (deck_id, stored) = db.decks.find(it => it.invitation, code) else fail ended
+  (deck_id, stored) = db.decks.find(it => it.invitation, invitation_key(code)) else fail ended
   found = stored.read(private_rows.read_as(stored.owner)) else fail ended
   invitation =
     found.invitations.first_where(it => it.code == code and now < it.expires) else fail ended

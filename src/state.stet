@@ -1,5 +1,6 @@
 // What the server saves, and the rules that it follows. Rows are held in memory, and each change is
 // synced to a log on disk before the reply is sent.
+import sha256
 import server/members
 import server/private_rows { Private }
 import server/saved_state
@@ -15,7 +16,10 @@ import ./roles { Role }
 pub type UserName = Text
   where not it.is_blank() and it.char_count() <= 100, "Enter a name of up to 100 characters."
 
-pub data DeckIndexes { person: store.Index<Text>, invitation: store.Index<Text> }
+pub data DeckIndexes { person: store.Index<Text>, invitation: store.Index<[u8; 32]> }
+
+// Any code can read an index's keys, so an invitation is found by its code's hash.
+pub fn invitation_key(code: Str) -> [u8; 32] { sha256.sha256(code) }
 
 pub DeckIndexes is store.Indexes<Text, Private<Deck>> {
   fn add_keys(edit self, _id: Text, stored: Private<Deck>) {
@@ -25,7 +29,7 @@ pub DeckIndexes is store.Indexes<Text, Private<Deck>> {
       if saved.crew.holder(part) is some(id) and id != saved.builder_id { @person.add(id) }
     }
 
-    for invitation in saved.invitations { @invitation.add_unique(invitation.code) }
+    for invitation in saved.invitations { @invitation.add_unique(invitation_key(invitation.code)) }
   }
 }
 
