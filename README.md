@@ -16,7 +16,7 @@ Create an account, start a deck, and send the links on its People tab to the oth
 - An approved plan has joists, each of its joints sits on one, and no piece in any row is longer than the longest board available.
 - Only the builder renames, resizes or deletes a deck, or invites people. Anyone else gets a part only while an invitation for it is open, and uses that up. Only the builder ends an open invitation in any other way. A part is ended only by whoever has it, or by the builder.
 - Nobody changes a deck's history while the deck exists. Only its own people add to it, and in their own names.
-- Each change to a deck's plan, approval or people adds a line to its history. A line has the right time, revision and kind of change: size, joists, boards, people or approval. Its details, such as how many joists, or who joined or left which part, are only tested.
+- Each change to a deck's plan, approval or people adds a line to its history. A line has the right time, revision and kind of change, and the right details: the new size, how many joists or joints, or which part was joined, left or taken away.
 
 **Of today's exports** (src/promises.stet, src/privacy.stet). A new one would need claims of its own.
 - A deck's plan is sent with its own revision number, and Approve only approves the revision that it's given. It's accepted just when it comes from the homeowner, is up to date and the plan is ready. That the page sends the revision that's on the screen is only tested.

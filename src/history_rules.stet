@@ -1,6 +1,7 @@
 // How a deck's history has to follow the deck. Each pub function serves one of the rules in
 // `State.rules`.
-import ./deck { Deck }
+import ../share/parts { Part }
+import ./deck { Crew, Deck }
 import ./deck_rules { Change }
 import ./events { Event }
 
@@ -52,6 +53,30 @@ pub fn line_is_true(change: Change, line: Event) -> Bool {
   line.at == change.now
     and change.after?.revision == line.revision
     and Topic.all.all(topic => tells_of(line, topic) == touches(change, topic))
+    and details_are_true(change, line)
+}
+
+fn details_are_true(change: Change, line: Event) -> Bool {
+  (some(before), some(after)) = (change.before, change.after) else return true
+  match line.what {
+    :resized(outline) => outline == after.plan.outline
+    :saved_joists(count) => count == after.plan.frame.joists.size
+    :saved_boards(count) => count == after.plan.boards.joints.size
+    :joined(part) => only_adds(before.crew, after.crew, part) == change.user_id
+    :left(part) => only_adds(after.crew, before.crew, part) == change.user_id
+    :removed(part) => only_adds(after.crew, before.crew, part) is some(id) and id != change.user_id
+    :started | :approved | :withdrew | :note(_) => true
+  }
+}
+
+// Whoever has `part` in the fuller crew, if that's all that the smaller one lacks.
+fn only_adds(smaller: Crew, fuller: Crew, part: Part) -> Text? {
+  match part {
+    :framer if smaller == Crew { ..fuller, framer: none } => fuller.framer
+    :finisher if smaller == Crew { ..fuller, finisher: none } => fuller.finisher
+    :homeowner if smaller == Crew { ..fuller, homeowner: none } => fuller.homeowner
+    else => none
+  }
 }
 
 pub fn needs_a_line(change: Change) -> Bool { Topic.all.any(topic => touches(change, topic)) }

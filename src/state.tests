@@ -39,11 +39,22 @@ fn State.add_line(edit self, line: Event, deck_id: Str = "1") {
 }
 
 // What the history should say of a change.
-fn happening(before: Deck, after: Deck) -> Happening {
+fn happening(user_id: Str, before: Deck, after: Deck) -> Happening {
   if after.plan.outline != before.plan.outline { return :resized(after.plan.outline) }
-  if after.plan.frame != before.plan.frame { return :saved_joists(1) }
-  if after.plan.boards != before.plan.boards { return :saved_boards(1) }
-  if after.crew != before.crew { return :joined(:homeowner) }
+  if after.plan.frame != before.plan.frame { return :saved_joists(after.plan.frame.joists.size) }
+  if after.plan.boards != before.plan.boards { return :saved_boards(after.plan.boards.joints.size) }
+  for part in Part.all {
+    (was, now) = (before.crew.holder(part), after.crew.holder(part))
+    if was == now { continue }
+    return if was is none {
+      :joined(part)
+    } else if was == user_id {
+      :left(part)
+    } else {
+      :removed(part)
+    }
+  }
+
   if after.approved_at == before.approved_at { return :note("Nothing much.") }
   if after.approved_at is none { :withdrew } else { :approved }
 }
@@ -55,7 +66,7 @@ fn who_may(saved: Deck = sample_deck(), make_edit: fn(edit Deck)) -> List<Text> 
   make_edit(edit changed)
   people: List<Text> = ["bea", "fred", "fin", "hana", "sam", ""]
   people.filter(id => {
-    var line = line_by(id, happening(saved, changed), changed.revision)
+    var line = line_by(id, happening(id, saved, changed), changed.revision)
     line.ended_approval = saved.approved_at is not none and changed.approved_at is none
     broken = broken_rule(id, saved, state => {
       state.put_deck("1", changed)
@@ -245,6 +256,50 @@ test "a line can't tell of something that didn't happen" {
     == "a line of history tells just what has happened"
 }
 
+// Returns which of these lines the rules would take for an edit.
+fn true_lines(
+  user_id: Str,
+  saved: Deck,
+  lines: [Happening],
+  make_edit: fn(edit Deck),
+) -> List<Happening> {
+  var changed = copy saved
+  make_edit(edit changed)
+  if changed.plan != saved.plan { changed.revision += 1 }
+  lines.filter(what => is_allowed(user_id, saved, state => {
+    state.put_deck("1", changed)
+    state.add_line(line_by(user_id, what, changed.revision))
+  }))
+}
+
+test "a line has the right size and counts" {
+  (was, deeper) = (plan_of(16, 4).outline, plan_of(16, 5).outline)
+  lines: List<Happening> = [
+    :resized(was),
+    :resized(deeper),
+    :saved_joists(0),
+    :saved_joists(1),
+    :saved_boards(0),
+    :saved_boards(1),
+  ]
+  expect true_lines("bea", sample_deck(), lines, it => { it.plan.outline = deeper })
+    == [:resized(deeper)]
+  expect true_lines("fred", sample_deck(), lines, it => it.plan.frame.joists.clear())
+    == [:saved_joists(0)]
+  expect true_lines("fin", sample_deck(), lines, it => it.plan.boards.joints.clear())
+    == [:saved_boards(0)]
+}
+
+test "a line says who joined, left or was removed" {
+  lines = Part.all.flat_map(part => [Happening.joined(part), :left(part), :removed(part)])
+  expect true_lines("hana", sample_deck(), lines, it => seat(edit it, "hana"))
+    == [:joined(:homeowner)]
+  expect true_lines("fred", sample_deck(), lines, it => it.vacate(:framer)) == [:left(:framer)]
+  expect true_lines("bea", sample_deck(), lines, it => it.vacate(:finisher))
+    == [:removed(:finisher)]
+  expect true_lines("bea", sample_deck(), lines, it => { it.crew = Crew {} }).is_empty()
+}
+
 test "a change needs its own line, where the deck's people can read it" {
   var saved = with_homeowner(false), changed = with_homeowner(false)
   user_id = each("bea", "fred", "fin", "hana")
@@ -260,7 +315,7 @@ test "a change needs its own line, where the deck's people can read it" {
   }
 
   if changed.plan != saved.plan { changed.revision += 1 }
-  line = line_by(user_id, happening(saved, changed), changed.revision)
+  line = line_by(user_id, happening(user_id, saved, changed), changed.revision)
   rows: List<Private<Event>?> = [
     Private("1", line),
     none,
