@@ -23,6 +23,7 @@ Create an account, start a deck, and send the links on its People tab to the oth
 - A layer's save is accepted just when it comes from that layer's owner, began from what's saved and fits the deck. It saves what was sent.
 - Accepting takes the code of an open invitation to that deck, and gives the part that it was for.
 - A stranger who asks for a deck or its history is told just what they would be if it didn't exist. Opening a deck tells nobody but its builder anything of its invitations. Neither proof covers timing.
+- The list of decks has only ones that its reader is on, each with its own name, plan and approval. That it has all of those is only tested.
 
 **Of the functions that work things out** (share/, site/src/cutting.stet). Drawing their answers is only tested.
 - The rows cover the deck's depth, to within an inch and a gap. Each row's pieces run end to end, meet just at its joints, and add up exactly to the deck's width.
@@ -38,7 +39,7 @@ The proofs take Stet's store and sign-in on trust, and say nothing of a call tha
 
 ## What's only tested
 - That the other proper requests are accepted and do what they should. src/model.tests compares the server with a plain model, through crashes, as five people take generated steps.
-- That no other reply, such as the list of decks, tells a stranger anything, and that a disabled account can do nothing.
+- That no other reply, or a list's cursor, tells a stranger anything, and that a disabled account can do nothing.
 - That an invitation lasts 14 days, and that a deck's history is deleted with it.
 - The patterns, against a plain model on uneven and doubled joists and mixed boards. The other drafting tools have examples, and even spacing has generated decks too.
 - Reading and writing lengths, the totals of what to buy, and how much a cutting plan wastes, which isn't always the least possible.

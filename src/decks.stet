@@ -125,6 +125,19 @@ const page_size = 12
 
 // Gives the newest decks first.
 export query list(user: User, db: State, before: Text?) -> DeckPage {
+  // It lists only decks that the user is on, and calls one approved only if it is.
+  claim if succeeds {
+    every listed in result.decks {
+      db.saved_deck(listed.id) is some(shown)
+        and (shown.builder_id == user.id
+          or shown.crew.framer == user.id
+          or shown.crew.finisher == user.id
+          or shown.crew.homeowner == user.id)
+        and (listed.name, listed.plan) == (shown.name, shown.plan)
+        and listed.is_approved == (shown.approved_at is not none)
+    }
+  }
+
   newest_first = db.decks.all_with_key(it => it.person, user.id).reversed()
   page = newest_first.page<ListedDeck>(before else "", page_size, (id, stored) => {
     saved = try access.open(user, stored)
