@@ -20,6 +20,7 @@ Create an account, start a deck, and send the links on its People tab to the oth
 
 **Of today's exports** (src/promises.stet, src/privacy.stet). A new one would need claims of its own.
 - A deck's plan is sent with its own revision number, and Approve only approves the revision that it's given. It's accepted just when it comes from the homeowner, is up to date and the plan is ready. That the page sends the revision that's on the screen is only tested.
+- A homeowner who is up to date can always take their approval back, and it's then gone. A Remove that's accepted empties the part that it names, and takes off nobody but the person who was shown.
 - A layer's save is accepted just when it comes from that layer's owner, began from what's saved and fits the deck. It saves what was sent.
 - Accepting takes the code of an open invitation to that deck, and gives the part that it was for.
 - A stranger who asks for a deck or its history is told just what they would be if it didn't exist. Opening a deck tells nobody but its builder anything of its invitations. Neither proof covers timing.

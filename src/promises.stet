@@ -5,6 +5,7 @@ import calls { Seen }
 import server/backend { Tx, User }
 import ../share/checks
 import ../share/flaws
+import ../share/parts { Part }
 import ../share/plan { Boards, Frame, Plan }
 import ./approval
 import ./crew
@@ -30,6 +31,40 @@ pub fn approving(user: User, edit db: State, edit tx: Tx, id: Text, seen: Seen<a
       and (was.approved_at is not none or checks.is_ready(was.plan)))
 
   approval.approve(user, edit db, edit tx, id, seen)
+}
+
+pub fn withdrawing(user: User, edit db: State, edit tx: Tx, id: Text, seen: Seen<approval.Standing>) {
+  // A homeowner who is up to date can always take their approval back, and it's then gone.
+  claim if succeeds { db.saved_deck(id) is some(after) and after.approved_at is none }
+  claim db.decks.differs_only_at((old db).decks, id)
+  claim succeeds
+    == ((old db).saved_deck(id) is some(was)
+      and was.crew.homeowner == user.id
+      and (was.approved_at is none
+        or (was.revision, was.approved_at, was.approval_count)
+          == (seen.value.revision, seen.value.approved_at, seen.value.approval_count)))
+
+  approval.withdraw(user, edit db, edit tx, id, seen)
+}
+
+pub fn removing(user: User, edit db: State, edit tx: Tx, id: Text, seen: Seen<crew.Holder>) {
+  // It empties the part that was named, and takes nobody off the deck but the person who was shown.
+  claim if succeeds {
+    (old db).saved_deck(id) is some(was)
+      and db.saved_deck(id) is some(after)
+      and every part in Part.all {
+        if part == seen.value.part {
+          after.crew.holder(part) is none
+            and (was.crew.holder(part) is none or was.crew.holder(part) == seen.value.user_id)
+        } else {
+          after.crew.holder(part) == was.crew.holder(part)
+        }
+      }
+  }
+
+  claim db.decks.differs_only_at((old db).decks, id)
+
+  crew.remove(user, edit db, edit tx, id, seen)
 }
 
 pub fn accepting(user: User, edit db: State, edit tx: Tx, code: Text) -> Text {
