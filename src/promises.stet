@@ -33,9 +33,18 @@ pub fn approving(user: User, edit db: State, edit tx: Tx, id: Text, seen: Seen<a
   approval.approve(user, edit db, edit tx, id, seen)
 }
 
-pub fn withdrawing(user: User, edit db: State, edit tx: Tx, id: Text, seen: Seen<approval.Standing>) {
+pub fn withdrawing(
+  user: User,
+  edit db: State,
+  edit tx: Tx,
+  id: Text,
+  seen: Seen<approval.Standing>,
+) {
   // A homeowner who is up to date can always take their approval back, and it's then gone.
-  claim if succeeds { db.saved_deck(id) is some(after) and after.approved_at is none }
+  claim if succeeds {
+    db.saved_deck(id) is some(after) and after.approved_at is none
+  }
+
   claim db.decks.differs_only_at((old db).decks, id)
   claim succeeds
     == ((old db).saved_deck(id) is some(was)

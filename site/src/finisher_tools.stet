@@ -124,7 +124,11 @@ view BoardsCard(draft: plan_draft) {
 
   fn toggle(length: StockLength) {
     stock = finishing.toggle_length(@boards.stock, length) else fail calls.invalid(
-      if @boards.stock.has(length) { "Keep at least one length." } else { "Take a length away first." }
+      if @boards.stock.has(length) {
+        "Keep at least one length."
+      } else {
+        "Take a length away first."
+      }
     )
     change(Boards { ..@boards, stock })
   }
