@@ -27,7 +27,7 @@ Create an account, start a deck, and send the links on its People tab to the oth
 - The list of decks has only ones that its reader is on, each with its own name, plan and approval. That it has all of those is only tested.
 
 **Of the functions that work things out** (share/, site/src/cutting.stet). Drawing their answers is only tested.
-- The rows cover the deck's depth, to within an inch and a gap. Each row's pieces run end to end, meet just at its joints, and add up exactly to the deck's width.
+- The rows cover the deck's depth, to within an inch and a gap, and only the last is ripped. Each row's pieces run end to end, meet just at its joints, and add up exactly to the deck's width.
 - The cut list has every row's pieces once and no others, so each of its rows adds up to the width too. Each piece is on a board that's available and is long enough for its pieces and saw cuts, and each board is under a diagram of its own cuts. A piece is left out only if no board is that long, which never happens in a plan that can be approved.
 - The marks are exactly the joints that hang, the joints that line up with the next row's at one place or on one joist, the pieces that are too long, and the spans over 24".
 - The function that opens a deck does so only for someone who is on it, and the one that takes an invitation's code only while that's open. The compiler checks that only src/access.stet and the rules can look inside a saved deck or its history. The indexes aren't hidden in that way. They say who is on which deck, and have only a hash of each invitation's code.

@@ -103,6 +103,16 @@ pub fn Plan.row_start(self, row: Int) -> Int { (row - 1) * @boards.pitch() }
 
 // The last row is ripped to fit.
 pub fn Plan.row_width(self, row: Int) -> Int {
+  // Every other row is a whole board, and the last ends within an inch and a gap of the edge.
+  spec face = @boards.width.face
+  spec uncovered = @outline.depth - (row - 1) * (face + @boards.gap.length) - result
+  claim if 1 <= row < @row_count() { result == face }
+  claim if row == @row_count() {
+    16 <= result <= face
+      and 0 <= uncovered < 16 + @boards.gap.length
+      and (result == face or uncovered == 0)
+  }
+
   min(@boards.width.face, @outline.depth - @row_start(row))
 }
 

@@ -75,8 +75,13 @@ pub fn order_of(plan: Plan) -> Order {
 
   // A plan that can be approved can be cut in full, from the lengths that it says are available.
   claim if checks.is_ready(plan) { result.left_out.is_empty() }
+  claim every cut in result.left_out {
+    every length in plan.boards.stock { cut.length > length }
+  }
+
   claim every board in result.boards {
-    any length in plan.boards.stock { length == board.length }
+    (any length in plan.boards.stock { length == board.length })
+      and board.cuts.sum(cut => cut.length + 2) <= board.length + 2
   }
 
   order_for(all_cuts(plan), plan.boards.stock)
