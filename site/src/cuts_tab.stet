@@ -3,7 +3,7 @@ import fields
 import icons { Icon }
 import extra/data_table
 import ../../share/lengths { foot, show }
-import ../../share/plan { Plan, joist_thickness }
+import ../../share/plan { Plan }
 import ./cutting
 import ./cutting { Batch, Order }
 
@@ -97,17 +97,11 @@ data Purchase { item: Text, length: Text, count: Int }
 
 Purchase is fields.Fields
 
-// The joists include the two rims, and a doubled one counts twice.
 fn purchases(plan: Plan, order: Order) -> List<Purchase> {
-  var lines = List<Purchase>()
-  for length in Set.of(order.boards.map(board => board.length).sorted()) {
-    count = order.boards.count(board => board.length == length)
-    lines.push(Purchase { item: "Deck boards", length: show(length), count })
-  }
-
-  joists = plan.frame.joists + plan.outline.rim_joists()
-  count = joists.sum(joist => joist.thickness() / joist_thickness)
-  lines + [Purchase { item: "Joists, with both rims", length: show(plan.outline.depth), count }]
+  boards = order.lots()
+    .map(lot => Purchase { item: "Deck boards", length: show(lot.length), count: lot.count })
+  count = cutting.joists_to_buy(plan)
+  boards + [Purchase { item: "Joists, with both rims", length: show(plan.outline.depth), count }]
 }
 
 view PurchaseTable(plan: Plan, order: Order) {

@@ -1,7 +1,7 @@
 // Works out which boards to buy, and which pieces to cut from each.
 import ../../share/checks
 import ../../share/lengths { inch }
-import ../../share/plan { Plan, Stock }
+import ../../share/plan { Plan, Stock, joist_thickness }
 
 // What the saw takes out between two pieces.
 pub const kerf = inch / 8
@@ -162,6 +162,40 @@ fn fill(length: Int, waiting: [Cut]) -> (Board, List<Cut>) {
 }
 
 pub fn Order.piece_count(self) -> Int { @boards.sum(board => board.cuts.size) + @left_out.size }
+
+// How many boards of one length to buy.
+pub data Lot { length: Int, count: Int }
+
+// The shortest come first.
+pub fn Order.lots(self) -> List<Lot> {
+  // Each length that's needed is listed once, with just as many boards as are cut from it.
+  claim every lot in result {
+    lot.count == @boards.count(board => board.length == lot.length)
+  }
+
+  claim every board in @boards {
+    any lot in result { lot.length == board.length }
+  }
+
+  claim every i, lot in result {
+    every j in 0..i { result[j].length < lot.length }
+  }
+
+  var lots = List<Lot>()
+  for length in @boards.map(board => board.length).sorted() {
+    if lots.last()?.length == length { continue }
+    lots.push(Lot { length, count: @boards.count(board => board.length == length) })
+  }
+
+  lots
+}
+
+// It includes the two rims, and a doubled joist counts twice.
+pub fn joists_to_buy(plan: Plan) -> Int {
+  claim result == 2 + plan.frame.joists.size + plan.frame.joists.count(joist => joist.is_doubled)
+
+  (plan.frame.joists + plan.outline.rim_joists()).sum(joist => joist.thickness() / joist_thickness)
+}
 
 pub fn Order.bought(self) -> Int { @boards.sum(board => board.length) }
 
