@@ -7,6 +7,10 @@ The brief is silent on these. Each says what the app does today.
 - **Do joints that line up stop an approval?** No. They're marked, and the homeowner is told before approving. Only joints at exactly the same place, or on the same joist, count as lined up.
 - **Who sets a deck's size, and picks its people?** Whoever starts the deck, who is called its builder.
 - **Is the supply of boards limited?** No. The finisher says which lengths the yard has, and the cut list says how many to buy.
+- **Should an account have a quota?** It has none, and anyone can join. One account can add about 400 MB of notes in half a minute. The store stops that account once memory is 70% full, but several could use up the rest, and then nobody can save. The alternatives are a limit on notes and decks, or joining only by invitation.
+- **Should an invitation be tied to a person?** It isn't. Whoever has the link takes the part, under a name of their choice, so a builder can take a second part, or approve, from a second account. The link's code is in its path, where a proxy may log it. The alternative is to invite an email address.
+- **Should disabling a builder's account end their invitations?** It doesn't. Their links work until they expire, and nobody else can cancel them, or manage the deck.
+- **Should a pattern use a joint's leeway?** It only puts joints on joists' middles. So it refuses a 12' deck in 6' boards with one joist at 72¼", which joints placed by hand at 72" would cross. That can only happen where joists are over 5' apart.
 - **Metric?** Not yet. Lengths are in feet and inches, to a sixteenth.
 
 ## Rules that always hold
@@ -49,9 +53,10 @@ The brief is silent on these. Each says what the app does today.
 - Joists more than 24" apart are marked, but don't stop an approval.
 - The framer and the finisher work on a draft, which nobody else sees until it's saved. Saving a layer unchanged cancels nothing, and nor does a new name or a note.
 - A save is refused if that layer was saved from another screen since the draft began.
-- A draft lasts only while its screen is open and its author has that part. The page asks before the screen is left.
+- A draft lasts only while its screen is open, its author has that part, and it differs from what's saved. The page asks before the screen is left.
 - A deck can't be made smaller while a saved joist or joint is in the way. A draft just loses what no longer fits, and so do the joints in rows that wider boards do away with.
 - A click or a drag snaps a joint to the nearest joist within 12", and a joist to a joint that it's nearly under. Otherwise, or with Alt held, it goes to the nearest inch.
+- The finisher picks from nine usual lengths, from 6' to 24'. The server takes up to 20 of any length in that range, and the page shows those too.
 - Spacing joists evenly replaces all of them, and a pattern replaces all the joints. Both can be undone.
-- A pattern only puts joints on joists' middles, and lines one up with the row before only if that row leaves no other way.
+- A pattern lines a joint up with the row before only if that row leaves no other way.
 - The cut list allows ⅛" for each saw cut, and nothing for a gap at a joint.
