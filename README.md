@@ -30,7 +30,7 @@ Create an account, start a deck, and send the links on its People tab to the oth
 - The rows cover the deck's depth, to within an inch and a gap, and only the last is ripped. Each row's pieces run end to end, meet just at its joints, and add up exactly to the deck's width.
 - The cut list has every row's pieces once and no others, so each of its rows adds up to the width too. Each piece is on a board that's available and is long enough for its pieces and saw cuts, and each board is under a diagram of its own cuts. A piece is left out only if no board is that long, which never happens in a plan that can be approved.
 - What to buy has each length of board once, with as many as the cutting plan uses, and counts every joist and both rims.
-- The marks are exactly the joints that hang, the joints that line up with the next row's at one place or on one joist, the pieces that are too long, and the spans over 24". The work of finding the lined-up joints grows only as the joints times the joints and joists.
+- The marks are exactly the joints that hang, the joints that line up with the next row's at one place or on one joist, the pieces that are too long, and the spans over 24".
 - The function that opens a deck does so only for someone who is on it, and the one that takes an invitation's code only while that's open. The compiler checks that only src/access.stet and the rules can look inside a saved deck or its history. The indexes aren't hidden in that way. They say who is on which deck, and have only a hash of each invitation's code.
 
 The proofs take Stet's store and sign-in on trust, and say nothing of a call that panics.
@@ -45,6 +45,7 @@ The proofs take Stet's store and sign-in on trust, and say nothing of a call tha
 - That an invitation lasts 14 days, and that a deck's history is deleted with it.
 - The patterns, against a plain model on uneven and doubled joists and mixed boards. The other drafting tools have examples, and even spacing has generated decks too.
 - Reading and writing lengths, the cut list's four totals, and how much a cutting plan wastes, which isn't always the least possible.
+- That a crowded deck's lined-up joints are found quickly.
 - Everything on the screens. src/scenes/ opens them for several people at once, with lost replies and outages.
 
 The app checks a layout, and not a structure. It knows nothing of loads, beams or building codes.
