@@ -1,9 +1,10 @@
 import tasks
-import server/scenarios { move_clock }
-import ../share/plan { Boards, Frame }
+import server/scenarios { TestClient, day, move_clock }
+import ../share/plan { Boards, Frame, plan_of }
 import ./account { joined, signed_in }
 import ./decks
 import ./main { play }
+import ./people { set_disabled_by_name }
 import ./team { details, invitation_code, new_team, seated }
 import ./layers
 
@@ -54,6 +55,45 @@ test "an invitation ends when it's replaced, canceled or two weeks old" with sce
     expect signed_in("Fin").send(Server.crew.offer(latest)).part == :finisher
     move_clock(1h)
     expect signed_in("Fin").send(Server.crew.accept(latest)) fails e and e.kind is :not_found
+  })
+}
+
+// Opening the link and accepting it both get just the answer that a made-up one does.
+fn expect_turned_away(person: TestClient, code: Str) {
+  made_up = person.post_call(Server.crew.offer("made-up"))
+  expect made_up.status() == 404
+  for reply in [
+    person.post_call(Server.crew.offer(code)),
+    person.post_call(Server.crew.accept(code)),
+  ] {
+    expect (reply.status(), reply.body) == (made_up.status(), made_up.body)
+  }
+}
+
+test "a disabled builder's link is held back, and works again if it has time left" with scenarios {
+  days_disabled = each(2, 15)
+  play(() => {
+    (ann, bo) = (joined("Ann"), joined("Bo"))
+    id = ann.send(Server.decks.start(details("Alder Street", 20, 4), none))
+    fred = seated(ann, id, :framer, "Fred")
+    code = invitation_code(ann, id, :homeowner)
+
+    set_disabled_by_name("Ann", true)
+    expect_turned_away(bo, code)
+    expect_turned_away(fred, code)
+    expect bo.send(Server.decks.get(id)) fails e and e.kind is :not_found
+    fred.send(Server.layers.save_frame(id, Frame {}, plan_of(20, 4, joists: [48]).frame))
+    expect fred.send(Server.decks.get(id)).standing.revision == 2
+
+    move_clock(day * days_disabled)
+    set_disabled_by_name("Ann", false)
+    returning = signed_in("Bo")
+    if days_disabled == 2 {
+      expect returning.send(Server.crew.accept(code)) == id
+      expect returning.send(Server.decks.get(id)).my_part == :homeowner
+    } else {
+      expect_turned_away(returning, code)
+    }
   })
 }
 

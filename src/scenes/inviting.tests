@@ -4,7 +4,8 @@ import server/scenarios
 import ../account { join_by_form, joined }
 import ../decks
 import ../main { play }
-import ../team { details, new_team }
+import ../people { set_disabled_by_name }
+import ../team { details, invitation_code, new_team }
 
 test "someone with no account follows a link, joins and takes their part"
     with scenarios, test_tabs {
@@ -31,6 +32,26 @@ test "someone with no account follows a link, joins and takes their part"
     phone.click("People")
     expect phone.is_visible("Nobody yet") and not phone.is_visible("Invite a finisher")
     expect joined("Sam").open_tab(path).has_text(css("h1"), "That invitation has been used")
+  })
+}
+
+test "a disabled builder's link shows nothing of the deck" with scenarios, test_tabs {
+  play(() => {
+    (ann, bo) = (joined("Ann"), joined("Bo"))
+    id = ann.send(Server.decks.start(details("Alder Street", 20, 4), none))
+    path: Text = "/join/{invitation_code(ann, id, :homeowner)}"
+    already_open = bo.open_tab(path)
+    expect already_open.is_visible("Alder Street")
+
+    set_disabled_by_name("Ann", true)
+    ended = bo.open_tab("/join/made-up").texts(css("body"))
+    expect bo.open_tab(path).texts(css("body")) == ended
+    expect becomes_true(5s, () => already_open.texts(css("body")) == ended)
+
+    set_disabled_by_name("Ann", false)
+    tab = bo.open_tab(path)
+    tab.click("Join as the homeowner")
+    expect tab.has_text(css("hgroup"), "You're the homeowner")
   })
 }
 
