@@ -2,6 +2,7 @@
 // these functions.
 import calls
 import server/backend { User }
+import server/members { Members }
 import server/private_rows { Private }
 import server/store
 import ../share/parts { Part }
@@ -84,12 +85,14 @@ pub fn invitation_to_show(user: User, saved: Deck, part: Part, now: Moment) -> I
 pub data Invited { deck_id: Text, deck: Deck, part: Part }
 
 // This is the only way into a deck for someone who isn't on it yet.
-pub fn by_invitation(db: State, code: Str, now: Moment) -> Invited {
+pub fn by_invitation(db: State, accounts: Members, code: Str, now: Moment) -> Invited {
   claim if succeeds {
     any it in result.deck.invitations {
       it.code == code and it.part == result.part and now < it.expires
     }
   }
+
+  claim if succeeds { accounts.get(result.deck.builder_id)?.disabled == false }
 
   ended =
     calls.not_found("That invitation has been used or has ended. Ask the builder for a new one.")

@@ -2,12 +2,13 @@
 // that part.
 import calls { Seen }
 import server/backend { Now, Tx, User }
+import server/members { Members }
 import ../share/parts { Part }
 import ./access
 import ./account
 import ./deck { Deck, Invitation }
 import ./history
-import ./state { State }
+import ./state { database, State }
 
 const invitation_life = 14 * 24h
 
@@ -67,8 +68,13 @@ export mutation cancel_invitation(user: User, edit db: State, id: Text, part: Pa
 // All that someone is told before they accept.
 pub data Offer { deck_name: Text, builder_name: Text, part: Part }
 
-export query offer(user: User, db: State, now: Now, code: Text) -> Offer {
-  invited = access.by_invitation(db, code, now)
+// A query that takes `db` can't read the accounts.
+export query offer(user: User, now: Now, code: Text) -> Offer {
+  offer_from(user, database.state(), database.members(), now, code)
+}
+
+pub fn offer_from(user: User, db: State, accounts: Members, now: Moment, code: Str) -> Offer {
+  invited = access.by_invitation(db, accounts, code, now)
   access.check_may_join(user, invited.deck)
   builder_name = account.name_of(db, invited.deck.builder_id)
   Offer { deck_name: invited.deck.name, builder_name, part: invited.part }
@@ -76,7 +82,7 @@ export query offer(user: User, db: State, now: Now, code: Text) -> Offer {
 
 // Returns the deck's id.
 export mutation accept(user: User, edit db: State, edit tx: Tx, code: Text) -> Text {
-  invited = access.by_invitation(db, code, tx.now)
+  invited = access.by_invitation(db, tx.members, code, tx.now)
   before = invited.deck
   var saved = copy before
   access.check_may_join(user, saved)

@@ -1,4 +1,5 @@
 // How a saved deck may change. Each pub function is one of the rules in state.stet.
+import server/members { Members }
 import ../share/checks
 import ../share/flaws
 import ../share/parts { Part }
@@ -54,6 +55,12 @@ pub fn an_invitation_works_once(change: Change) -> Bool {
 
   (none_is_lost or before.builder_id == change.user_id)
     and after.invitations.all(it => not is_taken(before, after, it.part))
+}
+
+pub fn builder_can_let_in(change: Change, accounts: Members) -> Bool {
+  (some(before), some(after)) = (change.before, change.after) else return true
+  accounts.get(before.builder_id)?.disabled != true
+    or not Part.all.any(part => is_taken(before, after, part))
 }
 
 fn is_taken(before: Deck, after: Deck, part: Part) -> Bool {

@@ -4,13 +4,14 @@ import calls { Edit, Seen }
 import server/scenarios { kill, start, stored_rows }
 import ../share/parts { Part }
 import ../share/plan { Plan, plan_of }
-import ./account { joined }
+import ./account { joined, signed_in }
 import ./approval
 import ./crew
 import ./decks
 import ./history
 import ./layers
 import ./main { play }
+import ./people { set_disabled_by_name }
 import ./team { details, invitation_code, new_team }
 
 // Bea is the builder, and Sam starts as a stranger.
@@ -30,8 +31,9 @@ type Action =
   | withdraw
   | note
 
-// Most steps that name a person are refused, so the rest go to whoever's job they are.
-data Step { action: Action, by: Person?, then_crash: Bool }
+// Most steps that name a person are refused, so the rest go to whoever's job they are. For
+// some, Bea's account is disabled until the step is over.
+data Step { action: Action, by: Person?, is_bea_disabled: Bool, then_crash: Bool }
 type Steps = List<Step> where it.size <= 24
 
 // The deck is 16' wide, which one board crosses, or 20'.
@@ -81,7 +83,8 @@ fn Layout.after(self, action: Action) -> Layout {
   }
 }
 
-fn Model.accepts(self, who: Person, action: Action) -> Bool {
+fn Model.accepts(self, who: Person, action: Action, is_bea_disabled: Bool) -> Bool {
+  if is_bea_disabled and (who is :bea or action is :accept(_)) { return false }
   (part, next) = (@part_of(who), @layout.after(action))
   fits = next.is_wide or (next.joist is not :far and next.joints is not :far)
   match action {
@@ -117,8 +120,8 @@ fn Model.take_step(edit self, who: Person, action: Action) {
 test "the server agrees with a plain model" (steps: Steps) with scenarios {
   set_time_limit(2m)
   play(() => {
-    team = new_team()
-    people = [
+    var team = new_team()
+    var people = [
       copy team.builder,
       copy team.framer,
       copy team.finisher,
@@ -134,17 +137,17 @@ test "the server agrees with a plain model" (steps: Steps) with scenarios {
       who = step.by else model.usual_person(step.action) else :bea
       (person, id, shown) = (people[Int(who)], team.id, team.deck())
       next = model.layout.after(step.action)
-      reply = match step.action {
-        :accept(part) => {
-          // If the part is taken, they try a made-up link.
-          code = if shown.seats[Int(part)].holder is none {
-            invitation_code(team.builder, id, part)
-          } else {
-            "made-up"
-          }
 
-          person.post_call(Server.crew.accept(code))
-        }
+      // If the part is taken, they try a made-up link.
+      code = if step.action is :accept(part) and shown.seats[Int(part)].holder is none {
+        invitation_code(team.builder, id, part)
+      } else {
+        "made-up"
+      }
+
+      if step.is_bea_disabled { set_disabled_by_name("Bea", true) }
+      reply = match step.action {
+        :accept(_) => person.post_call(Server.crew.accept(code))
         :leave => person.post_call(Server.crew.leave(id))
         :remove(part) => {
           holder = shown.seats[Int(part)].holder else crew.Holder { part, user_id: "", name: "" }
@@ -167,11 +170,17 @@ test "the server agrees with a plain model" (steps: Steps) with scenarios {
         :note => person.post_call(Server.history.add_note(id, "Hello"))
       }
 
-      if model.accepts(who, step.action) {
+      if model.accepts(who, step.action, step.is_bea_disabled) {
         expect 200 <= reply.status() < 300
         model.take_step(who, step.action)
       } else {
         expect 400 <= reply.status() < 500
+      }
+
+      if step.is_bea_disabled {
+        set_disabled_by_name("Bea", false)
+        team.builder = signed_in("Bea")
+        people[0] = team.builder
       }
 
       if step.then_crash {

@@ -1,6 +1,8 @@
 // Each function calls the real queries twice, with a secret changed in between, and is only here to
 // be proved. `fails nothing` makes sure that the refusals are compared too.
-import server/backend { Now, User }
+import server/backend { Now, Tx, User }
+import server/members { Members }
+import ./crew
 import ./deck { Deck, Invitation }
 import ./decks
 import ./history
@@ -64,4 +66,52 @@ pub fn only_the_builder_sees_invitations(
 
   prove if before is :replied(a) and after is :replied(b) { identical(a.seats, b.seats) }
   proof_only(identical(before, after))
+}
+
+// Whoever opens a disabled builder's link is told just what they would be for any code that has
+// never been an invitation's.
+pub fn a_held_link_opens_as_an_ended_one(
+  user: User,
+  db: State,
+  accounts: Members,
+  now: Now,
+  code: Text,
+  made_up: Text,
+) -> ProofOnly<Bool> fails nothing {
+  proved require is_held(db, accounts, code) and is_unknown(db, made_up)
+  claim result
+
+  held = outcome(() => crew.offer_from(user, db, accounts, now, code))
+  ended = outcome(() => crew.offer_from(user, db, accounts, now, made_up))
+  proof_only(held is :refused(_) and identical(held, ended))
+}
+
+// The same goes for accepting it.
+pub fn a_held_link_is_refused_as_an_ended_one(
+  user: User,
+  edit db: State,
+  edit tx: Tx,
+  code: Text,
+  made_up: Text,
+) -> ProofOnly<Bool> fails nothing {
+  proved require is_held(db, tx.members, code) and is_unknown(db, made_up)
+  claim result
+
+  held = outcome(() => crew.accept(user, edit db, edit tx, code))
+  ended = outcome(() => crew.accept(user, edit db, edit tx, made_up))
+  proof_only(held is :refused(_) and identical(held, ended))
+}
+
+spec fn is_held(db: State, accounts: Members, code: Str) -> Bool {
+  every id: Text {
+    if db.saved_deck(id) is some(saved) and saved.invitations.any(it => it.code == code) {
+      accounts.get(saved.builder_id)?.disabled == true
+    }
+  }
+}
+
+spec fn is_unknown(db: State, code: Str) -> Bool {
+  every id: Text {
+    if db.saved_deck(id) is some(saved) { saved.invitations.all(it => it.code != code) }
+  }
 }

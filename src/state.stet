@@ -90,6 +90,12 @@ pub State is saved_state.Stored {
     )
     proved require kept_invitations
 
+    kept_out = tx.keeps_rule(
+      "nobody gets a part while the builder's account is disabled",
+      all_decks(before, after, tx, change => deck_rules.builder_can_let_in(change, tx.members)),
+    )
+    proved require kept_out
+
     kept_joists = tx.keeps_rule(
       "only the framer changes the joists",
       all_decks(before, after, tx, deck_rules.only_the_framer_changes_joists),

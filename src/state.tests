@@ -157,6 +157,27 @@ test "an invitation works once, and only the builder ends it unused" {
   }).is_empty()
 }
 
+test "nobody gets a part while the builder's account is disabled" {
+  (is_disabled, is_joining) = (each(true, false), each(true, false))
+  var tx = saved_state.fake_tx("", Moment.epoch()), saved = sample_deck()
+  saved.builder_id = members.add_account(edit tx, "bea", members.no_password(), database).id
+  if is_disabled {
+    members.disable(edit tx, saved.builder_id, members.allowed_by_app(), database)
+  }
+
+  // Either Hana joins, or Fred leaves.
+  var changed = copy saved, before = State {}
+  if is_joining { seat(edit changed, "hana") } else { changed.vacate(:framer) }
+  user_id = if is_joining { "hana" } else { "fred" }
+  before.put_deck("1", saved)
+  var after = copy before
+  after.put_deck("1", changed)
+  after.add_line(line_by(user_id, happening(user_id, saved, changed)))
+  saved_state.act_as(edit tx, user_id)
+  saved_state.run_rules(before, after, edit tx)
+  expect (tx.broken_rule is not none) == (is_disabled and is_joining)
+}
+
 test "each layer has one person who may change it" {
   expect who_may_revise(it => { it.frame.joists[0].at += 1 }) == ["fred"]
   expect who_may_revise(it => it.boards.joints.clear()) == ["fin"]
