@@ -9,7 +9,6 @@ The brief is silent on these. Each says what the app does today.
 - **Is the supply of boards limited?** No. The finisher says which lengths the yard has, and the cut list says how many to buy.
 - **Should an account have a quota?** It has none, and anyone can join. One account can add about 400 MB of notes in half a minute. The store stops that account once memory is 70% full, but several could use up the rest, and then nobody can save. The alternatives are a limit on notes and decks, or joining only by invitation.
 - **Should an invitation be tied to a person?** It isn't. Whoever has the link takes the part, under a name of their choice, so a builder can take a second part, or approve, from a second account. The link's code is in its path, where a proxy may log it. The alternative is to invite an email address.
-- **Should disabling a builder's account end their invitations?** It doesn't. Their links work until they expire, and nobody else can cancel them, or manage the deck.
 - **Should a pattern use a joint's leeway?** It only puts joints on joists' middles. So it refuses a 12' deck in 6' boards with one joist at 72¼", which joints placed by hand at 72" would cross. That can only happen where joists are over 5' apart.
 - **Metric?** Not yet. Lengths are in feet and inches, to a sixteenth.
 
@@ -24,7 +23,7 @@ The brief is silent on these. Each says what the app does today.
 | Its framer | Change the joists |
 | Its finisher | Change the boards, the lengths available and the joints |
 | Its homeowner | Approve the plan, and take that back |
-| Someone with an invitation link | See the deck's name and who invited them, and take that part |
+| Someone with an invitation link | See the deck's name and who invited them, and take that part, unless the builder's account is disabled |
 | Anyone else, even the site's staff | See nothing of it, not even that it exists |
 
 ### The plan
@@ -43,10 +42,12 @@ The brief is silent on these. Each says what the app does today.
 9. Only the builder renames, resizes or deletes a deck.
 10. Nobody rewrites a deck's history. Only the deck's own people write in it, and never under another's name.
 11. Each change to a deck's plan, approval or people has a line in its history, and no line tells of a change that didn't happen.
+12. Nobody gets a part, or learns anything of a deck, by the link of a builder whose account is disabled.
 
 ## Other rules
 - The builder's own part is chosen at the start and stays, so that they can't get at both layers by swapping. Anyone else who leaves can be invited back to another part.
 - An invitation lasts 14 days. A new one for the same part ends the old one.
+- While a builder's account is disabled, each of their links gets just the answer that an ended one gets. It works again if they're enabled within its 14 days. Whoever is already on the deck carries on.
 - A deck is 4' to 60' each way. It has a rim joist at each side, which is always there and carries no joints. It may have up to 200 other joists and 2,500 joints.
 - Joists are 1½" thick, or 3" if doubled, and are placed by their middles, from the left edge.
 - Row 1 is at the house. The last row is ripped to fit, and less than 1" left over isn't a row.

@@ -14,7 +14,7 @@ Create an account, start a deck, and send the links on its People tab to the oth
 - A saved plan has nothing off the deck, no joist that overlaps another or a rim, and no piece under 6".
 - Any change to the plan gives it a new revision number. That, or a change of homeowner, cancels the approval. Otherwise only the homeowner gives it or takes it back. Each approval is counted, so an Approve that was sent before it is out of date even after it has ended.
 - An approved plan has joists, each of its joints sits on one, and no piece in any row is longer than the longest board available.
-- Only the builder renames, resizes or deletes a deck, or invites people. Anyone else gets a part only while an invitation for it is open, and uses that up. Only the builder ends an open invitation in any other way. A part is ended only by whoever has it, or by the builder.
+- Only the builder renames, resizes or deletes a deck, or invites people. Anyone else gets a part only while an invitation for it is open and the builder's account isn't disabled, and uses that invitation up. Only the builder ends an open invitation in any other way. A part is ended only by whoever has it, or by the builder.
 - Nobody changes a deck's history while the deck exists. Only its own people add to it, and in their own names.
 - Each change to a deck's plan, approval or people adds a line to its history. A line has the right time, revision and kind of change, and the right details: the new size, how many joists or joints, or which part was joined, left or taken away.
 
@@ -23,6 +23,7 @@ Create an account, start a deck, and send the links on its People tab to the oth
 - A homeowner who is up to date can always take their approval back, and it's then gone. A Remove that's accepted empties the part that it names, and takes off nobody but the person who was shown.
 - A layer's save is accepted just when it comes from that layer's owner, began from what's saved and fits the deck. It saves what was sent.
 - Accepting takes the code of an open invitation to that deck, and gives the part that it was for.
+- Whoever opens or accepts a disabled builder's link is told just what a made-up link would tell them. That doesn't cover timing. That opening a link looks at the latest accounts is only tested.
 - A stranger who asks for a deck or its history is told just what they would be if it didn't exist. Opening a deck tells nobody but its builder anything of its invitations. Neither proof covers timing.
 - The list of decks has only ones that its reader is on, each with its own name, plan and approval. That it has all of those is only tested.
 
@@ -31,7 +32,7 @@ Create an account, start a deck, and send the links on its People tab to the oth
 - The cut list has every row's pieces once and no others, so each of its rows adds up to the width too. Each piece is on a board that's available and is long enough for its pieces and saw cuts, and each board is under a diagram of its own cuts. A piece is left out only if no board is that long, which never happens in a plan that can be approved.
 - What to buy has each length of board once, with as many as the cutting plan uses, and counts every joist and both rims.
 - The marks are exactly the joints that hang, the joints that line up with the next row's at one place or on one joist, the pieces that are too long, and the spans over 24".
-- The function that opens a deck does so only for someone who is on it, and the one that takes an invitation's code only while that's open. The compiler checks that only src/access.stet and the rules can look inside a saved deck or its history. The indexes aren't hidden in that way. They say who is on which deck, and have only a hash of each invitation's code.
+- The function that opens a deck does so only for someone who is on it, and the one that takes an invitation's code only while that's open and the builder's account is enabled. The compiler checks that only src/access.stet and the rules can look inside a saved deck or its history. The indexes aren't hidden in that way. They say who is on which deck, and have only a hash of each invitation's code.
 
 The proofs take Stet's store and sign-in on trust, and say nothing of a call that panics.
 
@@ -42,7 +43,7 @@ The proofs take Stet's store and sign-in on trust, and say nothing of a call tha
 ## What's only tested
 - That the other proper requests are accepted and do what they should. src/model.tests compares the server with a plain model, through crashes, as five people take generated steps.
 - That no other reply, or a list's cursor, tells a stranger anything, and that a disabled account can do nothing.
-- That an invitation lasts 14 days, and that a deck's history is deleted with it.
+- That an invitation lasts 14 days, that it works again once its builder is enabled, and that a deck's history is deleted with it.
 - The patterns, against a plain model on uneven and doubled joists and mixed boards. The other drafting tools have examples, and even spacing has generated decks too.
 - Reading and writing lengths, the cut list's four totals, and how much a cutting plan wastes, which isn't always the least possible.
 - That a crowded deck's lined-up joints are found quickly.

@@ -84,7 +84,8 @@ pub fn invitation_to_show(user: User, saved: Deck, part: Part, now: Moment) -> I
 
 pub data Invited { deck_id: Text, deck: Deck, part: Part }
 
-// This is the only way into a deck for someone who isn't on it yet.
+// This is the only way into a deck for someone who isn't on it yet. While the builder's account is
+// disabled, nobody can cancel their links, so those are held back.
 pub fn by_invitation(db: State, accounts: Members, code: Str, now: Moment) -> Invited {
   claim if succeeds {
     any it in result.deck.invitations {
@@ -100,6 +101,8 @@ pub fn by_invitation(db: State, accounts: Members, code: Str, now: Moment) -> In
   found = stored.read(private_rows.read_as(stored.owner)) else fail ended
   invitation =
     found.invitations.first_where(it => it.code == code and now < it.expires) else fail ended
+  builder = accounts.get(found.builder_id) else fail ended
+  if builder.disabled { fail ended }
   Invited { deck_id, deck: found, part: invitation.part }
 }
 
