@@ -1,6 +1,7 @@
 // Five people take generated steps on one deck, and the server has to agree with a plain model of
 // NOTES.md. The rules' proofs say what can't happen, and this also says what has to.
 import calls { Edit, Seen }
+import json
 import server/scenarios { kill, start, stored_rows }
 import ../share/parts { Part }
 import ../share/plan { Plan, plan_of }
@@ -45,6 +46,10 @@ data Model {
   revision: Int = 3,
   is_approved: Bool = true,
   lines: Int = 7,
+
+  // What each person has been charged for today. These few steps never reach a limit.
+  notes: List<Int> = [0, 0, 0, 0, 0],
+  changes: List<Int> = [0, 2, 2, 2, 0],
 }
 
 fn Layout.plan(self) -> Plan {
@@ -114,7 +119,24 @@ fn Model.take_step(edit self, who: Person, action: Action) {
 
   if @layout != before.layout { @revision += 1 }
   if @layout != before.layout or @holders[2] is none { @is_approved = false }
-  if self != before or action is :note { @lines += 1 }
+  if self == before and action is not :note { return }
+  @lines += 1
+  match action {
+    :note => @notes[Int(who)] += 1
+    :accept(_) | :place_joist(_) | :place_joints(_) | :resize(_) | :approve(_) =>
+      @changes[Int(who)] += 1
+    :leave | :remove(_) | :withdraw => {}
+  }
+}
+
+// The rows that the server should have saved, in any order. Only Bea has started a deck.
+fn Model.tallies(self) -> List<Text> {
+  Person.all.filter_map(who => {
+    (started, notes, changes) =
+      (if who is :bea { 1 } else { 0 }, @notes[Int(who)], @changes[Int(who)])
+    if started + notes + changes == 0 { return none }
+    json.fill(`{"decks":?,"notes":?,"changes":?}`, started, notes, changes)
+  })
 }
 
 test "the server agrees with a plain model" (steps: Steps) with scenarios {
@@ -194,6 +216,7 @@ test "the server agrees with a plain model" (steps: Steps) with scenarios {
       expect deck.seats.map(seat => seat.holder?.name.lower_ascii())
         == model.holders.map(it => it.map(holder => Text(holder.name)))
       expect stored_rows("events").size == model.lines
+      expect stored_rows("tallies").map(row => copy row.value).sorted() == model.tallies().sorted()
       for viewer in Person.all {
         listed = people[Int(viewer)].send(Server.decks.list(none)).decks
         expect listed.map(it => (it.my_part, it.is_approved))

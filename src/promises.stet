@@ -6,11 +6,37 @@ import server/backend { Tx, User }
 import ../share/checks
 import ../share/flaws
 import ../share/parts { Part }
-import ../share/plan { Boards, Frame, Plan }
+import ../share/plan { Boards, Frame, Plan, Side }
+import ./account
 import ./approval
 import ./crew
+import ./decks
+import ./events { NoteText }
+import ./history
 import ./layers
 import ./state { State }
+
+spec fn may_change(db: State, tx: Tx) -> Bool { db.tally(tx.user_id, tx.now).changes < 2_000 }
+
+pub fn starting(user: User, edit db: State, edit tx: Tx, details: decks.Details, part: Part?) {
+  // Only a wrong size or the day's limit stands in the way.
+  claim succeeds
+    == (Side.of(details.width.length) is not none
+      and Side.of(details.depth.length) is not none
+      and (old db).tally(tx.user_id, tx.now).decks < 50)
+
+  _ = decks.start(user, edit db, edit tx, details, part)
+}
+
+pub fn noting(user: User, edit db: State, edit tx: Tx, id: Text, text: NoteText) {
+  // Anyone on the deck can post a note, up to the day's limit.
+  claim succeeds
+    == ((old db).saved_deck(id) is some(was)
+      and was.includes(user.id)
+      and (old db).tally(tx.user_id, tx.now).notes < 200)
+
+  history.add_note(user, edit db, edit tx, id, text)
+}
 
 pub fn approving(user: User, edit db: State, edit tx: Tx, id: Text, seen: Seen<approval.Standing>) {
   // It approves the revision that the homeowner saw, and touches no other deck.
@@ -28,7 +54,7 @@ pub fn approving(user: User, edit db: State, edit tx: Tx, id: Text, seen: Seen<a
       and was.crew.homeowner == user.id
       and (was.revision, was.approved_at) == (seen.value.revision, seen.value.approved_at)
       and was.approval_count == seen.value.approval_count
-      and (was.approved_at is not none or checks.is_ready(was.plan)))
+      and (was.approved_at is not none or (checks.is_ready(was.plan) and may_change(old db, tx))))
 
   approval.approve(user, edit db, edit tx, id, seen)
 }
@@ -73,7 +99,26 @@ pub fn removing(user: User, edit db: State, edit tx: Tx, id: Text, seen: Seen<cr
 
   claim db.decks.differs_only_at((old db).decks, id)
 
+  // A builder who is up to date can always remove someone else, whatever they've done that day.
+  claim if (old db).saved_deck(id) is some(was)
+      and was.builder_id == user.id
+      and seen.value.user_id != user.id
+      and was.crew.holder(seen.value.part) == seen.value.user_id
+      and account.name_of(old db, seen.value.user_id) == seen.value.name {
+    succeeds
+  }
+
   crew.remove(user, edit db, edit tx, id, seen)
+}
+
+pub fn leaving(user: User, edit db: State, edit tx: Tx, id: Text) {
+  // Anyone but the builder can always leave.
+  claim succeeds
+    == ((old db).saved_deck(id) is some(was)
+      and was.includes(user.id)
+      and was.builder_id != user.id)
+
+  crew.leave(user, edit db, edit tx, id)
 }
 
 pub fn accepting(user: User, edit db: State, edit tx: Tx, code: Text) -> Text {
@@ -108,7 +153,8 @@ pub fn saving_joists(
     == ((old db).saved_deck(id) is some(was)
       and was.crew.framer == user.id
       and was.plan.frame == began_from
-      and (frame == began_from or flaws.first_flaw(Plan { ..was.plan, frame }) is none))
+      and (frame == began_from
+        or (flaws.first_flaw(Plan { ..was.plan, frame }) is none and may_change(old db, tx))))
 
   layers.save_frame(user, edit db, edit tx, id, began_from, frame)
 }
@@ -128,7 +174,8 @@ pub fn saving_boards(
     == ((old db).saved_deck(id) is some(was)
       and was.crew.finisher == user.id
       and was.plan.boards == began_from
-      and (boards == began_from or flaws.first_flaw(Plan { ..was.plan, boards }) is none))
+      and (boards == began_from
+        or (flaws.first_flaw(Plan { ..was.plan, boards }) is none and may_change(old db, tx))))
 
   layers.save_boards(user, edit db, edit tx, id, began_from, boards)
 }

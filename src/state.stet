@@ -1,6 +1,7 @@
 // What the server saves, and the rules that it follows. Rows are held in memory, and each change is
 // synced to a log on disk before the reply is sent.
 import sha256
+import time
 import server/members
 import server/private_rows { Private }
 import server/saved_state
@@ -11,6 +12,8 @@ import ./deck_rules
 import ./events { Event }
 import ./history_rules
 import ./roles { Role }
+import ./tally { Tally }
+import ./tally_rules
 
 // A form shows the message that follows each `where`.
 pub type UserName = Text
@@ -39,6 +42,8 @@ pub type State {
   pub names: store.Table<Text, UserName> = store.Table(),
   pub decks: store.Table<Text, Private<Deck>, store.InMemory, DeckIndexes> = store.Table(),
   pub events: store.Table<(Text, Text), Private<Event>> = store.Table(),  // by deck and id
+  // By user id and date in UTC. A history can't stand in for these, since it goes with its deck.
+  pub tallies: store.Table<(Text, time.Date), Tally> = store.Table(),
 }
 
 pub State is store.Tables
@@ -64,7 +69,7 @@ pub State is saved_state.Stored {
   // This runs after every change, whichever mutation, job or sign-up made it. If a rule is broken,
   // nothing is saved.
   fn rules(before: State, after: State, edit tx: saved_state.Tx) {
-    State { names, decks, events } = after
+    State { names, decks, events, tallies } = after
 
     only_own_name = names.all_changes(before.names, (member_id, _, _) => member_id == tx.user_id)
     tx.guard_rule(
@@ -166,6 +171,24 @@ pub State is saved_state.Stored {
       is_recorded,
     )
     proved require kept_record
+
+    is_within_limits = tallies.all_changes(before.tallies, (key, old_row, new_row) => {
+      key.0 == tx.user_id
+        and key.1 == time.date(tx.now)
+        and tally_rules.stays_within_limits(old_row else Tally {}, new_row else return false)
+    })
+
+    kept_limits = tx.keeps_rule(
+      "a day's tally only goes up, on that day, by its own account, and as far as the limits",
+      is_within_limits,
+    )
+    proved require kept_limits
+
+    kept_tallies = tx.keeps_rule(
+      "a tally counts just what its account adds to a history",
+      is_tallied(before, after, tx),
+    )
+    proved require kept_tallies
   }
 
   // These run after every change too. A release also tests them on all the decks that it starts
@@ -219,6 +242,29 @@ inline fn all_new_lines(
   })
 }
 
+// Whether the user's tally has gone up by just what the new lines of history cost.
+inline fn is_tallied(before: State, after: State, tx: saved_state.Tx) -> Bool {
+  (was, now) = (before.tally(tx.user_id, tx.now), after.tally(tx.user_id, tx.now))
+  if after.events.all_changes(before.events, (_, _, new_row) => new_row is none) {
+    return now == was
+  }
+
+  // Lines that were deleted in the same change would hide new ones from the totals.
+  after.events.all_old_rows(before.events, _ => false)
+    and now.decks == was.decks + after.events.total_change(before.events, decks_in)
+    and now.notes == was.notes + after.events.total_change(before.events, notes_in)
+    and now.changes == was.changes + after.events.total_change(before.events, changes_in)
+}
+
+// These have names because a proof can't follow a total over a closure.
+fn decks_in(row: Private<Event>) -> Int { cost_of(row).decks }
+fn notes_in(row: Private<Event>) -> Int { cost_of(row).notes }
+fn changes_in(row: Private<Event>) -> Int { cost_of(row).changes }
+
+fn cost_of(row: Private<Event>) -> Tally {
+  tally_rules.cost_of(contents(row)?.what else return Tally {})
+}
+
 fn change_of(
   old_row: Private<Deck>?,
   new_row: Private<Deck>?,
@@ -242,3 +288,8 @@ fn contents<T: Copy>(row: Private<T>?) -> T? {
 pub spec fn State.saved_deck(self, id: Str) -> Deck? { contents(@decks.row(id)) }
 
 pub fn State.put_deck(edit self, id: Str, take saved: Deck) { @decks.put(id, Private(id, saved)) }
+
+// What an account has added on the day that `now` is in.
+pub fn State.tally(self, user_id: Str, now: Moment) -> Tally {
+  @tallies.get((user_id, time.date(now))) else Tally {}
+}

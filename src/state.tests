@@ -20,6 +20,10 @@ fn broken_rule(user_id: Str, saved: Deck, role: Int = 0, make_edit: fn(edit Stat
   var before = State {}
   before.put_deck("1", saved)
   before.events.put(("1", "a"), Private("1", line_by("bea", :started)))
+  broken_between(user_id, before, role, state => make_edit(edit state))
+}
+
+fn broken_between(user_id: Str, before: State, role: Int, make_edit: fn(edit State)) -> Text? {
   var after = copy before, tx = saved_state.fake_tx(user_id, Moment.epoch(), role)
   make_edit(edit after)
   saved_state.run_rules(before, after, edit tx)
@@ -36,6 +40,15 @@ fn line_by(user_id: Str, what: Happening, revision: Int = 1) -> Event {
 
 fn State.add_line(edit self, line: Event, deck_id: Str = "1") {
   @events.put((deck_id, "b"), Private(deck_id, line))
+  @count_line(line)
+}
+
+fn State.count_line(edit self, line: Event) {
+  @put_tally(line.user_id, tally_rules.cost_of(line.what))
+}
+
+fn State.put_tally(edit self, user_id: Str, counts: Tally, at: Moment = Moment.epoch()) {
+  @tallies.put((user_id, time.date(at)), counts)
 }
 
 // What the history should say of a change.
@@ -242,12 +255,15 @@ fn note_by(user_id: Str) -> Event { line_by(user_id, :note("Hello")) }
 
 test "nobody rewrites a deck's history, or adds to it in another's name" {
   expect is_allowed("fin", sample_deck(), state => state.add_line(note_by("fin")))
-  expect not is_allowed("fin", sample_deck(), state => state.add_line(note_by("bea")))
-  expect not is_allowed(
+
+  // The tallies' rules would stop these two as well.
+  rule = "nobody rewrites a deck's history, or adds to it in another's name"
+  expect broken_rule("fin", sample_deck(), state => state.add_line(note_by("bea"))) == rule
+  expect broken_rule(
     "fin",
     sample_deck(),
     state => state.events.put(("1", "a"), Private("1", note_by("fin"))),
-  )
+  ) == rule
   expect not is_allowed("bea", sample_deck(), state => state.events.remove(("1", "a")))
 }
 
@@ -347,6 +363,7 @@ test "a change needs its own line, where the deck's people can read it" {
   verdicts = rows.map(row => is_allowed(user_id, saved, state => {
     state.put_deck("1", changed)
     if row is some(added) { state.events.put(("1", "b"), added) }
+    if contents(row) is some(added) { state.count_line(added) }
   }))
 
   expect verdicts == [true, false, false, false]
@@ -361,6 +378,85 @@ test "a line can't hide that its change ended the approval" {
     state.put_deck("1", changed)
     state.add_line(Event { ..line_by("fin", :saved_boards(1), 2), ended_approval })
   })
+}
+
+const uncounted = "a tally counts just what its account adds to a history"
+
+const out_of_bounds =
+  "a day's tally only goes up, on that day, by its own account, and as far as the limits"
+
+// Returns the rule that stops Bea's edit, on a day when she and Fred each have this tally.
+fn broken_with_tally(counts: Tally, make_edit: fn(edit State)) -> Text? {
+  var before = State {}
+  for id in ["1", "2"] {
+    before.put_deck(id, sample_deck())
+    before.events.put((id, "a"), Private(id, note_by("bea")))
+  }
+
+  for user_id in ["bea", "fred"] { before.put_tally(user_id, counts) }
+  broken_between("bea", before, 0, state => make_edit(edit state))
+}
+
+test "each count goes as far as its limit, and no further" {
+  over = each(0, 1)
+  var changed = sample_deck()
+  changed.plan.outline.depth += 16
+  changed.revision += 1
+  empty = Deck { name: "New", builder_id: "bea", crew: Crew {}, plan: plan_of(16, 4) }
+  (id, saved, line, counts) = match each(0..3) {
+    0 => ("3", empty, line_by("bea", :started), Tally { decks: 50 })
+    1 => ("1", sample_deck(), note_by("bea"), Tally { notes: 200 })
+    else =>
+      ("1", changed, line_by("bea", :resized(changed.plan.outline), 2), Tally { changes: 2_000 })
+  }
+
+  broken = broken_with_tally(moved(counts, over - 1), state => {
+    state.put_deck(id, saved)
+    state.add_line(line, deck_id: id)
+    state.put_tally("bea", moved(counts, over))
+  })
+
+  expect broken == if over == 1 { out_of_bounds } else { none }
+}
+
+// Moves whichever count isn't 0.
+fn moved(counts: Tally, by: Int) -> Tally {
+  Tally {
+    decks: if counts.decks > 0 { counts.decks + by } else { 0 },
+    notes: if counts.notes > 0 { counts.notes + by } else { 0 },
+    changes: if counts.changes > 0 { counts.changes + by } else { 0 },
+  }
+}
+
+test "nobody gets a count back, or uses up another's or another day's" {
+  counts = each(Tally { decks: 5 }, Tally { notes: 5 }, Tally { changes: 5 })
+  broken = broken_with_tally(counts, state => match each(0..4) {
+    0 => state.put_tally("bea", moved(counts, -1))
+    1 => state.tallies.remove(("bea", time.date(Moment.epoch())))
+    2 => state.put_tally("fred", moved(counts, 1))
+    else => state.put_tally("bea", counts, at: Moment.epoch() + 24h)
+  })
+
+  expect broken == out_of_bounds
+}
+
+test "a tally counts each line once, under its own limit, and nothing else" {
+  (note_count, deletes_a_deck) = (each(0..3), each(false, true))
+  counts = Tally { decks: each(0, 1), notes: each(0..3), changes: each(0, 1) }
+  broken = broken_with_tally(Tally {}, state => {
+    for i in 0..note_count {
+      state.events.put(("1", "b{i}"), Private("1", note_by("bea")))
+    }
+
+    state.put_tally("bea", counts)
+    if deletes_a_deck {
+      state.decks.remove("2")
+      state.events.remove(("2", "a"))
+    }
+  })
+
+  is_fair = counts == Tally { notes: note_count } and not (deletes_a_deck and note_count > 0)
+  expect broken == if is_fair { none } else { uncounted }
 }
 
 test "a release looks at the whole of each deck that it starts with" {
