@@ -7,7 +7,6 @@ The brief is silent on these. Each says what the app does today.
 - **Do joints that line up stop an approval?** No. They're marked, and the homeowner is told before approving. Only joints at exactly the same place, or on the same joist, count as lined up.
 - **Who sets a deck's size, and picks its people?** Whoever starts the deck, who is called its builder.
 - **Is the supply of boards limited?** No. The finisher says which lengths the yard has, and the cut list says how many to buy.
-- **Should an account have a quota?** It has none, and anyone can join. One account can add about 400 MB of notes in half a minute. The store stops that account once memory is 70% full, but several could use up the rest, and then nobody can save. The alternatives are a limit on notes and decks, or joining only by invitation.
 - **Should an invitation be tied to a person?** It isn't. Whoever has the link takes the part, under a name of their choice, so a builder can take a second part, or approve, from a second account. The link's code is in its path, where a proxy may log it. The alternative is to invite an email address.
 - **Should a pattern use a joint's leeway?** It only puts joints on joists' middles. So it refuses a 12' deck in 6' boards with one joist at 72¼", which joints placed by hand at 72" would cross. That can only happen where joists are over 5' apart.
 - **Metric?** Not yet. Lengths are in feet and inches, to a sixteenth.
@@ -44,7 +43,15 @@ The brief is silent on these. Each says what the app does today.
 11. Each change to a deck's plan, approval or people has a line in its history, and no line tells of a change that didn't happen.
 12. Nobody gets a part, or learns anything of a deck, by the link of a builder whose account is disabled.
 
+### Daily limits
+README.md gives the limits, and what they count.
+
+13. No account adds more in a day than its limits allow, and nothing that one account does uses up another's.
+14. Whatever they've done that day, a homeowner can take back an approval, and a builder can remove someone.
+
 ## Other rules
+- A request that would be refused for another reason gets that answer, even at a limit.
+- A form that both renames and resizes a deck is a resize, so at the limit neither is saved.
 - The builder's own part is chosen at the start and stays, so that they can't get at both layers by swapping. Anyone else who leaves can be invited back to another part.
 - An invitation lasts 14 days. A new one for the same part ends the old one.
 - While a builder's account is disabled, each of their links gets just the answer that an ended one gets. It works again if they're enabled within its 14 days. Whoever is already on the deck carries on.

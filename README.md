@@ -8,6 +8,18 @@ A shared plan for a rectangular deck. The framer places the joists, the finisher
 
 Create an account, start a deck, and send the links on its People tab to the others. Each part needs its own account, so to try it alone, use private windows.
 
+## Daily limits
+In one day, from midnight to midnight UTC, an account may, over all decks together:
+- start 50 decks;
+- post 200 notes;
+- make 2,000 other changes: saving a layer, resizing, approving and accepting an invitation.
+
+The three are counted apart, and the counts last through a restart. One more is refused and changes nothing, with a message that names the limit and says when it starts again. The draft, note or form stays on the screen, to be sent later.
+
+Only what took effect counts, and only once. A repeat after a lost reply and a layer saved unchanged cost nothing, and succeed even at the limit. Deleting a deck gives nothing back. Reading, renaming, inviting, canceling an invitation, taking back an approval, leaving, removing someone and deleting a deck are never counted, and these limits never refuse them.
+
+**Someone with many accounts can still fill a site that anyone may join.** To close joining, set `anyone_may_join` to false in share/joining.stet, and release again. Staff then invite each new person at /people, where they can also disable accounts that have already joined.
+
 ## What's proved
 **For every mutation,** including any that's added later (src/state.stet):
 - Only the framer changes the joists, and only the finisher changes the boards.
@@ -17,11 +29,13 @@ Create an account, start a deck, and send the links on its People tab to the oth
 - Only the builder renames, resizes or deletes a deck, or invites people. Anyone else gets a part only while an invitation for it is open and the builder's account isn't disabled, and uses that invitation up. Only the builder ends an open invitation in any other way. A part is ended only by whoever has it, or by the builder.
 - Nobody changes a deck's history while the deck exists. Only its own people add to it, and in their own names.
 - Each change to a deck's plan, approval or people adds a line to its history. A line has the right time, revision and kind of change, and the right details: the new size, how many joists or joints, or which part was joined, left or taken away.
+- Each deck, note and other change that the daily limits cover is counted once, for the account that made it and on that day, and nothing else is. A count never goes down, or past its limit.
 
 **Of today's exports** (src/promises.stet, src/privacy.stet). A new one would need claims of its own.
-- A deck's plan is sent with its own revision number, and Approve only approves the revision that it's given. It's accepted just when it comes from the homeowner, is up to date and the plan is ready. That the page sends the revision that's on the screen is only tested.
-- A homeowner who is up to date can always take their approval back, and it's then gone. A Remove that's accepted empties the part that it names, and takes off nobody but the person who was shown.
-- A layer's save is accepted just when it comes from that layer's owner, began from what's saved and fits the deck. It saves what was sent.
+- A deck's plan is sent with its own revision number, and Approve only approves the revision that it's given. It's accepted just when it comes from the homeowner, is up to date and the plan is ready, and a new approval is within their daily limit. That the page sends the revision that's on the screen is only tested.
+- Whatever their counts for the day, a homeowner who is up to date can take their approval back, a builder who is up to date can remove someone, and anyone but the builder can leave. An approval that's taken back is gone. A Remove that's accepted empties the part that it names, and takes off nobody but the person who was shown.
+- A layer's save is accepted just when it comes from that layer's owner, began from what's saved, and either changes nothing, or fits the deck and is within their daily limit. It saves what was sent.
+- A new deck of a proper size, or a note from someone on its deck, is refused only at that day's limit.
 - Accepting takes the code of an open invitation to that deck, and gives the part that it was for.
 - Whoever opens or accepts a disabled builder's link is told just what a made-up link would tell them. That doesn't cover timing. That opening a link looks at the latest accounts is only tested.
 - A stranger who asks for a deck or its history is told just what they would be if it didn't exist. Opening a deck tells nobody but its builder anything of its invitations. Neither proof covers timing.
@@ -44,6 +58,8 @@ The proofs take Stet's store and sign-in on trust, and say nothing of a call tha
 - That the other proper requests are accepted and do what they should. src/model.tests compares the server with a plain model, through crashes, as five people take generated steps.
 - That no other reply, or a list's cursor, tells a stranger anything, and that a disabled account can do nothing.
 - That an invitation lasts 14 days, that it works again once its builder is enabled, and that a deck's history is deleted with it.
+- That the daily counts last through a restart, that a repeat after a lost reply is free, and which message a refusal has.
+- That the daily limits don't refuse reading, renaming, inviting, canceling or deleting, or a resize or an acceptance that's within them.
 - The patterns, against a plain model on uneven and doubled joists and mixed boards. The other drafting tools have examples, and even spacing has generated decks too.
 - Reading and writing lengths, the cut list's four totals, and how much a cutting plan wastes, which isn't always the least possible.
 - That a crowded deck's lined-up joints are found quickly.

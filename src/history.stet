@@ -5,6 +5,7 @@ import ./access
 import ./account
 import ./deck { Deck }
 import ./events { Event, Happening, NoteText }
+import ./quotas
 import ./state { State }
 
 // Saves a deck, with a line in its history if it has changed.
@@ -22,6 +23,7 @@ pub fn save_change(
   record(edit db, edit tx, id, what, after.revision, ended_approval: ended_approval)
 }
 
+// Fails if the user is at the day's limit. Call it last, so that any other refusal comes first.
 pub fn record(
   edit db: State,
   edit tx: Tx,
@@ -30,6 +32,7 @@ pub fn record(
   revision: Int,
   ended_approval: Bool = false,
 ) {
+  quotas.charge(edit db, tx, what)
   event = Event { user_id: tx.user_id, at: tx.now, what, revision, ended_approval }
   db.events.insert((id, tx.new_id()), Private(id, event))
 }
