@@ -51,6 +51,7 @@ README.md gives the limits, and what they count.
 
 ## Other rules
 - A request that would be refused for another reason gets that answer, even at a limit.
+- Taking back an approval and removing someone go through even when the server is too short of memory to save other changes.
 - A form that both renames and resizes a deck is a resize, so at the limit neither is saved.
 - The builder's own part is chosen at the start and stays, so that they can't get at both layers by swapping. Anyone else who leaves can be invited back to another part.
 - An invitation lasts 14 days. A new one for the same part ends the old one.

@@ -60,6 +60,7 @@ The proofs take Stet's store and sign-in on trust, and say nothing of a call tha
 - That an invitation lasts 14 days, that it works again once its builder is enabled, and that a deck's history is deleted with it.
 - That the daily counts last through a restart, that a repeat after a lost reply is free, and which message a refusal has.
 - That the daily limits don't refuse reading, renaming, inviting, canceling or deleting, or a resize or an acceptance that's within them.
+- That Take back and Remove still work when the server is short of memory (test/full_server.mjs).
 - The patterns, against a plain model on uneven and doubled joists and mixed boards. The other drafting tools have examples, and even spacing has generated decks too.
 - Reading and writing lengths, the cut list's four totals, and how much a cutting plan wastes, which isn't always the least possible.
 - That a crowded deck's lined-up joints are found quickly.

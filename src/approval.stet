@@ -40,6 +40,7 @@ export mutation withdraw(user: User, edit db: State, edit tx: Tx, id: Text, seen
   var saved = copy before
   if saved.approved_at is none { return }
   seen.check_unchanged(standing(saved), message: changed)
+  tx.allow_when_full()
   saved.approved_at = none
   history.save_change(edit db, edit tx, id, before, saved, :withdrew)
 }

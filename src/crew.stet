@@ -99,6 +99,7 @@ export mutation remove(user: User, edit db: State, edit tx: Tx, id: Text, seen: 
   holder = holder_of(db, saved, seen.value.part) else return
   seen.check_unchanged(holder)
   if holder.user_id == saved.builder_id { fail calls.forbidden("The builder can't leave a deck.") }
+  tx.allow_when_full()
   saved.vacate(holder.part)
   history.save_change(edit db, edit tx, id, before, saved, :removed(holder.part))
 }
