@@ -1,15 +1,7 @@
 # Notes
 
 ## Open questions
-The brief is silent on these. Each says what the app does today.
-
-- **How much joist does a joint need?** Each of the two board ends needs half an inch under it. So a joint may be ¼" off the middle of a single joist, or 1" off the middle of a doubled one.
-- **Do joints that line up stop an approval?** No. They're marked, and the homeowner is told before approving. Only joints at exactly the same place, or on the same joist, count as lined up.
-- **Who sets a deck's size, and picks its people?** Whoever starts the deck, who is called its builder.
-- **Is the supply of boards limited?** No. The finisher says which lengths the yard has, and the cut list says how many to buy.
-- **Should an invitation be tied to a person?** It isn't. Whoever has the link takes the part, under a name of their choice, so a builder can take a second part, or approve, from a second account. The link's code is in its path, where a proxy may log it. The alternative is to invite an email address.
-- **Should a pattern use a joint's leeway?** It only puts joints on joists' middles. So it refuses a 12' deck in 6' boards with one joist at 72¼", which joints placed by hand at 72" would cross. That can only happen where joists are over 5' apart.
-- **Metric?** Not yet. Lengths are in feet and inches, to a sixteenth.
+None.
 
 ## Rules that always hold
 
@@ -50,6 +42,13 @@ README.md gives the limits, and what they count.
 14. Whatever they've done that day, a homeowner can take back an approval, and a builder can remove someone.
 
 ## Other rules
+- Whoever starts a deck is its builder, who sets its size and picks its people.
+- An invitation belongs to whoever has the link. They take the part under a name of their choice, so a builder can take a second part, or approve, from a second account. The link's code is in its path, where a proxy may log it.
+- Each board end needs half an inch of joist. So a joint may be ¼" off the middle of a single joist, or 1" off the middle of a doubled one.
+- Joints that line up only warn. They're marked, and the homeowner is told before approving. Only joints at exactly the same place, or on the same joist, count as lined up.
+- A pattern only uses joists' middles. So it refuses a 12' deck in 6' boards with one joist at 72¼", which joints placed by hand at 72" would cross. That can only happen where joists are over 5' apart.
+- The yard has as many boards as are wanted, in the lengths available. The finisher says which those are, and the cut list says how many to buy.
+- There's no metric. Lengths are in feet and inches, to a sixteenth.
 - A request that would be refused for another reason gets that answer, even at a limit.
 - Taking back an approval and removing someone go through even when the server is too short of memory to save other changes.
 - A form that both renames and resizes a deck is a resize, so at the limit neither is saved.

@@ -1,12 +1,12 @@
 # Boards over Joists
 
-A shared plan for a rectangular deck. The framer places the joists, the finisher lays out the boards, and the homeowner approves the pattern once every joint lands on something. The app draws both layers, marks joints that hang in the air or line up, and lists what to cut and what to buy. NOTES.md has the rules, and the questions that the brief leaves open.
+A shared plan for a rectangular deck. The framer places the joists, the finisher lays out the boards, and the homeowner approves the pattern once every joint lands on something. The app draws both layers, marks joints that hang in the air or line up, and lists what to cut and what to buy. NOTES.md has the rules, and any open questions.
 
     stet run --watch    # serves it at http://127.0.0.1:8081, and prints the mail that it would send
     stet test           # needs Node 22.15 or later, and Chromium for the tests of the pointer
     stet prove
 
-Create an account, start a deck, and send the links on its People tab to the others. Each part needs its own account, so to try it alone, use private windows.
+Create an account, start a deck, and send the links on its People tab to the others. Each part needs its own account, so to try it alone, use private windows. An invitation belongs to whoever has its link. The app tells accounts apart, and can't tell if one person has two.
 
 ## Daily limits
 In one day, from midnight to midnight UTC, an account may, over all decks together:
