@@ -1,7 +1,7 @@
 # Notes
 
 ## Open questions
-None.
+- **What should happen to an account that floods the calls that aren't counted, such as renaming?** The store keeps each write's reply for a day, so that a repeat isn't done twice, and stops an account at 100,000 writes in a day. Those take about 70 MB, which can fill a very small server. After them, all that account's writes from the page are refused until some expire, even Take back and Remove, which falls short of rule 14. Only a script could get that far. The cap stays, since without it one account could fill any server. A lower one would save memory, but would break rule 14 sooner.
 
 ## Rules that always hold
 
@@ -39,7 +39,7 @@ None.
 README.md gives the limits, and what they count.
 
 13. No account adds more in a day than its limits allow, and nothing that one account does uses up another's.
-14. Whatever they've done that day, a homeowner can take back an approval, and a builder can remove someone.
+14. Whatever they've done that day, a homeowner can take back an approval, and a builder can remove someone. The open question has the one exception.
 
 ## Other rules
 - Whoever starts a deck is its builder, who sets its size and picks its people.

@@ -18,6 +18,8 @@ The three are counted apart, and the counts last through a restart. One more is 
 
 Only what took effect counts, and only once. A repeat after a lost reply and a layer saved unchanged cost nothing, and succeed even at the limit. Deleting a deck gives nothing back. Reading, renaming, inviting, canceling an invitation, taking back an approval, leaving, removing someone and deleting a deck are never counted, and these limits never refuse them.
 
+Apart from these limits, the store refuses an account's writes of any kind after 100,000 in a day. It keeps their replies for that long, which can take about 70 MB. NOTES.md has an open question on that.
+
 **Someone with many accounts can still fill a site that anyone may join.** To close joining, set `anyone_may_join` to false in share/joining.stet, and release again. Staff then invite each new person at /people, where they can also disable accounts that have already joined.
 
 ## What's proved
@@ -48,7 +50,7 @@ Only what took effect counts, and only once. A repeat after a lost reply and a l
 - The marks are exactly the joints that hang, the joints that line up with the next row's at one place or on one joist, the pieces that are too long, and the spans over 24".
 - The function that opens a deck does so only for someone who is on it, and the one that takes an invitation's code only while that's open and the builder's account is enabled. The compiler checks that only src/access.stet and the rules can look inside a saved deck or its history. The indexes aren't hidden in that way. They say who is on which deck, and have only a hash of each invitation's code.
 
-The proofs take Stet's store and sign-in on trust, and say nothing of a call that panics.
+The proofs take Stet's store and sign-in on trust, and say nothing of a call that panics, or that the store itself refuses.
 
 ## What's checked as it runs
 - On every change: that nobody has two parts on a deck, and that only staff set someone else's name.
