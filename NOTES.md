@@ -1,7 +1,7 @@
 # Notes
 
 ## Open questions
-- **What should happen to an account that floods the calls that aren't counted, such as renaming?** The store keeps each write's reply for a day, so that a repeat isn't done twice, and stops an account at 100,000 writes in a day. Those take about 70 MB, which can fill a very small server. After them, all that account's writes from the page are refused until some expire, even Take back and Remove, which falls short of rule 14. Only a script could get that far. The cap stays, since without it one account could fill any server. A lower one would save memory, but would break rule 14 sooner.
+None.
 
 ## Rules that always hold
 
@@ -9,8 +9,8 @@
 | Person | May |
 |-|-|
 | Anyone with an account | Start a deck, and take one part on it or none |
-| Everyone on a deck | See its plan, cut list, people and history, and write notes |
-| Its builder | Rename, resize or delete it, invite people to its empty parts, and remove them |
+| Everyone on a deck | See its plan, cut list, price list, people and history, and write notes |
+| Its builder | Rename, resize or delete it, change its price list, invite people to its empty parts, and remove them |
 | Its framer | Change the joists |
 | Its finisher | Change the boards, the lengths available and the joints |
 | Its homeowner | Approve the plan, and take that back |
@@ -32,14 +32,19 @@
 8. Nobody gets a part without the builder's invitation, and only they or the builder can end that part. An invitation works once, and only the builder can end it unused.
 9. Only the builder renames, resizes or deletes a deck.
 10. Nobody rewrites a deck's history. Only the deck's own people write in it, and never under another's name.
-11. Each change to a deck's plan, approval or people has a line in its history, and no line tells of a change that didn't happen.
+11. Each change to a deck's plan, price list, approval or people has a line in its history, and no line tells of a change that didn't happen.
 12. Nobody gets a part, or learns anything of a deck, by the link of a builder whose account is disabled.
 
 ### Daily limits
 README.md gives the limits, and what they count.
 
 13. No account adds more in a day than its limits allow, and nothing that one account does uses up another's.
-14. Whatever they've done that day, a homeowner can take back an approval, and a builder can remove someone. The open question has the one exception.
+14. Whatever they've done that day, a homeowner can take back an approval, and a builder can remove someone. The one exception is the store's cap: after 100,000 writes in a day, it refuses all of an account's writes until some expire.
+
+### Prices
+15. An approval that covers a price is for the total that the homeowner saw, and never stands while the deck's total is higher or missing.
+16. The boards bought and on hand are enough to cut every piece, and the total is exactly its lines plus tax.
+17. Only the builder changes the price list, and nobody off the deck sees it.
 
 ## Other rules
 - Whoever starts a deck is its builder, who sets its size and picks its people.
@@ -68,3 +73,21 @@ README.md gives the limits, and what they count.
 - Spacing joists evenly replaces all of them, and a pattern replaces all the joints. Both can be undone.
 - A pattern lines a joint up with the row before only if that row leaves no other way.
 - The cut list allows ⅛" for each saw cut, and nothing for a gap at a joint.
+
+### The price list
+- It has a price and a count on hand (0 to 9,999) for each wood, width and length, the joists' price per foot, a box of screws' price and size (1 to 10,000), spares (a whole percentage) and tax (to three decimals), each 0 to 25%. A price is blank, or $0.00 to $9,999.99. Prices start blank, a box at 350 and the rest at zero. A bad value is refused by name.
+- Saving a changed list adds a line to the history, and makes no new revision. Its draft, an unchanged save and an overtaken save work as a layer's do.
+
+### The order
+- For each length, it buys the boards cut, plus spares, less those on hand, and never fewer than none. Spares are their percentage of all the boards cut, rounded up, in the longest length cut.
+- Each joist is bought in the fewest equal parts of 24' or less, rounded up to even feet, and at least 8'.
+- It takes two screws wherever a row crosses a joist, whether single, doubled or a rim, and two more for each joint. They're bought in whole boxes.
+- Tax is on the sum, rounded half up to a cent.
+- There's a total only when the plan is ready for approval, and the joists, the screws and every length available have prices, in the plan's wood and width. Otherwise the page says what's missing. The framer and the finisher see their draft's total.
+- With a total, the cutting plan seeks the lowest, and never costs more than the plain one. The plain one takes the longest piece left and the length that it and the others fill best, and is used whenever there's no total.
+- Thrifty seeks the lowest total or, with prices missing, the fewest feet cut. Against the cheaper of Alternating and Stepped (Alternating, if tied), it never costs more, has more lined-up joints or more pieces under 30", or adds more than one joint to a row. The same deck and prices give the same layout.
+
+### Approving a price
+- The homeowner approves the plan and its total together. An Approve that was sent before the price list changed is refused as out of date.
+- A list that puts the total above the approved amount, or leaves no total, cancels the approval, and the builder is asked first. Any other list leaves it standing, at the approved amount.
+- A plan with no total can be approved. That approval covers no price, as do those from before there were prices, and no price list cancels it.
