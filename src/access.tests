@@ -4,6 +4,7 @@ import server/scenarios { TestClient, anonymous, checkpoint }
 import server/two_worlds
 import ../share/parts { Part }
 import ../share/plan { Boards, Frame, Plan }
+import ../share/prices { porch_prices }
 import ./account { joined, mailed_code, signed_in }
 import ./main { play }
 import ./people { invited }
@@ -140,6 +141,7 @@ fn busy_team(builder: TestClient, name: Str) -> Team {
     Server.decks.update(id, Edit.of(team.deck().details, details("{name}'s deck", 20, 4)))
   )
   team.draw()
+  team.save_prices(porch_prices())
   team.approve()
   team.homeowner.send(Server.approval.withdraw(id, Seen.of(team.deck().standing)))
   team.approve()

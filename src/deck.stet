@@ -3,6 +3,7 @@ import calls
 import ../share/flaws
 import ../share/parts { Part }
 import ../share/plan { Plan }
+import ../share/prices { PriceList }
 
 pub type DeckName = Text
   where not it.is_blank() and it.char_count() <= 80, "Enter a name of up to 80 characters."
@@ -23,6 +24,8 @@ pub data Deck {
   approved_at: Moment? = none,
   approval_count: Int = 0,  // It goes up with each approval, and stays when that ends.
   invitations: List<Invitation> = [],
+  prices: PriceList = PriceList {},
+  prices_version: Int = 0,  // It goes up with each change to the price list.
 } where approved_at is none or crew.homeowner is not none
 
 pub fn Crew.holder(self, part: Part) -> Text? {
@@ -71,4 +74,11 @@ pub fn Deck.revise(edit self, take plan: Plan) {
   @plan = plan
   @revision += 1
   @approved_at = none
+}
+
+// Every change to a price list goes through here.
+pub fn Deck.reprice(edit self, take prices: PriceList) {
+  if prices == @prices { return }
+  @prices = prices
+  @prices_version += 1
 }

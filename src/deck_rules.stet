@@ -4,6 +4,7 @@ import ../share/checks
 import ../share/flaws
 import ../share/parts { Part }
 import ../share/plan { Boards, Frame }
+import ../share/prices { PriceList }
 import ./deck { Crew, Deck }
 
 // `before` is none for a deck that's being started, and `after` for one that's being deleted.
@@ -81,6 +82,16 @@ pub fn only_the_finisher_changes_boards(change: Change) -> Bool {
   after = change.after else return true
   before = change.before else return after.plan.boards == Boards {}
   after.plan.boards == before.plan.boards or before.crew.finisher == change.user_id
+}
+
+pub fn only_the_builder_changes_prices(change: Change) -> Bool {
+  after = change.after else return true
+  before = change.before else return after.prices == PriceList {}
+  if after.prices == before.prices {
+    after.prices_version == before.prices_version
+  } else {
+    after.prices_version > before.prices_version and before.builder_id == change.user_id
+  }
 }
 
 pub fn each_plan_is_a_new_revision(change: Change) -> Bool {

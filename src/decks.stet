@@ -5,6 +5,7 @@ import server/private_rows { Private }
 import ../share/lengths { Feet }
 import ../share/parts { Part }
 import ../share/plan { Outline, Plan, Side }
+import ../share/prices { PriceList }
 import ./access
 import ./account
 import ./approval
@@ -85,6 +86,8 @@ pub data ShownDeck {
   id: Text,
   details: Details,
   plan: Plan,
+  prices: PriceList,
+  prices_version: Int,
   standing: approval.Standing,
   builder_name: Text,
   seats: List<crew.Seat>,
@@ -98,6 +101,7 @@ export query get(user: User, db: State, now: Now, id: Text) -> ShownDeck {
     db.saved_deck(id) is some(shown)
       and result.id == id
       and result.plan == shown.plan
+      and (result.prices, result.prices_version) == (shown.prices, shown.prices_version)
       and (result.standing.revision, result.standing.approved_at)
         == (shown.revision, shown.approved_at)
       and result.standing.approval_count == shown.approval_count
@@ -108,6 +112,8 @@ export query get(user: User, db: State, now: Now, id: Text) -> ShownDeck {
     id,
     details: details_of(saved),
     plan: saved.plan,
+    prices: saved.prices,
+    prices_version: saved.prices_version,
     standing: approval.standing(saved),
     builder_name: account.name_of(db, saved.builder_id),
     seats: crew.seats(db, user, saved, now),

@@ -16,6 +16,7 @@ pub type Happening =
   | approved
   | withdrew
   | note(NoteText)
+  | saved_prices
 
 // `revision` is the plan's, once this had happened.
 pub data Event {

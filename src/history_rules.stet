@@ -6,7 +6,7 @@ import ./deck_rules { Change }
 import ./events { Event }
 
 // What a change may touch, and a line may tell of.
-type Topic = start | size | joists | boards | people | approval_given | approval_ended
+type Topic = start | size | joists | boards | prices | people | approval_given | approval_ended
 
 fn touches(change: Change, topic: Topic) -> Bool {
   after = change.after else return false
@@ -16,6 +16,7 @@ fn touches(change: Change, topic: Topic) -> Bool {
     :size => after.plan.outline != before.plan.outline
     :joists => after.plan.frame != before.plan.frame
     :boards => after.plan.boards != before.plan.boards
+    :prices => after.prices != before.prices
     :people => after.crew != before.crew
     :approval_given => after.approved_at is not none and after.approved_at != before.approved_at
     :approval_ended => after.approved_at is none and before.approved_at is not none
@@ -28,6 +29,7 @@ fn tells_of(line: Event, topic: Topic) -> Bool {
     :size => line.what is :resized(_)
     :joists => line.what is :saved_joists(_)
     :boards => line.what is :saved_boards(_)
+    :prices => line.what is :saved_prices
     :people => line.what is :joined(_) | :left(_) | :removed(_)
     :approval_given => line.what is :approved
     :approval_ended => line.what is :withdrew or line.ended_approval
@@ -65,7 +67,7 @@ fn details_are_true(change: Change, line: Event) -> Bool {
     :joined(part) => only_adds(before.crew, after.crew, part) == change.user_id
     :left(part) => only_adds(after.crew, before.crew, part) == change.user_id
     :removed(part) => only_adds(after.crew, before.crew, part) is some(id) and id != change.user_id
-    :started | :approved | :withdrew | :note(_) => true
+    :started | :saved_prices | :approved | :withdrew | :note(_) => true
   }
 }
 

@@ -38,8 +38,8 @@ export mutation save_boards(
   history.save_change(edit db, edit tx, id, before, saved, :saved_boards(boards.joints.size))
 }
 
-fn saved_elsewhere(layer: Str) -> calls.CallError {
+pub fn saved_elsewhere(things: Str) -> calls.CallError {
   calls.invalid(
-    "The {layer} have been saved from another screen since you began, so yours weren't saved."
+    "The {things} have been saved from another screen since you began, so yours weren't saved."
   )
 }

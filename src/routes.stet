@@ -9,6 +9,7 @@ import ./decks
 import ./history
 import ./layers
 import ./people
+import ./pricing
 import ./reset
 import ./state { database }
 
@@ -28,6 +29,7 @@ pub fn add(edit router: backend.Router) {
   history.add_routes(edit router)
   layers.add_routes(edit router)
   people.add_routes(edit router)
+  pricing.add_routes(edit router)
   reset.add_routes(edit router)
   backend.add_sign_out(edit router, database)
   router.background(() => account_mail.send_codes(database))

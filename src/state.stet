@@ -113,6 +113,12 @@ pub State is saved_state.Stored {
     )
     proved require kept_boards
 
+    kept_prices = tx.keeps_rule(
+      "only the builder changes the price list, and each list is a new version",
+      all_decks(before, after, tx, deck_rules.only_the_builder_changes_prices),
+    )
+    proved require kept_prices
+
     kept_revisions = tx.keeps_rule(
       "a revision number stands for one plan",
       all_decks(before, after, tx, deck_rules.each_plan_is_a_new_revision),
@@ -167,7 +173,7 @@ pub State is saved_state.Stored {
     })
 
     kept_record = tx.keeps_rule(
-      "each change to a plan, its approval or its people is in the history",
+      "each change to a plan, its prices, its approval or its people is in the history",
       is_recorded,
     )
     proved require kept_record

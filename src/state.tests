@@ -1,6 +1,7 @@
 // These tests break each rule in `State.rules` on purpose. The mutations never do, so nothing else
 // would notice if a rule were weakened or removed.
 import ../share/plan { Plan, joint_at, plan_of }
+import ../share/prices { porch_prices }
 import ./deck { Crew, Invitation }
 import ./events { Happening }
 
@@ -56,6 +57,7 @@ fn happening(user_id: Str, before: Deck, after: Deck) -> Happening {
   if after.plan.outline != before.plan.outline { return :resized(after.plan.outline) }
   if after.plan.frame != before.plan.frame { return :saved_joists(after.plan.frame.joists.size) }
   if after.plan.boards != before.plan.boards { return :saved_boards(after.plan.boards.joints.size) }
+  if after.prices != before.prices { return :saved_prices }
   for part in Part.all {
     (was, now) = (before.crew.holder(part), after.crew.holder(part))
     if was == now { continue }
@@ -209,6 +211,21 @@ test "a plan can't change without a new revision, or become impossible" {
   expect who_may_revise(it => it.boards.joints.push(joint_at(1, 200))).is_empty()
 }
 
+test "only the builder changes the price list, and each list is a new version" {
+  expect who_may(it => it.reprice(porch_prices())) == ["bea"]
+  expect who_may(it => { it.prices.tax = 1 }).is_empty()
+  expect who_may(it => { it.prices_version -= 1 }).is_empty()
+  priced = Deck {
+    name: "New",
+    builder_id: "bea",
+    crew: Crew {},
+    plan: plan_of(16, 4),
+    prices: porch_prices(),
+  }
+
+  expect not may_start("bea", priced)
+}
+
 fn approve(edit saved: Deck) {
   saved.approved_at = Moment.epoch()
   saved.approval_count += 1
@@ -283,6 +300,7 @@ test "a line can't tell of something that didn't happen" {
     line_by("hana", :saved_joists(1)),
     line_by("hana", :saved_boards(1)),
     line_by("hana", :left(:homeowner)),
+    line_by("hana", :saved_prices),
     line_by("hana", :approved),
     line_by("hana", :withdrew),
     Event { ..note, ended_approval: true },
@@ -341,7 +359,11 @@ test "a change needs its own line, where the deck's people can read it" {
   var saved = with_homeowner(false), changed = with_homeowner(false)
   user_id = each("bea", "fred", "fin", "hana")
   match user_id {
-    "bea" => changed.plan.outline.depth += 16
+    "bea" => if each(true, false) {
+      changed.plan.outline.depth += 16
+    } else {
+      changed.reprice(porch_prices())
+    }
     "fred" => changed.plan.frame.joists.clear()
     "fin" => changed.plan.boards.joints.clear()
     else => match each(0, 1, 2) {

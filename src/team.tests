@@ -5,12 +5,14 @@ import server/scenarios { TestClient }
 import ../share/lengths { Feet, foot }
 import ../share/parts { Part }
 import ../share/plan { Boards, joint_at, plan_of }
+import ../share/prices { PriceList }
 import ./account { joined }
 import ./approval
 import ./crew
 import ./deck { DeckName }
 import ./decks { Details, ShownDeck }
 import ./layers
+import ./pricing
 
 pub data Team {
   id: Text,
@@ -77,6 +79,10 @@ pub fn Team.save_joints(self, joints: [(Int, Int)]) {
 pub fn Team.draw(self) {
   @save_joists(List.filled_by(9, i => 24 * (i + 1)))
   @save_joints(List.filled_by(9, i => (i + 1, if i % 2 == 0 { 48 } else { 192 })))
+}
+
+pub fn Team.save_prices(self, prices: PriceList) {
+  @builder.send(Server.pricing.save(@id, @deck().prices, prices))
 }
 
 pub fn Team.approve(self) {

@@ -74,6 +74,7 @@ fn describe(what: Happening) -> Text {
     :removed(part) => "removed the {part.name}"
     :saved_joists(count) => "saved the frame, with {count.with_noun("joist", "joists")}"
     :saved_boards(count) => "saved the boards, with {count.with_noun("joint", "joints")}"
+    :saved_prices => "saved the price list"
     :approved => "approved the plan"
     :withdrew => "took back the approval"
     :note(_) => "wrote"

@@ -1,0 +1,80 @@
+import tasks
+import server/scenarios { kill, start }
+import ../share/prices { porch_prices }
+import ./account { joined }
+import ./decks
+import ./main { play }
+import ./team { new_team }
+
+test "everyone on a deck reads its price list, and only the builder saves it" with scenarios {
+  play(() => {
+    team = new_team()
+    expect team.deck().prices
+      == PriceList { boards: [], joist_foot: none, box: none, box_size: 350, spares: 0, tax: 0 }
+    team.save_prices(porch_prices())
+    kill()
+    start([])
+    for person in [copy team.framer, copy team.finisher, copy team.homeowner] {
+      expect person.send(Server.pricing.save(team.id, porch_prices(), PriceList {})) fails e
+        and e.kind is :forbidden
+      expect person.send(Server.decks.get(team.id)).prices == porch_prices()
+    }
+
+    sam = joined("Sam")
+    real = sam.post_call(Server.pricing.save(team.id, porch_prices(), PriceList {}))
+    made_up = sam.post_call(Server.pricing.save("made-up", porch_prices(), PriceList {}))
+    expect real.status() == 404 and (real.status(), real.body) == (made_up.status(), made_up.body)
+  })
+}
+
+test "a changed list adds a line but no revision, and an unchanged one adds nothing"
+    with scenarios {
+  play(() => {
+    team = new_team()
+    for _ in 0..2 { team.save_prices(porch_prices()) }
+    lines = team.builder.send(Server.history.list(team.id, none)).entries
+    expect lines[..2].map(it => copy it.what) == [:saved_prices, :joined(:homeowner)]
+    expect lines[0].name == "Bea" and team.deck().standing.revision == 1
+  })
+}
+
+test "of several lists that are sent at once, one is saved and the rest are refused"
+    with scenarios {
+  play(() => {
+    team = new_team()
+    replies = tasks.map_index(4, i => {
+      team.builder.post_call(
+        Server.pricing.save(team.id, PriceList {}, PriceList { spares: i + 1 })
+      )
+    })
+
+    expect replies[team.deck().prices.spares - 1].status() < 300
+    expect replies.count(it => it.contains("saved from another screen")) == 3
+  })
+}
+
+test "the server refuses a bad value by name, whatever the page does" with scenarios {
+  play(() => {
+    team = new_team()
+    kind = `{"wood":"cedar","width":"standard","length":2304}`
+    good = `{"boards":[{"kind":KIND,"price":0,"on_hand":0}],"joist_foot":0,"box":0,"box_size":1,"spares":0,"tax":0}`.replace(
+      "KIND",
+      kind,
+    )
+    for (name, was, bad) in [
+      ("price", "0", "1850.5"),
+      ("price", "0", "-100"),
+      ("on_hand", "0", "10000"),
+      ("joist_foot", "0", "1000000"),
+      ("box", "0", "1000000"),
+      ("box_size", "1", "0"),
+      ("spares", "0", "26"),
+      ("tax", "0", "25001"),
+    ] {
+      sent = good.replace("\"{name}\":{was}", "\"{name}\":{bad}")
+      body = "\{\"id\":\"{team.id}\",\"began_from\":{good},\"prices\":{sent}}"
+      reply = team.builder.new_request("POST", "/_calls/pricing/save", body).send()
+      expect reply.status() == 400 and reply.contains(".{name}")
+    }
+  })
+}
