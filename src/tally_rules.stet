@@ -11,9 +11,9 @@ pub fn stays_within_limits(before: Tally, after: Tally) -> Bool {
 
 // What a line of history adds to its writer's tally.
 pub table cost_of(what: Happening) -> Tally {
-  :started                             => Tally { decks: 1 }
-  :note(_)                             => Tally { notes: 1 }
+  :started                                 => Tally { decks: 1 }
+  :note(_)                                 => Tally { notes: 1 }
   :saved_joists(_) or :saved_boards(_) or :resized(_) => Tally { changes: 1 }
-  :saved_prices or :approved or :joined(_)            => Tally { changes: 1 }
-  :withdrew or :left(_) or :removed(_) => Tally {}
+  :saved_prices or :approved or :joined(_) => Tally { changes: 1 }
+  :withdrew or :left(_) or :removed(_)     => Tally {}
 }

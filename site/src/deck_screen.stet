@@ -11,11 +11,14 @@ import ./layout { Shell }
 import ./people_tab { PeopleTab }
 import ./plan_draft { plan_draft }
 import ./plan_tab { PlanTab }
+import ./price_draft { price_draft }
+import ./prices_tab { PricesTab }
 import ./status_badge { StatusBadge }
 
 table Tab | label: Str {
   plan    | "Plan"
   cuts    | "Cut list"
+  prices  | "Prices"
   history | "Notes and history"
   people  | "People"
 }
@@ -38,10 +41,12 @@ view DeckScreen(id: Text, edit tab: Tab = :plan) at "/decks/{id}" in Shell {
 
 view DeckTabs(deck: decks.ShownDeck, edit tab: Tab) {
   live draft = plan_draft(deck)
+  live new_prices = price_draft(deck)
+  live has_changes = @draft.has_changes or @new_prices.has_changes
   var listener = shortcuts.Listener()
 
   task guard_unsaved_work {
-    run while @draft.has_changes
+    run while @has_changes
 
     await router.ask_before_leaving("Leave without saving your changes?")
   }
@@ -59,7 +64,7 @@ view DeckTabs(deck: decks.ShownDeck, edit tab: Tab) {
     }
   >
     <title>{deck.details.name}</title>
-    <Heading deck={deck} has_changes={@draft.has_changes}/>
+    <Heading deck={deck} has_changes={@has_changes}/>
     <tabs.Tabs
       id="deck"
       aria-label="This deck"
@@ -73,6 +78,7 @@ view DeckTabs(deck: decks.ShownDeck, edit tab: Tab) {
       match @tab {
         :plan => <PlanTab deck={deck} draft={@draft}/>
         :cuts => <CutsTab plan={@draft.plan}/>
+        :prices => <PricesTab deck={deck} draft={@new_prices}/>
         :history => {}
         :people => <PeopleTab deck={deck}/>
       }

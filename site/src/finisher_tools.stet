@@ -12,7 +12,8 @@ import ./patterns
 import ./patterns { Pattern }
 import ./plan_draft { plan_draft }
 
-const usual_lengths: List<StockLength> = [6, 8, 10, 12, 14, 16, 18, 20, 24].map(feet => feet * foot)
+pub const usual_lengths: List<StockLength> =
+  [6, 8, 10, 12, 14, 16, 18, 20, 24].map(feet => feet * foot)
 
 pub view FinisherTools(draft: plan_draft, edit row: Int) {
   fn land_hanging_joints() {

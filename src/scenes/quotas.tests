@@ -2,17 +2,19 @@
 import test_tabs { BrowserTab, css, wait }
 import server/scenarios { move_clock }
 import ../../share/plan { Frame }
+import ../../share/prices { porch_prices }
 import ../account { joined }
 import ../decks
 import ../history
 import ../layers
 import ../main { play }
 import ../quotas {
-  change_joists, no_more_changes, no_more_decks, no_more_notes, post_notes, start_decks,
-  until_midnight,
+  change_joists, make_changes, no_more_changes, no_more_decks, no_more_notes, post_notes,
+  start_decks, until_midnight,
 }
 import ../team { details, new_team }
 import ./framing { add_joist, joists_listed }
+import ./price_list { open_prices }
 
 const note_box = "A note for everyone on this deck"
 
@@ -111,5 +113,28 @@ test "the 2,001st change is still a draft, which saves the next day" with scenar
     tab.click("Save anyway")
     expect team.deck().plan.frame.joists.size == 10 and not team.is_approved()
     expect not tab.is_visible("Unsaved draft") and not tab.has_text(css("body"), no_more_changes)
+  })
+}
+
+test "a price list counts as a change, and stays on the screen if it's one too many"
+    with scenarios, test_tabs {
+  set_time_limit(3m)
+  play(() => {
+    team = new_team()
+    make_changes(team.builder, 1_999)
+    team.save_prices(porch_prices())
+    lines = team.builder.send(Server.history.list(team.id, none))
+    tab = open_prices(team, team.builder)
+    tab.type("Tax", "5")
+    tab.click("Save prices")
+    expect tab.has_text(css("body"), no_more_changes) and tab.value("Tax") == "5"
+    expect team.deck().prices == porch_prices()
+
+    team.save_prices(porch_prices())
+    expect team.builder.send(Server.history.list(team.id, none)) == lines
+
+    move_clock(until_midnight())
+    tab.click("Save prices")
+    expect team.deck().prices.tax == 5_000
   })
 }

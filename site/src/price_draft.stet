@@ -1,0 +1,58 @@
+// The builder's unsaved price list. It's kept as it was typed, so that a bad value stays to be
+// corrected.
+import calls
+import widgets/toasts
+import ../../share/prices { PriceList }
+import ../../src/decks { ShownDeck }
+import ../../src/pricing
+import ./price_form { Entry, PriceForm }
+
+data Unsaved { began_from: PriceList, typed: PriceForm }
+
+pub helper price_draft(deck: ShownDeck) {
+  var unsaved: Unsaved? = none
+
+  pub live typed = @unsaved?.typed else PriceForm(deck.prices)
+  live prices = @typed.prices()
+  pub live has_changes = @prices != deck.prices
+  live is_overtaken = @unsaved is some(work) and work.began_from != deck.prices and not save.running
+
+  // Whether the list has been saved from another screen since the draft began.
+  pub live is_outdated = @has_changes and @is_overtaken
+
+  // A draft that changes nothing lasts until another list is saved. If it ended at once, 18.5 would
+  // turn into $18.50 as it was being typed.
+  task end_finished_draft {
+    run while @is_overtaken and (not @has_changes or @prices == @unsaved?.began_from)
+
+    @unsaved = none
+  }
+
+  pub fn enter(entry: Entry, text: Str) {
+    var work = copy (@unsaved else Unsaved { began_from: deck.prices, typed: @typed })
+    work.typed.enter(entry, text)
+    @unsaved = work
+  }
+
+  pub fn discard() { @unsaved = none }
+
+  // Lets the draft replace what was saved from another screen.
+  pub fn keep_mine() {
+    if edit @unsaved is some(work) { work.began_from = deck.prices }
+  }
+
+  pub action save() {
+    skip if running
+
+    if not @has_changes { return }
+    work = copy (@unsaved else return)
+    sent = work.typed.prices()
+      else fail calls.invalid(work.typed.bad_entries().map(it => it.rule()).join(" "))
+    await Server.pricing.save(deck.id, work.began_from, sent)
+
+    // They may have gone on typing while it was being sent.
+    if @unsaved == work { @unsaved = none }
+    if edit @unsaved is some(later) { later.began_from = sent }
+    toasts.show("Saved.", kind: :success)
+  }
+}

@@ -1,0 +1,143 @@
+// The price list. The builder edits it, and everyone else on the deck reads it.
+import fields
+import extra/data_table
+import ../../share/lengths { show }
+import ../../share/plan { BoardWidth, Wood }
+import ../../share/prices { BoardKind }
+import ../../src/decks { ShownDeck }
+import ./finisher_tools { usual_lengths }
+import ./price_draft { price_draft }
+import ./price_form { Entry, board_name }
+
+pub view PricesTab(deck: ShownDeck, draft: price_draft) {
+  live may_edit = deck.allowed.has(:manage)
+
+  <form class="price-list" data-never-store="" on.submit={draft.save()}>
+    <div class="row">
+      <p class="muted">
+        if @may_edit {
+          "Everyone on this deck can see these prices."
+        } else {
+          "Only the builder, {deck.builder_name}, can change these prices."
+        }
+      </p>
+      if @may_edit {
+        <div class="row end screen-only">
+          <button
+            type="button"
+            class="ghost"
+            disabled={not draft.has_changes}
+            on.click={draft.discard()}
+          >
+            "Discard"
+          </button>
+          <button class="primary" disabled={not draft.has_changes or draft.is_outdated}>
+            "Save prices"
+          </button>
+        </div>
+      }
+    </div>
+    if draft.is_outdated {
+      <div class="alert warning row" role="alert">
+        <p>"The prices have been saved from another screen since you began."</p>
+        <button type="button" on.click={draft.discard()}>"Use those"</button>
+        <button type="button" on.click={draft.keep_mine()}>"Keep mine"</button>
+      </div>
+    }
+    <div class="columns">
+      <BoardPrices deck={deck} draft={draft} may_edit={@may_edit}/>
+      <section class="stack">
+        <h2>"Joists, screws, spares and tax"</h2>
+        for (entry, label) in other_entries key label {
+          <label>{label} <EntryInput draft={draft} entry={entry} readonly={not @may_edit}/></label>
+        }
+      </section>
+    </div>
+  </form>
+}
+
+const other_entries: List<(Entry, Text)> = [
+  (:joist_foot, "Joists, per foot"),
+  (:box, "A box of screws"),
+  (:box_size, "Screws in a box"),
+  (:spares, "Spares"),
+  (:tax, "Tax"),
+]
+
+view EntryInput(draft: price_draft, entry: Entry, ...input) {
+  <input
+    inputmode="decimal"
+    autocomplete="off"
+    value={draft.typed.text_at(entry)}
+    on.input={draft.enter(entry, value)}
+    ...
+  />
+}
+
+data LengthLine { length: Int }
+
+LengthLine is fields.Fields
+
+// It shows the plan's wood and width, until another is chosen.
+view BoardPrices(deck: ShownDeck, draft: price_draft, may_edit: Bool) {
+  var chosen_wood: Wood? = none
+  var chosen_width: BoardWidth? = none
+  live wood = @chosen_wood else deck.plan.boards.wood
+  live width = @chosen_width else deck.plan.boards.width
+
+  // The server takes other lengths too, and none that's available or listed may be hidden.
+  live listed = deck.prices.boards
+    .filter(it => it.kind.wood == @wood and it.kind.width == @width)
+    .map(it => it.kind.length)
+  live lengths = Set.of((usual_lengths + deck.plan.boards.stock + @listed).sorted())
+  live columns = [
+    data_table.column("length", "Length", sortable: false, width: 88),
+    data_table.column("price", "Price of each", has_data: false),
+    data_table.column("on_hand", "On hand", has_data: false),
+  ]
+
+  live table = data_table.table(
+    @lengths.map(length => LengthLine { length }),
+    line => "{line.length}",
+    @columns,
+    is_paged: false,
+  )
+
+  <section class="stack">
+    <h2>"Deck boards"</h2>
+    <div class="field-pair">
+      <label>
+        "Wood"
+        <select value={@wood} on.change={@chosen_wood = value}>
+          for choice in Wood.all { <option value={choice.name}>{choice.label}</option> }
+        </select>
+      </label>
+      <label>
+        "Width"
+        <select value={@width} on.change={@chosen_width = value}>
+          for choice in BoardWidth.all { <option value={choice.name}>{show(choice.face)}</option> }
+        </select>
+      </label>
+    </div>
+    <data_table.Table table={@table} label="Deck boards" cards={false}>
+      view cell(line, field) {
+        kind = BoardKind { wood: @wood, width: @width, length: line.length }
+        match field {
+          "price" => <EntryInput
+            draft={draft}
+            entry={:board_price(kind)}
+            aria-label="Price of {board_name(kind)}"
+            readonly={not may_edit}
+          />
+          "on_hand" => <EntryInput
+            draft={draft}
+            entry={:on_hand(kind)}
+            aria-label="{board_name(kind)} on hand"
+            readonly={not may_edit}
+          />
+          else => "{show(line.length)}"
+        }
+      }
+    </data_table.Table>
+  </section>
+}

@@ -1,0 +1,122 @@
+// The Prices tab.
+import test_tabs { BrowserTab, css, wait }
+import server/scenarios { TestClient }
+import ../../share/lengths { foot }
+import ../../share/plan { Boards }
+import ../../share/prices { BoardKind, Listing, PriceList, cedar, porch_prices }
+import ../layers
+import ../main { play }
+import ../team { Team, new_team }
+
+pub fn open_prices(team: Team, person: TestClient) -> BrowserTab {
+  person.open_tab("/decks/{team.id}?tab=prices")
+}
+
+test "the builder fills in the list, and the others read it" with scenarios, test_tabs {
+  play(() => {
+    team = new_team()
+    tab = open_prices(team, team.builder)
+    labels = [
+      "Price of 12' cedar", "12' cedar on hand", "Joists, per foot", "A box of screws",
+      "Screws in a box", "Spares", "Tax",
+    ]
+    expect labels.map(it => tab.value(it)) == ["", "0", "", "", "350", "0%", "0%"]
+    expect tab.is_disabled("Save prices")
+    for i, text in ["18.5", "4", "$1.25", "32.99", "350", "10", "8.25%"] {
+      tab.type(labels[i], text)
+    }
+
+    tab.click("Plan")
+    tab.click("Your decks")  // It asks first, and a test's tab says no.
+    tab.click("Prices")
+    tab.click("Save prices")
+    expect team.deck().prices == porch_prices() and not tab.is_visible("Unsaved draft")
+
+    other = open_prices(team, team.homeowner)
+    expect labels.map(it => other.value(it))
+      == ["$18.50", "4", "$1.25", "$32.99", "350", "10%", "8.25%"]
+    expect labels.all(it => other.attribute(it, "readonly") is not none)
+    expect not other.is_visible("Save prices")
+  })
+}
+
+test "each wood and width has its own prices, even in an unusual length" with scenarios, test_tabs {
+  play(() => {
+    team = new_team()
+    team.finisher.send(Server.layers.save_boards(team.id, Boards {}, Boards { stock: [22 * foot] }))
+    tab = open_prices(team, team.builder)
+    tab.type("Price of 22' cedar", "40")
+    tab.type("Wood", "ipe")
+    expect tab.value("Price of 22' ipe") == ""
+    tab.type("Width", "wide")
+    tab.type("8' ipe on hand", "3")
+    tab.click("Save prices")
+    ipe = BoardKind { wood: :ipe, width: :wide, length: 8 * foot }
+    expect team.deck().prices.boards == [cedar(22, 40_00), Listing { kind: ipe, on_hand: 3 }]
+  })
+}
+
+test "a bad value is refused by name, and stays as it was typed" with scenarios, test_tabs {
+  play(() => {
+    team = new_team()
+    team.save_prices(porch_prices())
+    tab = open_prices(team, team.builder)
+    for (label, text, refusal) in [
+      ("Price of 12' cedar", "$18.505", `The price of 12' cedar, 5½" wide, must be`),
+      ("Joists, per foot", "$-1", "The joists' price per foot must be"),
+      ("A box of screws", "$10,000", "The price of a box of screws must be"),
+      ("Spares", "26%", "Spares must be"),
+      ("Screws in a box", "0", "Screws in a box must be"),
+    ] {
+      tab.type(label, text)
+      tab.click("Save prices")
+      expect tab.has_text(css("body"), refusal) and tab.value(label) == text
+      expect team.deck().prices == porch_prices()
+      tab.click("Discard")
+      expect tab.value(label) != text
+    }
+  })
+}
+
+test "a draft that's overtaken from another screen is kept or dropped" with scenarios, test_tabs {
+  play(() => {
+    team = new_team()
+    tab = open_prices(team, team.builder)
+
+    // This changes nothing, so the screen follows the other one.
+    tab.type("Tax", "0.0")
+    expect tab.value("Tax") == "0.0"
+    team.save_prices(PriceList { tax: 1_000 })
+    wait(5s)
+    expect tab.value("Tax") == "1%" and not tab.is_visible("Keep mine")
+
+    tab.type("Tax", "5")
+    team.save_prices(porch_prices())
+    wait(5s)
+    expect tab.value("Tax") == "5" and tab.is_disabled("Save prices")
+    if each(true, false) {
+      tab.click("Keep mine")
+      tab.click("Save prices")
+      expect team.deck().prices == PriceList { tax: 5_000 }
+    } else {
+      tab.click("Use those")
+      expect tab.value("Tax") == "8.25%" and not tab.is_visible("Unsaved draft")
+    }
+  })
+}
+
+test "what's typed while a list is on its way is kept, and can be saved" with scenarios, test_tabs {
+  play(() => {
+    team = new_team()
+    tab = open_prices(team, team.builder)
+    tab.type("Spares", "5")
+    tab.set_network(each(:late_request(5s), :lost_reply(1)))
+    tab.click("Save prices")
+    spares = each(0, 7)
+    tab.type("Spares", "{spares}")
+    wait(20s)
+    expect team.deck().prices.spares == 5 and tab.value("Spares") == "{spares}"
+    tab.click("Save prices")
+    expect team.deck().prices.spares == spares
+  })
+}
