@@ -2,10 +2,10 @@
 import fields
 import icons { Icon }
 import extra/data_table
+import ../../share/cutting
+import ../../share/cutting { Batch, Order }
 import ../../share/lengths { foot, show }
 import ../../share/plan { Plan }
-import ./cutting
-import ./cutting { Batch, Order }
 
 pub view CutsTab(plan: Plan) {
   live order = cutting.order_of(plan)

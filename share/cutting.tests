@@ -1,4 +1,4 @@
-import ../../share/lengths { foot }
+import ./lengths { foot }
 
 fn cuts_of(inches: [Int]) -> List<Cut> {
   List.filled_by(inches.size, i => Cut { row: i + 1, index: 0, length: inches[i] * inch })

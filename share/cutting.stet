@@ -1,7 +1,7 @@
 // Works out which boards to buy, and which pieces to cut from each.
-import ../../share/checks
-import ../../share/lengths { inch }
-import ../../share/plan { Plan, Stock, joist_thickness }
+import ./checks
+import ./lengths { inch }
+import ./plan { Plan, Stock, joist_thickness }
 
 // What the saw takes out between two pieces.
 pub const kerf = inch / 8
