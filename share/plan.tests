@@ -7,6 +7,14 @@ pub fn plan_of(width: Int, depth: Int, joists: [Int] = [], joints: [(Int, Int)] 
   }
 }
 
+// It's 12' by 8', with 8 joists, 17 rows, no joints and only 12' boards.
+pub fn porch() -> Plan {
+  Plan {
+    ..plan_of(12, 8, joists: List.filled_by(8, i => 16 * (i + 1))),
+    boards: Boards { stock: [12 * foot] },
+  }
+}
+
 pub fn joint_at(row: Int, inches: Int) -> Joint { Joint { row, at: inches * inch } }
 
 test "a row's pieces run from edge to edge, whatever order its joints are in" {

@@ -1,5 +1,5 @@
 // A deck's price list, as it's saved. Every amount of money is a whole number of cents.
-import ./plan { BoardWidth, StockLength, Wood }
+import ./plan { BoardWidth, Boards, StockLength, Wood }
 
 pub type Price = Int where 0 <= it <= 999_999, "A price must be blank, or $0.00 to $9,999.99."
 pub type OnHand = Int where 0 <= it <= 9_999, "Boards on hand must be 0 to 9,999."
@@ -37,4 +37,19 @@ fn are_tidy(listings: [Listing]) -> Bool {
   }
 
   true
+}
+
+// These two look up a length in the wood and width that `boards` has.
+pub fn PriceList.board_price(self, boards: Boards, length: Int) -> Int? {
+  Int(try @listing(boards, length)?.price)
+}
+
+pub fn PriceList.on_hand(self, boards: Boards, length: Int) -> Int {
+  @listing(boards, length)?.on_hand else 0
+}
+
+fn PriceList.listing(self, boards: Boards, length: Int) -> Listing? {
+  @boards.first_where(
+    it => it.kind.length == length and it.kind.wood == boards.wood and it.kind.width == boards.width
+  )
 }

@@ -4,8 +4,8 @@ import test_tabs { BrowserTab }
 import server/scenarios { TestClient }
 import ../share/lengths { Feet, foot }
 import ../share/parts { Part }
-import ../share/plan { Boards, joint_at, plan_of }
-import ../share/prices { PriceList }
+import ../share/plan { Boards, joint_at, plan_of, porch }
+import ../share/prices { PriceList, porch_prices }
 import ./account { joined }
 import ./approval
 import ./crew
@@ -79,6 +79,19 @@ pub fn Team.save_joints(self, joints: [(Int, Int)]) {
 pub fn Team.draw(self) {
   @save_joists(List.filled_by(9, i => 24 * (i + 1)))
   @save_joints(List.filled_by(9, i => (i + 1, if i % 2 == 0 { 48 } else { 192 })))
+}
+
+pub fn Team.save_boards(self, boards: Boards) {
+  @finisher.send(Server.layers.save_boards(@id, @deck().plan.boards, boards))
+}
+
+// A deck that's ready and priced, at $444.36.
+pub fn porch_team() -> Team {
+  team = new_team(12, 8)
+  team.framer.send(Server.layers.save_frame(team.id, team.deck().plan.frame, porch().frame))
+  team.save_boards(porch().boards)
+  team.save_prices(porch_prices())
+  team
 }
 
 pub fn Team.save_prices(self, prices: PriceList) {

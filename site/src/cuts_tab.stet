@@ -3,12 +3,17 @@ import fields
 import icons { Icon }
 import extra/data_table
 import ../../share/cutting
-import ../../share/cutting { Batch, Order }
+import ../../share/cutting { Batch }
 import ../../share/lengths { foot, show }
 import ../../share/plan { Plan }
+import ../../share/prices { PriceList }
+import ../../share/quotes { Bill, Line, Need, quote_of }
+import ./money { dollars, thousandths }
+import ./total_card { Total }
 
-pub view CutsTab(plan: Plan) {
-  live order = cutting.order_of(plan)
+pub view CutsTab(plan: Plan, prices: PriceList) {
+  live quote = quote_of(plan, prices)
+  live order = @quote.order
 
   <div class="stack cut-list">
     <div class="row">
@@ -26,15 +31,22 @@ pub view CutsTab(plan: Plan) {
     }
     <dl class="stats">
       <div><dt>"Pieces"</dt><dd>{@order.piece_count()}</dd></div>
-      <div><dt>"Boards to buy"</dt><dd>{@order.boards.size}</dd></div>
-      <div><dt>"Linear feet"</dt><dd>{(@order.bought() / foot).with_commas()}</dd></div>
+      <div><dt>"Boards to buy"</dt><dd>{@quote.lines.sum(boards_to_buy)}</dd></div>
+      <div>
+        <dt>"Linear feet"</dt><dd>{(@quote.lines.sum(length_to_buy) / foot).with_commas()}</dd>
+      </div>
       <div><dt>"Offcuts"</dt><dd>"{@order.waste_percent()}%"</dd></div>
     </dl>
     <div class="columns">
       <section class="stack"><h2>"Cuts for each row"</h2><RowTable plan={plan}/></section>
       <section class="stack">
         <h2>"What to buy"</h2>
-        <PurchaseTable plan={plan} order={@order}/>
+        <PurchaseTable lines={@quote.lines} prices={prices}/>
+        if @quote.bill is some(bill) {
+          <BillLines bill={bill} prices={prices}/>
+        } else {
+          <Total plan={plan} prices={prices} total={none}/>
+        }
         <h2>"How to cut each board"</h2>
         <ul class="batches wood-{plan.boards.wood.name}">
           for i, batch in @order.batches() key i {
@@ -93,32 +105,76 @@ view RowPieces(plan: Plan, row: Int) {
   </div>
 }
 
-data Purchase { item: Text, length: Text, count: Int }
+fn boards_to_buy(line: Line) -> Int {
+  if line.item is :boards(_) { line.count } else { 0 }
+}
+
+fn length_to_buy(line: Line) -> Int {
+  if line.item is :boards(need) { line.count * need.length } else { 0 }
+}
+
+data Purchase { item: Text, detail: Text, length: Text, count: Int, price: Text, amount: Text }
 
 Purchase is fields.Fields
 
-fn purchases(plan: Plan, order: Order) -> List<Purchase> {
-  boards = order.lots()
-    .map(lot => Purchase { item: "Deck boards", length: show(lot.length), count: lot.count })
-  count = cutting.joists_to_buy(plan)
-  boards + [Purchase { item: "Joists, with both rims", length: show(plan.outline.depth), count }]
+fn purchase(line: Line, prices: PriceList) -> Purchase {
+  (item, detail, length): (Text, Text, Text) = match line.item {
+    :boards(need) => ("Deck boards", reckoning(need), show(need.length))
+    :joists(each_length) => ("Joists, with both rims", "", show(each_length))
+    :screws(wanted) =>
+      ("Screws, in boxes of {prices.box_size.with_commas()}", "{wanted.with_commas()} needed", "")
+  }
+
+  Purchase {
+    item,
+    detail,
+    length,
+    count: line.count,
+    price: line.price.map(dollars) else "",
+    amount: line.amount().map(dollars) else "",
+  }
 }
 
-view PurchaseTable(plan: Plan, order: Order) {
+// Says why the boards to buy aren't just the ones that are cut.
+fn reckoning(need: Need) -> Text {
+  var parts = List<Text>()
+  if need.spares > 0 { parts.push(need.spares.with_noun("spare", "spares")) }
+  if need.on_hand > 0 { parts.push("{need.on_hand.with_commas()} on hand") }
+  if parts.is_empty() { "" } else { "{need.cut.with_commas()} cut, {parts.join(", ")}" }
+}
+
+view PurchaseTable(lines: [Line], prices: PriceList) {
   live columns = [
-    data_table.column("item", "Item", sortable: false),
+    data_table.column("item", "Item", sortable: false, cell_class: "wrap"),
     data_table.column("length", "Length", sortable: false, numeric: true),
     data_table.column("count", "How many", sortable: false, numeric: true),
+    data_table.column("price", "Each", sortable: false, numeric: true),
+    data_table.column("amount", "Amount", sortable: false, numeric: true),
   ]
 
   live table = data_table.table(
-    purchases(plan, order),
+    lines.map(line => purchase(line, prices)),
     line => "{line.item} {line.length}",
     @columns,
     is_paged: false,
   )
 
-  <data_table.Table table={@table} label="What to buy" cards={false} class="purchase-table"/>
+  <data_table.Table table={@table} label="What to buy" cards={false} class="purchase-table">
+    view cell(line, field) {
+      "{@table.cell_text(line, field)}"
+      if field == "item" and not line.detail.is_empty() {
+        " "<small class="muted detail">{line.detail}</small>
+      }
+    }
+  </data_table.Table>
+}
+
+view BillLines(bill: Bill, prices: PriceList) {
+  <dl class="bill">
+    <div><dt>"Sum"</dt><dd>{dollars(bill.sum)}</dd></div>
+    <div><dt>"Tax at {thousandths(prices.tax)}%"</dt><dd>{dollars(bill.tax)}</dd></div>
+    <div><dt>"Total"</dt><dd>{dollars(bill.total)}</dd></div>
+  </dl>
 }
 
 // All of the diagrams are to one scale, on which the longest board fills the width.

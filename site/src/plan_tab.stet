@@ -10,6 +10,7 @@ import ./finisher_tools { FinisherTools }
 import ./framer_tools { FramerTools }
 import ./plan_draft { plan_draft }
 import ./pointing { Tool }
+import ./total_card { TotalCard }
 
 fn tool_for(deck: ShownDeck) -> Tool? {
   if deck.allowed.has(:change_joists) { return :joists }
@@ -60,6 +61,7 @@ pub view PlanTab(deck: ShownDeck, draft: plan_draft) {
         <ApprovalCard deck={deck}/>
       }
       <ChecksPanel plan={draft.plan}/>
+      if @tool is not none { <TotalCard plan={draft.plan} prices={deck.prices}/> }
       <div class="stack tools">
         if @tool is some(:joists) {
           <FramerTools draft={draft} chosen_at={edit @chosen_joist}/>
