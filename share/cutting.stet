@@ -66,7 +66,7 @@ spec fn can_be_bought(cuts: [Cut], stock: Stock) -> Bool {
 // `left_out` has the pieces that are longer than any board.
 pub data Order { boards: List<Board>, left_out: List<Cut> }
 
-// The order that the cut list shows.
+// The plain order, which knows nothing of prices.
 pub fn order_of(plan: Plan) -> Order {
   // Whoever cuts all that it lists gets just enough for each row, and nothing for any other.
   spec listed = result.boards.flat_map(board => board.cuts) + result.left_out
@@ -85,6 +85,34 @@ pub fn order_of(plan: Plan) -> Order {
   }
 
   order_for(all_cuts(plan), plan.boards.stock)
+}
+
+// A board, and the lengths to cut from it.
+pub data Recipe { length: Int, cut_lengths: List<Int> }
+
+// Follows the recipes as far as they're sound, and cuts whatever they miss in the plain way.
+pub fn order_following(plan: Plan, recipes: [Recipe]) -> Order {
+  var boards = List<Board>(), waiting = all_cuts(plan)
+  for recipe in recipes {
+    if not plan.boards.stock.any(length => length == recipe.length) { continue }
+    board = follow(recipe, edit waiting)
+    if not board.cuts.is_empty() { boards.push(board) }
+  }
+
+  rest = order_for(waiting, plan.boards.stock)
+  Order { boards: boards + rest.boards, left_out: rest.left_out }
+}
+
+fn follow(recipe: Recipe, edit waiting: List<Cut>) -> Board {
+  var cuts = List<Cut>(), room = recipe.length + kerf
+  for length in recipe.cut_lengths {
+    if length + kerf > room { continue }
+    at = waiting.find_where(cut => cut.length == length) else continue
+    room -= length + kerf
+    cuts.push(waiting.remove(at))
+  }
+
+  Board { length: recipe.length, cuts }
 }
 
 // Takes the longest piece that's left, and buys whichever length it and the others fill best. That
@@ -127,16 +155,16 @@ fn best_length(waiting: [Cut], stock: Stock) -> Int? {
   Int(try long_enough.min_by(length => (offcut(length, waiting) * 1_000 / length, length)))
 }
 
-// Sawdust counts as waste too.
+// Sawdust counts as waste too. The longest cuts come first, so it can jump to the next that fits.
 fn offcut(length: Int, waiting: [Cut]) -> Int {
-  var room = length + kerf, used = 0
-  for cut in waiting {
-    if cut.length + kerf > room { continue }
+  var room = length + kerf, used = 0, next = 0
+  loop {
+    next += waiting[next..].partition_point(it => it.length + kerf > room)
+    cut = waiting.get(next) else return length - used
     room -= cut.length + kerf
     used += cut.length
+    next += 1
   }
-
-  length - used
 }
 
 // Returns a board with each cut that still fits on it, and the cuts that don't.

@@ -1,4 +1,5 @@
 import ./lengths { foot }
+import ./plan { StockLength, porch }
 
 fn cuts_of(inches: [Int]) -> List<Cut> {
   List.filled_by(inches.size, i => Cut { row: i + 1, index: 0, length: inches[i] * inch })
@@ -38,4 +39,18 @@ test "every piece is in one batch, on a board that it fits" (inches: List<u8>, s
   expect boards.all(
     board => board.cuts.sum(cut => cut.length) + 2 * (board.cuts.size - 1) <= board.length
   )
+}
+
+test "a board's offcut is what filling it would leave" (inches: List<u8>, length: StockLength) {
+  waiting = cuts_of(inches.map(it => Int(it) + 6)).sorted_by(cut => -cut.length)
+  expect offcut(length, waiting) == length - fill(length, waiting).0.cuts.sum(cut => cut.length)
+}
+
+test "a recipe can't use a board that isn't available, overfill one or lose a piece" {
+  recipes = [
+    Recipe { length: 16 * foot, cut_lengths: [12 * foot] },
+    Recipe { length: 12 * foot, cut_lengths: [12 * foot, 12 * foot] },
+    Recipe { length: 12 * foot, cut_lengths: [foot] },
+  ]
+  expect order_following(porch(), recipes) == order_of(porch())
 }

@@ -2,10 +2,12 @@
 // approval to it.
 import ./checks
 import ./cutting
-import ./cutting { Order }
+import ./cutting { Order, Recipe }
 import ./lengths { foot }
+import ./packing
 import ./plan { Plan, Side, StockLength }
 import ./prices { PriceList }
+import ./yard { Bundle, priced_yard }
 
 // How many boards of one length are wanted, and how many there already are.
 pub data Need { length: Int, cut: Int, spares: Int, on_hand: Int }
@@ -27,10 +29,30 @@ pub fn total_of(plan: Plan, prices: PriceList) -> Int? {
 }
 
 pub fn quote_of(plan: Plan, prices: PriceList) -> Quote {
-  order = cutting.order_of(plan)
+  plain = cutting.order_of(plan)
+  if not has_total(plan, prices) {
+    return Quote { lines: lines_for(plan, prices, plain), order: plain, bill: none }
+  }
+
+  sought = cutting.order_following(plan, cheapest_recipes(plan, prices, plain))
+  order = if total_for(plan, prices, sought) < total_for(plan, prices, plain) {
+    sought
+  } else {
+    plain
+  }
+
   lines = lines_for(plan, prices, order)
-  bill = if has_total(plan, prices) { some(bill_for(lines, prices)) } else { none }
-  Quote { order, lines, bill }
+  Quote { bill: bill_for(lines, prices), order, lines }
+}
+
+fn cheapest_recipes(plan: Plan, prices: PriceList, plain: Order) -> List<Recipe> {
+  yard = priced_yard(plan.boards, prices) else panic("a plan that has a total has every price")
+  bundles = plain.batches().map(batch => Bundle(batch.cut_lengths, batch.boards.size))
+  yard.recipes(packing.cheapest_bundles(bundles, yard))
+}
+
+fn total_for(plan: Plan, prices: PriceList, order: Order) -> Int {
+  bill_for(lines_for(plan, prices, order), prices).total
 }
 
 pub fn has_total(plan: Plan, prices: PriceList) -> Bool {

@@ -1,7 +1,7 @@
 // Each figure here was worked out by hand.
 import ./lengths { inch }
 import ./plan { joint_at, porch }
-import ./prices { cedar, porch_prices }
+import ./prices { Listing, SparesPercent, cedar, porch_prices }
 
 fn counts(plan: Plan, prices: PriceList = porch_prices()) -> List<Int> {
   quote_of(plan, prices).lines.map(line => line.count)
@@ -80,4 +80,28 @@ test "there's no total until the plan is ready and everything available has a pr
 
 test "a price of nothing is still a price" {
   expect total_of(porch(), PriceList { boards: [cedar(12, 0)], joist_foot: 0, box: 0 }) == 0
+}
+
+// Each length's feet, boards cut and boards bought, for Porch with 16' boards too.
+fn with_longer_boards(longer: Listing, spares: SparesPercent = 0) -> List<(Int, Int, Int)> {
+  var plan = porch()
+  plan.boards.stock = [12 * foot, 16 * foot]
+  boards = [cedar(12, 18_50), longer].filter(it => not it.is_blank())
+  prices = PriceList { ..porch_prices(), boards, spares }
+  quote_of(plan, prices).lines.filter_map(line => {
+    :boards(need) = line.item else return none
+    (need.length / foot, need.cut, line.count)
+  })
+}
+
+test "the cutting plan takes longer boards if they're cheaper or on hand, but only with a total" {
+  expect with_longer_boards(cedar(16, 17_00)) == [(16, 17, 17)]
+  expect with_longer_boards(cedar(16, 26_00, 5)) == [(12, 12, 12), (16, 5, 0)]
+  expect with_longer_boards(cedar(16, none, each(0, 5))) == [(12, 17, 17)]
+  expect with_longer_boards(cedar(16, 18_50)) == [(12, 17, 17)]
+}
+
+test "it weighs what a longer board does to the price of the spares" {
+  expect with_longer_boards(cedar(16, 40_00, 1), spares: 10) == [(12, 17, 19)]
+  expect with_longer_boards(cedar(16, 40_00, 3), spares: 10) == [(12, 16, 16), (16, 1, 0)]
 }
