@@ -28,6 +28,12 @@ pub fn total_of(plan: Plan, prices: PriceList) -> Int? {
   if has_total(plan, prices) { quote_of(plan, prices).bill?.total } else { none }
 }
 
+// Whether an approval at this amount, or at none, would stand with these prices.
+pub fn is_covered(plan: Plan, prices: PriceList, approved_total: Int?) -> Bool {
+  most = approved_total else return true
+  total_of(plan, prices) is some(total) and total <= most
+}
+
 pub fn quote_of(plan: Plan, prices: PriceList) -> Quote {
   plain = cutting.order_of(plan)
   if not has_total(plan, prices) {

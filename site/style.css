@@ -52,6 +52,7 @@ h1 { overflow-wrap: anywhere }
 .approval { --gap: 0.5rem }
 .approval h2 { display: flex; align-items: center; gap: 0.4rem }
 .approval p { color: var(--muted-foreground) }
+.approval strong { color: var(--foreground) }
 
 .seats { display: grid; grid-template-columns: repeat(auto-fit, minmax(17rem, 1fr)); gap: 1rem; margin: 0; padding: 0; list-style: none }
 .seats .card { align-content: start; margin: 0 }

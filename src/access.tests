@@ -8,7 +8,7 @@ import ../share/prices { porch_prices }
 import ./account { joined, mailed_code, signed_in }
 import ./main { play }
 import ./people { invited }
-import ./team { Team, details, invitation_code, new_team, seated }
+import ./team { Team, details, invitation_code, new_team, proposal, seated }
 import ./decks
 import ./crew
 import ./approval
@@ -76,7 +76,7 @@ test "someone whose account is disabled can't play their part until it's enabled
     (name, part, call) = match each(0..4) {
       0 => ("Fred", Part.framer, Server.layers.save_frame(team.id, frame, Frame {}))
       1 => ("Fin", Part.finisher, Server.layers.save_boards(team.id, boards, Boards {}))
-      2 => ("Hana", Part.homeowner, Server.approval.approve(team.id, Seen.of(deck.standing)))
+      2 => ("Hana", Part.homeowner, Server.approval.approve(team.id, Seen.of(proposal(deck))))
       else => {
         team.approve()
         ("Hana", Part.homeowner, Server.approval.withdraw(team.id, Seen.of(team.deck().standing)))

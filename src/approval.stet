@@ -2,6 +2,7 @@
 import calls { Seen }
 import server/backend { Tx, User }
 import ../share/checks
+import ../share/quotes
 import ./access
 import ./deck { Deck }
 import ./history
@@ -19,18 +20,25 @@ pub fn standing(saved: Deck) -> Standing {
   }
 }
 
+// An approval is of the total too. The other decisions don't depend on it, so new prices can't hold
+// them up. The version tells a list that was changed and put back from one that wasn't.
+pub data Proposal { standing: Standing, prices_version: Int, total: Int? }
+
 const changed = "The deck has changed since you saw it. Have another look before you decide."
 
-export mutation approve(user: User, edit db: State, edit tx: Tx, id: Text, seen: Seen<Standing>) {
+export mutation approve(user: User, edit db: State, edit tx: Tx, id: Text, seen: Seen<Proposal>) {
   before = access.deck(db, user, id, :approve)
   var saved = copy before
-  seen.check_unchanged(standing(saved), message: changed)
+  total = quotes.total_of(saved.plan, saved.prices)
+  proposal = Proposal { standing: standing(saved), prices_version: saved.prices_version, total }
+  seen.check_unchanged(proposal, message: changed)
   if saved.approved_at is not none { return }
   if not checks.is_ready(saved.plan) {
     fail calls.invalid("This can't be approved yet. {checks.obstacles(saved.plan).join(" ")}")
   }
 
   saved.approved_at = tx.now
+  saved.approved_total = total
   saved.approval_count += 1
   history.save_change(edit db, edit tx, id, before, saved, :approved)
 }
@@ -41,6 +49,6 @@ export mutation withdraw(user: User, edit db: State, edit tx: Tx, id: Text, seen
   if saved.approved_at is none { return }
   seen.check_unchanged(standing(saved), message: changed)
   tx.allow_when_full()
-  saved.approved_at = none
+  saved.end_approval()
   history.save_change(edit db, edit tx, id, before, saved, :withdrew)
 }

@@ -2,10 +2,12 @@ import tasks
 import server/scenarios
 import ../share/lengths { inch }
 import ../share/plan { Boards, Frame }
+import ../share/prices { PriceList, porch_prices }
 import ./main { play }
-import ./team { Team, invitation_code, new_team }
+import ./team { Team, invitation_code, new_team, porch_team, proposal }
 import ./layers
 import ./crew
+import ./pricing
 
 test "a plan can't be approved until everything lands, and the homeowner is told why"
     with scenarios {
@@ -29,7 +31,7 @@ test "only the homeowner approves, or takes that back" with scenarios {
     team = new_team()
     team.draw()
     others = [copy team.builder, copy team.framer, copy team.finisher]
-    approving = Server.approval.approve(team.id, Seen.of(team.deck().standing))
+    approving = Server.approval.approve(team.id, Seen.of(proposal(team.deck())))
     for person in others {
       expect person.send(approving) fails e and e.kind is :forbidden
     }
@@ -83,7 +85,7 @@ test "the homeowner can't approve a plan that they haven't seen" with scenarios 
   play(() => {
     team = new_team()
     team.draw()
-    seen = Seen.of(team.deck().standing)
+    seen = Seen.of(proposal(team.deck()))
     team.save_joists([48, 192])
     expect team.homeowner.send(Server.approval.approve(team.id, seen)) fails e
       and e.message == changed
@@ -100,7 +102,7 @@ test "an approval that races with a change doesn't stand, whichever comes first"
     _ = tasks.all(
       () => {
         _ = tasks.sleep(approval_delay)
-        team.homeowner.post_call(Server.approval.approve(team.id, Seen.of(seen.standing)))
+        team.homeowner.post_call(Server.approval.approve(team.id, Seen.of(proposal(seen))))
       },
       () => {
         _ = tasks.sleep(save_delay)
@@ -108,6 +110,53 @@ test "an approval that races with a change doesn't stand, whichever comes first"
       },
     )
     expect team.deck().plan.frame == Frame {} and not team.is_approved()
+  })
+}
+
+test "the homeowner can't approve any total but the deck's" with scenarios {
+  play(() => {
+    team = porch_team()
+    for total in [some(444_35), some(444_37), none] {
+      seen = Seen.of(Proposal { ..proposal(team.deck()), total })
+      expect team.homeowner.send(Server.approval.approve(team.id, seen)) fails e
+        and e.message == changed
+    }
+  })
+}
+
+test "a list that's changed and put back holds up an Approve, but not a Take back" with scenarios {
+  play(() => {
+    team = porch_team()
+    is_approved = each(true, false)
+    if is_approved { team.approve() }
+    seen = proposal(team.deck())
+    team.save_prices(PriceList { ..porch_prices(), tax: 0 })
+    team.save_prices(porch_prices())
+    expect team.homeowner.send(Server.approval.approve(team.id, Seen.of(seen))) fails e
+      and e.message == changed
+    expect team.is_approved() == is_approved
+    team.homeowner.send(Server.approval.withdraw(team.id, Seen.of(seen.standing)))
+    expect not team.is_approved()
+  })
+}
+
+test "an approval that races with a higher price doesn't stand, whichever comes first"
+    with scenarios {
+  (approval_delay, save_delay) = each((0ms, 0ms), (0ms, 50ms), (50ms, 0ms))
+  play(() => {
+    team = porch_team()
+    (seen, higher) = (Seen.of(proposal(team.deck())), PriceList { ..porch_prices(), box: 33_00 })
+    _ = tasks.all(
+      () => {
+        _ = tasks.sleep(approval_delay)
+        team.homeowner.post_call(Server.approval.approve(team.id, seen))
+      },
+      () => {
+        _ = tasks.sleep(save_delay)
+        team.builder.send(Server.pricing.save(team.id, porch_prices(), higher, true))
+      },
+    )
+    expect team.deck().prices == higher and not team.is_approved()
   })
 }
 
@@ -133,9 +182,9 @@ test "a decision does nothing once the plan or its approval has changed, even ba
   play(() => {
     team = new_team()
     team.draw()
-    var overtaken = List<Standing>()
+    var overtaken = List<Proposal>()
     for move in moves {
-      (seen, was_approved) = (team.deck().standing, team.is_approved())
+      (seen, was_approved) = (proposal(team.deck()), team.is_approved())
       team.make(move)
       if move is :move_a_joist or team.is_approved() != was_approved { overtaken.push(seen) }
     }
@@ -144,7 +193,7 @@ test "a decision does nothing once the plan or its approval has changed, even ba
     for seen in overtaken {
       _ = team.homeowner.post_call(Server.approval.approve(team.id, Seen.of(seen)))
       expect team.deck().standing == latest
-      _ = team.homeowner.post_call(Server.approval.withdraw(team.id, Seen.of(seen)))
+      _ = team.homeowner.post_call(Server.approval.withdraw(team.id, Seen.of(seen.standing)))
       expect team.deck().standing == latest
     }
   })

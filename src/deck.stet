@@ -4,6 +4,7 @@ import ../share/flaws
 import ../share/parts { Part }
 import ../share/plan { Plan }
 import ../share/prices { PriceList }
+import ../share/quotes
 
 pub type DeckName = Text
   where not it.is_blank() and it.char_count() <= 80, "Enter a name of up to 80 characters."
@@ -25,8 +26,9 @@ pub data Deck {
   approval_count: Int = 0,  // It goes up with each approval, and stays when that ends.
   invitations: List<Invitation> = [],
   prices: PriceList = PriceList {},
-  prices_version: Int = 0,  // It goes up with each change to the price list.
-} where approved_at is none or crew.homeowner is not none
+  prices_version: Int = 0,      // It goes up with each change to the price list.
+  approved_total: Int? = none,  // It's none if the approval covers no price.
+} where if approved_at is none { approved_total is none } else { crew.homeowner is not none }
 
 pub fn Crew.holder(self, part: Part) -> Text? {
   match part {
@@ -59,8 +61,13 @@ pub fn Deck.open_invitation(self, part: Part, now: Moment) -> Invitation? {
   @invitations.first_where(it => it.part == part and now < it.expires)
 }
 
+pub fn Deck.end_approval(edit self) {
+  @approved_total = none
+  @approved_at = none
+}
+
 pub fn Deck.vacate(edit self, part: Part) {
-  if part is :homeowner { @approved_at = none }
+  if part is :homeowner { @end_approval() }
   @crew = @crew.with_holder(part, none)
 }
 
@@ -73,7 +80,7 @@ pub fn Deck.revise(edit self, take plan: Plan) {
   if flaws.first_flaw(plan) is some(flaw) { fail calls.invalid(flaw.explanation()) }
   @plan = plan
   @revision += 1
-  @approved_at = none
+  @end_approval()
 }
 
 // Every change to a price list goes through here.
@@ -81,4 +88,5 @@ pub fn Deck.reprice(edit self, take prices: PriceList) {
   if prices == @prices { return }
   @prices = prices
   @prices_version += 1
+  if not quotes.is_covered(@plan, @prices, @approved_total) { @end_approval() }
 }

@@ -5,6 +5,7 @@ import ../share/flaws
 import ../share/parts { Part }
 import ../share/plan { Boards, Frame }
 import ../share/prices { PriceList }
+import ../share/quotes
 import ./deck { Crew, Deck }
 
 // `before` is none for a deck that's being started, and `after` for one that's being deleted.
@@ -116,8 +117,31 @@ fn is_same_offer(before: Deck, after: Deck) -> Bool {
 
 pub fn only_the_homeowner_decides(change: Change) -> Bool {
   (some(before), some(after)) = (change.before, change.after) else return true
-  is_canceled = after.approved_at is none and not is_same_offer(before, after)
+  is_canceled =
+    after.approved_at is none and (not is_same_offer(before, after) or is_priced_out(before, after))
   after.approved_at == before.approved_at or is_canceled or before.crew.homeowner == change.user_id
+}
+
+fn is_priced_out(before: Deck, after: Deck) -> Bool {
+  after.prices != before.prices and not is_within(after, before.approved_total)
+}
+
+// This doesn't use `quotes.is_covered`, so that a slip there can't change both the code and its
+// rule.
+fn is_within(saved: Deck, approved_total: Int?) -> Bool {
+  most = approved_total else return true
+  (quotes.total_of(saved.plan, saved.prices) else return false) <= most
+}
+
+pub fn an_approval_keeps_its_total(change: Change) -> Bool {
+  (some(before), some(after)) = (change.before, change.after) else return true
+  if after.approved_at is none { return true }
+  after.approved_total
+    == if after.approved_at == before.approved_at {
+      before.approved_total
+    } else {
+      quotes.total_of(after.plan, after.prices)
+    }
 }
 
 // So a deck never returns to where it stood, and a decision that arrives late can't pass for new.
@@ -130,7 +154,7 @@ pub fn each_approval_is_counted(change: Change) -> Bool {
   }
 }
 
-// These two are in `State.invariants`, so `before` is also none for each deck that a new release
+// These three are in `State.invariants`, so `before` is also none for each deck that a new release
 // starts with.
 pub fn the_plan_is_possible(before: Deck?, after: Deck) -> Bool {
   before?.plan == after.plan or flaws.first_flaw(after.plan) is none
@@ -139,4 +163,12 @@ pub fn the_plan_is_possible(before: Deck?, after: Deck) -> Bool {
 pub fn only_a_ready_plan_is_approved(before: Deck?, after: Deck) -> Bool {
   was_approved = before is some(was) and was.approved_at is not none and was.plan == after.plan
   after.approved_at is none or was_approved or checks.is_ready(after.plan)
+}
+
+pub fn the_total_is_within_the_approval(before: Deck?, after: Deck) -> Bool {
+  is_as_it_was = before is some(was)
+    and was.approved_total == after.approved_total
+    and was.plan == after.plan
+    and was.prices == after.prices
+  is_as_it_was or is_within(after, after.approved_total)
 }

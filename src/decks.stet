@@ -89,6 +89,7 @@ pub data ShownDeck {
   prices: PriceList,
   prices_version: Int,
   standing: approval.Standing,
+  approved_total: Int?,
   builder_name: Text,
   seats: List<crew.Seat>,
   my_part: Part?,
@@ -105,6 +106,7 @@ export query get(user: User, db: State, now: Now, id: Text) -> ShownDeck {
       and (result.standing.revision, result.standing.approved_at)
         == (shown.revision, shown.approved_at)
       and result.standing.approval_count == shown.approval_count
+      and result.approved_total == shown.approved_total
   }
 
   saved = access.deck(db, user, id, :view)
@@ -115,6 +117,7 @@ export query get(user: User, db: State, now: Now, id: Text) -> ShownDeck {
     prices: saved.prices,
     prices_version: saved.prices_version,
     standing: approval.standing(saved),
+    approved_total: saved.approved_total,
     builder_name: account.name_of(db, saved.builder_id),
     seats: crew.seats(db, user, saved, now),
     my_part: saved.crew.part_of(user.id),

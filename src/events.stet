@@ -25,4 +25,5 @@ pub data Event {
   what: Happening,
   revision: Int,
   ended_approval: Bool = false,
+  approved_total: Int? = none,  // This is for an approval that covers a price.
 }

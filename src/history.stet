@@ -20,7 +20,8 @@ pub fn save_change(
   if after == before { return }
   db.put_deck(id, after)
   ended_approval = before.approved_at is not none and after.approved_at is none
-  record(edit db, edit tx, id, what, after.revision, ended_approval: ended_approval)
+  approved_total = if what is :approved { after.approved_total } else { none }
+  record(edit db, edit tx, id, what, after.revision, ended_approval, approved_total)
 }
 
 // Fails if the user is at the day's limit. Call it last, so that any other refusal comes first.
@@ -31,9 +32,10 @@ pub fn record(
   what: Happening,
   revision: Int,
   ended_approval: Bool = false,
+  approved_total: Int? = none,
 ) {
   quotas.charge(edit db, tx, what)
-  event = Event { user_id: tx.user_id, at: tx.now, what, revision, ended_approval }
+  event = Event { user_id: tx.user_id, at: tx.now, what, revision, ended_approval, approved_total }
   db.events.insert((id, tx.new_id()), Private(id, event))
 }
 
@@ -49,6 +51,7 @@ pub data Entry {
   what: Happening,
   revision: Int,
   ended_approval: Bool,
+  approved_total: Int?,
 }
 
 // `next` is what to pass as `before` for the following page, if there is one.
@@ -66,6 +69,7 @@ export query list(user: User, db: State, id: Text, before: Text?) -> HistoryPage
     what: event.what,
     revision: event.revision,
     ended_approval: event.ended_approval,
+    approved_total: event.approved_total,
   })
 
   HistoryPage { entries, next: page.next }

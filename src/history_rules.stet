@@ -56,6 +56,8 @@ pub fn line_is_true(change: Change, line: Event) -> Bool {
     and change.after?.revision == line.revision
     and Topic.all.all(topic => tells_of(line, topic) == touches(change, topic))
     and details_are_true(change, line)
+    and line.approved_total
+      == if line.what is :approved { change.after?.approved_total } else { none }
 }
 
 fn details_are_true(change: Change, line: Event) -> Bool {

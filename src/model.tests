@@ -5,6 +5,7 @@ import json
 import server/scenarios { kill, start, stored_rows }
 import ../share/parts { Part }
 import ../share/plan { Plan, plan_of }
+import ../share/prices { Price, PriceList, cedar }
 import ./account { joined, signed_in }
 import ./approval
 import ./crew
@@ -13,13 +14,28 @@ import ./history
 import ./layers
 import ./main { play }
 import ./people { set_disabled_by_name }
-import ./team { details, invitation_code, new_team }
+import ./pricing
+import ./team { details, invitation_code, new_team, proposal }
 
 // Bea is the builder, and Sam starts as a stranger.
 type Person = bea | fred | fin | hana | sam
 
 // Where the one joist is, or every row's joint: nowhere, at 4' or at 16'.
 type Place = nowhere | near | far
+
+// Only the one box of screws costs anything, so that's the total of a plan that's ready.
+type Level = unpriced | cheap | dear
+
+table Level.box(self) -> Price? {
+  :unpriced => none
+  :cheap    => 10_00
+  :dear     => 20_00
+}
+
+fn Level.prices(self) -> PriceList {
+  if self is :unpriced { return PriceList {} }
+  PriceList { boards: [cedar(8, 0), cedar(12, 0), cedar(16, 0)], joist_foot: 0, box: @box() }
+}
 
 type Action =
   | accept(Part)
@@ -28,6 +44,7 @@ type Action =
   | place_joist(Place)
   | place_joints(Place)
   | resize(is_wide: Bool)
+  | price(Level)
   | approve(is_stale: Bool)
   | withdraw
   | note
@@ -44,12 +61,14 @@ data Model {
   holders: List<Person?> = [some(:fred), some(:fin), some(:hana)],
   layout: Layout = Layout { is_wide: true, joist: :near, joints: :near },
   revision: Int = 3,
+  level: Level = :cheap,
   is_approved: Bool = true,
-  lines: Int = 7,
+  approved_total: Int? = 10_00,
+  lines: Int = 8,
 
   // What each person has been charged for today. These few steps never reach a limit.
   notes: List<Int> = [0, 0, 0, 0, 0],
-  changes: List<Int> = [0, 2, 2, 2, 0],
+  changes: List<Int> = [1, 2, 2, 2, 0],
 }
 
 fn Layout.plan(self) -> Plan {
@@ -95,7 +114,7 @@ fn Model.accepts(self, who: Person, action: Action, is_bea_disabled: Bool) -> Bo
   match action {
     :accept(wanted) => @holders[Int(wanted)] is none and not @includes(who)
     :leave => part is not none
-    :remove(_) => who is :bea
+    :remove(_) | :price(_) => who is :bea
     :place_joist(_) => part == :framer and fits
     :place_joints(_) => part == :finisher and fits
     :resize(_) => who is :bea and fits
@@ -112,18 +131,25 @@ fn Model.take_step(edit self, who: Person, action: Action) {
     :accept(part) => @holders[Int(part)] = who
     :leave => @holders = @holders.map(holder => if holder == who { none } else { holder })
     :remove(part) => @holders[Int(part)] = none
-    :approve(_) => @is_approved = true
+    :price(level) => @level = level
+    :approve(_) if not @is_approved =>
+      (@is_approved, @approved_total) = (true, @level.box().map(it => Int(it)))
     :withdraw => @is_approved = false
     else => {}
   }
 
   if @layout != before.layout { @revision += 1 }
   if @layout != before.layout or @holders[2] is none { @is_approved = false }
+  if @approved_total is some(most) and not (@level.box() is some(total) and total <= most) {
+    @is_approved = false
+  }
+
+  if not @is_approved { @approved_total = none }
   if self == before and action is not :note { return }
   @lines += 1
   match action {
     :note => @notes[Int(who)] += 1
-    :accept(_) | :place_joist(_) | :place_joints(_) | :resize(_) | :approve(_) =>
+    :accept(_) | :place_joist(_) | :place_joints(_) | :resize(_) | :price(_) | :approve(_) =>
       @changes[Int(who)] += 1
     :leave | :remove(_) | :withdraw => {}
   }
@@ -152,6 +178,7 @@ test "the server agrees with a plain model" (steps: Steps) with scenarios {
     ]
     team.save_joists([48])
     team.save_joints(List.filled_by(9, i => (i + 1, 48)))
+    team.save_prices(Level.cheap.prices())
     team.approve()
 
     var model = Model {}
@@ -183,9 +210,11 @@ test "the server agrees with a plain model" (steps: Steps) with scenarios {
           resized = details("Alder Street", if is_wide { 20 } else { 16 }, 4)
           person.post_call(Server.decks.update(id, Edit.of(shown.details, resized)))
         }
+        :price(level) =>
+          person.post_call(Server.pricing.save(id, shown.prices, level.prices(), true))
         :approve(is_stale) => {
-          var seen = copy shown.standing
-          if is_stale { seen.revision -= 1 }
+          var seen = proposal(shown)
+          if is_stale { seen.standing.revision -= 1 }
           person.post_call(Server.approval.approve(id, Seen.of(seen)))
         }
         :withdraw => person.post_call(Server.approval.withdraw(id, Seen.of(shown.standing)))
@@ -213,6 +242,7 @@ test "the server agrees with a plain model" (steps: Steps) with scenarios {
       deck = team.deck()
       expect deck.plan == model.layout.plan() and deck.standing.revision == model.revision
       expect (deck.standing.approved_at is not none) == model.is_approved
+      expect deck.prices == model.level.prices() and deck.approved_total == model.approved_total
       expect deck.seats.map(seat => seat.holder?.name.lower_ascii())
         == model.holders.map(it => it.map(holder => Text(holder.name)))
       expect stored_rows("events").size == model.lines

@@ -7,13 +7,17 @@ import ../share/checks
 import ../share/flaws
 import ../share/parts { Part }
 import ../share/plan { Boards, Frame, Plan, Side }
+import ../share/prices { PriceList }
+import ../share/quotes
 import ./account
 import ./approval
 import ./crew
+import ./deck { Deck }
 import ./decks
 import ./events { NoteText }
 import ./history
 import ./layers
+import ./pricing
 import ./state { State }
 
 spec fn may_change(db: State, tx: Tx) -> Bool { db.tally(tx.user_id, tx.now).changes < 2_000 }
@@ -38,12 +42,13 @@ pub fn noting(user: User, edit db: State, edit tx: Tx, id: Text, text: NoteText)
   history.add_note(user, edit db, edit tx, id, text)
 }
 
-pub fn approving(user: User, edit db: State, edit tx: Tx, id: Text, seen: Seen<approval.Standing>) {
-  // It approves the revision that the homeowner saw, and touches no other deck.
+pub fn approving(user: User, edit db: State, edit tx: Tx, id: Text, seen: Seen<approval.Proposal>) {
+  // It approves the revision and the total that the homeowner saw, and touches no other deck.
   claim if succeeds {
     db.saved_deck(id) is some(after)
       and after.approved_at is not none
-      and after.revision == seen.value.revision
+      and after.revision == seen.value.standing.revision
+      and (seen.value.standing.approved_at is not none or after.approved_total == seen.value.total)
   }
 
   claim db.decks.differs_only_at((old db).decks, id)
@@ -52,8 +57,11 @@ pub fn approving(user: User, edit db: State, edit tx: Tx, id: Text, seen: Seen<a
   claim succeeds
     == ((old db).saved_deck(id) is some(was)
       and was.crew.homeowner == user.id
-      and (was.revision, was.approved_at) == (seen.value.revision, seen.value.approved_at)
-      and was.approval_count == seen.value.approval_count
+      and (was.revision, was.approved_at)
+        == (seen.value.standing.revision, seen.value.standing.approved_at)
+      and was.approval_count == seen.value.standing.approval_count
+      and was.prices_version == seen.value.prices_version
+      and quotes.total_of(was.plan, was.prices) == seen.value.total
       and (was.approved_at is not none or (checks.is_ready(was.plan) and may_change(old db, tx))))
 
   approval.approve(user, edit db, edit tx, id, seen)
@@ -178,4 +186,42 @@ pub fn saving_boards(
         or (flaws.first_flaw(Plan { ..was.plan, boards }) is none and may_change(old db, tx))))
 
   layers.save_boards(user, edit db, edit tx, id, began_from, boards)
+}
+
+pub fn saving_prices(
+  user: User,
+  edit db: State,
+  edit tx: Tx,
+  id: Text,
+  began_from: PriceList,
+  prices: PriceList,
+  may_cancel: Bool,
+) {
+  // It saves the list that was sent, with no new revision, and only ends an approval that it must.
+  claim if succeeds {
+    (old db).saved_deck(id) is some(was)
+      and db.saved_deck(id) is some(after)
+      and after.prices == prices
+      and after.revision == was.revision
+      and if prices == began_from or stays_approved(was, prices) {
+        after.approved_at == was.approved_at and after.approved_total == was.approved_total
+      } else {
+        after.approved_at is none
+      }
+  }
+
+  claim db.decks.differs_only_at((old db).decks, id)
+  claim succeeds
+    == ((old db).saved_deck(id) is some(was)
+      and was.builder_id == user.id
+      and was.prices == began_from
+      and (prices == began_from
+        or ((may_cancel or stays_approved(was, prices)) and may_change(old db, tx))))
+
+  pricing.save(user, edit db, edit tx, id, began_from, prices, may_cancel)
+}
+
+spec fn stays_approved(was: Deck, prices: PriceList) -> Bool {
+  most = was.approved_total else return true
+  quotes.total_of(was.plan, prices) is some(total) and total <= most
 }

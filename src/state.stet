@@ -143,6 +143,12 @@ pub State is saved_state.Stored {
     )
     proved require kept_count
 
+    kept_amount = tx.keeps_rule(
+      "an approval is for the total at the time, and its amount never changes",
+      all_decks(before, after, tx, deck_rules.an_approval_keeps_its_total),
+    )
+    proved require kept_amount
+
     only_grows = events.all_changes(before.events, (key, old_row, new_row) => {
       if old_row is none {
         contents(new_row)?.user_id == tx.user_id
@@ -211,6 +217,12 @@ pub State is saved_state.Stored {
       all_saved_decks(before, after, deck_rules.only_a_ready_plan_is_approved),
     )
     proved require kept_ready
+
+    kept_total = checks.keeps_rule(
+      "no approval of a price stands while the total is higher or missing",
+      all_saved_decks(before, after, deck_rules.the_total_is_within_the_approval),
+    )
+    proved require kept_total
   }
 }
 

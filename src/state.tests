@@ -1,7 +1,7 @@
 // These tests break each rule in `State.rules` on purpose. The mutations never do, so nothing else
 // would notice if a rule were weakened or removed.
-import ../share/plan { Plan, joint_at, plan_of }
-import ../share/prices { porch_prices }
+import ../share/plan { Plan, joint_at, plan_of, porch }
+import ../share/prices { Price, porch_prices }
 import ./deck { Crew, Invitation }
 import ./events { Happening }
 
@@ -83,6 +83,7 @@ fn who_may(saved: Deck = sample_deck(), make_edit: fn(edit Deck)) -> List<Text> 
   people.filter(id => {
     var line = line_by(id, happening(id, saved, changed), changed.revision)
     line.ended_approval = saved.approved_at is not none and changed.approved_at is none
+    if line.what is :approved { line.approved_total = changed.approved_total }
     broken = broken_rule(id, saved, state => {
       state.put_deck("1", changed)
       if line.what is not :note(_) { state.add_line(line) }
@@ -266,6 +267,44 @@ test "an approval can't outlast its plan" {
   })
 
   expect people.join(" ") == if keeps_approval { "" } else { "fin" }
+}
+
+// Its total is $444.36.
+fn priced_porch(is_approved: Bool, approved_total: Int? = none) -> Deck {
+  Deck { ..with_homeowner(is_approved), plan: porch(), prices: porch_prices(), approved_total }
+}
+
+test "an approval is for the total at the time, and its amount never changes" {
+  amount = each(some(444_36), some(444_37), none)
+  people = who_may(priced_porch(false), it => {
+    approve(edit it)
+    it.approved_total = amount
+  })
+
+  expect people.join(" ") == if amount == 444_36 { "hana" } else { "" }
+  expect who_may(priced_porch(true, 500_00), it => { it.approved_total = amount }).is_empty()
+}
+
+test "a price list cancels an approval just when the total is higher or missing" {
+  (box, is_too_much) = each<(Price?, Bool)>((32_98, false), (33_00, true), (none, true))
+  (covers_a_price, cancels) = (each(true, false), each(true, false))
+  people = who_may(priced_porch(true, if covers_a_price { 444_36 } else { none }), it => {
+    it.prices.box = box
+    it.prices_version += 1
+    if cancels { it.end_approval() }
+  })
+
+  expect people.has("bea") == (cancels == (covers_a_price and is_too_much))
+}
+
+test "an approval's line has its amount" {
+  var changed = priced_porch(true, 444_36)
+  changed.approval_count += 1
+  approved_total = each(some(444_36), some(1), none)
+  expect (approved_total == 444_36) == is_allowed("hana", priced_porch(false), state => {
+    state.put_deck("1", changed)
+    state.add_line(Event { ..line_by("hana", :approved), approved_total })
+  })
 }
 
 fn note_by(user_id: Str) -> Event { line_by(user_id, :note("Hello")) }
@@ -488,6 +527,8 @@ test "a release looks at the whole of each deck that it starts with" {
   saved.plan.boards.joints.push(joint_at(10, 60))
   expect not deck_rules.the_plan_is_possible(none, saved)
   expect not deck_rules.only_a_ready_plan_is_approved(none, saved)
+  expect deck_rules.the_total_is_within_the_approval(none, priced_porch(true, 444_36))
+  expect not deck_rules.the_total_is_within_the_approval(none, priced_porch(true, 444_35))
 }
 
 // Any query can read an index, without going through access.stet.

@@ -6,6 +6,7 @@ import ../share/lengths { Feet, foot }
 import ../share/parts { Part }
 import ../share/plan { Boards, joint_at, plan_of, porch }
 import ../share/prices { PriceList, porch_prices }
+import ../share/quotes
 import ./account { joined }
 import ./approval
 import ./crew
@@ -95,11 +96,17 @@ pub fn porch_team() -> Team {
 }
 
 pub fn Team.save_prices(self, prices: PriceList) {
-  @builder.send(Server.pricing.save(@id, @deck().prices, prices))
+  @builder.send(Server.pricing.save(@id, @deck().prices, prices, true))
+}
+
+// What the page sends with Approve.
+pub fn proposal(shown: ShownDeck) -> approval.Proposal {
+  total = quotes.total_of(shown.plan, shown.prices)
+  approval.Proposal { standing: shown.standing, prices_version: shown.prices_version, total }
 }
 
 pub fn Team.approve(self) {
-  @homeowner.send(Server.approval.approve(@id, Seen.of(@deck().standing)))
+  @homeowner.send(Server.approval.approve(@id, Seen.of(proposal(@deck()))))
 }
 
 pub fn Team.is_approved(self) -> Bool { @deck().standing.approved_at is not none }

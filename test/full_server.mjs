@@ -54,7 +54,8 @@ for (const [user, part] of [[fred, "framer"], [hana, "homeowner"]]) {
 
 const frame = { joists: [{ at: 384, is_doubled: false }] };
 await send(fred, "layers/save_frame", { id, began_from: { joists: [] }, frame });
-await send(hana, "approval/approve", { id, seen: (await deck()).standing });
+const { standing, prices_version } = await deck();
+await send(hana, "approval/approve", { id, seen: { standing, prices_version, total: null } });
 
 // The store keeps each reply for a day, in case it was lost, and here those fill its memory.
 async function rename_until_refused(user) {

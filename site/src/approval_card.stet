@@ -6,13 +6,23 @@ import widgets/dialog
 import ../../share/checks
 import ../../share/parts { Part }
 import ../../share/plan { Plan }
+import ../../share/quotes
 import ../../src/approval
 import ../../src/decks { ShownDeck }
+import ./money { dollars }
+import ./total_card { Total }
 
 pub fn homeowner_name(deck: ShownDeck) -> Text? { deck.seats[Int(Part.homeowner)].holder?.name }
 
 pub view ApprovalCard(deck: ShownDeck) {
   live decision = calls.deciding_on(deck.standing)
+  live total = quotes.total_of(deck.plan, deck.prices)
+  live proposal = calls.deciding_on(approval.Proposal {
+    standing: deck.standing,
+    prices_version: deck.prices_version,
+    total: @total,
+  })
+
   live obstacles = checks.obstacles(deck.plan)
   live may_decide = deck.allowed.has(:approve)
 
@@ -30,7 +40,7 @@ pub view ApprovalCard(deck: ShownDeck) {
       }
     }
 
-    await Server.approval.approve(deck.id, @decision.seen)
+    await Server.approval.approve(deck.id, @proposal.seen)
   }
 
   <section class="card stack approval" aria-label="Approval">
@@ -39,6 +49,12 @@ pub view ApprovalCard(deck: ShownDeck) {
       <p>
         "{homeowner_name(deck) else "The homeowner"} approved revision {deck.standing.revision} on {locale.moment_date(at)}. Any change to the plan cancels that."
       </p>
+      if deck.approved_total is some(most) {
+        <p>"The approval is for "<strong>{dollars(most)}</strong>". A higher total cancels it."</p>
+      } else {
+        <p>"The approval covers no price."</p>
+      }
+      <Total plan={deck.plan} prices={deck.prices} total={@total}/>
       if @may_decide {
         <button on.click={await Server.approval.withdraw(deck.id, @decision.seen)}>
           "Take back approval"
@@ -54,6 +70,10 @@ pub view ApprovalCard(deck: ShownDeck) {
       } else {
         <h2>"Ready for approval"</h2>
         <p>"It's waiting for {homeowner_name(deck) else "a homeowner to join"}."</p>
+      }
+      if @obstacles.is_empty() {
+        <Total plan={deck.plan} prices={deck.prices} total={@total}/>
+        if @total is none { <p>"An approval now would cover no price."</p> }
       }
       if @may_decide {
         <button class="primary" disabled={not @obstacles.is_empty()} on.click={approve()}>

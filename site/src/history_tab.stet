@@ -2,8 +2,8 @@
 import avatar { Avatar }
 import widgets/relative_time { RelativeTime }
 import ../../share/lengths { show }
-import ../../src/events { Happening }
 import ../../src/history { Entry }
+import ./money { dollars }
 
 // It's hidden behind the other tabs, and not removed, so that it keeps a half-written note.
 pub view HistoryTab(id: Text, is_shown: Bool) {
@@ -53,7 +53,7 @@ view EntryRow(entry: Entry) {
   <li>
     <Avatar name={entry.name}/>
     <div>
-      <p class="summary"><strong>{entry.name}</strong>" {describe(entry.what)}"</p>
+      <p class="summary"><strong>{entry.name}</strong>" {describe(entry)}"</p>
       if entry.what is :note(text) { <p class="note">{text}</p> }
       <small>"Revision {entry.revision} · "<RelativeTime at={entry.at} is_past={true}/></small>
     </div>
@@ -65,8 +65,8 @@ view EntryRow(entry: Entry) {
   </li>
 }
 
-fn describe(what: Happening) -> Text {
-  match what {
+fn describe(entry: Entry) -> Text {
+  match entry.what {
     :started => "started the deck"
     :resized(outline) => "resized the deck to {show(outline.width)} × {show(outline.depth)}"
     :joined(part) => "joined as the {part.name}"
@@ -75,7 +75,10 @@ fn describe(what: Happening) -> Text {
     :saved_joists(count) => "saved the frame, with {count.with_noun("joist", "joists")}"
     :saved_boards(count) => "saved the boards, with {count.with_noun("joint", "joints")}"
     :saved_prices => "saved the price list"
-    :approved => "approved the plan"
+    :approved => match entry.approved_total {
+      some(total) => "approved the plan at {dollars(total)}"
+      none => "approved the plan, covering no price"
+    }
     :withdrew => "took back the approval"
     :note(_) => "wrote"
   }

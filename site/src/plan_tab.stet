@@ -59,9 +59,10 @@ pub view PlanTab(deck: ShownDeck, draft: plan_draft) {
     <aside class="stack">
       if @tool is none or (deck.standing.approved_at is not none and not draft.has_changes) {
         <ApprovalCard deck={deck}/>
+      } else {
+        <TotalCard plan={draft.plan} prices={deck.prices}/>
       }
       <ChecksPanel plan={draft.plan}/>
-      if @tool is not none { <TotalCard plan={draft.plan} prices={deck.prices}/> }
       <div class="stack tools">
         if @tool is some(:joists) {
           <FramerTools draft={draft} chosen_at={edit @chosen_joist}/>

@@ -1,10 +1,14 @@
 // The builder's unsaved price list. It's kept as it was typed, so that a bad value stays to be
 // corrected.
 import calls
+import widgets/dialog
 import widgets/toasts
 import ../../share/prices { PriceList }
+import ../../share/quotes
 import ../../src/decks { ShownDeck }
 import ../../src/pricing
+import ./approval_card { homeowner_name }
+import ./money { dollars }
 import ./price_form { Entry, PriceForm }
 
 data Unsaved { began_from: PriceList, typed: PriceForm }
@@ -48,11 +52,28 @@ pub helper price_draft(deck: ShownDeck) {
     work = copy (@unsaved else return)
     sent = work.typed.prices()
       else fail calls.invalid(work.typed.bad_entries().map(it => it.rule()).join(" "))
-    await Server.pricing.save(deck.id, work.began_from, sent)
+    cancels = not quotes.is_covered(deck.plan, sent, deck.approved_total)
+    if cancels and not await may_cancel_approval(deck, sent) { return }
+    await Server.pricing.save(deck.id, work.began_from, sent, cancels)
 
     // They may have gone on typing while it was being sent.
     if @unsaved == work { @unsaved = none }
     if edit @unsaved is some(later) { later.began_from = sent }
     toasts.show("Saved.", kind: :success)
   }
+}
+
+fn may_cancel_approval(deck: ShownDeck, prices: PriceList) -> Bool {
+  approved = deck.approved_total else return true
+  outcome: Text = match quotes.total_of(deck.plan, prices) {
+    some(total) => "make it {dollars(total)}"
+    none => "leave no total"
+  }
+
+  await dialog.confirm(
+    "Cancel the approval?",
+    detail: "{homeowner_name(deck) else "The homeowner"} approved {dollars(approved)}, and these prices {outcome}.",
+    accept: "Save anyway",
+    decline: "Don't save",
+  )
 }

@@ -21,7 +21,7 @@ test "a note reaches the others, among the changes" with scenarios, test_tabs {
     expect fred.texts(css(".summary"))[..5] == [
       "Hana wrote",
       "Fred saved the frame, with 1 joist",
-      "Hana approved the plan",
+      "Hana approved the plan, covering no price",
       "Fin saved the boards, with 9 joints",
       "Fred saved the frame, with 9 joists",
     ]

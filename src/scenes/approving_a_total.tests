@@ -1,0 +1,117 @@
+// How the price list and the approval affect each other.
+import calls { Seen }
+import test_tabs { BrowserTab, becomes_true, css, wait }
+import server/scenarios
+import ../../share/plan { Boards, porch }
+import ../../share/prices { PriceList, porch_prices }
+import ../approval
+import ../main { play }
+import ../team { porch_team, proposal }
+import ./price_list { open_prices }
+
+fn save(tab: BrowserTab, label: Str, text: Str) {
+  tab.type(label, text)
+  tab.click("Save prices")
+}
+
+test "an approval stands until the total goes above its amount" with scenarios, test_tabs {
+  play(() => {
+    team = porch_team()
+    hana = team.open(team.homeowner)
+    expect hana.texts(css(".approval .total")) == ["Total, with tax: $444.36"]
+    hana.click("Approve this plan")
+
+    bea = open_prices(team, team.builder)
+    for (price, total) in [("18.00", "$436.24"), ("18.50", "$444.36")] {
+      save(bea, "Price of 12' cedar", price)
+      wait(5s)
+      expect hana.texts(css(".approval strong")) == ["$444.36", total] and team.is_approved()
+    }
+
+    save(bea, "A box of screws", "33.00")
+    expect bea.is_visible("Hana approved $444.36, and these prices make it $444.37.")
+    bea.click("Don't save")
+    expect team.is_approved() and team.deck().prices == porch_prices()
+    bea.click("Save prices")
+    bea.click("Save anyway")
+    expect not team.is_approved()
+
+    late = Server.approval.approve(team.id, Seen.of(proposal(team.deck())))
+    save(bea, "A box of screws", "32.99")
+    expect team.homeowner.send(late) fails e and e.message.contains("has changed since")
+    expect not team.is_approved() and team.deck().standing.revision == 3
+
+    hana.click("Notes and history")
+    lines = hana.texts(css(".history .summary"))
+    expect lines[..4].all(it => it == "Bea saved the price list")
+    expect lines[4] == "Hana approved the plan at $444.36"
+    expect hana.texts(css(".history .badge")) == ["Approval canceled", "Approved"]
+    expect hana.has_text(css(".history li:nth-child(2)"), "Approval canceled")
+  })
+}
+
+test "a list that leaves no total cancels the approval too" with scenarios, test_tabs {
+  play(() => {
+    team = porch_team()
+    team.approve()
+    tab = open_prices(team, team.builder)
+    save(tab, "Joists, per foot", "")
+    expect tab.is_visible("Hana approved $444.36, and these prices leave no total.")
+    tab.click("Save anyway")
+    expect not team.is_approved() and team.deck().approved_total is none
+  })
+}
+
+test "an approval with no total covers no price, and prices never cancel it"
+    with scenarios, test_tabs {
+  play(() => {
+    team = porch_team()
+    team.save_boards(Boards { ..porch().boards, wood: :ipe })
+    tab = team.open(team.homeowner)
+    expect tab.is_visible("There's no total yet. Missing price: 12' ipe.")
+    expect tab.is_visible("An approval now would cover no price.")
+    tab.click("Approve this plan")
+    expect tab.is_visible("The approval covers no price.")
+
+    save(open_prices(team, team.builder), "Price of 12' ipe", "60")
+    wait(5s)
+    expect tab.texts(css(".total")) == ["Total, with tax: $1,378.01"]
+    expect tab.is_visible("The approval covers no price.") and team.is_approved()
+
+    team.save_boards(porch().boards)
+    wait(5s)
+    expect tab.texts(css(".total")) == ["Total, with tax: $444.36"] and not team.is_approved()
+  })
+}
+
+test "Approve is stopped once if the total changes while it's on the screen"
+    with scenarios, test_tabs {
+  play(() => {
+    team = porch_team()
+    tab = team.open(team.homeowner)
+    team.save_prices(PriceList { ..porch_prices(), box: 33_00 })
+    expect becomes_true(5s, () => tab.is_visible("$444.37"))
+    tab.click("Approve this plan")
+    expect tab.has_text(css("body"), "has changed since") and not team.is_approved()
+    tab.click("Approve this plan")
+    expect team.deck().approved_total == 444_37
+  })
+}
+
+test "an approval that comes in ahead of a higher list isn't canceled unasked"
+    with scenarios, test_tabs {
+  play(() => {
+    team = porch_team()
+    tab = open_prices(team, team.builder)
+    tab.set_network(:late_request(10s))
+    save(tab, "Tax", "9")
+    team.approve()
+    wait(20s)
+    expect tab.has_text(css("body"), "has just approved") and team.is_approved()
+
+    tab.set_network(:ok)
+    tab.click("Save prices")
+    tab.click("Save anyway")
+    expect team.deck().prices.tax == 9_000 and not team.is_approved()
+  })
+}
