@@ -52,7 +52,7 @@ pub fn quote_of(plan: Plan, prices: PriceList) -> Quote {
 }
 
 fn cheapest_recipes(plan: Plan, prices: PriceList, plain: Order) -> List<Recipe> {
-  yard = priced_yard(plan.boards, prices) else panic("a plan that has a total has every price")
+  yard = priced_yard(plan.boards, prices)
   bundles = plain.batches().map(batch => Bundle(batch.cut_lengths, batch.boards.size))
   yard.recipes(packing.cheapest_bundles(bundles, yard))
 }
@@ -82,7 +82,8 @@ pub fn missing_prices(plan: Plan, prices: PriceList) -> List<Missing> {
 }
 
 fn lines_for(plan: Plan, prices: PriceList, order: Order) -> List<Line> {
-  board_lines(plan, prices, order) + [joist_line(plan, prices), screw_line(plan, prices)]
+  board_lines(plan, prices, order)
+    + [joist_line(plan, prices), screw_line(plan, prices, plan.boards.joints.size)]
 }
 
 fn board_lines(plan: Plan, prices: PriceList, order: Order) -> List<Line> {
@@ -115,9 +116,10 @@ fn joist_parts(depth: Side) -> (Int, Int) {
   (parts, max(2 * Int(depth).ceil_div(parts * 2 * foot), 8))
 }
 
-fn screw_line(plan: Plan, prices: PriceList) -> Line {
+// The joints are counted apart, so that Thrifty can ask what more of them would cost.
+pub fn screw_line(plan: Plan, prices: PriceList, joint_count: Size) -> Line {
   crossings = plan.row_count() * (plan.frame.joists.size + 2)
-  wanted = 2 * (crossings + plan.boards.joints.size)
+  wanted = 2 * (crossings + joint_count)
   Line { item: :screws(wanted), count: wanted.ceil_div(prices.box_size), price: prices.box }
 }
 

@@ -31,14 +31,14 @@ test "a doubled joist is bought twice, but takes no more screws" {
   var plan = porch()
   plan.frame.joists[2].is_doubled = true
   expect counts(plan) == [15, 11, 1] and total_of(plan, porch_prices()) == 455_18
-  expect screw_line(plan, porch_prices()).item == :screws(340)
+  expect quote_of(plan, porch_prices()).lines[2].item == :screws(340)
 }
 
 test "each joint takes two more screws, in whole boxes" {
   (joints, screws, boxes) = each((5, 350, 1), (6, 352, 2))
   var plan = porch()
   plan.boards.joints = List.filled_by(joints, i => joint_at(i + 1, 48))
-  expect screw_line(plan, porch_prices())
+  expect quote_of(plan, porch_prices()).lines[2]
     == Line { item: :screws(screws), count: boxes, price: 32_99 }
 }
 

@@ -9,11 +9,11 @@ pub data Supply { length: Int, price: Int, on_hand: Int = 0 }
 // The shortest supply comes first. `spares` is a percentage.
 pub data Yard { supplies: List<Supply>, spares: Int = 0 }
 
-// It's none if a length that's available has no price.
-pub fn priced_yard(boards: Boards, prices: PriceList) -> Yard? {
+// This is only for a plan that has a total.
+pub fn priced_yard(boards: Boards, prices: PriceList) -> Yard {
   var yard = yard_by_length(boards)
   for edit supply in yard.supplies {
-    supply.price = try prices.board_price(boards, supply.length)
+    supply.price = prices.board_price(boards, supply.length) else panic("each length has a price")
     supply.on_hand = prices.on_hand(boards, supply.length)
   }
 

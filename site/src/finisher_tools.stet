@@ -5,6 +5,7 @@ import widgets/toasts
 import ../../share/checks
 import ../../share/lengths { Inches, foot, show, show_inches }
 import ../../share/plan { BoardWidth, Boards, Gap, Joint, StockLength, Wood }
+import ../../share/prices { PriceList }
 import ./finishing
 import ./framer_tools { position_of }
 import ./layout { Field }
@@ -15,7 +16,7 @@ import ./plan_draft { plan_draft }
 pub const usual_lengths: List<StockLength> =
   [6, 8, 10, 12, 14, 16, 18, 20, 24].map(feet => feet * foot)
 
-pub view FinisherTools(draft: plan_draft, edit row: Int) {
+pub view FinisherTools(draft: plan_draft, prices: PriceList, edit row: Int) {
   fn land_hanging_joints() {
     draft.change(finishing.land_hanging_joints(draft.plan))
     if not checks.hanging_joints(draft.plan).is_empty() {
@@ -26,16 +27,17 @@ pub view FinisherTools(draft: plan_draft, edit row: Int) {
   if not checks.hanging_joints(draft.plan).is_empty() {
     <button on.click={land_hanging_joints()}>"Move hanging joints onto joists"</button>
   }
-  <PatternCard draft={draft}/>
+  <PatternCard draft={draft} prices={prices}/>
   <RowCard draft={draft} row={min(@row, draft.plan.row_count())} on.choose={@row = value}/>
   <BoardsCard draft={draft}/>
 }
 
-view PatternCard(draft: plan_draft) {
+view PatternCard(draft: plan_draft, prices: PriceList) {
   fn lay(pattern: Pattern) {
-    laid = patterns.lay(draft.plan, pattern, u64(Random.below(1 << 32))) else fail calls.invalid(
-      "These boards can't cross the deck from joist to joist. It needs more joists, or longer boards."
-    )
+    laid = patterns.lay(draft.plan, pattern, u64(Random.below(1 << 32)), prices)
+      else fail calls.invalid(
+        "These boards can't cross the deck from joist to joist. It needs more joists, or longer boards."
+      )
     draft.change(laid)
     if laid.boards.joints.is_empty() {
       toasts.show("One board crosses the deck, so no row needs a joint.")

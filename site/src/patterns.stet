@@ -3,12 +3,15 @@
 import random
 import ../../share/lengths { inch }
 import ../../share/plan { Joint, Plan, Position, shortest_piece }
+import ../../share/prices { PriceList }
 import ./finishing
+import ./thrifty
 
 pub table Pattern | label: Str {
   alternating     | "Alternating"
   stepped         | "Stepped"
   scattered       | "Scattered"
+  thrifty         | "Thrifty"
 }
 
 // Prices are in inches, so that 20 is as bad as a joint that's 20" from where its pattern wants it.
@@ -17,20 +20,34 @@ const stub_price = 200
 const crowded_price = 80
 
 // A piece that's shorter than this is a stub, which rests on too few joists to stay flat.
-const comfortable_length = 30 * inch
+pub const comfortable_length = 30 * inch
 
 // Returns none if some row can't be crossed with the lengths available.
-pub fn lay(plan: Plan, pattern: Pattern, seed: u64) -> Plan? {
+pub fn lay(plan: Plan, pattern: Pattern, seed: u64, price_list: PriceList = PriceList {}) -> Plan? {
+  match pattern {
+    :alternating => lay_rows(plan, alternating)
+    :stepped => lay_rows(plan, stepped)
+    :scattered => lay_rows(plan, :scatter(seed))
+    :thrifty =>
+      thrifty.improve_on(try lay_rows(plan, alternating), try lay_rows(plan, stepped), price_list)
+  }
+}
+
+type Rhythm = steps(Int) | scatter(seed: u64)
+
+const alternating = Rhythm.steps(2)
+const stepped = Rhythm.steps(4)
+
+fn lay_rows(plan: Plan, rhythm: Rhythm) -> Plan? {
   places = plan.frame.joists.map(joist => joist.at).sorted()
-  var rng = random.new(seed), joints = List<Joint>()
+  var rng = random.new(if rhythm is :scatter(seed) { seed } else { 0 }), joints = List<Joint>()
   var last_row = List<Position>(), row_before = List<Position>()
   for row in plan.rows() {
     var prices = List<Int>()
     for at in places {
-      price = match pattern {
-        :alternating => price_in_steps(at, row, 2, plan.boards.longest())
-        :stepped => price_in_steps(at, row, 4, plan.boards.longest())
-        :scattered => 100 + rng.below(60) + crowding(at, last_row) + crowding(at, row_before) / 2
+      price = match rhythm {
+        :steps(steps) => price_in_steps(at, row, steps, plan.boards.longest())
+        :scatter(_) => 100 + rng.below(60) + crowding(at, last_row) + crowding(at, row_before) / 2
       }
 
       prices.push(if last_row.has(at) { price + lined_up_price } else { price })

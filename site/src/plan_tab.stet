@@ -67,7 +67,9 @@ pub view PlanTab(deck: ShownDeck, draft: plan_draft) {
         if @tool is some(:joists) {
           <FramerTools draft={draft} chosen_at={edit @chosen_joist}/>
         }
-        if @tool is some(:joints) { <FinisherTools draft={draft} row={edit @chosen_row}/> }
+        if @tool is some(:joints) {
+          <FinisherTools draft={draft} prices={deck.prices} row={edit @chosen_row}/>
+        }
       </div>
     </aside>
   </div>
