@@ -152,11 +152,11 @@ view PurchaseTable(lines: [Line], prices: PriceList) {
     data_table.column("amount", "Amount", sortable: false, numeric: true),
   ]
 
+  // Its 22 lines at most fit on one page, and a paged table sizes its columns to their amounts.
   live table = data_table.table(
     lines.map(line => purchase(line, prices)),
     line => "{line.item} {line.length}",
     @columns,
-    is_paged: false,
   )
 
   <data_table.Table table={@table} label="What to buy" cards={false} class="purchase-table">

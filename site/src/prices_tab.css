@@ -2,4 +2,4 @@ h2 { font-size: 1.1rem }
 .price-list { max-width: 56rem }
 .columns { --column-width: 18rem; --gap: 2rem; align-items: start }
 section { --gap: 0.75rem }
-input { width: 100%; min-width: 5rem }
+input { width: 100%; min-width: 0 }
