@@ -4,7 +4,7 @@ import server/scenarios { TestClient, anonymous, checkpoint }
 import server/two_worlds
 import ../share/parts { Part }
 import ../share/plan { Boards, Frame, Plan }
-import ../share/prices { porch_prices }
+import ../share/prices { PriceList, porch_prices }
 import ./account { joined, mailed_code, signed_in }
 import ./main { play }
 import ./people { invited }
@@ -14,6 +14,7 @@ import ./crew
 import ./approval
 import ./history
 import ./layers
+import ./pricing
 import ./reset
 
 // This fails if a user can see or change what's another's, or use what's only for staff. It finds
@@ -37,7 +38,8 @@ test "only staff can tell what a member's email address is" with scenarios {
   set_time_limit(5m)
   two_worlds.run(play, worlds => {
     (admin, (bo, _)) = (signed_in("admin"), invited("bo"))
-    _ = bo.send(Server.decks.start(details("Elm Street", 12, 8), :framer))
+    id = bo.send(Server.decks.start(details("Elm Street", 12, 8), :framer))
+    save_blank_prices(bo, id)
     _ = worlds.secretly_either(
       owner: admin,
       outsiders: [bo, anonymous()],
@@ -47,11 +49,17 @@ test "only staff can tell what a member's email address is" with scenarios {
   })
 }
 
+// The test can't make up a price list.
+fn save_blank_prices(builder: TestClient, id: Str) {
+  builder.send(Server.pricing.save(id, PriceList {}, PriceList {}))
+}
+
 test "nobody else, not even an admin, can tell that a deck exists" with scenarios {
   set_time_limit(5m)
   two_worlds.run(play, worlds => {
     (bea, sam, admin) = (joined("Bea"), joined("Sam"), signed_in("admin"))
-    _ = sam.send(Server.decks.start(details("Elm Street", 12, 8), :framer))
+    id = sam.send(Server.decks.start(details("Elm Street", 12, 8), :framer))
+    save_blank_prices(sam, id)
     _ = worlds.secretly(
       owner: bea,
       outsiders: [sam, admin, anonymous()],
@@ -141,7 +149,7 @@ fn busy_team(builder: TestClient, name: Str) -> Team {
     Server.decks.update(id, Edit.of(team.deck().details, details("{name}'s deck", 20, 4)))
   )
   team.draw()
-  team.save_prices(porch_prices())
+  for _ in 0..2 { team.save_prices(porch_prices()) }  // The second save can be repeated.
   team.approve()
   team.homeowner.send(Server.approval.withdraw(id, Seen.of(team.deck().standing)))
   team.approve()

@@ -1,7 +1,7 @@
 // These tests break each rule in `State.rules` on purpose. The mutations never do, so nothing else
 // would notice if a rule were weakened or removed.
 import ../share/plan { Plan, joint_at, plan_of, porch }
-import ../share/prices { Price, porch_prices }
+import ../share/prices { Price, PriceList, porch_prices }
 import ./deck { Crew, Invitation }
 import ./events { Happening }
 
@@ -295,6 +295,15 @@ test "a price list cancels an approval just when the total is higher or missing"
   })
 
   expect people.has("bea") == (cancels == (covers_a_price and is_too_much))
+}
+
+// An older deck is read with the defaults of the fields that it lacks.
+test "a deck that was approved before there were prices covers no price, and stays approved" {
+  var saved = Deck { ..with_homeowner(true), plan: porch() }
+  expect saved.approved_total is none and saved.prices == PriceList {}
+  expect deck_rules.the_total_is_within_the_approval(none, saved)
+  saved.reprice(porch_prices())
+  expect saved.approved_at is not none
 }
 
 test "an approval's line has its amount" {

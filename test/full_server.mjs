@@ -2,46 +2,9 @@
 // Fills the built server's memory, which a scene can't do. The store then refuses most changes,
 // starting with the busiest accounts', but has to let through Take back and Remove.
 import assert from "node:assert/strict";
-import { spawn } from "node:child_process";
-import { setTimeout as sleep } from "node:timers/promises";
+import { joined, post, send, start_server } from "./client.mjs";
 
-const env = { ...process.env, STET_MEMORY: "24M", SMTP: "log" };
-const server = spawn(process.env.PROGRAM, { env, stdio: ["ignore", "ignore", "pipe"], timeout: 240_000 });
-let log = "";
-server.stderr.on("data", text => (log += text));
-process.on("exit", () => server.kill());
-
-async function logged(pattern) {
-  for (let tries = 0; tries < 600 && !pattern.test(log); tries++) await sleep(100);
-  return log.match(pattern) ?? assert.fail(`the log has no ${pattern}:\n${log}`);
-}
-
-async function post(user, name, args) {
-  const reply = await fetch(`${process.env.URL}/_calls/${name}`, {
-    method: "POST",
-    headers: { "content-type": "application/json", "idempotency-key": crypto.randomUUID(), ...user },
-    body: JSON.stringify(args),
-  });
-  user.cookie = reply.headers.get("set-cookie")?.split(";")[0] ?? user.cookie;
-  return { status: reply.status, text: await reply.text() };
-}
-
-async function send(user, name, args) {
-  const { status, text } = await post(user, name, args);
-  assert(status < 300, `${name} got ${status}: ${text}`);
-  return text && JSON.parse(text);
-}
-
-async function joined(name) {
-  const user = { cookie: "" };
-  const form = { name, email: `${name}@example.com`, password: "a-password" };
-  await post(user, "account/join", { ...form, code: null });
-  const [, code] = await logged(new RegExp(`to "${form.email}".*\\n.*mail: +(\\S+)\\n`));
-  await send(user, "account/join", { ...form, code });
-  return user;
-}
-
-await logged(/listening on/);
+await start_server({ STET_MEMORY: "24M" });
 const [bea, fred, hana] = [await joined("bea"), await joined("fred"), await joined("hana")];
 const details = { name: "🪚".repeat(80), width: "4'", depth: "4'" };
 const id = await send(bea, "decks/start", { details, part: null });
