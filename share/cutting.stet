@@ -66,23 +66,28 @@ spec fn can_be_bought(cuts: [Cut], stock: Stock) -> Bool {
 // `left_out` has the pieces that are longer than any board.
 pub data Order { boards: List<Board>, left_out: List<Cut> }
 
-// The plain order, which knows nothing of prices.
-pub fn order_of(plan: Plan) -> Order {
+// What the cut list promises of any order that it shows.
+pub spec fn is_sound(order: Order, plan: Plan) -> Bool {
   // Whoever cuts all that it lists gets just enough for each row, and nothing for any other.
-  spec listed = result.boards.flat_map(board => board.cuts) + result.left_out
-  claim is_permutation(listed, all_cuts(plan))
-  claim every row in 1..=plan.row_count() { length_in(listed, row) == plan.outline.width }
+  listed = order.boards.flat_map(board => board.cuts) + order.left_out
+  is_complete = is_permutation(listed, all_cuts(plan))
+    and every row in 1..=plan.row_count() { length_in(listed, row) == plan.outline.width }
 
   // A plan that can be approved can be cut in full, from the lengths that it says are available.
-  claim if checks.is_ready(plan) { result.left_out.is_empty() }
-  claim every cut in result.left_out {
-    every length in plan.boards.stock { cut.length > length }
-  }
+  is_complete
+    and (not checks.is_ready(plan) or order.left_out.is_empty())
+    and (every cut in order.left_out {
+      every length in plan.boards.stock { cut.length > length }
+    })
+    and every board in order.boards {
+      (any length in plan.boards.stock { length == board.length })
+        and board.cuts.sum(cut => cut.length + 2) <= board.length + 2
+    }
+}
 
-  claim every board in result.boards {
-    (any length in plan.boards.stock { length == board.length })
-      and board.cuts.sum(cut => cut.length + 2) <= board.length + 2
-  }
+// The plain order, which knows nothing of prices.
+pub fn order_of(plan: Plan) -> Order {
+  claim is_sound(result, plan)
 
   order_for(all_cuts(plan), plan.boards.stock)
 }
@@ -92,20 +97,39 @@ pub data Recipe { length: Int, cut_lengths: List<Int> }
 
 // Follows the recipes as far as they're sound, and cuts whatever they miss in the plain way.
 pub fn order_following(plan: Plan, recipes: [Recipe]) -> Order {
+  claim is_sound(result, plan)
+
   var boards = List<Board>(), waiting = all_cuts(plan)
   for recipe in recipes {
+    invariant is_permutation(boards.flat_map(board => board.cuts) + waiting, all_cuts(plan))
+    invariant every board in boards {
+      (any length in plan.boards.stock { length == board.length })
+        and board.cuts.sum(cut => cut.length + 2) <= board.length + 2
+    }
+
     if not plan.boards.stock.any(length => length == recipe.length) { continue }
     board = follow(recipe, edit waiting)
     if not board.cuts.is_empty() { boards.push(board) }
   }
 
   rest = order_for(waiting, plan.boards.stock)
+  prove if checks.is_ready(plan) { can_be_bought(waiting, plan.boards.stock) }
+  prove if checks.is_ready(plan) { can_be_bought(rest.left_out, plan.boards.stock) }
+  prove if checks.is_ready(plan) { rest.left_out.is_empty() }
   Order { boards: boards + rest.boards, left_out: rest.left_out }
 }
 
 fn follow(recipe: Recipe, edit waiting: List<Cut>) -> Board {
+  claim is_permutation(result.cuts + waiting, old waiting)
+  claim result.length == recipe.length
+  claim if recipe.length >= 0 { result.cuts.sum(cut => cut.length + 2) <= recipe.length + 2 }
+
   var cuts = List<Cut>(), room = recipe.length + kerf
   for length in recipe.cut_lengths {
+    invariant is_permutation(cuts + waiting, old waiting)
+    invariant cuts.sum(it => it.length + 2) + room == recipe.length + 2
+      and (room >= 0 or recipe.length < 0)
+
     if length + kerf > room { continue }
     at = waiting.find_where(cut => cut.length == length) else continue
     room -= length + kerf
@@ -205,12 +229,20 @@ pub fn Order.lots(self) -> List<Lot> {
     any lot in result { lot.length == board.length }
   }
 
+  claim every lot in result { lot.count > 0 }
   claim every i, lot in result {
     every j in 0..i { result[j].length < lot.length }
   }
 
   var lots = List<Lot>()
-  for length in @boards.map(board => board.length).sorted() {
+  lengths = @boards.map(board => board.length).sorted()
+  for done, length in lengths {
+    invariant every lot in lots { done > 0 and lot.length <= lengths[done - 1] }
+    invariant if done > 0 { lots.last()?.length == lengths[done - 1] }
+    invariant every i, lot in lots {
+      every j in 0..i { lots[j].length < lot.length }
+    }
+
     if lots.last()?.length == length { continue }
     lots.push(Lot { length, count: @boards.count(board => board.length == length) })
   }

@@ -28,19 +28,35 @@ const changed = "The deck has changed since you saw it. Have another look before
 
 export mutation approve(user: User, edit db: State, edit tx: Tx, id: Text, seen: Seen<Proposal>) {
   before = access.deck(db, user, id, :approve)
+  check_proposal(before, seen)
+  if before.approved_at is not none { return }
   var saved = copy before
+  saved.approved_at = tx.now
+  saved.approved_total = seen.value.total
+  saved.approval_count += 1
+  history.save_change(edit db, edit tx, id, before, saved, :approved)
+}
+
+// Fails unless the homeowner saw the deck as it is, and it may be approved.
+fn check_proposal(saved: Deck, seen: Seen<Proposal>) {
+  claim succeeds == is_acceptable(saved, seen.value)
+
   total = quotes.total_of(saved.plan, saved.prices)
   proposal = Proposal { standing: standing(saved), prices_version: saved.prices_version, total }
   seen.check_unchanged(proposal, message: changed)
-  if saved.approved_at is not none { return }
-  if not checks.is_ready(saved.plan) {
+  if saved.approved_at is none and not checks.is_ready(saved.plan) {
     fail calls.invalid("This can't be approved yet. {checks.obstacles(saved.plan).join(" ")}")
   }
+}
 
-  saved.approved_at = tx.now
-  saved.approved_total = total
-  saved.approval_count += 1
-  history.save_change(edit db, edit tx, id, before, saved, :approved)
+// This is opaque because most of the rules' proofs don't need it, and would be slowed by it.
+spec fn is_acceptable(saved: Deck, seen: Proposal) -> Bool {
+  opaque
+
+  seen.standing == standing(saved)
+    and seen.prices_version == saved.prices_version
+    and seen.total == quotes.total_of(saved.plan, saved.prices)
+    and (saved.approved_at is not none or checks.is_ready(saved.plan))
 }
 
 export mutation withdraw(user: User, edit db: State, edit tx: Tx, id: Text, seen: Seen<Standing>) {

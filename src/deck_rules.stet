@@ -136,12 +136,11 @@ fn is_within(saved: Deck, approved_total: Int?) -> Bool {
 pub fn an_approval_keeps_its_total(change: Change) -> Bool {
   (some(before), some(after)) = (change.before, change.after) else return true
   if after.approved_at is none { return true }
-  after.approved_total
-    == if after.approved_at == before.approved_at {
-      before.approved_total
-    } else {
-      quotes.total_of(after.plan, after.prices)
-    }
+  if after.approved_at == before.approved_at {
+    return after.approved_total == before.approved_total
+  }
+
+  after.approved_total == quotes.total_of(after.plan, after.prices)
 }
 
 // So a deck never returns to where it stood, and a decision that arrives late can't pass for new.

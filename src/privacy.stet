@@ -2,10 +2,12 @@
 // be proved. `fails nothing` makes sure that the refusals are compared too.
 import server/backend { Now, Tx, User }
 import server/members { Members }
+import ../share/prices { PriceList }
 import ./crew
 import ./deck { Deck, Invitation }
 import ./decks
 import ./history
+import ./pricing
 import ./state { State }
 
 type Outcome<T, E> = replied(T) | refused(E)
@@ -26,14 +28,7 @@ pub fn a_stranger_learns_nothing(
 ) -> ProofOnly<Bool> fails nothing {
   claim result
 
-  // This doesn't use `Deck.includes`, so that a slip there can't change the claim too.
-  if hidden.builder_id == user.id
-      or hidden.crew.framer == user.id
-      or hidden.crew.finisher == user.id
-      or hidden.crew.homeowner == user.id {
-    return proof_only(true)
-  }
-
+  if is_on(hidden, user) { return proof_only(true) }
   db.decks.remove(id)
   without =
     (outcome(() => decks.get(user, db, now, id)), outcome(() => history.list(user, db, id, cursor)))
@@ -41,6 +36,35 @@ pub fn a_stranger_learns_nothing(
   with_it =
     (outcome(() => decks.get(user, db, now, id)), outcome(() => history.list(user, db, id, cursor)))
   proof_only(identical(without, with_it))
+}
+
+// Nor can they learn its prices by sending guesses at them with a save.
+pub fn a_strangers_price_list_learns_nothing(
+  user: User,
+  edit db: State,
+  edit tx: Tx,
+  id: Text,
+  guess: PriceList,
+  sent: PriceList,
+  may_cancel: Bool,
+  hidden: Deck,
+) -> ProofOnly<Bool> fails nothing {
+  claim result
+
+  if is_on(hidden, user) { return proof_only(true) }
+  db.decks.remove(id)
+  without = outcome(() => pricing.save(user, edit db, edit tx, id, guess, sent, may_cancel))
+  db.put_deck(id, hidden)
+  with_it = outcome(() => pricing.save(user, edit db, edit tx, id, guess, sent, may_cancel))
+  proof_only(with_it is :refused(_) and identical(without, with_it))
+}
+
+// This doesn't use `Deck.includes`, so that a slip there can't change the claims too.
+fn is_on(hidden: Deck, user: User) -> Bool {
+  hidden.builder_id == user.id
+    or hidden.crew.framer == user.id
+    or hidden.crew.finisher == user.id
+    or hidden.crew.homeowner == user.id
 }
 
 // A deck looks the same to all but its builder, whatever invitations it has.

@@ -9,10 +9,23 @@ import ./layout_search
 import ./patterns { comfortable_length }
 
 pub fn improve_on(alternating: Plan, stepped: Plan, prices: PriceList) -> Plan {
+  claim if (
+    cost_of(alternating, prices),
+    cost_of(stepped, prices),
+    cost_of(result, prices),
+  ) returns costs {
+    cheaper = if costs.0 <= costs.1 { alternating } else { stepped }
+    costs.2 <= min(costs.0, costs.1)
+      and (identical(result, cheaper) or is_as_sound(result, cheaper))
+  }
+
   (alternating_cost, stepped_cost) = (cost_of(alternating, prices), cost_of(stepped, prices))
   rival = if stepped_cost < alternating_cost { stepped } else { alternating }
   var best = copy rival, least = min(alternating_cost, stepped_cost)
   for laid in layout_search.finalists(rival, alternating, prices) {
+    invariant least == cost_of(best, prices) and least <= min(alternating_cost, stepped_cost)
+    invariant identical(best, rival) or is_as_sound(best, rival)
+
     cost = cost_of(laid, prices)
     if cost < least and is_as_sound(laid, rival) { (best, least) = (laid, cost) }
   }
