@@ -1,7 +1,8 @@
 # Notes
 
 ## Open questions
-None.
+- **Is a cutting plan that's nearly always the cheapest enough?** Finding the very cheapest can take too long, so the search is bounded. It found it for 992 of 1,000 sample orders of up to 64 pieces. Seven of the others cost up to 2% more, and one 11%. So once in a while a lower price, or more boards on hand, gives a higher total. If that's above the approved amount it cancels the approval, and the builder is asked first, as for any higher total.
+- **Should an account's calls be limited by the minute too?** To check an approval, the server works out the total, which on the largest deck takes about 40 ms while other saves wait. A call that's refused isn't counted, so a script that repeats one could slow everyone's saves. No limit was asked for, so there's none.
 
 ## Rules that always hold
 
@@ -76,7 +77,9 @@ README.md gives the limits, and what they count.
 
 ### The price list
 - It has a price and a count on hand (0 to 9,999) for each wood, width and length, the joists' price per foot, a box of screws' price and size (1 to 10,000), spares (a whole percentage) and tax (to three decimals), each 0 to 25%. A price is blank, or $0.00 to $9,999.99. Prices start blank, a box at 350 and the rest at zero. A bad value is refused by name.
-- Saving a changed list adds a line to the history, and makes no new revision. Its draft, an unchanged save and an overtaken save work as a layer's do.
+- Saving a changed list adds a line to the history, and makes no new revision. Its draft, an unchanged save and an overtaken save work as a layer's do. The order and the total follow the saved list, and not the builder's draft.
+- A blank count on hand, spares or tax means zero. $0.00 is a price.
+- The page lists the usual lengths, and any other that's available or already listed. The server takes as many as fit in a request, which is at least 10,000.
 
 ### The order
 - For each length, it buys the boards cut, plus spares, less those on hand, and never fewer than none. Spares are their percentage of all the boards cut, rounded up, in the longest length cut.
@@ -85,9 +88,13 @@ README.md gives the limits, and what they count.
 - Tax is on the sum, rounded half up to a cent.
 - There's a total only when the plan is ready for approval, and the joists, the screws and every length available have prices, in the plan's wood and width. Otherwise the page says what's missing. The framer and the finisher see their draft's total.
 - With a total, the cutting plan seeks the lowest, and never costs more than the plain one. The plain one takes the longest piece left and the length that it and the others fill best, and is used whenever there's no total.
+- If two cutting plans cost the same, the plain one is kept. A cheaper one may cut a single board that's longer than it needs, if that makes the spares cheaper.
+- "Boards to buy" and "Linear feet" count what's bought, with the spares and without those on hand. "Offcuts" is a share of the boards that are cut.
 - Thrifty seeks the lowest total or, with prices missing, the fewest feet cut. Against the cheaper of Alternating and Stepped (Alternating, if tied), it never costs more, has more lined-up joints or more pieces under 30", or adds more than one joint to a row. The same deck and prices give the same layout.
+- Thrifty may put a joint in a row that one board could cross, and its rows needn't repeat. If it finds nothing cheaper, it lays the cheaper of those two patterns.
 
 ### Approving a price
-- The homeowner approves the plan and its total together. An Approve that was sent before the price list changed is refused as out of date.
+- The homeowner approves the plan and its total together. An Approve that was sent before the price list changed is refused as out of date, even if the list has been put back. A new list doesn't hold up Take back or Delete.
 - A list that puts the total above the approved amount, or leaves no total, cancels the approval, and the builder is asked first. Any other list leaves it standing, at the approved amount.
+- If an approval comes in while such a list is on its way, the list is refused, and saving it again asks the builder.
 - A plan with no total can be approved. That approval covers no price, as do those from before there were prices, and no price list cancels it.

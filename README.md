@@ -1,6 +1,6 @@
 # Boards over Joists
 
-A shared plan for a rectangular deck. The framer places the joists, the finisher lays out the boards, and the homeowner approves the pattern once every joint lands on something. The app draws both layers, marks joints that hang in the air or line up, and lists what to cut and what to buy. NOTES.md has the rules, and any open questions.
+A shared plan for a rectangular deck. The framer places the joists, the finisher lays out the boards, and the homeowner approves the pattern and its total once every joint lands on something. The app draws both layers, marks joints that hang in the air or line up, and lists what to cut and what to buy. With the builder's price list it prices that order and seeks the cheapest way to cut it, and the Thrifty pattern seeks the cheapest joints. NOTES.md has the rules, and any open questions.
 
     stet run --watch    # serves it at http://127.0.0.1:8081, and prints the mail that it would send
     stet test           # needs Node 22.15 or later, and Chromium for the tests of the pointer
@@ -12,41 +12,46 @@ Create an account, start a deck, and send the links on its People tab to the oth
 In one day, from midnight to midnight UTC, an account may, over all decks together:
 - start 50 decks;
 - post 200 notes;
-- make 2,000 other changes: saving a layer, resizing, approving and accepting an invitation.
+- make 2,000 other changes: saving a layer or a price list, resizing, approving and accepting an invitation.
 
 The three are counted apart, and the counts last through a restart. One more is refused and changes nothing, with a message that names the limit and says when it starts again. The draft, note or form stays on the screen, to be sent later.
 
-Only what took effect counts, and only once. A repeat after a lost reply and a layer saved unchanged cost nothing, and succeed even at the limit. Deleting a deck gives nothing back. Reading, renaming, inviting, canceling an invitation, taking back an approval, leaving, removing someone and deleting a deck are never counted, and these limits never refuse them.
+Only what took effect counts, and only once. A repeat after a lost reply and a layer or a price list saved unchanged cost nothing, and succeed even at the limit. Deleting a deck gives nothing back. Reading, renaming, inviting, canceling an invitation, taking back an approval, leaving, removing someone and deleting a deck are never counted, and these limits never refuse them.
 
-Apart from these limits, the store refuses an account's writes of any kind after 100,000 in a day. It keeps their replies for that long, which can take about 70 MB. NOTES.md has an open question on that.
+Apart from these limits, the store refuses an account's writes of any kind after 100,000 in a day. It keeps their replies for that long, which can take about 70 MB. That cap covers Take back and Remove too.
 
 **Someone with many accounts can still fill a site that anyone may join.** To close joining, set `anyone_may_join` to false in share/joining.stet, and release again. Staff then invite each new person at /people, where they can also disable accounts that have already joined.
 
 ## What's proved
 **For every mutation,** including any that's added later (src/state.stet):
-- Only the framer changes the joists, and only the finisher changes the boards.
+- Only the framer changes the joists, and only the finisher changes the boards. Only the builder changes the price list, and that makes no new revision.
 - A saved plan has nothing off the deck, no joist that overlaps another or a rim, and no piece under 6".
-- Any change to the plan gives it a new revision number. That, or a change of homeowner, cancels the approval. Otherwise only the homeowner gives it or takes it back. Each approval is counted, so an Approve that was sent before it is out of date even after it has ended.
+- Any change to the plan gives it a new revision number. That, or a change of homeowner, cancels the approval. So does a price list that puts the total above an approved amount, or leaves no total. Otherwise only the homeowner gives it or takes it back. Each approval is counted, so an Approve that was sent before it is out of date even after it has ended.
+- An approval is for the deck's total at that moment, or for no price if there's none, and its amount never changes. One that covers a price never stands while the total is higher or missing.
 - An approved plan has joists, each of its joints sits on one, and no piece in any row is longer than the longest board available.
 - Only the builder renames, resizes or deletes a deck, or invites people. Anyone else gets a part only while an invitation for it is open and the builder's account isn't disabled, and uses that invitation up. Only the builder ends an open invitation in any other way. A part is ended only by whoever has it, or by the builder.
 - Nobody changes a deck's history while the deck exists. Only its own people add to it, and in their own names.
-- Each change to a deck's plan, approval or people adds a line to its history. A line has the right time, revision and kind of change, and the right details: the new size, how many joists or joints, or which part was joined, left or taken away.
+- Each change to a deck's plan, price list, approval or people adds a line to its history. A line has the right time, revision and kind of change, and the right details: the new size, how many joists or joints, the amount approved, or which part was joined, left or taken away.
 - Each deck, note and other change that the daily limits cover is counted once, for the account that made it and on that day, and nothing else is. A count never goes down, or past its limit.
 
 **Of today's exports** (src/promises.stet, src/privacy.stet). A new one would need claims of its own.
-- A deck's plan is sent with its own revision number, and Approve only approves the revision that it's given. It's accepted just when it comes from the homeowner, is up to date and the plan is ready, and a new approval is within their daily limit. That the page sends the revision that's on the screen is only tested.
+- A deck's plan is sent with its own revision number, and Approve only approves the revision and the total that it's given. It's accepted just when it comes from the homeowner, is up to date with the plan, the price list and the total, and the plan is ready, and a new approval is within their daily limit. That the page sends the revision and the total that are on the screen is only tested.
 - Whatever their counts for the day, a homeowner who is up to date can take their approval back, a builder who is up to date can remove someone, and anyone but the builder can leave. An approval that's taken back is gone. A Remove that's accepted empties the part that it names, and takes off nobody but the person who was shown.
 - A layer's save is accepted just when it comes from that layer's owner, began from what's saved, and either changes nothing, or fits the deck and is within their daily limit. It saves what was sent.
+- A price list is accepted just when it comes from the builder, began from what's saved, and either changes nothing, or is within their daily limit and cancels no approval without their say. It saves what was sent. That the page asks them is only tested.
 - A new deck of a proper size, or a note from someone on its deck, is refused only at that day's limit.
 - Accepting takes the code of an open invitation to that deck, and gives the part that it was for.
 - Whoever opens or accepts a disabled builder's link is told just what a made-up link would tell them. That doesn't cover timing. That opening a link looks at the latest accounts is only tested.
-- A stranger who asks for a deck or its history is told just what they would be if it didn't exist. Opening a deck tells nobody but its builder anything of its invitations. Neither proof covers timing.
+- A stranger who asks for a deck, with its prices, or its history, or who sends it a price list, is told just what they would be if it didn't exist. Opening a deck tells nobody but its builder anything of its invitations. Neither proof covers timing.
 - The list of decks has only ones that its reader is on, each with its own name, plan and approval. That it has all of those is only tested.
 
-**Of the functions that work things out** (share/, site/src/cutting.stet). Drawing their answers is only tested.
+**Of the functions that work things out** (share/, site/src/thrifty.stet). Drawing their answers is only tested.
 - The rows cover the deck's depth, to within an inch and a gap, and only the last is ripped. Each row's pieces run end to end, meet just at its joints, and add up exactly to the deck's width.
 - The cut list has every row's pieces once and no others, so each of its rows adds up to the width too. Each piece is on a board that's available and is long enough for its pieces and saw cuts, and each board is under a diagram of its own cuts. A piece is left out only if no board is that long, which never happens in a plan that can be approved.
-- What to buy has each length of board once, with as many as the cutting plan uses, and counts every joist and both rims.
+- The boards bought and on hand are enough for the cutting plan. Each line of boards is those cut, plus spares, less those on hand, and the spares are the right number, in the longest length cut. Looking up a length's price and count on hand is only tested.
+- Every joist and both rims are counted, and a joist's parts are the fewest and shortest that reach, in even feet from 8' to 24'.
+- There's a total just when the plan is ready and nothing that needs a price lacks one. It's exactly its lines plus tax, rounded half up, and is never more than the plain cutting plan's. With no total, the cutting plan is the plain one.
+- Against the cheaper of Alternating and Stepped, Thrifty never costs more, has more lined-up joints or more pieces under 30", or adds more than one joint to a row. That's because each layout that its search finds is checked, and that pattern is kept if none passes.
 - The marks are exactly the joints that hang, the joints that line up with the next row's at one place or on one joist, the pieces that are too long, and the spans over 24".
 - The function that opens a deck does so only for someone who is on it, and the one that takes an invitation's code only while that's open and the builder's account is enabled. The compiler checks that only src/access.stet and the rules can look inside a saved deck or its history. The indexes aren't hidden in that way. They say who is on which deck, and have only a hash of each invitation's code.
 
@@ -54,28 +59,30 @@ The proofs take Stet's store and sign-in on trust, and say nothing of a call tha
 
 ## What's checked as it runs
 - On every change: that nobody has two parts on a deck, and that only staff set someone else's name.
-- When a release starts on decks that another saved: that each plan is possible, and that each approved one is ready.
+- When a release starts on decks that another saved: that each plan is possible, that each approved one is ready, and that no approved total is exceeded or missing.
 
 ## What's only tested
 - That the other proper requests are accepted and do what they should. src/model.tests compares the server with a plain model, through crashes, as five people take generated steps.
 - That no other reply, or a list's cursor, tells a stranger anything, and that a disabled account can do nothing.
 - That an invitation lasts 14 days, that it works again once its builder is enabled, and that a deck's history is deleted with it.
+- That the page and the server work out the same total, and that the largest deck can be priced and approved (test/largest.mjs).
 - That the daily counts last through a restart, that a repeat after a lost reply is free, and which message a refusal has.
 - That the daily limits don't refuse reading, renaming, inviting, canceling or deleting, or a resize or an acceptance that's within them.
 - That Take back and Remove still work when the server is short of memory (test/full_server.mjs).
 - The patterns, against a plain model on uneven and doubled joists and mixed boards. The other drafting tools have examples, and even spacing has generated decks too.
-- Reading and writing lengths, the cut list's four totals, and how much a cutting plan wastes, which isn't always the least possible.
+- Reading and writing lengths and prices, the lines for joists and screws, and the cut list's four figures.
+- How cheap a cutting plan or a Thrifty layout is, which isn't always the least possible. The cutting plan is compared with trying every way, for five pieces. That Thrifty doesn't depend on chance is tested too. Its speed was only measured by hand: about a second in Chromium, on a 60' × 60' deck with nine lengths.
 - That a crowded deck's lined-up joints are found quickly.
 - Everything on the screens. src/scenes/ opens them for several people at once, with lost replies and outages.
 
 The app checks a layout, and not a structure. It knows nothing of loads, beams or building codes.
 
 ## Where things are
-- share/ has the plan's geometry and checks, which the server and the page both use.
+- share/ has the plan's geometry, checks and order, which the server and the page both use. For the order, start with quotes.stet.
 - src/ is the server. Start with deck.stet, deck_rules.stet, history_rules.stet and access.stet.
 - site/src/ is the page. Start with deck_screen.stet and plan_draft.stet.
 
-The page uses Stet's look, data tables, zoomable frame, undo, dialogs, tabs, toasts, tooltips and shortcuts. It leaves out menus, since every choice fits a button or a plain select.
+The page uses Stet's look, data tables, zoomable frame, undo, dialogs, tabs, toasts, tooltips and shortcuts. It leaves out menus, since every choice fits a button or a plain select, and the data table's grid, since a refused price has to stay as it was typed while others are edited.
 
 Anyone can join, with a code that's mailed to them, unless share/joining.stet says otherwise. Admins give roles, and can demote or disable each other. Staff can invite and disable members. Neither can see a deck that they aren't on.
 
