@@ -51,7 +51,7 @@ Apart from these limits, the store refuses an account's writes of any kind after
 - The boards bought and on hand are enough for the cutting plan. Each line of boards is those cut, plus spares, less those on hand, and the spares are the right number, in the longest length cut. Looking up a length's price and count on hand is only tested.
 - Every joist and both rims are counted, and a joist's parts are the fewest and shortest that reach, in even feet from 8' to 24'.
 - There's a total just when the plan is ready and nothing that needs a price lacks one. It's exactly its lines plus tax, rounded half up, and is never more than the plain cutting plan's. With no total, the cutting plan is the plain one.
-- Against the cheaper of Alternating and Stepped, Thrifty never costs more, has more lined-up joints or more pieces under 30", or adds more than one joint to a row. That's because each layout that its search finds is checked, and that pattern is kept if none passes.
+- Against the cheaper of Alternating and Stepped, Thrifty never costs more, has more lined-up joints or more pieces under 30", or adds more than one joint to a row. That's checked on every call, and that pattern is kept if no layout passes. The check's own counting and costing are only tested.
 - The marks are exactly the joints that hang, the joints that line up with the next row's at one place or on one joist, the pieces that are too long, and the spans over 24".
 - The function that opens a deck does so only for someone who is on it, and the one that takes an invitation's code only while that's open and the builder's account is enabled. The compiler checks that only src/access.stet and the rules can look inside a saved deck or its history. The indexes aren't hidden in that way. They say who is on which deck, and have only a hash of each invitation's code.
 
