@@ -1,8 +1,7 @@
 # Notes
 
 ## Open questions
-- **Is a cutting plan that's nearly always the cheapest enough?** Finding the very cheapest can take too long, so the search is bounded. It found it for 992 of 1,000 sample orders of up to 64 pieces. Seven of the others cost up to 2% more, and one 11%. So once in a while a lower price, or more boards on hand, gives a higher total. If that's above the approved amount it cancels the approval, and the builder is asked first, as for any higher total.
-- **Should an account's calls be limited by the minute too?** To check an approval, the server works out the total, which on the largest deck takes about 40 ms while other saves wait. A call that's refused isn't counted, so a script that repeats one could slow everyone's saves. No limit was asked for, so there's none.
+- **Should people who aren't on the deck that was copied from be told its name?** The history line is to say "starting from Alder Street", but someone who isn't on a deck may not even learn that it exists, and its name is often another customer's address. That rule is kept, so they read just "Bea saved the price list". Bea can tell them in a note.
 
 ## Rules that always hold
 
@@ -46,6 +45,8 @@ README.md gives the limits, and what they count.
 15. An approval that covers a price is for the total that the homeowner saw, and never stands while the deck's total is higher or missing.
 16. The boards bought and on hand are enough to cut every piece, and the total is exactly its lines plus tax.
 17. Only the builder changes the price list, and nobody off the deck sees it.
+18. Copying prices never changes the deck that's copied from, or any count on hand.
+19. A copied list takes effect only when it's saved, and on the same terms as a typed one.
 
 ## Other rules
 - Whoever starts a deck is its builder, who sets its size and picks its people.
@@ -80,6 +81,14 @@ README.md gives the limits, and what they count.
 - Saving a changed list adds a line to the history, and makes no new revision. Its draft, an unchanged save and an overtaken save work as a layer's do. The order and the total follow the saved list, and not the builder's draft.
 - A blank count on hand, spares or tax means zero. $0.00 is a price.
 - The page lists the usual lengths, and any other that's available or already listed. The server takes as many as fit in a request, which is at least 10,000.
+- Under the plan's wood and width, the Prices tab marks the lengths available. It goes by the saved plan.
+
+### Copying prices
+- The builder is offered every other deck that they're the builder of, newest first, by name and size, or is told that there are none.
+- Choosing one fills the draft from its saved list at that moment: every price, blank ones too, the box's size, spares and tax. Counts on hand stay as the draft has them. Later changes to either list don't reach the other.
+- That save's line names the last deck copied into the draft, even if prices were edited afterwards, or the copy itself changed nothing. Saving or discarding the draft forgets that deck. Nothing can be copied while a save is on its way.
+- The line keeps the name that the deck had at the save. If it was deleted before the save, or isn't another of the builder's own, the line is the usual one.
+- The name is shown only to the people who are on that deck now or, once it's deleted, who were on it at the end. Anyone else reads the usual line. So when a deck that a line names is deleted, the ids of its crew are kept.
 
 ### The order
 - For each length, it buys the boards cut, plus spares, less those on hand, and never fewer than none. Spares are their percentage of all the boards cut, rounded up, in the longest length cut.
@@ -89,6 +98,7 @@ README.md gives the limits, and what they count.
 - There's a total only when the plan is ready for approval, and the joists, the screws and every length available have prices, in the plan's wood and width. Otherwise the page says what's missing. The framer and the finisher see their draft's total.
 - With a total, the cutting plan seeks the lowest, and never costs more than the plain one. The plain one takes the longest piece left and the length that it and the others fill best, and is used whenever there's no total.
 - If two cutting plans cost the same, the plain one is kept. A cheaper one may cut a single board that's longer than it needs, if that makes the spares cheaper.
+- On a screen that's too narrow for two columns, such as a phone's, "What to buy" and its total come before "Cuts for each row".
 - "Boards to buy" and "Linear feet" count what's bought, with the spares and without those on hand. "Offcuts" is a share of the boards that are cut.
 - Thrifty seeks the lowest total or, with prices missing, the fewest feet cut. Against the cheaper of Alternating and Stepped (Alternating, if tied), it never costs more, has more lined-up joints or more pieces under 30", or adds more than one joint to a row. The same deck and prices give the same layout.
 - Thrifty may put a joint in a row that one board could cross, and its rows needn't repeat. If it finds nothing cheaper, it lays the cheaper of those two patterns.

@@ -22,6 +22,10 @@ Apart from these limits, the store refuses an account's writes of any kind after
 
 **Someone with many accounts can still fill a site that anyone may join.** To close joining, set `anyone_may_join` to false in share/joining.stet, and release again. Staff then invite each new person at /people, where they can also disable accounts that have already joined.
 
+## Two known limits
+- **The cutting plan is nearly always the cheapest, but not always.** Finding the very cheapest can take too long, so the search is bounded. It found it for 992 of 1,000 sample orders of up to 64 pieces. Seven of the others cost up to 2% more, and one 11%. So a lower price, or more boards on hand, can, rarely, raise the total. If that's above the approved amount it cancels the approval, and the builder is asked first, as for any higher total.
+- **An account's calls aren't limited by the minute.** To check an approval, the server works out the total, which on the largest deck takes about 40 ms while other saves wait. A call that's refused isn't counted, so a script that repeats one could slow everyone's saves.
+
 ## What's proved
 **For every mutation,** including any that's added later (src/state.stet):
 - Only the framer changes the joists, and only the finisher changes the boards. Only the builder changes the price list, and that makes no new revision.
