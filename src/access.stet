@@ -7,7 +7,7 @@ import server/private_rows { Private }
 import server/store
 import ../share/parts { Part }
 import ./deck { Deck, Invitation }
-import ./events { Event }
+import ./events { Event, Source }
 import ./state { State, invitation_key }
 
 pub type Action = view | change_joists | change_boards | approve | manage | leave
@@ -49,6 +49,13 @@ pub fn deck(db: State, user: User, id: Str, action: Action) -> Deck {
   found
 }
 
+// Prices are only copied from a deck that the user is the builder of. Any other is treated as one
+// that has been deleted.
+pub fn source(db: State, user: User, id: Str) -> Source? {
+  found = try open(user, try db.decks.get(id))
+  if found.builder_id == user.id { Source { id, name: found.name } } else { none }
+}
+
 // The page is sent these, so that it offers only what the server would allow.
 pub fn allowed(user: User, saved: Deck) -> List<Action> {
   Action.all.filter(action => refusal_for(user, saved, action) is none)
@@ -71,8 +78,22 @@ pub fn history(
   _ = deck(db, user, id, :view)
   reader = private_rows.read_as(id)
   db.events.all().under(id).reversed().page<(Text, Event)>(cursor, limit, (key, stored) => {
-    (key.1, try stored.read(reader))
+    (key.1, as_shown(db, user, try stored.read(reader)))
   })
+}
+
+// Someone who isn't on the deck that prices were copied from mustn't learn that it exists, so they
+// get the usual line.
+pub fn as_shown(db: State, user: User, line: Event) -> Event {
+  if line.what is :saved_copied_prices(from) and not may_know_of(db, user, from, line.user_id) {
+    return Event { ..line, what: :saved_prices }
+  }
+
+  line
+}
+
+fn may_know_of(db: State, user: User, from: Source, builder_id: Str) -> Bool {
+  user.id == builder_id or (db.decks.get(from.id) is some(stored) and open(user, stored) is not none)
 }
 
 // Whoever has a code can take the part, so only the builder is shown it.

@@ -1,9 +1,13 @@
 // A line of a deck's history, as it's saved.
 import ../share/parts { Part }
 import ../share/plan { Outline }
+import ./deck { DeckName }
 
 pub type NoteText = Text
   where not it.is_blank() and it.char_count() <= 1_000, "Write a note of up to 1,000 characters."
+
+// A deck that prices were copied from, with the name that it had when they were saved.
+pub data Source { id: Text, name: DeckName }
 
 pub type Happening =
   | started
@@ -17,6 +21,7 @@ pub type Happening =
   | withdrew
   | note(NoteText)
   | saved_prices
+  | saved_copied_prices(Source)
 
 // `revision` is the plan's, once this had happened.
 pub data Event {

@@ -3,7 +3,7 @@
 import ../share/parts { Part }
 import ./deck { Crew, Deck }
 import ./deck_rules { Change }
-import ./events { Event }
+import ./events { Event, Source }
 
 // What a change may touch, and a line may tell of.
 type Topic = start | size | joists | boards | prices | people | approval_given | approval_ended
@@ -29,7 +29,7 @@ fn tells_of(line: Event, topic: Topic) -> Bool {
     :size => line.what is :resized(_)
     :joists => line.what is :saved_joists(_)
     :boards => line.what is :saved_boards(_)
-    :prices => line.what is :saved_prices
+    :prices => line.what is :saved_prices | :saved_copied_prices(_)
     :people => line.what is :joined(_) | :left(_) | :removed(_)
     :approval_given => line.what is :approved
     :approval_ended => line.what is :withdrew or line.ended_approval
@@ -69,7 +69,7 @@ fn details_are_true(change: Change, line: Event) -> Bool {
     :joined(part) => only_adds(before.crew, after.crew, part) == change.user_id
     :left(part) => only_adds(after.crew, before.crew, part) == change.user_id
     :removed(part) => only_adds(after.crew, before.crew, part) is some(id) and id != change.user_id
-    :started | :saved_prices | :approved | :withdrew | :note(_) => true
+    :started | :saved_prices | :saved_copied_prices(_) | :approved | :withdrew | :note(_) => true
   }
 }
 
@@ -81,6 +81,11 @@ fn only_adds(smaller: Crew, fuller: Crew, part: Part) -> Text? {
     :homeowner if smaller == Crew { ..fuller, homeowner: none } => fuller.homeowner
     else => none
   }
+}
+
+// `saved` is the deck that has the source's id.
+pub fn source_is_true(source: Source, saved: Deck?, writer_id: Str) -> Bool {
+  saved is some(found) and found.builder_id == writer_id and found.name == source.name
 }
 
 pub fn needs_a_line(change: Change) -> Bool { Topic.all.any(topic => touches(change, topic)) }

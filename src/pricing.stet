@@ -4,11 +4,14 @@ import calls
 import server/backend { Tx, User }
 import ../share/prices { PriceList }
 import ./access
+import ./events { Happening }
 import ./history
 import ./layers { saved_elsewhere }
 import ./state { State }
 
 // `may_cancel` says that the builder has been asked, and will let this cancel the approval.
+// `copied_from` is the id of the last deck that was copied into the draft. It only affects the line
+// in the history.
 export mutation save(
   user: User,
   edit db: State,
@@ -17,6 +20,7 @@ export mutation save(
   began_from: PriceList,
   prices: PriceList,
   may_cancel: Bool = false,
+  copied_from: Text? = none,
 ) {
   before = access.deck(db, user, id, :manage)
   if before.prices != began_from { fail saved_elsewhere("prices") }
@@ -28,5 +32,14 @@ export mutation save(
     )
   }
 
-  history.save_change(edit db, edit tx, id, before, saved, :saved_prices)
+  what = happening(db, user, id, copied_from)
+  history.save_change(edit db, edit tx, id, before, saved, what)
+}
+
+fn happening(db: State, user: User, id: Str, copied_from: Text?) -> Happening {
+  if copied_from is some(other) and other != id and access.source(db, user, other) is some(source) {
+    return :saved_copied_prices(source)
+  }
+
+  :saved_prices
 }

@@ -1,10 +1,10 @@
 import tasks
-import server/scenarios { kill, start }
-import ../share/prices { porch_prices }
+import server/scenarios { TestClient, kill, start }
+import ../share/prices { alder_prices, porch_prices }
 import ./account { joined }
 import ./decks
 import ./main { play }
-import ./team { new_team }
+import ./team { Team, details, new_team, seated, two_decks }
 
 test "everyone on a deck reads its price list, and only the builder saves it" with scenarios {
   play(() => {
@@ -76,5 +76,62 @@ test "the server refuses a bad value by name, whatever the page does" with scena
       reply = team.builder.new_request("POST", "/_calls/pricing/save", body).send()
       expect reply.status() == 400 and reply.contains(".{name}")
     }
+  })
+}
+
+// The deck that the newest price list's line names, as this person reads it.
+fn source_named(team: Team, reader: TestClient) -> Text? {
+  lines = reader.send(Server.history.list(team.id, none)).entries
+  line = lines.first_where(it => it.what is :saved_prices | :saved_copied_prices(_))
+  if line?.what is some(:saved_copied_prices(source)) { source.name } else { none }
+}
+
+test "a copy's line keeps the name that its deck had at the save" with scenarios {
+  play(() => {
+    (porch, alder) = two_decks()
+    alder.rename("Elm Street")
+    porch.save_prices(alder_prices(), copied_from: alder.id)
+    alder.rename("Birch Lane")
+    expect source_named(porch, porch.builder) == "Elm Street"
+    alder.delete()
+    kill()
+    start([])
+    expect source_named(porch, porch.builder) == "Elm Street"
+  })
+}
+
+test "a save can't name this deck, a deleted one or someone else's" with scenarios {
+  play(() => {
+    (porch, alder) = two_decks()
+    alder.delete()
+    ids = List.filled_by(
+      2,
+      _ => porch.framer.send(Server.decks.start(details("Fred's", 12, 8), none)),
+    )
+    Team { ..porch, id: ids[0], builder: porch.framer }.seat(porch.builder, :framer)
+    for i, id in [porch.id, alder.id, ids[0], ids[1], "made-up"] {
+      porch.save_prices(PriceList { spares: i }, copied_from: id)
+      expect porch.deck().prices.spares == i and source_named(porch, porch.builder) is none
+    }
+  })
+}
+
+test "only those who are on the deck that was copied from read its name" with scenarios {
+  play(() => {
+    (porch, alder) = two_decks()
+    porch.remove(:homeowner)
+    pat = seated(porch.builder, porch.id, :homeowner, "Pat")
+    porch.save_prices(alder_prices(), copied_from: alder.id)
+    people = [copy porch.builder, copy porch.framer, copy porch.finisher, copy pat]
+    expect people.map(it => source_named(porch, it) is not none) == [true, true, true, false]
+    reply = pat.post_call(Server.history.list(porch.id, none))
+    expect reply.contains("saved_prices")
+      and not reply.contains("Alder")
+      and not reply.contains(alder.id)
+
+    alder.remove(:finisher)
+    alder.remove(:homeowner)
+    alder.seat(pat, :homeowner)
+    expect people.map(it => source_named(porch, it) is not none) == [true, true, false, true]
   })
 }

@@ -173,6 +173,18 @@ pub State is saved_state.Stored {
     )
     proved require kept_truth
 
+    has_true_sources = events.all_changes(before.events, (key, _, new_row) => {
+      :saved_copied_prices(source) = contents(new_row)?.what else return true
+      source.id != key.0
+        and history_rules.source_is_true(source, contents(before.decks.get(source.id)), tx.user_id)
+    })
+
+    kept_sources = tx.keeps_rule(
+      "a line of history names only another of its writer's own decks, as it's called at the time",
+      has_true_sources,
+    )
+    proved require kept_sources
+
     is_recorded = decks.all_changes(before.decks, (id, old_row, new_row) => {
       events.count_under(id) > before.events.count_under(id)
         or not history_rules.needs_a_line(change_of(old_row, new_row, tx))

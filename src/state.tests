@@ -3,7 +3,7 @@
 import ../share/plan { Plan, joint_at, plan_of, porch }
 import ../share/prices { Price, PriceList, porch_prices }
 import ./deck { Crew, Invitation }
-import ./events { Happening }
+import ./events { Happening, Source }
 
 // Bea is its builder. It has an invitation for a homeowner.
 fn sample_deck() -> Deck {
@@ -349,6 +349,7 @@ test "a line can't tell of something that didn't happen" {
     line_by("hana", :saved_boards(1)),
     line_by("hana", :left(:homeowner)),
     line_by("hana", :saved_prices),
+    line_by("hana", :saved_copied_prices(Source { id: "2", name: "Elm" })),
     line_by("hana", :approved),
     line_by("hana", :withdrew),
     Event { ..note, ended_approval: true },
@@ -391,6 +392,36 @@ test "a line has the right size and counts" {
     == [:saved_joists(0)]
   expect true_lines("fin", sample_deck(), lines, it => it.plan.boards.joints.clear())
     == [:saved_boards(0)]
+}
+
+test "a line names only another of its writer's own decks, as it's called at the time" {
+  var before = State {}, changed = sample_deck()
+  changed.reprice(porch_prices())
+  before.put_deck("1", sample_deck())
+  before.put_deck("hers", Deck { ..sample_deck(), name: "Elm" })
+  before.put_deck("his", Deck {
+    ..sample_deck(),
+    name: "Oak",
+    builder_id: "sam",
+    crew: Crew { framer: "bea" },
+  })
+
+  sources = [
+    Source { id: "hers", name: "Elm" },
+    Source { id: "hers", name: "Oak" },
+    Source { id: "his", name: "Oak" },
+    Source { id: "gone", name: "Elm" },
+    Source { id: "1", name: "Alder Street" },
+  ]
+
+  verdicts = sources.map(
+    source => broken_between("bea", before, 0, state => {
+      state.put_deck("1", changed)
+      state.add_line(line_by("bea", :saved_copied_prices(source)))
+    }) is none
+  )
+
+  expect verdicts == [true, false, false, false, false]
 }
 
 test "a line says who joined, left or was removed" {

@@ -14,6 +14,7 @@ pub table cost_of(what: Happening) -> Tally {
   :started                                 => Tally { decks: 1 }
   :note(_)                                 => Tally { notes: 1 }
   :saved_joists(_) or :saved_boards(_) or :resized(_) => Tally { changes: 1 }
-  :saved_prices or :approved or :joined(_) => Tally { changes: 1 }
+  :saved_prices or :saved_copied_prices(_) => Tally { changes: 1 }
+  :approved or :joined(_)                  => Tally { changes: 1 }
   :withdrew or :left(_) or :removed(_)     => Tally {}
 }

@@ -1,11 +1,11 @@
 // A deck with someone in each part, for scenes to start from.
-import calls { Seen }
+import calls { Edit, Seen }
 import test_tabs { BrowserTab }
 import server/scenarios { TestClient }
 import ../share/lengths { Feet, foot }
 import ../share/parts { Part }
 import ../share/plan { Boards, joint_at, plan_of, porch }
-import ../share/prices { PriceList, porch_prices }
+import ../share/prices { PriceList, alder_prices, cedar, porch_prices }
 import ../share/quotes
 import ./account { joined }
 import ./approval
@@ -95,8 +95,35 @@ pub fn porch_team() -> Team {
   team
 }
 
-pub fn Team.save_prices(self, prices: PriceList) {
-  @builder.send(Server.pricing.save(@id, @deck().prices, prices, true))
+// Porch and Alder Street, which have the same people. Porch is at $444.36.
+pub fn two_decks() -> (Team, Team) {
+  team = porch_team()
+  team.rename("Porch")
+  team.save_prices(PriceList { ..porch_prices(), boards: [cedar(8, 12_00, 3), cedar(12, 18_50, 4)] })
+  id = team.builder.send(Server.decks.start(details("Alder Street", 20, 4), none))
+  alder = Team { ..team, id }
+  alder.seat(alder.framer, :framer)
+  alder.seat(alder.finisher, :finisher)
+  alder.seat(alder.homeowner, :homeowner)
+  alder.save_prices(alder_prices())
+  (team, alder)
+}
+
+pub fn Team.seat(self, person: TestClient, part: Part) {
+  _ = person.send(Server.crew.accept(invitation_code(@builder, @id, part)))
+}
+
+pub fn Team.remove(self, part: Part) { @builder.send(Server.crew.remove(@id, Seen.of(@holder(part)))) }
+
+pub fn Team.rename(self, name: DeckName) {
+  was = @deck().details
+  _ = @builder.send(Server.decks.update(@id, Edit.of(was, Details { ..was, name })))
+}
+
+pub fn Team.delete(self) { @builder.send(Server.decks.delete(@id, Seen.of(@deck().standing))) }
+
+pub fn Team.save_prices(self, prices: PriceList, copied_from: Text? = none) {
+  @builder.send(Server.pricing.save(@id, @deck().prices, prices, true, copied_from))
 }
 
 // What the page sends with Approve.

@@ -75,6 +75,7 @@ fn describe(entry: Entry) -> Text {
     :saved_joists(count) => "saved the frame, with {count.with_noun("joist", "joists")}"
     :saved_boards(count) => "saved the boards, with {count.with_noun("joint", "joints")}"
     :saved_prices => "saved the price list"
+    :saved_copied_prices(source) => "saved the price list, starting from {source.name}"
     :approved => match entry.approved_total {
       some(total) => "approved the plan at {dollars(total)}"
       none => "approved the plan, covering no price"
