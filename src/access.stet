@@ -93,7 +93,9 @@ pub fn as_shown(db: State, user: User, line: Event) -> Event {
 }
 
 fn may_know_of(db: State, user: User, from: Source, builder_id: Str) -> Bool {
-  user.id == builder_id or (db.decks.get(from.id) is some(stored) and open(user, stored) is not none)
+  if user.id == builder_id { return true }
+  if db.decks.get(from.id) is some(stored) { return open(user, stored) is not none }
+  db.last_crews.get(from.id) is some(crew) and crew.part_of(user.id) is not none
 }
 
 // Whoever has a code can take the part, so only the builder is shown it.

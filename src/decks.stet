@@ -77,6 +77,7 @@ export mutation update(
 export mutation delete(user: User, edit db: State, id: Text, seen: Seen<approval.Standing>) {
   saved = access.deck(db, user, id, :manage)
   seen.check_unchanged(approval.standing(saved))
+  if db.events.count_by(it => it.source, id) > 0 { db.last_crews.put(id, saved.crew) }
   db.decks.remove(id)
   _ = db.events.remove_range(:under(id))
 }

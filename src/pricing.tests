@@ -1,5 +1,5 @@
 import tasks
-import server/scenarios { TestClient, kill, start }
+import server/scenarios { TestClient, kill, start, stored_rows }
 import ../share/prices { alder_prices, porch_prices }
 import ./account { joined }
 import ./decks
@@ -133,5 +133,22 @@ test "only those who are on the deck that was copied from read its name" with sc
     alder.remove(:homeowner)
     alder.seat(pat, :homeowner)
     expect people.map(it => source_named(porch, it) is not none) == [true, true, false, true]
+
+    alder.delete()
+    expect people.map(it => source_named(porch, it) is not none) == [true, true, false, true]
+  })
+}
+
+test "a deleted deck's crew is kept only if a line names the deck, even after a restart"
+    with scenarios {
+  play(() => {
+    (porch, alder) = two_decks()
+    porch.save_prices(alder_prices(), copied_from: alder.id)
+    kill()
+    start([])
+    alder.delete()
+    expect source_named(porch, porch.framer) == "Alder Street"
+    porch.delete()
+    expect stored_rows("last_crews").size == 1
   })
 }

@@ -7,7 +7,7 @@ import server/private_rows { Private }
 import server/saved_state
 import server/store
 import ../share/parts { Part }
-import ./deck { Deck }
+import ./deck { Crew, Deck }
 import ./deck_rules
 import ./events { Event }
 import ./history_rules
@@ -36,14 +36,27 @@ pub DeckIndexes is store.Indexes<Text, Private<Deck>> {
   }
 }
 
+// `source` is the id of the deck that a line's prices were copied from.
+pub data EventIndexes { source: store.Index<Text> }
+
+pub EventIndexes is store.Indexes<(Text, Text), Private<Event>> {
+  fn add_keys(edit self, _key: (Text, Text), stored: Private<Event>) {
+    if stored.read_for_index(@source).what is :saved_copied_prices(from) { @source.add(from.id) }
+  }
+}
+
 // A private row's owner is its deck's id, and access.stet decides who may look inside.
 pub type State {
   // By user id. Show these to others, and not email addresses.
   pub names: store.Table<Text, UserName> = store.Table(),
   pub decks: store.Table<Text, Private<Deck>, store.InMemory, DeckIndexes> = store.Table(),
-  pub events: store.Table<(Text, Text), Private<Event>> = store.Table(),  // by deck and id
+  // By deck and id.
+  pub events: store.Table<(Text, Text), Private<Event>, store.InMemory, EventIndexes> =
+    store.Table(),
   // By user id and date in UTC. A history can't stand in for these, since it goes with its deck.
   pub tallies: store.Table<(Text, time.Date), Tally> = store.Table(),
+  // By the id of a deleted deck that another's history names. These people may still read its name.
+  pub last_crews: store.Table<Text, Crew> = store.Table(),
 }
 
 pub State is store.Tables
@@ -69,7 +82,7 @@ pub State is saved_state.Stored {
   // This runs after every change, whichever mutation, job or sign-up made it. If a rule is broken,
   // nothing is saved.
   fn rules(before: State, after: State, edit tx: saved_state.Tx) {
-    State { names, decks, events, tallies } = after
+    State { names, decks, events, tallies, last_crews } = after
 
     only_own_name = names.all_changes(before.names, (member_id, _, _) => member_id == tx.user_id)
     tx.guard_rule(
@@ -184,6 +197,16 @@ pub State is saved_state.Stored {
       has_true_sources,
     )
     proved require kept_sources
+
+    has_true_crews = last_crews.all_changes(before.last_crews, (id, _, new_row) => {
+      not decks.has(id) and contents(before.decks.get(id)) is some(was) and new_row == was.crew
+    })
+
+    kept_crews = tx.keeps_rule(
+      "a deck's last crew is saved as it's deleted, and never changes",
+      has_true_crews,
+    )
+    proved require kept_crews
 
     is_recorded = decks.all_changes(before.decks, (id, old_row, new_row) => {
       events.count_under(id) > before.events.count_under(id)

@@ -2,7 +2,7 @@
 // would notice if a rule were weakened or removed.
 import ../share/plan { Plan, joint_at, plan_of, porch }
 import ../share/prices { Price, PriceList, porch_prices }
-import ./deck { Crew, Invitation }
+import ./deck { Invitation }
 import ./events { Happening, Source }
 
 // Bea is its builder. It has an invitation for a homeowner.
@@ -422,6 +422,20 @@ test "a line names only another of its writer's own decks, as it's called at the
   )
 
   expect verdicts == [true, false, false, false, false]
+}
+
+test "a deck's last crew is saved as it's deleted, and never changes" {
+  (is_deleted, is_true) = (each(true, false), each(true, false))
+  crew = if is_true { sample_deck().crew } else { Crew { framer: "sam" } }
+  expect (is_deleted and is_true) == is_allowed("bea", sample_deck(), state => {
+    if is_deleted { state.decks.remove("1") }
+    state.last_crews.put("1", crew)
+  })
+
+  var before = State {}
+  before.last_crews.put("1", Crew {})
+  expect broken_between("bea", before, 0, state => state.last_crews.put("1", crew)) is not none
+  expect broken_between("bea", before, 0, state => state.last_crews.remove("1")) is not none
 }
 
 test "a line says who joined, left or was removed" {

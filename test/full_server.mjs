@@ -1,6 +1,7 @@
 #!/usr/bin/env node
 // Fills the built server's memory, which a scene can't do. The store then refuses most changes,
-// starting with the busiest accounts', but has to let through Take back and Remove.
+// starting with the busiest accounts', but has to let through Take back and Remove. It also
+// lets through the deleting of a deck that was copied from, though that saves the deck's crew.
 import assert from "node:assert/strict";
 import { joined, post, send, start_server } from "./client.mjs";
 
@@ -19,6 +20,9 @@ const frame = { joists: [{ at: 384, is_doubled: false }] };
 await send(fred, "layers/save_frame", { id, began_from: { joists: [] }, frame });
 const { standing, prices_version } = await deck();
 await send(hana, "approval/approve", { id, seen: { standing, prices_version, total: null } });
+const source = await send(bea, "decks/start", { details, part: "framer" });
+const { prices } = await deck();
+await send(bea, "pricing/save", { id, began_from: prices, prices: { ...prices, tax: 1 }, copied_from: source });
 
 // The store keeps each reply for a day, in case it was lost, and here those fill its memory.
 async function rename_until_refused(user) {
@@ -39,4 +43,5 @@ await send(hana, "approval/withdraw", { id, seen: before.standing });
 await send(bea, "crew/remove", { id, seen: before.seats[0].holder });
 const after = await deck();
 assert(!after.standing.approved_at && !after.seats[0].holder);
+await send(bea, "decks/delete", { id: source, seen: (await send(bea, "decks/get", { id: source })).standing });
 process.exit(0);
