@@ -49,11 +49,11 @@ pub fn deck(db: State, user: User, id: Str, action: Action) -> Deck {
   found
 }
 
-// Prices are only copied from a deck that the user is the builder of. Any other is treated as one
-// that has been deleted.
-pub fn source(db: State, user: User, id: Str) -> Source? {
+// Prices are only copied from another deck that the user is the builder of. Any other is treated as
+// one that has been deleted.
+pub fn price_source(db: State, user: User, id: Str, into: Str) -> Deck? {
   found = try open(user, try db.decks.get(id))
-  if found.builder_id == user.id { Source { id, name: found.name } } else { none }
+  if found.builder_id == user.id and id != into { found } else { none }
 }
 
 // The page is sent these, so that it offers only what the server would allow.

@@ -162,3 +162,18 @@ export query list(user: User, db: State, before: Text?) -> DeckPage {
 
   DeckPage { decks: page.items, next: page.next }
 }
+
+pub data OfferedDeck { key id: Text, details: Details }
+
+// The decks whose prices may be copied to this one, newest first.
+export query price_sources(user: User, db: State, id: Text) -> List<OfferedDeck> {
+  _ = access.deck(db, user, id, :manage)
+  var offered = List<OfferedDeck>()
+  for other in db.decks.all_with_key(it => it.person, user.id).reversed().keys() {
+    if access.price_source(db, user, other, into: id) is some(saved) {
+      offered.push(OfferedDeck { id: other, details: details_of(saved) })
+    }
+  }
+
+  offered
+}

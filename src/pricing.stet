@@ -4,7 +4,7 @@ import calls
 import server/backend { Tx, User }
 import ../share/prices { PriceList }
 import ./access
-import ./events { Happening }
+import ./events { Happening, Source }
 import ./history
 import ./layers { saved_elsewhere }
 import ./state { State }
@@ -37,9 +37,7 @@ export mutation save(
 }
 
 fn happening(db: State, user: User, id: Str, copied_from: Text?) -> Happening {
-  if copied_from is some(other) and other != id and access.source(db, user, other) is some(source) {
-    return :saved_copied_prices(source)
-  }
-
-  :saved_prices
+  other = copied_from else return :saved_prices
+  source = access.price_source(db, user, other, into: id) else return :saved_prices
+  :saved_copied_prices(Source { id: other, name: source.name })
 }

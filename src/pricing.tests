@@ -152,3 +152,21 @@ test "a deleted deck's crew is kept only if a line names the deck, even after a 
     expect stored_rows("last_crews").size == 1
   })
 }
+
+test "a builder is offered all their other decks, newest first, and nobody else's" with scenarios {
+  play(() => {
+    (porch, _) = two_decks()
+    for i in 0..13 {
+      _ = porch.builder.send(Server.decks.start(details("Deck {i}", 10, 6), none))
+    }
+
+    freds = porch.framer.send(Server.decks.start(details("Fred's", 12, 8), none))
+    Team { ..porch, id: freds, builder: porch.framer }.seat(porch.builder, :framer)
+
+    offered = porch.builder.send(Server.decks.price_sources(porch.id))
+    expect offered.map(it => copy it.details)
+      == List.filled_by(13, i => details("Deck {12 - i}", 10, 6)) + [details("Alder Street", 20, 4)]
+    expect porch.framer.send(Server.decks.price_sources(freds)).is_empty()
+    expect porch.framer.send(Server.decks.price_sources(porch.id)) fails e and e.kind is :forbidden
+  })
+}

@@ -40,6 +40,23 @@ pub fn PriceForm.text_at(self, entry: Entry) -> Text {
 
 pub fn PriceForm.enter(edit self, entry: Entry, text: Str) { @texts[entry] = text }
 
+// Takes everything from another list but the counts on hand, since one board can't go into two
+// decks.
+pub fn PriceForm.copy_from(edit self, source: PriceList) {
+  @texts.retain((entry, _) => entry is :on_hand(_))
+  for entry, text in PriceForm(source).texts {
+    if entry is not :on_hand(_) { @texts[entry] = text }
+  }
+}
+
+// Each kind of board that has a price or a count, even a blank or a bad one. It may come twice.
+pub fn PriceForm.kinds(self) -> List<BoardKind> {
+  @texts.keys().filter_map(entry => match entry {
+    :board_price(kind) | :on_hand(kind) => some(kind)
+    else => none
+  })
+}
+
 // It's none if any value is bad.
 pub fn PriceForm.prices(self) -> PriceList? {
   var prices = PriceList {}, boards = Map<BoardKind, Listing>()

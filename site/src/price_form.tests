@@ -1,12 +1,41 @@
 import ../../share/prices { cedar, porch_prices }
 
+fn tidy(others: PriceList, listings: [Listing]) -> PriceList {
+  boards = Map.of(listings.filter(it => not it.is_blank()), it => (it.kind, it)).values()
+  PriceList { ..others, boards: boards.sorted_by(it => it.kind.rank()) }
+}
+
 test "a list that's put in the form comes out the same" (
   others: PriceList,
   listings: List<Listing>,
 ) {
-  boards = Map.of(listings.filter(it => not it.is_blank()), it => (it.kind, it)).values()
-  prices = PriceList { ..others, boards: boards.sorted_by(it => it.kind.rank()) }
+  prices = tidy(others, listings)
   expect PriceForm(prices).prices() == prices
+}
+
+// One kind of board, as each of two lists has it.
+data Pair { mine: Listing, their_price: Price?, their_count: OnHand }
+
+test "a copy has the other list's prices and this one's counts" (
+  mine: PriceList,
+  theirs: PriceList,
+  drawn: List<Pair>,
+) {
+  pairs = Map.of(drawn, it => (it.mine.kind, it)).values()
+  their_boards =
+    pairs.map(it => Listing { kind: it.mine.kind, price: it.their_price, on_hand: it.their_count })
+  var form = PriceForm(tidy(mine, pairs.map(it => it.mine)))
+  form.copy_from(tidy(theirs, their_boards))
+  expect form.prices()
+    == tidy(theirs, pairs.map(it => Listing { ..it.mine, price: it.their_price }))
+}
+
+test "a copy replaces a bad price, and leaves a bad count to be corrected" {
+  kind = cedar(8, none).kind
+  var form = PriceForm(PriceList {})
+  for entry in [Entry.board_price(kind), :on_hand(kind), :tax] { form.enter(entry, "lots") }
+  form.copy_from(porch_prices())
+  expect form.bad_entries() == [:on_hand(kind)] and form.text_at(:on_hand(kind)) == "lots"
 }
 
 test "each value goes as far as its limit, and no further" {
