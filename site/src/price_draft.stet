@@ -11,7 +11,8 @@ import ./approval_card { homeowner_name }
 import ./money { dollars }
 import ./price_form { Entry, PriceForm }
 
-data Unsaved { began_from: PriceList, typed: PriceForm }
+// `copied_from` is the id of the last deck that was copied into it.
+data Unsaved { began_from: PriceList, typed: PriceForm, copied_from: Text? = none }
 
 pub helper price_draft(deck: ShownDeck) {
   var unsaved: Unsaved? = none
@@ -19,6 +20,8 @@ pub helper price_draft(deck: ShownDeck) {
   pub live typed = @unsaved?.typed else PriceForm(deck.prices)
   live prices = @typed.prices()
   pub live has_changes = @prices != deck.prices
+  pub live is_a_copy = @unsaved?.copied_from is not none
+  pub live is_saving = save.running
   live is_overtaken = @unsaved is some(work) and work.began_from != deck.prices and not save.running
 
   // Whether the list has been saved from another screen since the draft began.
@@ -32,9 +35,18 @@ pub helper price_draft(deck: ShownDeck) {
     @unsaved = none
   }
 
+  fn work_so_far() -> Unsaved { @unsaved else Unsaved { began_from: deck.prices, typed: @typed } }
+
   pub fn enter(entry: Entry, text: Str) {
-    var work = copy (@unsaved else Unsaved { began_from: deck.prices, typed: @typed })
+    var work = work_so_far()
     work.typed.enter(entry, text)
+    @unsaved = work
+  }
+
+  pub fn copy_from(source: ShownDeck) {
+    var work = work_so_far()
+    work.typed.copy_from(source.prices)
+    work.copied_from = source.id
     @unsaved = work
   }
 
@@ -54,11 +66,11 @@ pub helper price_draft(deck: ShownDeck) {
       else fail calls.invalid(work.typed.bad_entries().map(it => it.rule()).join(" "))
     cancels = not quotes.is_covered(deck.plan, sent, deck.approved_total)
     if cancels and not await may_cancel_approval(deck, sent) { return }
-    await Server.pricing.save(deck.id, work.began_from, sent, cancels)
+    await Server.pricing.save(deck.id, work.began_from, sent, cancels, work.copied_from)
 
-    // They may have gone on typing while it was being sent.
+    // They may have gone on typing while it was being sent, but can't have copied.
     if @unsaved == work { @unsaved = none }
-    if edit @unsaved is some(later) { later.began_from = sent }
+    if edit @unsaved is some(later) { (later.began_from, later.copied_from) = (sent, none) }
     toasts.show("Saved.", kind: :success)
   }
 }

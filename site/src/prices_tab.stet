@@ -5,11 +5,13 @@ import ../../share/lengths { show }
 import ../../share/plan { BoardWidth, Wood }
 import ../../share/prices { BoardKind }
 import ../../src/decks { ShownDeck }
+import ./copy_prices { CopyPricesDialog }
 import ./finisher_tools { usual_lengths }
 import ./price_draft { price_draft }
 import ./price_form { Entry, board_name }
 
 pub view PricesTab(deck: ShownDeck, draft: price_draft) {
+  var is_copying = false
   live may_edit = deck.allowed.has(:manage)
 
   <form class="price-list" data-never-store="" on.submit={draft.save()}>
@@ -23,10 +25,13 @@ pub view PricesTab(deck: ShownDeck, draft: price_draft) {
       </p>
       if @may_edit {
         <div class="row end screen-only">
+          <button type="button" disabled={draft.is_saving} on.click={@is_copying = true}>
+            "Copy prices from…"
+          </button>
           <button
             type="button"
             class="ghost"
-            disabled={not draft.has_changes}
+            disabled={not draft.has_changes and not draft.is_a_copy}
             on.click={draft.discard()}
           >
             "Discard"
@@ -54,6 +59,7 @@ pub view PricesTab(deck: ShownDeck, draft: price_draft) {
       </section>
     </div>
   </form>
+  if @is_copying { <CopyPricesDialog id={deck.id} draft={draft} on.close={@is_copying = false}/> }
 }
 
 const other_entries: List<(Entry, Text)> = [
@@ -86,9 +92,9 @@ view BoardPrices(deck: ShownDeck, draft: price_draft, may_edit: Bool) {
   live width = @chosen_width else deck.plan.boards.width
 
   // The server takes other lengths too, and none that's available or listed may be hidden.
-  live listed = deck.prices.boards
-    .filter(it => it.kind.wood == @wood and it.kind.width == @width)
-    .map(it => it.kind.length)
+  live listed = (deck.prices.boards.map(it => it.kind) + draft.typed.kinds())
+    .filter(kind => kind.wood == @wood and kind.width == @width)
+    .map(kind => kind.length)
   live lengths = Set.of((usual_lengths + deck.plan.boards.stock + @listed).sorted())
   live columns = [
     data_table.column("length", "Length", sortable: false, width: 88),

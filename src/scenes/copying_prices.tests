@@ -1,0 +1,180 @@
+// Copying prices from Alder Street to Porch.
+import test_tabs { BrowserTab, css, wait }
+import server/scenarios { TestClient }
+import ../../share/prices { PriceList, alder_prices, cedar }
+import ../decks
+import ../history
+import ../main { play }
+import ../team { Team, details, two_decks }
+import ./price_list { open_prices }
+
+const usual = "Bea saved the price list"
+const from_alder = "Bea saved the price list, starting from Alder Street"
+
+pub fn copy_from(tab: BrowserTab, choice: Str = "Alder Street 20' × 4'") {
+  tab.click("Copy prices from…")
+  tab.click(choice)
+}
+
+fn lines(team: Team, reader: TestClient) -> List<Text> {
+  tab = reader.open_tab("/decks/{team.id}?tab=history")
+  tab.texts(css(".history .summary"))
+}
+
+fn last_line(team: Team) -> Text { lines(team, team.builder)[0] }
+
+// What the Cut list tab has for `selector`.
+fn on_cut_list(tab: BrowserTab, selector: Str) -> List<Text> {
+  tab.click("Cut list")
+  found = tab.texts(css(selector))
+  tab.click("Prices")
+  found
+}
+
+fn total(tab: BrowserTab) -> Text { on_cut_list(tab, ".bill dd")[2] }
+
+test "a copy fills the draft, and takes effect when it's saved" with scenarios, test_tabs {
+  play(() => {
+    (porch, alder) = two_decks()
+    (before, alder_before, alder_lines) = (porch.deck(), alder.deck(), lines(alder, alder.builder))
+    tab = open_prices(porch, porch.builder)
+    copy_from(tab)
+    labels = [
+      "Price of 8' cedar", "8' cedar on hand", "Price of 12' cedar", "12' cedar on hand",
+      "Joists, per foot", "A box of screws", "Screws in a box", "Spares", "Tax",
+    ]
+    expect labels.map(it => tab.value(it))
+      == ["", "3", "$17.00", "4", "$1.10", "$9.50", "100", "5%", "6%"]
+    tab.type("Wood", "ipe")
+    expect (tab.value("Price of 16' ipe"), tab.value("16' ipe on hand")) == ("$80.00", "0")
+    expect total(tab) == "$444.36" and porch.deck() == before
+
+    tab.click("Save prices")
+    expect on_cut_list(tab, ".purchase-table td:is(:nth-child(3), :nth-child(5))")
+      == ["14", "$238.00", "10", "$88.00", "4", "$38.00"]
+    expect on_cut_list(tab, ".bill dd") == ["$364.00", "$21.84", "$385.84"]
+    for reader in [
+      copy porch.builder,
+      copy porch.framer,
+      copy porch.finisher,
+      copy porch.homeowner,
+    ] {
+      expect lines(porch, reader)[0] == from_alder
+    }
+
+    expect porch.deck().standing == before.standing
+    expect alder.deck() == alder_before and lines(alder, alder.builder) == alder_lines
+  })
+}
+
+test "an edited copy's line names the deck, and the next save's doesn't" with scenarios, test_tabs {
+  play(() => {
+    (porch, _) = two_decks()
+    tab = open_prices(porch, porch.builder)
+    copy_from(tab)
+    tab.type("Tax", "7%")
+    tab.click("Save prices")
+    expect total(tab) == "$389.48" and last_line(porch) == from_alder
+    tab.type("Tax", "6%")
+    tab.click("Save prices")
+    expect lines(porch, porch.builder)[..2] == [usual, from_alder]
+  })
+}
+
+test "a copy that's discarded is forgotten" with scenarios, test_tabs {
+  play(() => {
+    (porch, _) = two_decks()
+    tab = open_prices(porch, porch.builder)
+    copy_from(tab)
+    tab.click("Discard")
+    tab.type("Price of 12' cedar", "18")
+    tab.click("Save prices")
+    expect porch.deck().prices.boards == [cedar(8, 12_00, 3), cedar(12, 18_00, 4)]
+    expect last_line(porch) == usual
+  })
+}
+
+test "a copy keeps or cancels an approval as a typed list does" with scenarios, test_tabs {
+  play(() => {
+    (porch, alder) = two_decks()
+    porch.approve()
+    tab = open_prices(porch, porch.builder)
+    copy_from(tab)
+    tab.click("Save prices")
+    expect porch.deck().approved_total == 444_36
+
+    var dearer = alder_prices()
+    dearer.boards[0].price = 25_00
+    alder.save_prices(dearer)
+    wait(5s)
+    expect total(tab) == "$385.84"
+    copy_from(tab)
+    tab.click("Save prices")
+    expect tab.is_visible("Hana approved $444.36, and these prices make it $504.56.")
+    expect porch.is_approved()
+    tab.click("Save anyway")
+    tab.click("Notes and history")
+    expect not porch.is_approved() and last_line(porch) == from_alder
+    expect tab.has_text(css(".history li:nth-child(1)"), "Approval canceled")
+  })
+}
+
+test "copying again saves nothing, and the line outlasts its deck" with scenarios, test_tabs {
+  play(() => {
+    (porch, alder) = two_decks()
+    tab = open_prices(porch, porch.builder)
+    copy_from(tab)
+    tab.click("Save prices")
+    saved = (porch.deck().prices, lines(porch, porch.builder))
+    expect saved.1[0] == from_alder
+
+    copy_from(tab)
+    expect tab.is_disabled("Save prices") and not tab.is_visible("Unsaved draft")
+    alder.rename("Birch Lane")
+    expect (porch.deck().prices, lines(porch, porch.builder)) == saved
+    alder.delete()
+    expect (porch.deck().prices, lines(porch, porch.builder)) == saved
+  })
+}
+
+test "a typed count stays, and a deck that's deleted before the save isn't named"
+    with scenarios, test_tabs {
+  play(() => {
+    (porch, alder) = two_decks()
+    tab = open_prices(porch, porch.builder)
+    tab.type("12' cedar on hand", "6")
+    copy_from(tab)
+    expect tab.value("12' cedar on hand") == "6"
+    alder.delete()
+    wait(5s)
+    tab.click("Save prices")
+    expect on_cut_list(tab, ".stats dd")[1] == "12" and last_line(porch) == usual
+    expect porch.deck().prices.tax == 6_000
+  })
+}
+
+test "only a builder is offered decks, and only their own" with scenarios, test_tabs {
+  play(() => {
+    (porch, _) = two_decks()
+    for i in 0..13 {
+      _ = porch.builder.send(Server.decks.start(details("Deck {i}", 10, 6), none))
+    }
+
+    id = porch.framer.send(Server.decks.start(details("Fred's", 12, 8), none))
+    freds = Team { ..porch, id, builder: porch.framer }
+    freds.seat(porch.builder, :framer)
+
+    tab = open_prices(porch, porch.builder)
+    tab.click("Copy prices from…")
+    expect tab.texts(css(".sources li"))
+      == List.filled_by(13, i => "Deck {12 - i} 10' × 6'") + ["Alder Street 20' × 4'"]
+    for person in [copy porch.framer, copy porch.finisher, copy porch.homeowner] {
+      other = open_prices(porch, person)
+      expect other.is_visible("Deck boards") and not other.is_visible("Copy prices from…")
+    }
+
+    fred = open_prices(freds, freds.builder)
+    fred.click("Copy prices from…")
+    expect fred.has_text(css("dialog"), "There's no deck to copy from")
+  })
+}
