@@ -66,12 +66,38 @@ test "nobody else, not even an admin, can tell that a deck exists" with scenario
       () => bea.post_call(Server.decks.start(details("Alder Street", 20, 4), :framer)),
     )
 
-    // The test can't make up a mailed code.
-    for i, outsider in [sam, admin, anonymous()] {
-      (_, since) = (joined("flo{i}"), checkpoint())
-      outsider.send(Server.reset.send_link("flo{i}@example.com"))
-      outsider.send(Server.reset.set_password(mailed_code("flo{i}", since), "a-password"))
-    }
+    reset_passwords([sam, admin, anonymous()])
+  })
+}
+
+// The test can't make up a mailed code.
+fn reset_passwords(outsiders: [TestClient]) {
+  for i, outsider in outsiders {
+    (_, since) = (joined("flo{i}"), checkpoint())
+    outsider.send(Server.reset.send_link("flo{i}@example.com"))
+    outsider.send(Server.reset.set_password(mailed_code("flo{i}", since), "a-password"))
+  }
+}
+
+test "someone who isn't on the deck that was copied from can't tell a copy from typing"
+    with scenarios {
+  set_time_limit(5m)
+  two_worlds.run(play, worlds => {
+    (bea, sam) = (joined("Bea"), joined("Sam"))
+    ids = List.filled_by(2, _ => bea.send(Server.decks.start(details("Porch", 12, 8), none)))
+    _ = sam.send(Server.crew.accept(invitation_code(bea, ids[0], :framer)))
+    _ = worlds.secretly_either(
+      owner: bea,
+      outsiders: [sam],
+      () => bea.post_call(Server.pricing.save(ids[0], PriceList {}, porch_prices(), false, ids[1])),
+      () => bea.post_call(Server.pricing.save(ids[0], PriceList {}, porch_prices())),
+    )
+
+    // The test can't make up these calls.
+    own = sam.send(Server.decks.start(details("Elm Street", 12, 8), :framer))
+    save_blank_prices(sam, own)
+    sam.send(Server.decks.delete(own, Seen.of(sam.send(Server.decks.get(own)).standing)))
+    reset_passwords([sam])
   })
 }
 

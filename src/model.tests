@@ -15,7 +15,7 @@ import ./layers
 import ./main { play }
 import ./people { set_disabled_by_name }
 import ./pricing
-import ./team { details, invitation_code, new_team, proposal }
+import ./team { Team, details, invitation_code, new_team, proposal }
 
 // Bea is the builder, and Sam starts as a stranger.
 type Person = bea | fred | fin | hana | sam
@@ -44,7 +44,7 @@ type Action =
   | place_joist(Place)
   | place_joints(Place)
   | resize(is_wide: Bool)
-  | price(Level)
+  | price(Level, is_copied: Bool)
   | approve(is_stale: Bool)
   | withdraw
   | note
@@ -64,11 +64,12 @@ data Model {
   level: Level = :cheap,
   is_approved: Bool = true,
   approved_total: Int? = 10_00,
-  lines: Int = 8,
+  lines: Int = 10,  // Two are the other deck's.
+  copied_lines: Int = 0,
 
   // What each person has been charged for today. These few steps never reach a limit.
   notes: List<Int> = [0, 0, 0, 0, 0],
-  changes: List<Int> = [1, 2, 2, 2, 0],
+  changes: List<Int> = [1, 3, 2, 2, 0],
 }
 
 fn Layout.plan(self) -> Plan {
@@ -114,7 +115,7 @@ fn Model.accepts(self, who: Person, action: Action, is_bea_disabled: Bool) -> Bo
   match action {
     :accept(wanted) => @holders[Int(wanted)] is none and not @includes(who)
     :leave => part is not none
-    :remove(_) | :price(_) => who is :bea
+    :remove(_) | :price(_, _) => who is :bea
     :place_joist(_) => part == :framer and fits
     :place_joints(_) => part == :finisher and fits
     :resize(_) => who is :bea and fits
@@ -131,7 +132,7 @@ fn Model.take_step(edit self, who: Person, action: Action) {
     :accept(part) => @holders[Int(part)] = who
     :leave => @holders = @holders.map(holder => if holder == who { none } else { holder })
     :remove(part) => @holders[Int(part)] = none
-    :price(level) => @level = level
+    :price(level, _) => @level = level
     :approve(_) if not @is_approved =>
       (@is_approved, @approved_total) = (true, @level.box().map(it => Int(it)))
     :withdraw => @is_approved = false
@@ -147,19 +148,20 @@ fn Model.take_step(edit self, who: Person, action: Action) {
   if not @is_approved { @approved_total = none }
   if self == before and action is not :note { return }
   @lines += 1
+  if action is :price(_, true) { @copied_lines += 1 }
   match action {
     :note => @notes[Int(who)] += 1
-    :accept(_) | :place_joist(_) | :place_joints(_) | :resize(_) | :price(_) | :approve(_) =>
+    :accept(_) | :place_joist(_) | :place_joints(_) | :resize(_) | :price(_, _) | :approve(_) =>
       @changes[Int(who)] += 1
     :leave | :remove(_) | :withdraw => {}
   }
 }
 
-// The rows that the server should have saved, in any order. Only Bea has started a deck.
+// The rows that the server should have saved, in any order. Only Bea has started decks.
 fn Model.tallies(self) -> List<Text> {
   Person.all.filter_map(who => {
     (started, notes, changes) =
-      (if who is :bea { 1 } else { 0 }, @notes[Int(who)], @changes[Int(who)])
+      (if who is :bea { 2 } else { 0 }, @notes[Int(who)], @changes[Int(who)])
     if started + notes + changes == 0 { return none }
     json.fill(`{"decks":?,"notes":?,"changes":?}`, started, notes, changes)
   })
@@ -180,6 +182,11 @@ test "the server agrees with a plain model" (steps: Steps) with scenarios {
     team.save_joints(List.filled_by(9, i => (i + 1, 48)))
     team.save_prices(Level.cheap.prices())
     team.approve()
+
+    // Prices are copied from this deck, which only Bea and Fred are on.
+    other = Team { ..team, id: team.builder.send(Server.decks.start(details("Elm", 12, 8), none)) }
+    other.seat(team.framer, :framer)
+    other_at_first = other.deck()
 
     var model = Model {}
     for step in steps {
@@ -210,8 +217,10 @@ test "the server agrees with a plain model" (steps: Steps) with scenarios {
           resized = details("Alder Street", if is_wide { 20 } else { 16 }, 4)
           person.post_call(Server.decks.update(id, Edit.of(shown.details, resized)))
         }
-        :price(level) =>
-          person.post_call(Server.pricing.save(id, shown.prices, level.prices(), true))
+        :price(level, is_copied) => {
+          source = if is_copied { some(other.id) } else { none }
+          person.post_call(Server.pricing.save(id, shown.prices, level.prices(), true, source))
+        }
         :approve(is_stale) => {
           var seen = proposal(shown)
           if is_stale { seen.standing.revision -= 1 }
@@ -247,8 +256,16 @@ test "the server agrees with a plain model" (steps: Steps) with scenarios {
         == model.holders.map(it => it.map(holder => Text(holder.name)))
       expect stored_rows("events").size == model.lines
       expect stored_rows("tallies").map(row => copy row.value).sorted() == model.tallies().sorted()
+      expect team.builder.send(Server.decks.get(other.id)) == other_at_first
       for viewer in Person.all {
-        listed = people[Int(viewer)].send(Server.decks.list(none)).decks
+        if model.includes(viewer) {
+          lines = people[Int(viewer)].send(Server.history.list(id, none)).entries
+          expect lines.count(it => it.what is :saved_copied_prices(_))
+            == if viewer is :bea | :fred { model.copied_lines } else { 0 }
+        }
+
+        listed =
+          people[Int(viewer)].send(Server.decks.list(none)).decks.filter(it => it.id != other.id)
         expect listed.map(it => (it.my_part, it.is_approved))
           == if model.includes(viewer) { [(model.part_of(viewer), model.is_approved)] } else { [] }
       }

@@ -7,7 +7,6 @@ import ./price_draft { price_draft }
 pub view CopyPricesDialog(id: Text, draft: price_draft, on.close) {
   live sources = Server.decks.price_sources(id)
 
-  // Closing the dialog stops this, so a late reply can't overwrite what's typed afterwards.
   action copy_from(source_id: Text) {
     restart if running
 
@@ -17,7 +16,13 @@ pub view CopyPricesDialog(id: Text, draft: price_draft, on.close) {
     await on.close()
   }
 
-  <dialog.Dialog aria-label="Copy prices from another deck" on.close={on.close()}>
+  // A reply that came late would overwrite whatever had been typed since.
+  fn cancel() {
+    copy_from.stop()
+    on.close()
+  }
+
+  <dialog.Dialog aria-label="Copy prices from another deck" on.close={cancel()}>
     <div class="stack">
       <h2>"Copy prices from another deck"</h2>
       if @sources is some(offered) {
@@ -38,7 +43,7 @@ pub view CopyPricesDialog(id: Text, draft: price_draft, on.close) {
           </ul>
         }
       }
-      <footer class="row"><button type="button" class="end" on.click={on.close()}>"Cancel"</button></footer>
+      <footer class="row"><button type="button" class="end" on.click={cancel()}>"Cancel"</button></footer>
     </div>
   </dialog.Dialog>
 }

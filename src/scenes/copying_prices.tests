@@ -178,3 +178,85 @@ test "only a builder is offered decks, and only their own" with scenarios, test_
     expect fred.has_text(css("dialog"), "There's no deck to copy from")
   })
 }
+
+test "the line names the last deck copied, by its name at the save" with scenarios, test_tabs {
+  play(() => {
+    (porch, _) = two_decks()
+    elm = Team { ..porch, id: porch.builder.send(Server.decks.start(details("Elm", 10, 6), none)) }
+    elm.save_prices(PriceList { boards: [cedar(22, 40_00, 9)] })
+    tab = open_prices(porch, porch.builder)
+    copy_from(tab)
+    copy_from(tab, "Elm 10' × 6'")
+    expect tab.value("Price of 22' cedar") == "$40.00"  // It isn't one of the usual lengths.
+
+    elm.rename("Oak")
+    elm.save_prices(alder_prices())
+    wait(5s)
+    tab.click("Save prices")
+    expect porch.deck().prices
+      == PriceList { boards: [cedar(8, none, 3), cedar(12, none, 4), cedar(22, 40_00)] }
+    expect last_line(porch) == "Bea saved the price list, starting from Oak"
+  })
+}
+
+test "a copy that changes nothing is remembered until it's discarded" with scenarios, test_tabs {
+  play(() => {
+    (porch, alder) = two_decks()
+    alder.save_prices(porch.deck().prices)
+    tab = open_prices(porch, porch.builder)
+    copy_from(tab)
+    is_discarded = each(true, false)
+    if is_discarded { tab.click("Discard") }
+    tab.type("Tax", "7%")
+    tab.click("Save prices")
+    expect last_line(porch) == if is_discarded { usual } else { from_alder }
+  })
+}
+
+test "what's typed while a copy is being saved gets the usual line" with scenarios, test_tabs {
+  play(() => {
+    (porch, _) = two_decks()
+    tab = open_prices(porch, porch.builder)
+    copy_from(tab)
+    tab.set_network(each(:late_request(5s), :lost_reply(1)))
+    tab.click("Save prices")
+    expect tab.is_disabled("Copy prices from…")
+    tab.type("Tax", "7%")
+    wait(20s)
+    tab.set_network(:ok)
+    tab.click("Save prices")
+    expect lines(porch, porch.builder)[..3] == [usual, from_alder, usual]
+  })
+}
+
+test "a copy that's overtaken from another screen waits, as a typed list does"
+    with scenarios, test_tabs {
+  play(() => {
+    (porch, _) = two_decks()
+    tab = open_prices(porch, porch.builder)
+    copy_from(tab)
+    porch.save_prices(PriceList { tax: 1_000 })
+    wait(5s)
+    copy_from(tab)
+    expect tab.is_disabled("Save prices")
+    tab.click("Keep mine")
+    tab.click("Save prices")
+    expect total(tab) == "$385.84" and last_line(porch) == from_alder
+  })
+}
+
+test "a choice that's canceled, or whose deck has just gone, leaves the draft alone"
+    with scenarios, test_tabs {
+  play(() => {
+    (porch, alder) = two_decks()
+    tab = open_prices(porch, porch.builder)
+    tab.click("Copy prices from…")
+    tab.set_network(:late_request(5s), only: alder.id)
+    tab.click("Alder Street 20' × 4'")
+    is_canceled = each(true, false)
+    if is_canceled { tab.click("Cancel") } else { alder.delete() }
+    wait(6s)
+    expect tab.has_text(css("body"), "That deck has been deleted") == not is_canceled
+    expect not tab.is_visible("Unsaved draft")
+  })
+}
