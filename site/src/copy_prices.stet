@@ -30,7 +30,7 @@ pub view CopyPricesDialog(id: Text, draft: price_draft, on.close) {
           <p>"There's no deck to copy from, as this is the only one that you're the builder of."</p>
         } else {
           <p class="muted">"Your counts on hand stay as they are, and nothing is saved yet."</p>
-          <ul class="list sources" aria-busy={copy_from.running}>
+          <ul class="sources" aria-busy={copy_from.running}>
             for source in offered {
               <li>
                 <button type="button" class="plain" on.click={copy_from(source.id)}>

@@ -1,6 +1,15 @@
 h2 { font-size: 1.1rem }
 section { align-content: start }
-.columns { --column-width: 22rem; --gap: 2rem; align-items: start }
+.cut-list { container-type: inline-size }
+.sections { display: grid; grid-template-columns: minmax(0, 1fr); gap: 2rem; align-items: start }
+
+/* What to buy is first on a phone. The rows are first on paper, and wherever two columns fit. */
+@media print { .rows { order: -1 } }
+@container (min-width: 46rem) {
+  .sections { grid-template: auto 1fr / repeat(2, minmax(0, 1fr)); row-gap: 1rem }
+  .rows { grid-area: 1 / 1 / span 2 }
+}
+
 .row-pieces { display: flex; flex-wrap: wrap; gap: 0.1rem 1rem; white-space: nowrap }
 .row-pieces > :not(.badge) { min-width: 4.5rem }
 .row-pieces small { display: inline; color: var(--muted-foreground) }

@@ -37,8 +37,7 @@ pub view CutsTab(plan: Plan, prices: PriceList) {
       </div>
       <div><dt>"Offcuts"</dt><dd>"{@order.waste_percent()}%"</dd></div>
     </dl>
-    <div class="columns">
-      <section class="stack"><h2>"Cuts for each row"</h2><RowTable plan={plan}/></section>
+    <div class="sections">
       <section class="stack">
         <h2>"What to buy"</h2>
         <PurchaseTable lines={@quote.lines} prices={prices}/>
@@ -47,6 +46,9 @@ pub view CutsTab(plan: Plan, prices: PriceList) {
         } else {
           <Total plan={plan} prices={prices} total={none}/>
         }
+      </section>
+      <section class="stack rows"><h2>"Cuts for each row"</h2><RowTable plan={plan}/></section>
+      <section class="stack">
         <h2>"How to cut each board"</h2>
         <ul class="batches wood-{plan.boards.wood.name}">
           for i, batch in @order.batches() key i {

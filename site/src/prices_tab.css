@@ -3,3 +3,4 @@ h2 { font-size: 1.1rem }
 .columns { --column-width: 18rem; --gap: 2rem; align-items: start }
 section { --gap: 0.75rem }
 input { width: 100%; min-width: 0 }
+.badge { margin-inline: 0 0.2rem }

@@ -96,8 +96,9 @@ view BoardPrices(deck: ShownDeck, draft: price_draft, may_edit: Bool) {
     .filter(kind => kind.wood == @wood and kind.width == @width)
     .map(kind => kind.length)
   live lengths = Set.of((usual_lengths + deck.plan.boards.stock + @listed).sorted())
+  live is_as_planned = @wood == deck.plan.boards.wood and @width == deck.plan.boards.width
   live columns = [
-    data_table.column("length", "Length", sortable: false, width: 88),
+    data_table.column("length", "Length", sortable: false, width: 112, cell_class: "wrap"),
     data_table.column("price", "Price of each", has_data: false),
     data_table.column("on_hand", "On hand", has_data: false),
   ]
@@ -141,9 +142,17 @@ view BoardPrices(deck: ShownDeck, draft: price_draft, may_edit: Bool) {
             aria-label="{board_name(kind)} on hand"
             readonly={not may_edit}
           />
-          else => "{show(line.length)}"
+          else => {
+            if @is_as_planned and deck.plan.boards.stock.has(line.length) {
+              <span class="badge primary">"Available"</span>" "
+            }
+            "{show(line.length)}"
+          }
         }
       }
     </data_table.Table>
+    if @is_as_planned {
+      <small class="muted">"A total needs a price for each length that's available."</small>
+    }
   </section>
 }

@@ -137,3 +137,24 @@ test "the finisher is told what their draft's total is missing" with scenarios, 
     expect purchases(tab)[..3] == ["Deck boards 17 cut, 2 spares", "12'", "19"]
   })
 }
+
+test "what to buy comes first on a phone, and beside the rows on a wide screen"
+    with scenarios, test_tabs {
+  play(() => {
+    team = porch_team()
+    tab = team.open(team.homeowner)
+    tab.click("Cut list")
+    targets = [
+      css("h2", text: "What to buy"),
+      css(".bill dd", text: "$444.36"),
+      css("h2", text: "Cuts for each row"),
+      css("h2", text: "How to cut each board"),
+    ]
+
+    wide = targets.map(it => tab.bounding_box(it))
+    expect wide[0].y == wide[2].y and wide[2].x < wide[0].x and wide[3].x == wide[0].x
+    tab.resize(390, 800)
+    tops = targets.map(it => tab.bounding_box(it).y)
+    expect tops[0] < tops[1] < tops[2] < tops[3] and not tab.overflows_horizontally(css("body"))
+  })
+}

@@ -2,11 +2,11 @@
 import test_tabs { BrowserTab, css, wait }
 import server/scenarios { TestClient }
 import ../../share/lengths { foot }
-import ../../share/plan { Boards }
+import ../../share/plan { Boards, porch }
 import ../../share/prices { BoardKind, Listing, PriceList, cedar, porch_prices }
 import ../layers
 import ../main { play }
-import ../team { Team, new_team }
+import ../team { Team, new_team, porch_team }
 
 pub fn open_prices(team: Team, person: TestClient) -> BrowserTab {
   person.open_tab("/decks/{team.id}?tab=prices")
@@ -118,5 +118,26 @@ test "what's typed while a list is on its way is kept, and can be saved" with sc
     expect team.deck().prices.spares == 5 and tab.value("Spares") == "{spares}"
     tab.click("Save prices")
     expect team.deck().prices.spares == spares
+  })
+}
+
+fn marked(tab: BrowserTab) -> List<Text> { tab.texts(css(".price-list td:has(.badge)")) }
+
+test "the lengths available are marked, in the plan's wood and width alone"
+    with scenarios, test_tabs {
+  play(() => {
+    team = porch_team()
+    tab = open_prices(team, team.builder)
+    expect marked(tab) == ["Available 12'"]
+    tab.type("Wood", "ipe")
+    expect marked(tab).is_empty()
+    tab.type("Wood", "cedar")
+    tab.type("Width", "wide")
+    expect marked(tab).is_empty()
+
+    team.save_boards(Boards { ..porch().boards, width: :wide, stock: [8 * foot, 22 * foot] })
+    wait(5s)
+    expect marked(tab) == ["Available 8'", "Available 22'"]
+    expect marked(open_prices(team, team.homeowner)) == marked(tab)
   })
 }
