@@ -167,6 +167,16 @@ pub data OfferedDeck { key id: Text, details: Details }
 
 // The decks whose prices may be copied to this one, newest first.
 export query price_sources(user: User, db: State, id: Text) -> List<OfferedDeck> {
+  // It offers only other decks that the user is the builder of, each by its own name.
+  claim if succeeds {
+    every it in result {
+      db.saved_deck(it.id) is some(shown)
+        and it.id != id
+        and shown.builder_id == user.id
+        and it.details.name == shown.name
+    }
+  }
+
   _ = access.deck(db, user, id, :manage)
   var offered = List<OfferedDeck>()
   for other in db.decks.all_with_key(it => it.person, user.id).reversed().keys() {

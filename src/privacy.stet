@@ -3,9 +3,11 @@
 import server/backend { Now, Tx, User }
 import server/members { Members }
 import ../share/prices { PriceList }
+import ./access
 import ./crew
 import ./deck { Deck, Invitation }
 import ./decks
+import ./events { Event }
 import ./history
 import ./pricing
 import ./state { State }
@@ -47,16 +49,36 @@ pub fn a_strangers_price_list_learns_nothing(
   guess: PriceList,
   sent: PriceList,
   may_cancel: Bool,
+  source: Text?,
   hidden: Deck,
 ) -> ProofOnly<Bool> fails nothing {
   claim result
 
   if is_on(hidden, user) { return proof_only(true) }
   db.decks.remove(id)
-  without = outcome(() => pricing.save(user, edit db, edit tx, id, guess, sent, may_cancel))
+  without = outcome(() => pricing.save(user, edit db, edit tx, id, guess, sent, may_cancel, source))
   db.put_deck(id, hidden)
-  with_it = outcome(() => pricing.save(user, edit db, edit tx, id, guess, sent, may_cancel))
+  with_it = outcome(() => pricing.save(user, edit db, edit tx, id, guess, sent, may_cancel, source))
   proof_only(with_it is :refused(_) and identical(without, with_it))
+}
+
+// A line names the deck that prices were copied from just to that deck's people, or to its last
+// ones. Anyone else gets the line that a typed list would have had.
+pub proof fn a_source_is_named_to_its_people(user: User, db: State, line: Event) {
+  claim if line.what is :saved_copied_prices(source) {
+    access.as_shown(db, user, line)
+      == if line.user_id == user.id or is_or_was_last_on(db, source.id, user) {
+        line
+      } else {
+        Event { ..line, what: :saved_prices }
+      }
+  }
+}
+
+spec fn is_or_was_last_on(db: State, id: Str, user: User) -> Bool {
+  if db.saved_deck(id) is some(saved) { return is_on(saved, user) }
+  last = db.last_crews.row(id) else return false
+  last.framer == user.id or last.finisher == user.id or last.homeowner == user.id
 }
 
 // This doesn't use `Deck.includes`, so that a slip there can't change the claims too.

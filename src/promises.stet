@@ -196,8 +196,11 @@ pub fn saving_prices(
   began_from: PriceList,
   prices: PriceList,
   may_cancel: Bool,
+  copied_from: Text?,
 ) {
   // It saves the list that was sent, with no new revision, and only ends an approval that it must.
+  // No claim here mentions `copied_from`, so a copy has the same terms, and leaves its source
+  // alone.
   claim if succeeds {
     (old db).saved_deck(id) is some(was)
       and db.saved_deck(id) is some(after)
@@ -218,7 +221,7 @@ pub fn saving_prices(
       and (prices == began_from
         or ((may_cancel or stays_approved(was, prices)) and may_change(old db, tx))))
 
-  pricing.save(user, edit db, edit tx, id, began_from, prices, may_cancel)
+  pricing.save(user, edit db, edit tx, id, began_from, prices, may_cancel, copied_from)
 }
 
 spec fn stays_approved(was: Deck, prices: PriceList) -> Bool {

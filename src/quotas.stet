@@ -12,9 +12,13 @@ pub fn charge(edit db: State, tx: Tx, what: Happening) {
   match what {
     :started => tally.decks = one_more(tally.decks, 50, "new decks")
     :note(_) => tally.notes = one_more(tally.notes, 200, "notes")
-    :saved_joists(_) | :saved_boards(_) | :saved_prices | :saved_copied_prices(_)
-      | :resized(_) | :approved | :joined(_) =>
-      tally.changes = one_more(tally.changes, 2_000, "changes")
+    :saved_joists(_)
+      | :saved_boards(_)
+      | :saved_prices
+      | :saved_copied_prices(_)
+      | :resized(_)
+      | :approved
+      | :joined(_) => tally.changes = one_more(tally.changes, 2_000, "changes")
 
     // Each of these ends something that was counted, so they can't pile up.
     :withdrew | :left(_) | :removed(_) => return

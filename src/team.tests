@@ -99,7 +99,11 @@ pub fn porch_team() -> Team {
 pub fn two_decks() -> (Team, Team) {
   team = porch_team()
   team.rename("Porch")
-  team.save_prices(PriceList { ..porch_prices(), boards: [cedar(8, 12_00, 3), cedar(12, 18_50, 4)] })
+  team.save_prices(PriceList {
+    ..porch_prices(),
+    boards: [cedar(8, 12_00, 3), cedar(12, 18_50, 4)],
+  })
+
   id = team.builder.send(Server.decks.start(details("Alder Street", 20, 4), none))
   alder = Team { ..team, id }
   alder.seat(alder.framer, :framer)
@@ -113,14 +117,18 @@ pub fn Team.seat(self, person: TestClient, part: Part) {
   _ = person.send(Server.crew.accept(invitation_code(@builder, @id, part)))
 }
 
-pub fn Team.remove(self, part: Part) { @builder.send(Server.crew.remove(@id, Seen.of(@holder(part)))) }
+pub fn Team.remove(self, part: Part) {
+  @builder.send(Server.crew.remove(@id, Seen.of(@holder(part))))
+}
 
 pub fn Team.rename(self, name: DeckName) {
   was = @deck().details
   _ = @builder.send(Server.decks.update(@id, Edit.of(was, Details { ..was, name })))
 }
 
-pub fn Team.delete(self) { @builder.send(Server.decks.delete(@id, Seen.of(@deck().standing))) }
+pub fn Team.delete(self) {
+  @builder.send(Server.decks.delete(@id, Seen.of(@deck().standing)))
+}
 
 pub fn Team.save_prices(self, prices: PriceList, copied_from: Text? = none) {
   @builder.send(Server.pricing.save(@id, @deck().prices, prices, true, copied_from))

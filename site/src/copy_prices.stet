@@ -43,7 +43,9 @@ pub view CopyPricesDialog(id: Text, draft: price_draft, on.close) {
           </ul>
         }
       }
-      <footer class="row"><button type="button" class="end" on.click={cancel()}>"Cancel"</button></footer>
+      <footer class="row">
+        <button type="button" class="end" on.click={cancel()}>"Cancel"</button>
+      </footer>
     </div>
   </dialog.Dialog>
 }

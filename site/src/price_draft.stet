@@ -35,7 +35,9 @@ pub helper price_draft(deck: ShownDeck) {
     @unsaved = none
   }
 
-  fn work_so_far() -> Unsaved { @unsaved else Unsaved { began_from: deck.prices, typed: @typed } }
+  fn work_so_far() -> Unsaved {
+    @unsaved else Unsaved { began_from: deck.prices, typed: @typed }
+  }
 
   pub fn enter(entry: Entry, text: Str) {
     var work = work_so_far()

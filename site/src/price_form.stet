@@ -43,6 +43,10 @@ pub fn PriceForm.enter(edit self, entry: Entry, text: Str) { @texts[entry] = tex
 // Takes everything from another list but the counts on hand, since one board can't go into two
 // decks.
 pub fn PriceForm.copy_from(edit self, source: PriceList) {
+  claim every kind: BoardKind {
+    @text_at(:on_hand(kind)) == (old self).text_at(:on_hand(kind))
+  }
+
   @texts.retain((entry, _) => entry is :on_hand(_))
   for entry, text in PriceForm(source).texts {
     if entry is not :on_hand(_) { @texts[entry] = text }

@@ -59,7 +59,9 @@ pub view PricesTab(deck: ShownDeck, draft: price_draft) {
       </section>
     </div>
   </form>
-  if @is_copying { <CopyPricesDialog id={deck.id} draft={draft} on.close={@is_copying = false}/> }
+  if @is_copying {
+    <CopyPricesDialog id={deck.id} draft={draft} on.close={@is_copying = false}/>
+  }
 }
 
 const other_entries: List<(Entry, Text)> = [
