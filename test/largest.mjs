@@ -1,6 +1,7 @@
 #!/usr/bin/env node
 // Prices and approves the largest deck on the built server: 200 joists, nearly 2,500 joints that
 // make pieces of hundreds of lengths, and 20 lengths of board, listed in every wood and width.
+// It then copies those prices to other decks.
 import assert from "node:assert/strict";
 import { joined, send, start_server } from "./client.mjs";
 
@@ -45,4 +46,18 @@ await save_prices({ ...prices, tax: 0 });
 assert.equal((await deck()).approved_total, total);
 await save_prices({ ...prices, tax: 25_000 });
 assert(!(await deck()).standing.approved_at);
+
+// As many more decks as a day allows, each with a copy of that list.
+const copies = [];
+for (let i = 0; i < 49; i++) {
+  const copy = await send(bea, "decks/start", { details: { name: "🪚".repeat(80), width: "60'", depth: "60'" }, part: null });
+  const began_from = (await send(bea, "decks/get", { id: copy })).prices;
+  await send(bea, "pricing/save", { id: copy, began_from, prices, copied_from: id });
+  copies.unshift(copy);
+}
+
+assert.deepEqual((await send(bea, "decks/price_sources", { id })).map(it => it.id), copies);
+await send(bea, "decks/delete", { id, seen: (await deck()).standing });
+const { entries } = await send(bea, "history/list", { id: copies[0], before: null });
+assert.equal(entries[0].what.saved_copied_prices.name, "Pier");
 process.exit(0);
