@@ -1,6 +1,6 @@
 # Boards over Joists
 
-A shared plan for a rectangular deck. The framer places the joists, the finisher lays out the boards, and the homeowner approves the pattern and its total once every joint lands on something. The app draws both layers, marks joints that hang in the air or line up, and lists what to cut and what to buy. With the builder's price list it prices that order and seeks the cheapest way to cut it, and the Thrifty pattern seeks the cheapest joints. NOTES.md has the rules, and any open questions.
+A shared plan for a rectangular deck. The framer places the joists, the finisher lays out the boards, and the homeowner approves the pattern and its total once every joint lands on something. The app draws both layers, marks joints that hang in the air or line up, and lists what to cut and what to buy. With the builder's price list it prices that order and seeks the cheapest way to cut it, and the Thrifty pattern seeks the cheapest joints. A builder can copy the prices from another of their decks. NOTES.md has the rules, and any open questions.
 
     stet run --watch    # serves it at http://127.0.0.1:8081, and prints the mail that it would send
     stet test           # needs Node 22.15 or later, and Chromium for the tests of the pointer
@@ -36,6 +36,7 @@ Apart from these limits, the store refuses an account's writes of any kind after
 - Only the builder renames, resizes or deletes a deck, or invites people. Anyone else gets a part only while an invitation for it is open and the builder's account isn't disabled, and uses that invitation up. Only the builder ends an open invitation in any other way. A part is ended only by whoever has it, or by the builder.
 - Nobody changes a deck's history while the deck exists. Only its own people add to it, and in their own names.
 - Each change to a deck's plan, price list, approval or people adds a line to its history. A line has the right time, revision and kind of change, and the right details: the new size, how many joists or joints, the amount approved, or which part was joined, left or taken away.
+- A line that says where prices were copied from names another of its writer's own decks, by the name that it had then. The server takes the page's word that they were copied from there. If a deck's last crew is saved, that's as the deck is deleted, and it never changes.
 - Each deck, note and other change that the daily limits cover is counted once, for the account that made it and on that day, and nothing else is. A count never goes down, or past its limit.
 
 **Of today's exports** (src/promises.stet, src/privacy.stet). A new one would need claims of its own.
@@ -43,13 +44,14 @@ Apart from these limits, the store refuses an account's writes of any kind after
 - Whatever their counts for the day, a homeowner who is up to date can take their approval back, a builder who is up to date can remove someone, and anyone but the builder can leave. An approval that's taken back is gone. A Remove that's accepted empties the part that it names, and takes off nobody but the person who was shown.
 - A layer's save is accepted just when it comes from that layer's owner, began from what's saved, and either changes nothing, or fits the deck and is within their daily limit. It saves what was sent.
 - A price list is accepted just when it comes from the builder, began from what's saved, and either changes nothing, or is within their daily limit and cancels no approval without their say. It saves what was sent. That the page asks them is only tested.
+- All of that holds for a copied list too, and saving it changes no other deck. The decks that are offered to copy from are only others that the reader is the builder of. That it offers all of those, newest first, is only tested.
 - A new deck of a proper size, or a note from someone on its deck, is refused only at that day's limit.
 - Accepting takes the code of an open invitation to that deck, and gives the part that it was for.
 - Whoever opens or accepts a disabled builder's link is told just what a made-up link would tell them. That doesn't cover timing. That opening a link looks at the latest accounts is only tested.
 - A stranger who asks for a deck, with its prices, or its history, or who sends it a price list, is told just what they would be if it didn't exist. Opening a deck tells nobody but its builder anything of its invitations. Neither proof covers timing.
 - The list of decks has only ones that its reader is on, each with its own name, plan and approval. That it has all of those is only tested.
 
-**Of the functions that work things out** (share/, site/src/thrifty.stet). Drawing their answers is only tested.
+**Of the functions that work things out** (share/, src/access.stet, and site/src/'s thrifty.stet and price_form.stet). Drawing their answers is only tested.
 - The rows cover the deck's depth, to within an inch and a gap, and only the last is ripped. Each row's pieces run end to end, meet just at its joints, and add up exactly to the deck's width.
 - The cut list has every row's pieces once and no others, so each of its rows adds up to the width too. Each piece is on a board that's available and is long enough for its pieces and saw cuts, and each board is under a diagram of its own cuts. A piece is left out only if no board is that long, which never happens in a plan that can be approved.
 - The boards bought and on hand are enough for the cutting plan. Each line of boards is those cut, plus spares, less those on hand, and the spares are the right number, in the longest length cut. Looking up a length's price and count on hand is only tested.
@@ -57,7 +59,9 @@ Apart from these limits, the store refuses an account's writes of any kind after
 - There's a total just when the plan is ready and nothing that needs a price lacks one. It's exactly its lines plus tax, rounded half up, and is never more than the plain cutting plan's. With no total, the cutting plan is the plain one.
 - Against the cheaper of Alternating and Stepped, Thrifty never costs more, has more lined-up joints or more pieces under 30", or adds more than one joint to a row. That's checked on every call, and that pattern is kept if no layout passes. The check's own counting and costing are only tested.
 - The marks are exactly the joints that hang, the joints that line up with the next row's at one place or on one joist, the pieces that are too long, and the spans over 24".
-- The function that opens a deck does so only for someone who is on it, and the one that takes an invitation's code only while that's open and the builder's account is enabled. The compiler checks that only src/access.stet and the rules can look inside a saved deck or its history. The indexes aren't hidden in that way. They say who is on which deck, and have only a hash of each invitation's code.
+- Copying a list into the draft leaves every count on hand as it was typed. That it brings all the prices is only tested.
+- A copy's line names its deck just to its writer and that deck's people, or to its saved last crew once it's deleted. Anyone else gets the usual line. That the history sends each line through that function, and that deleting saves the crew, are only tested.
+- The function that opens a deck does so only for someone who is on it, and the one that takes an invitation's code only while that's open and the builder's account is enabled. The compiler checks that only src/access.stet and the rules can look inside a saved deck or its history. The indexes aren't hidden in that way. They say who is on which deck and which decks were copied from, and have only a hash of each invitation's code. Nor are the last crews of deleted decks, which are only ids.
 
 The proofs take Stet's store and sign-in on trust, and say nothing of a call that panics, or that the store itself refuses.
 
@@ -69,7 +73,7 @@ The proofs take Stet's store and sign-in on trust, and say nothing of a call tha
 - That the other proper requests are accepted and do what they should. src/model.tests compares the server with a plain model, through crashes, as five people take generated steps.
 - That no other reply, or a list's cursor, tells a stranger anything, and that a disabled account can do nothing.
 - That an invitation lasts 14 days, that it works again once its builder is enabled, and that a deck's history is deleted with it.
-- That the page and the server work out the same total, and that the largest deck can be priced and approved (test/largest.mjs).
+- That the page and the server work out the same total, and that the largest deck can be priced, approved and copied from (test/largest.mjs).
 - That the daily counts last through a restart, that a repeat after a lost reply is free, and which message a refusal has.
 - That the daily limits don't refuse reading, renaming, inviting, canceling or deleting, or a resize or an acceptance that's within them.
 - That Take back and Remove still work when the server is short of memory (test/full_server.mjs).
@@ -86,7 +90,7 @@ The app checks a layout, and not a structure. It knows nothing of loads, beams o
 - src/ is the server. Start with deck.stet, deck_rules.stet, history_rules.stet and access.stet.
 - site/src/ is the page. Start with deck_screen.stet and plan_draft.stet.
 
-The page uses Stet's look, data tables, zoomable frame, undo, dialogs, tabs, toasts, tooltips and shortcuts. It leaves out menus, since every choice fits a button or a plain select, and the data table's grid, since a refused price has to stay as it was typed while others are edited.
+The page uses Stet's look, data tables, zoomable frame, undo, dialogs, tabs, toasts, tooltips and shortcuts. It leaves out menus and the combobox, since every choice fits a button, a plain select or a dialog. The decks to copy from are in a dialog, so that nothing can be typed or saved while their prices are on the way. It also leaves out the data table's grid, since a refused price has to stay as it was typed while others are edited.
 
 Anyone can join, with a code that's mailed to them, unless share/joining.stet says otherwise. Admins give roles, and can demote or disable each other. Staff can invite and disable members. Neither can see a deck that they aren't on.
 

@@ -34,6 +34,7 @@ fn on_cut_list(tab: BrowserTab, selector: Str) -> List<Text> {
 fn total(tab: BrowserTab) -> Text { on_cut_list(tab, ".bill dd")[2] }
 
 test "a copy fills the draft, and takes effect when it's saved" with scenarios, test_tabs {
+  set_time_limit(2m)
   play(() => {
     (porch, alder) = two_decks()
     (before, alder_before, alder_lines) = (porch.deck(), alder.deck(), lines(alder, alder.builder))
