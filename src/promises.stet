@@ -143,7 +143,10 @@ pub fn accepting(user: User, edit db: State, edit tx: Tx, code: Text) -> Text {
       }
   }
 
-  crew.accept(user, edit db, edit tx, code)
+  spec before = db
+  id = crew.accept(user, edit db, edit tx, code)
+  prove before.saved_deck(id) is not none and db.saved_deck(id) is not none
+  id
 }
 
 pub fn saving_joists(
