@@ -27,41 +27,46 @@ Apart from these limits, the store refuses an account's writes of any kind after
 - **An account's calls aren't limited by the minute.** To check an approval, the server works out the total, which on the largest deck takes about 40 ms while other saves wait. A call that's refused isn't counted, so a script that repeats one could slow everyone's saves.
 
 ## What's proved
-**For every mutation,** including any that's added later (src/state.stet):
+These proofs are about what the server saves and sends, and how figures are worked out. What the screens show, ask and send is only tested. The proofs of privacy cover what a reply says, and not how long it takes.
+
+**For every change that the server saves,** even by code that's added later (src/state.stet):
 - Only the framer changes the joists, and only the finisher changes the boards. Only the builder changes the price list, and that makes no new revision.
 - A saved plan has nothing off the deck, no joist that overlaps another or a rim, and no piece under 6".
-- Any change to the plan gives it a new revision number. That, or a change of homeowner, cancels the approval. So does a price list that puts the total above an approved amount, or leaves no total. Otherwise only the homeowner gives it or takes it back. Each approval is counted, so an Approve that was sent before it is out of date even after it has ended.
+- Any change to the plan gives it a new revision number. That, or a change of homeowner, cancels the approval. So does a price list that puts the total above an approved amount, or leaves no total. Otherwise only the homeowner gives it or takes it back.
+- Approvals are numbered, so an Approve that arrives late can't bring back one that has ended.
 - An approval is for the deck's total at that moment, or for no price if there's none, and its amount never changes. One that covers a price never stands while the total is higher or missing.
 - An approved plan has joists, each of its joints sits on one, and no piece in any row is longer than the longest board available.
 - Only the builder renames, resizes or deletes a deck, or invites people. Anyone else gets a part only while an invitation for it is open and the builder's account isn't disabled, and uses that invitation up. Only the builder ends an open invitation in any other way. A part is ended only by whoever has it, or by the builder.
-- Nobody changes a deck's history while the deck exists. Only its own people add to it, and in their own names.
+- Nobody changes a deck's history while the deck exists. Only its own people add to it, each under their own account. Two accounts can have the same name.
 - Each change to a deck's plan, price list, approval or people adds a line to its history. A line has the right time, revision and kind of change, and the right details: the new size, how many joists or joints, the amount approved, or which part was joined, left or taken away.
-- A line that says where prices were copied from names another of its writer's own decks, by the name that it had then. The server takes the page's word that they were copied from there. If a deck's last crew is saved, that's as the deck is deleted, and it never changes.
+- A line that says where prices were copied from names another of its writer's own decks, by the name that it had then. That doesn't prove that any price came from there, since the server takes the page's word for it.
+- Any record of who was on a deleted deck is true to the moment it was deleted, and never changes.
 - Each deck, note and other change that the daily limits cover is counted once, for the account that made it and on that day, and nothing else is. A count never goes down, or past its limit.
 
-**Of today's exports** (src/promises.stet, src/privacy.stet). A new one would need claims of its own.
-- A deck's plan is sent with its own revision number, and Approve only approves the revision and the total that it's given. It's accepted just when it comes from the homeowner, is up to date with the plan, the price list and the total, and the plan is ready, and a new approval is within their daily limit. That the page sends the revision and the total that are on the screen is only tested.
-- Whatever their counts for the day, a homeowner who is up to date can take their approval back, a builder who is up to date can remove someone, and anyone but the builder can leave. An approval that's taken back is gone. A Remove that's accepted empties the part that it names, and takes off nobody but the person who was shown.
+**Of the requests that the server takes today** (src/promises.stet, src/privacy.stet). A new one would need claims of its own.
+- A deck's plan is sent with its own revision number, and Approve only approves the revision and the total that it's given. It's accepted just when it comes from the homeowner, matches the latest plan, price list, total and approval, and is for a plan that's ready. A new approval also has to be within their daily limit.
+- Whatever their counts for the day, a homeowner who is up to date can take their approval back, a builder who is up to date can remove someone, and anyone but the builder can leave. An approval that's taken back is gone. A Remove that's accepted empties the part that it names, and takes off nobody but the person who was shown. That an accepted Leave takes the person off is only tested.
 - A layer's save is accepted just when it comes from that layer's owner, began from what's saved, and either changes nothing, or fits the deck and is within their daily limit. It saves what was sent.
-- A price list is accepted just when it comes from the builder, began from what's saved, and either changes nothing, or is within their daily limit and cancels no approval without their say. It saves what was sent. That the page asks them is only tested.
-- All of that holds for a copied list too, and saving it changes no other deck. The decks that are offered to copy from are only others that the reader is the builder of. That it offers all of those, newest first, is only tested.
+- A price list is accepted just when it comes from the builder, began from what's saved, and either changes nothing, or is within their daily limit and cancels no approval without their yes. It saves what was sent. That yes doesn't say which approval they were asked about, so it can cancel a newer one (see REVIEWS.md).
+- A copied list is saved on the same terms, and saving it changes no other deck. That its line in the history names the deck that was copied is only tested.
+- A builder is offered only their own other decks to copy from. That they're offered all of those, newest first, is only tested.
 - A new deck of a proper size, or a note from someone on its deck, is refused only at that day's limit.
 - Accepting takes the code of an open invitation to that deck, and gives the part that it was for.
-- Whoever opens or accepts a disabled builder's link is told just what a made-up link would tell them. That doesn't cover timing. That opening a link looks at the latest accounts is only tested.
-- A stranger who asks for a deck, with its prices, or its history, or who sends it a price list, is told just what they would be if it didn't exist. Opening a deck tells nobody but its builder anything of its invitations. Neither proof covers timing.
+- Whoever opens or accepts a disabled builder's link is told just what a made-up link would tell them. That opening a link looks at the latest accounts is only tested.
+- A stranger who asks for a deck, with its prices, or its history, or who sends it a price list, is told just what they would be if it didn't exist. Opening a deck tells nobody but its builder anything of its invitations.
 - The list of decks has only ones that its reader is on, each with its own name, plan and approval. That it has all of those is only tested.
 
-**Of the functions that work things out** (share/, src/access.stet, and site/src/'s thrifty.stet and price_form.stet). Drawing their answers is only tested.
+**Of the functions that work things out** (share/, src/access.stet, and site/src/'s thrifty.stet and price_form.stet). Finding a length's price and count on hand in the price list, which the order and the total rest on, is only tested.
 - The rows cover the deck's depth, to within an inch and a gap, and only the last is ripped. Each row's pieces run end to end, meet just at its joints, and add up exactly to the deck's width.
 - The cut list has every row's pieces once and no others, so each of its rows adds up to the width too. Each piece is on a board that's available and is long enough for its pieces and saw cuts, and each board is under a diagram of its own cuts. A piece is left out only if no board is that long, which never happens in a plan that can be approved.
-- The boards bought and on hand are enough for the cutting plan. Each line of boards is those cut, plus spares, less those on hand, and the spares are the right number, in the longest length cut. Looking up a length's price and count on hand is only tested.
-- Every joist and both rims are counted, and a joist's parts are the fewest and shortest that reach, in even feet from 8' to 24'.
-- There's a total just when the plan is ready and nothing that needs a price lacks one. It's exactly its lines plus tax, rounded half up, and is never more than the plain cutting plan's. With no total, the cutting plan is the plain one.
+- The boards bought and on hand are enough for the cutting plan. Each line of boards is those cut, plus spares, less those on hand, and the spares are the right number, in the longest length cut.
+- The count of joists has every one and both rims, and a joist's parts are the fewest and shortest that reach, in even feet from 8' to 24'. That the order buys and prices just those, has the right screws, and lists nothing twice is only tested.
+- There's a total just when the plan is ready and nothing that needs a price lacks one. It's exactly its lines plus tax, rounded half up. It's never more than it would be with the plain cutting plan, which ignores prices. That plan is used when there's no total.
 - Against the cheaper of Alternating and Stepped, Thrifty never costs more, has more lined-up joints or more pieces under 30", or adds more than one joint to a row. That's checked on every call, and that pattern is kept if no layout passes. The check's own counting and costing are only tested.
 - The marks are exactly the joints that hang, the joints that line up with the next row's at one place or on one joist, the pieces that are too long, and the spans over 24".
-- Copying a list into the draft leaves every count on hand as it was typed. That it brings all the prices is only tested.
-- A copy's line names its deck just to its writer and that deck's people, or to its saved last crew once it's deleted. Anyone else gets the usual line. That the history sends each line through that function, and that deleting saves the crew, are only tested.
-- The function that opens a deck does so only for someone who is on it, and the one that takes an invitation's code only while that's open and the builder's account is enabled. The compiler checks that only src/access.stet and the rules can look inside a saved deck or its history. The indexes aren't hidden in that way. They say who is on which deck and which decks were copied from, and have only a hash of each invitation's code. Nor are the last crews of deleted decks, which are only ids.
+- Copying a list into the draft leaves every count on hand as it was typed. That it brings all the prices, and that Save sends what the draft has, are only tested.
+- "Starting from Alder Street" is shown just to the builder and the people on Alder Street, or those who were on it when it was deleted. Anyone else gets the usual line. That the history applies this rule to every line, and that deleting a deck records who was on it, are only tested.
+- A deck opens only for someone who is on it, or for an open invitation's code while the builder's account is enabled. Only src/access.stet and the server's own rules can look inside a saved deck or its history. Other server code can still see who is on which deck, who was on a deleted one, and which decks were copied from, though not an invitation's code.
 
 The proofs take Stet's store and sign-in on trust, and say nothing of a call that panics, or that the store itself refuses.
 
