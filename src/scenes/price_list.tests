@@ -141,3 +141,51 @@ test "the lengths available are marked, in the plan's wood and width alone"
     expect marked(open_prices(team, team.homeowner)) == marked(tab)
   })
 }
+
+// Presses each key wherever the cursor is, which `type` wouldn't do.
+fn key_in(tab: BrowserTab, text: Str) {
+  for key in text.chars { tab.press("{key}") }
+}
+
+test "a price that's half typed when the plan's wood changes stays with its own wood"
+    with scenarios, test_tabs {
+  play(() => {
+    team = porch_team()
+    tab = open_prices(team, team.builder)
+    tab.type("Price of 12' cedar", "1")
+    team.save_boards(Boards { ..porch().boards, wood: :ipe })
+    wait(5s)
+    key_in(tab, "9.25")
+    tab.press("enter")
+    expect team.deck().prices == PriceList { ..porch_prices(), boards: [cedar(12, 19_25, 4)] }
+    expect tab.value("Wood") == "cedar" and marked(tab).is_empty()
+    expect tab.is_visible(`The plan uses 5½" ipe.`)
+
+    hana = team.open(team.homeowner)
+    expect hana.texts(css(".total")) == ["There's no total yet. Missing price: 12' ipe."]
+    team.save_boards(porch().boards)
+    wait(5s)
+    expect hana.texts(css(".total")) == ["Total, with tax: $456.53"]
+    expect marked(tab) == ["Available 12'"] and not tab.has_text(css("body"), "The plan uses")
+  })
+}
+
+test "a new width leaves the cursor in its own price, and the tab next opens on the plan's"
+    with scenarios, test_tabs {
+  play(() => {
+    team = porch_team()
+    tab = open_prices(team, team.builder)
+    tab.focus("Price of 12' cedar")
+    team.save_boards(Boards { ..porch().boards, width: :wide })
+    wait(5s)
+    tab.press("ctrl+a")
+    key_in(tab, "19.25")
+    tab.click("Save prices")
+    expect team.deck().prices.boards == [cedar(12, 19_25, 4)]
+    expect tab.is_visible(`The plan uses 7¼" cedar.`)
+
+    hana = open_prices(team, team.homeowner)
+    expect (hana.value("Wood"), hana.value("Width")) == ("cedar", "wide")
+    expect hana.value("Price of 12' cedar") == "" and marked(hana) == ["Available 12'"]
+  })
+}
