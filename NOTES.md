@@ -47,6 +47,7 @@ README.md gives the limits, and what they count.
 17. Only the builder changes the price list, and nobody off the deck sees it.
 18. Copying prices never changes the deck that's copied from, or any count on hand.
 19. A copied list takes effect only when it's saved, and on the same terms as a typed one.
+20. A price that the builder types goes to the board that they were typing it for, whatever anyone else saves.
 
 ## Other rules
 - Whoever starts a deck is its builder, who sets its size and picks its people.
@@ -80,7 +81,8 @@ README.md gives the limits, and what they count.
 - It has a price and a count on hand (0 to 9,999) for each wood, width and length, the joists' price per foot, a box of screws' price and size (1 to 10,000), spares (a whole percentage) and tax (to three decimals), each 0 to 25%. A price is blank, or $0.00 to $9,999.99. Prices start blank, a box at 350 and the rest at zero. A bad value is refused by name.
 - Saving a changed list adds a line to the history, and makes no new revision. Its draft, an unchanged save and an overtaken save work as a layer's do. The order and the total follow the saved list, and not the builder's draft.
 - A blank count on hand, spares or tax means zero. $0.00 is a price.
-- The page lists the usual lengths, and any other that's available or already listed. The server takes as many as fit in a request, which is at least 10,000.
+- The Prices tab opens on the plan's wood and width, and stays on what it shows until its reader chooses another. Whenever that isn't the plan's, it says which the plan uses.
+- It lists the usual lengths, any other that's already listed, and any that has been available since the tab was opened. The server takes as many as fit in a request, which is at least 10,000.
 - Under the plan's wood and width, the Prices tab marks the lengths available. It goes by the saved plan.
 
 ### Copying prices

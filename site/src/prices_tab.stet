@@ -86,19 +86,26 @@ data LengthLine { length: Int }
 
 LengthLine is fields.Fields
 
-// It shows the plan's wood and width, until another is chosen.
+// It opens on the plan's wood and width. The cursor may be in any field, so a new plan never
+// changes which board a field is for, or takes one away.
 view BoardPrices(deck: ShownDeck, draft: price_draft, may_edit: Bool) {
-  var chosen_wood: Wood? = none
-  var chosen_width: BoardWidth? = none
-  live wood = @chosen_wood else deck.plan.boards.wood
-  live width = @chosen_width else deck.plan.boards.width
+  live planned = deck.plan.boards
+  var wood = deck.plan.boards.wood
+  var width = deck.plan.boards.width
+  var offered = usual_lengths
+
+  task keep_offered_lengths {
+    restart on @planned.stock
+
+    @offered += @planned.stock.filter(length => not @offered.has(length))
+  }
 
   // The server takes other lengths too, and none that's available or listed may be hidden.
   live listed = (deck.prices.boards.map(it => it.kind) + draft.typed.kinds())
     .filter(kind => kind.wood == @wood and kind.width == @width)
     .map(kind => kind.length)
-  live lengths = Set.of((usual_lengths + deck.plan.boards.stock + @listed).sorted())
-  live is_as_planned = @wood == deck.plan.boards.wood and @width == deck.plan.boards.width
+  live lengths = Set.of((@offered + @planned.stock + @listed).sorted())
+  live is_as_planned = @wood == @planned.wood and @width == @planned.width
   live columns = [
     data_table.column("length", "Length", sortable: false, width: 112, cell_class: "wrap"),
     data_table.column("price", "Price of each", has_data: false),
@@ -117,17 +124,24 @@ view BoardPrices(deck: ShownDeck, draft: price_draft, may_edit: Bool) {
     <div class="field-pair">
       <label>
         "Wood"
-        <select value={@wood} on.change={@chosen_wood = value}>
+        <select value={edit @wood}>
           for choice in Wood.all { <option value={choice.name}>{choice.label}</option> }
         </select>
       </label>
       <label>
         "Width"
-        <select value={@width} on.change={@chosen_width = value}>
+        <select value={edit @width}>
           for choice in BoardWidth.all { <option value={choice.name}>{show(choice.face)}</option> }
         </select>
       </label>
     </div>
+    <p class="plan-boards" role="status">
+      if not @is_as_planned {
+        <strong class="warning">
+          "The plan uses {show(@planned.width.face)} {@planned.wood.label.lower_ascii()}."
+        </strong>
+      }
+    </p>
     <data_table.Table table={@table} label="Deck boards" cards={false}>
       view cell(line, field) {
         kind = BoardKind { wood: @wood, width: @width, length: line.length }
@@ -145,7 +159,7 @@ view BoardPrices(deck: ShownDeck, draft: price_draft, may_edit: Bool) {
             readonly={not may_edit}
           />
           else => {
-            if @is_as_planned and deck.plan.boards.stock.has(line.length) {
+            if @is_as_planned and @planned.stock.has(line.length) {
               <span class="badge primary">"Available"</span>" "
             }
             "{show(line.length)}"
