@@ -165,7 +165,7 @@ type Move = approve | withdraw | move_a_joist | leave_and_return
 fn Team.make(self, move: Move) {
   match move {
     :approve => @approve()
-    :withdraw => @homeowner.send(Server.approval.withdraw(@id, Seen.of(@deck().standing)))
+    :withdraw => @withdraw()
     :move_a_joist =>
       @save_joists([48, if @deck().plan.frame.joists[1].at == 96 * inch { 120 } else { 96 }, 192])
     :leave_and_return => {

@@ -144,6 +144,10 @@ pub fn Team.approve(self) {
   @homeowner.send(Server.approval.approve(@id, Seen.of(proposal(@deck()))))
 }
 
+pub fn Team.withdraw(self) {
+  @homeowner.send(Server.approval.withdraw(@id, Seen.of(@deck().standing)))
+}
+
 pub fn Team.is_approved(self) -> Bool { @deck().standing.approved_at is not none }
 
 pub fn Team.open(self, person: TestClient) -> BrowserTab { person.open_tab("/decks/{@id}") }

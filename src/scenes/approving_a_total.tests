@@ -3,10 +3,11 @@ import calls { Seen }
 import test_tabs { BrowserTab, becomes_true, css, wait }
 import server/scenarios
 import ../../share/plan { Boards, porch }
-import ../../share/prices { PriceList, porch_prices }
+import ../../share/prices { PriceList, cedar, porch_prices }
 import ../approval
+import ../history
 import ../main { play }
-import ../team { porch_team, proposal }
+import ../team { Team, porch_team, proposal }
 import ./price_list { open_prices }
 
 fn save(tab: BrowserTab, label: Str, text: Str) {
@@ -113,5 +114,73 @@ test "an approval that comes in ahead of a higher list isn't canceled unasked"
     tab.click("Save prices")
     tab.click("Save anyway")
     expect team.deck().prices.tax == 9_000 and not team.is_approved()
+  })
+}
+
+// Hana has approved Porch, and Bea is being asked whether $25 cedar may cancel that.
+fn asked_to_cancel() -> (Team, BrowserTab) {
+  team = porch_team()
+  team.approve()
+  tab = open_prices(team, team.builder)
+  save(tab, "Price of 12' cedar", "$25")
+  expect tab.is_visible("Hana approved $444.36, and these prices make it $549.90.")
+  (team, tab)
+}
+
+fn dearer_prices() -> PriceList {
+  PriceList { ..porch_prices(), boards: [cedar(12, 25_00, 4)] }
+}
+
+fn Team.lines(self) -> List<history.Entry> { @builder.send(Server.history.list(@id, none)).entries }
+
+test "Save anyway is refused for a newer approval, and saving again asks about that one"
+    with scenarios, test_tabs {
+  play(() => {
+    (team, tab) = asked_to_cancel()
+    is_on_its_way = each(false, true)
+    if is_on_its_way {
+      tab.set_network(:late_request(10s))
+      tab.click("Save anyway")
+    }
+
+    team.save_joists(List.filled_by(11, i => 12 * (i + 1)))
+    team.approve()
+    (approved, lines) = (team.deck(), team.lines())
+    expect approved.approved_total == 512_54 and approved.prices == porch_prices()
+    wait(20s)
+    if not is_on_its_way { tab.click("Save anyway") }
+    expect team.deck() == approved and team.lines() == lines
+    expect tab.has_text(css("body"), "They weren't saved.")
+    expect tab.value("Price of 12' cedar") == "$25"
+
+    tab.set_network(:ok)
+    tab.click("Save prices")
+    expect tab.is_visible("Hana approved $512.54, and these prices make it $618.09.")
+    tab.click("Save anyway")
+    expect team.deck().prices == dearer_prices() and not team.is_approved()
+  })
+}
+
+test "Save anyway is refused for an approval that was given again, at the same amount"
+    with scenarios, test_tabs {
+  play(() => {
+    (team, tab) = asked_to_cancel()
+    team.withdraw()
+    team.approve()
+    wait(5s)
+    tab.click("Save anyway")
+    expect team.deck().approved_total == 444_36 and team.deck().prices == porch_prices()
+  })
+}
+
+test "Save anyway just saves, once the approval has been taken back" with scenarios, test_tabs {
+  play(() => {
+    (team, tab) = asked_to_cancel()
+    team.withdraw()
+    wait(5s)
+    tab.click("Save anyway")
+    line = team.lines()[0]
+    expect team.deck().prices == dearer_prices()
+    expect line.what is :saved_prices and not line.ended_approval
   })
 }
