@@ -191,6 +191,7 @@ pub fn saving_boards(
   layers.save_boards(user, edit db, edit tx, id, began_from, boards)
 }
 
+// `asked_about` is the number of the approval that the builder has agreed to cancel, if any.
 pub fn saving_prices(
   user: User,
   edit db: State,
@@ -198,7 +199,7 @@ pub fn saving_prices(
   id: Text,
   began_from: PriceList,
   prices: PriceList,
-  may_cancel: Bool,
+  asked_about: Int?,
   copied_from: Text?,
 ) {
   // It saves the list that was sent, with no new revision, and only ends an approval that it must.
@@ -216,15 +217,22 @@ pub fn saving_prices(
       }
   }
 
+  // Any approval that the builder wasn't asked about still stands, at its amount.
+  claim if succeeds and (old db).saved_deck(id) is some(was) and asked_about != was.approval_count {
+    db.saved_deck(id) is some(after)
+      and after.approved_at == was.approved_at
+      and after.approved_total == was.approved_total
+  }
+
   claim db.decks.differs_only_at((old db).decks, id)
   claim succeeds
     == ((old db).saved_deck(id) is some(was)
       and was.builder_id == user.id
       and was.prices == began_from
       and (prices == began_from
-        or ((may_cancel or stays_approved(was, prices)) and may_change(old db, tx))))
+        or ((asked_about == was.approval_count or stays_approved(was, prices)) and may_change(old db, tx))))
 
-  pricing.save(user, edit db, edit tx, id, began_from, prices, may_cancel, copied_from)
+  pricing.save(user, edit db, edit tx, id, began_from, prices, asked_about is not none, copied_from)
 }
 
 spec fn stays_approved(was: Deck, prices: PriceList) -> Bool {

@@ -184,3 +184,39 @@ test "Save anyway just saves, once the approval has been taken back" with scenar
     expect line.what is :saved_prices and not line.ended_approval
   })
 }
+
+type Ending = taken_back | new_joists | unpriced_wood | homeowner_left
+
+// The claims can't see whether the page sends the yes for the approval that it asked about.
+test "however an approval ends while the builder is asked about it, their yes cancels no other"
+    with scenarios, test_tabs {
+  (ending, is_approved_again, is_on_its_way) =
+    (Ending.all[each(0..4)], each(false, true), each(false, true))
+  play(() => {
+    (team, tab) = asked_to_cancel()
+    if is_on_its_way {
+      tab.set_network(:late_request(10s))
+      tab.click("Save anyway")
+    }
+
+    match ending {
+      :taken_back => team.withdraw()
+      :new_joists => team.save_joists([48, 96])
+      :unpriced_wood => team.save_boards(Boards { ..porch().boards, wood: :ipe })
+      :homeowner_left => {
+        team.remove(:homeowner)
+        team.seat(team.homeowner, :homeowner)
+      }
+    }
+
+    if is_approved_again { team.approve() }
+    standing = team.deck().standing
+    wait(20s)
+    if not is_on_its_way { tab.click("Save anyway") }
+    expect team.deck().standing == standing
+
+    // No list cancels an approval that covers no price.
+    would_cancel = is_approved_again and ending is not :unpriced_wood
+    expect team.deck().prices == if would_cancel { porch_prices() } else { dearer_prices() }
+  })
+}
