@@ -48,6 +48,7 @@ README.md gives the limits, and what they count.
 18. Copying prices never changes the deck that's copied from, or any count on hand.
 19. A copied list takes effect only when it's saved, and on the same terms as a typed one.
 20. A price that the builder types goes to the board that they were typing it for, whatever anyone else saves.
+21. A price list never cancels an approval that the builder wasn't asked about.
 
 ## Other rules
 - Whoever starts a deck is its builder, who sets its size and picks its people.
@@ -108,5 +109,5 @@ README.md gives the limits, and what they count.
 ### Approving a price
 - The homeowner approves the plan and its total together. An Approve that was sent before the price list changed is refused as out of date, even if the list has been put back. A new list doesn't hold up Take back or Delete.
 - A list that puts the total above the approved amount, or leaves no total, cancels the approval, and the builder is asked first. Any other list leaves it standing, at the approved amount.
-- If an approval comes in while such a list is on its way, the list is refused, and saving it again asks the builder.
+- The builder's yes covers only the approval that they were asked about. A list that would cancel any other, even one for the same amount, is refused and stays in the draft, and saving it again asks afresh. If it would cancel nothing by the time that it arrives, it's saved.
 - A plan with no total can be approved. That approval covers no price, as do those from before there were prices, and no price list cancels it.

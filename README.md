@@ -47,7 +47,7 @@ These proofs are about what the server saves and sends, and how figures are work
 - A deck's plan is sent with its own revision number, and Approve only approves the revision and the total that it's given. It's accepted just when it comes from the homeowner, matches the latest plan, price list, total and approval, and is for a plan that's ready. A new approval also has to be within their daily limit.
 - Whatever their counts for the day, a homeowner who is up to date can take their approval back, a builder who is up to date can remove someone, and anyone but the builder can leave. An approval that's taken back is gone. A Remove that's accepted empties the part that it names, and takes off nobody but the person who was shown. That an accepted Leave takes the person off is only tested.
 - A layer's save is accepted just when it comes from that layer's owner, began from what's saved, and either changes nothing, or fits the deck and is within their daily limit. It saves what was sent.
-- A price list is accepted just when it comes from the builder, began from what's saved, and either changes nothing, or is within their daily limit and cancels no approval without their yes. It saves what was sent. That yes doesn't say which approval they were asked about, so it can cancel a newer one (see REVIEWS.md).
+- A price list is accepted just when it comes from the builder, began from what's saved, and either changes nothing, or is within their daily limit and cancels no approval but the one whose number comes with it. It saves what was sent. That the page sends a number only after the builder's yes, and for the approval that it asked about, is only tested.
 - A copied list is saved on the same terms, and saving it changes no other deck. That its line in the history names the deck that was copied is only tested.
 - A builder is offered only their own other decks to copy from. That they're offered all of those, newest first, is only tested.
 - A new deck of a proper size, or a note from someone on its deck, is refused only at that day's limit.

@@ -89,7 +89,7 @@ test "someone who isn't on the deck that was copied from can't tell a copy from 
     _ = worlds.secretly_either(
       owner: bea,
       outsiders: [sam],
-      () => bea.post_call(Server.pricing.save(ids[0], PriceList {}, porch_prices(), false, ids[1])),
+      () => bea.post_call(Server.pricing.save(ids[0], PriceList {}, porch_prices(), none, ids[1])),
       () => bea.post_call(Server.pricing.save(ids[0], PriceList {}, porch_prices())),
     )
 

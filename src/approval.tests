@@ -140,23 +140,25 @@ test "a list that's changed and put back holds up an Approve, but not a Take bac
   })
 }
 
-test "an approval that races with a higher price doesn't stand, whichever comes first"
-    with scenarios {
+test "of an approval and a higher price that race, only the first takes effect" with scenarios {
   (approval_delay, save_delay) = each((0ms, 0ms), (0ms, 50ms), (50ms, 0ms))
   play(() => {
     team = porch_team()
     (seen, higher) = (Seen.of(proposal(team.deck())), PriceList { ..porch_prices(), box: 33_00 })
-    _ = tasks.all(
+    (approving, saving) = tasks.all(
       () => {
         _ = tasks.sleep(approval_delay)
         team.homeowner.post_call(Server.approval.approve(team.id, seen))
       },
       () => {
         _ = tasks.sleep(save_delay)
-        team.builder.send(Server.pricing.save(team.id, porch_prices(), higher, true))
+        team.builder.post_call(Server.pricing.save(team.id, porch_prices(), higher))
       },
     )
-    expect team.deck().prices == higher and not team.is_approved()
+    is_approved = team.is_approved()
+    expect (approving.status() < 300, saving.status() < 300) == (is_approved, not is_approved)
+    expect team.deck().prices == if is_approved { porch_prices() } else { higher }
+    if approval_delay != save_delay { expect is_approved == (approval_delay < save_delay) }
   })
 }
 

@@ -44,7 +44,7 @@ type Action =
   | place_joist(Place)
   | place_joints(Place)
   | resize(is_wide: Bool)
-  | price(Level, is_copied: Bool)
+  | price(Level, is_copied: Bool, is_stale: Bool)
   | approve(is_stale: Bool)
   | withdraw
   | note
@@ -108,6 +108,10 @@ fn Layout.after(self, action: Action) -> Layout {
   }
 }
 
+fn Model.is_priced_out_by(self, level: Level) -> Bool {
+  @approved_total is some(most) and not (level.box() is some(total) and total <= most)
+}
+
 fn Model.accepts(self, who: Person, action: Action, is_bea_disabled: Bool) -> Bool {
   if is_bea_disabled and (who is :bea or action is :accept(_)) { return false }
   (part, next) = (@part_of(who), @layout.after(action))
@@ -115,7 +119,8 @@ fn Model.accepts(self, who: Person, action: Action, is_bea_disabled: Bool) -> Bo
   match action {
     :accept(wanted) => @holders[Int(wanted)] is none and not @includes(who)
     :leave => part is not none
-    :remove(_) | :price(_, _) => who is :bea
+    :remove(_) => who is :bea
+    :price(level, _, is_stale) => who is :bea and not (is_stale and @is_priced_out_by(level))
     :place_joist(_) => part == :framer and fits
     :place_joints(_) => part == :finisher and fits
     :resize(_) => who is :bea and fits
@@ -132,7 +137,7 @@ fn Model.take_step(edit self, who: Person, action: Action) {
     :accept(part) => @holders[Int(part)] = who
     :leave => @holders = @holders.map(holder => if holder == who { none } else { holder })
     :remove(part) => @holders[Int(part)] = none
-    :price(level, _) => @level = level
+    :price(level, _, _) => @level = level
     :approve(_) if not @is_approved =>
       (@is_approved, @approved_total) = (true, @level.box().map(it => Int(it)))
     :withdraw => @is_approved = false
@@ -141,17 +146,14 @@ fn Model.take_step(edit self, who: Person, action: Action) {
 
   if @layout != before.layout { @revision += 1 }
   if @layout != before.layout or @holders[2] is none { @is_approved = false }
-  if @approved_total is some(most) and not (@level.box() is some(total) and total <= most) {
-    @is_approved = false
-  }
-
+  if @is_priced_out_by(@level) { @is_approved = false }
   if not @is_approved { @approved_total = none }
   if self == before and action is not :note { return }
   @lines += 1
-  if action is :price(_, true) { @copied_lines += 1 }
+  if action is :price(_, true, _) { @copied_lines += 1 }
   match action {
     :note => @notes[Int(who)] += 1
-    :accept(_) | :place_joist(_) | :place_joints(_) | :resize(_) | :price(_, _) | :approve(_) =>
+    :accept(_) | :place_joist(_) | :place_joints(_) | :resize(_) | :price(_, _, _) | :approve(_) =>
       @changes[Int(who)] += 1
     :leave | :remove(_) | :withdraw => {}
   }
@@ -217,9 +219,10 @@ test "the server agrees with a plain model" (steps: Steps) with scenarios {
           resized = details("Alder Street", if is_wide { 20 } else { 16 }, 4)
           person.post_call(Server.decks.update(id, Edit.of(shown.details, resized)))
         }
-        :price(level, is_copied) => {
+        :price(level, is_copied, is_stale) => {
           source = if is_copied { some(other.id) } else { none }
-          person.post_call(Server.pricing.save(id, shown.prices, level.prices(), true, source))
+          asked = shown.standing.approval_count - if is_stale { 1 } else { 0 }
+          person.post_call(Server.pricing.save(id, shown.prices, level.prices(), asked, source))
         }
         :approve(is_stale) => {
           var seen = proposal(shown)

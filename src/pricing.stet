@@ -9,7 +9,7 @@ import ./history
 import ./layers { saved_elsewhere }
 import ./state { State }
 
-// `may_cancel` says that the builder has been asked, and will let this cancel the approval.
+// `asked_about` is the number of the one approval that the builder has agreed to cancel, if any.
 // `copied_from` is the id of the last deck that was copied into the draft. It only affects the line
 // in the history.
 export mutation save(
@@ -19,14 +19,14 @@ export mutation save(
   id: Text,
   began_from: PriceList,
   prices: PriceList,
-  may_cancel: Bool = false,
+  asked_about: Int? = none,
   copied_from: Text? = none,
 ) {
   before = access.deck(db, user, id, :manage)
   if before.prices != began_from { fail saved_elsewhere("prices") }
   var saved = copy before
   saved.reprice(prices)
-  if saved.approved_at != before.approved_at and not may_cancel {
+  if saved.approved_at != before.approved_at and asked_about != before.approval_count {
     fail calls.invalid(
       "The homeowner has just approved the total, and these prices would cancel that. They weren't saved."
     )

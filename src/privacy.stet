@@ -48,7 +48,7 @@ pub fn a_strangers_price_list_learns_nothing(
   id: Text,
   guess: PriceList,
   sent: PriceList,
-  may_cancel: Bool,
+  asked: Int?,
   source: Text?,
   hidden: Deck,
 ) -> ProofOnly<Bool> fails nothing {
@@ -56,9 +56,9 @@ pub fn a_strangers_price_list_learns_nothing(
 
   if is_on(hidden, user) { return proof_only(true) }
   db.decks.remove(id)
-  without = outcome(() => pricing.save(user, edit db, edit tx, id, guess, sent, may_cancel, source))
+  without = outcome(() => pricing.save(user, edit db, edit tx, id, guess, sent, asked, source))
   db.put_deck(id, hidden)
-  with_it = outcome(() => pricing.save(user, edit db, edit tx, id, guess, sent, may_cancel, source))
+  with_it = outcome(() => pricing.save(user, edit db, edit tx, id, guess, sent, asked, source))
   proof_only(with_it is :refused(_) and identical(without, with_it))
 }
 

@@ -191,7 +191,6 @@ pub fn saving_boards(
   layers.save_boards(user, edit db, edit tx, id, began_from, boards)
 }
 
-// `asked_about` is the number of the approval that the builder has agreed to cancel, if any.
 pub fn saving_prices(
   user: User,
   edit db: State,
@@ -230,9 +229,10 @@ pub fn saving_prices(
       and was.builder_id == user.id
       and was.prices == began_from
       and (prices == began_from
-        or ((asked_about == was.approval_count or stays_approved(was, prices)) and may_change(old db, tx))))
+        or ((asked_about == was.approval_count or stays_approved(was, prices))
+          and may_change(old db, tx))))
 
-  pricing.save(user, edit db, edit tx, id, began_from, prices, asked_about is not none, copied_from)
+  pricing.save(user, edit db, edit tx, id, began_from, prices, asked_about, copied_from)
 }
 
 spec fn stays_approved(was: Deck, prices: PriceList) -> Bool {

@@ -130,8 +130,11 @@ pub fn Team.delete(self) {
   @builder.send(Server.decks.delete(@id, Seen.of(@deck().standing)))
 }
 
+// The builder agrees to cancel whatever approval there is.
 pub fn Team.save_prices(self, prices: PriceList, copied_from: Text? = none) {
-  @builder.send(Server.pricing.save(@id, @deck().prices, prices, true, copied_from))
+  shown = @deck()
+  asked_about = shown.standing.approval_count
+  @builder.send(Server.pricing.save(@id, shown.prices, prices, asked_about, copied_from))
 }
 
 // What the page sends with Approve.

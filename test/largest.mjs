@@ -33,7 +33,7 @@ for (const [user, part] of [[fin, "finisher"], [hana, "homeowner"]]) {
 }
 
 const save_prices = async prices =>
-  send(bea, "pricing/save", { id, began_from: (await deck()).prices, prices, may_cancel: true });
+  send(bea, "pricing/save", { id, began_from: (await deck()).prices, prices, asked_about: 1 });
 
 const { plan } = await deck();
 await send(bea, "layers/save_frame", { id, began_from: plan.frame, frame });

@@ -66,9 +66,12 @@ pub helper price_draft(deck: ShownDeck) {
     work = copy (@unsaved else return)
     sent = work.typed.prices()
       else fail calls.invalid(work.typed.bad_entries().map(it => it.rule()).join(" "))
+
+    // This is read before the question, since `deck` may have a newer approval by its answer.
     cancels = not quotes.is_covered(deck.plan, sent, deck.approved_total)
+    asked_about = if cancels { some(deck.standing.approval_count) } else { none }
     if cancels and not await may_cancel_approval(deck, sent) { return }
-    await Server.pricing.save(deck.id, work.began_from, sent, cancels, work.copied_from)
+    await Server.pricing.save(deck.id, work.began_from, sent, asked_about, work.copied_from)
 
     // They may have gone on typing while it was being sent, but can't have copied.
     if @unsaved == work { @unsaved = none }

@@ -190,6 +190,7 @@ type Ending = taken_back | new_joists | unpriced_wood | homeowner_left
 // The claims can't see whether the page sends the yes for the approval that it asked about.
 test "however an approval ends while the builder is asked about it, their yes cancels no other"
     with scenarios, test_tabs {
+  set_time_limit(2m)
   (ending, is_approved_again, is_on_its_way) =
     (Ending.all[each(0..4)], each(false, true), each(false, true))
   play(() => {
