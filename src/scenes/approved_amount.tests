@@ -1,0 +1,51 @@
+// What's said of the approval beside a total.
+import test_tabs { BrowserTab, css, wait }
+import server/scenarios { TestClient }
+import ../../share/prices { PriceList, cedar, porch_prices }
+import ../main { play }
+import ../team { Team, porch_team }
+
+fn open_cuts(team: Team, person: TestClient) -> BrowserTab {
+  person.open_tab("/decks/{team.id}?tab=cuts")
+}
+
+fn total_and_approval(tab: BrowserTab) -> List<Text> {
+  tab.texts(css(".bill div:last-child dd, .approved-amount"))
+}
+
+test "the cut list says what was approved beside its total, unless that's a draft's"
+    with scenarios, test_tabs {
+  set_time_limit(2m)
+  play(() => {
+    team = porch_team()
+    team.save_prices(PriceList {})
+    team.approve()
+    team.save_prices(porch_prices())
+    for person in [copy team.builder, copy team.framer, copy team.finisher, copy team.homeowner] {
+      tab = open_cuts(team, person)
+      for is_printing in [false, true] {
+        tab.set_printing(is_printing)
+        expect total_and_approval(tab) == ["$444.36", "The approval covers no price."]
+        total = tab.bounding_box(css(".bill"))
+        expect 0.0 <= tab.bounding_box(css(".approved-amount")).y - total.y - total.height < 20.0
+      }
+
+      tab.close()
+    }
+
+    team.withdraw()
+    team.approve()
+    team.save_prices(PriceList { ..porch_prices(), boards: [cedar(12, 18_00, 4)] })
+    fin = open_cuts(team, team.finisher)
+    for is_printing in [true, false] {
+      fin.set_printing(is_printing)
+      expect total_and_approval(fin) == ["$436.24", "Hana approved $444.36."]
+    }
+
+    fin.click("Plan")
+    fin.type("New joint, in inches from the left", "48")
+    fin.click("Add")
+    fin.click("Cut list")
+    expect total_and_approval(fin).size == 1 and not fin.has_text(css(".cut-list"), "approv")
+  })
+}
