@@ -110,4 +110,5 @@ README.md gives the limits, and what they count.
 - The homeowner approves the plan and its total together. An Approve that was sent before the price list changed is refused as out of date, even if the list has been put back. A new list doesn't hold up Take back or Delete.
 - A list that puts the total above the approved amount, or leaves no total, cancels the approval, and the builder is asked first. Any other list leaves it standing, at the approved amount.
 - The builder's yes covers only the approval that they were asked about. A list that would cancel any other, even one for the same amount, is refused and stays in the draft, and saving it again asks afresh. If it would cancel nothing by the time that it arrives, it's saved.
+- While an approval stands, the Cut list says beside its total, on screen and on paper, what amount was approved, or that the approval covers no price. It says neither beside the total of the framer's or the finisher's draft.
 - A plan with no total can be approved. That approval covers no price, as do those from before there were prices, and no price list cancels it.

@@ -14,7 +14,9 @@ section { align-content: start }
 .row-pieces > :not(.badge) { min-width: 4.5rem }
 .row-pieces small { display: inline; color: var(--muted-foreground) }
 .detail { display: block }
-.bill { display: grid; gap: 0.25rem; margin: 0; font-variant-numeric: tabular-nums; break-inside: avoid }
+.bottom-line { --gap: 0.25rem; break-inside: avoid }
+.approved-amount { max-width: none; text-align: end; overflow-wrap: anywhere }
+.bill { display: grid; gap: 0.25rem; margin: 0; font-variant-numeric: tabular-nums }
 .bill div { display: flex; justify-content: space-between; grid-column: 1 / -1 }
 .bill dd { margin: 0 }
 .bill div:last-child * { font-size: 1.1rem; font-weight: 650; color: var(--foreground) }

@@ -8,11 +8,14 @@ import ../../share/lengths { foot, show }
 import ../../share/plan { Plan }
 import ../../share/prices { PriceList }
 import ../../share/quotes { Bill, Line, Need, quote_of }
+import ../../src/decks { ShownDeck }
+import ./approval_card { homeowner_name }
 import ./money { dollars, thousandths }
 import ./total_card { Total }
 
-pub view CutsTab(plan: Plan, prices: PriceList) {
-  live quote = quote_of(plan, prices)
+// `plan` is the reader's draft, if they have one.
+pub view CutsTab(deck: ShownDeck, plan: Plan) {
+  live quote = quote_of(plan, deck.prices)
   live order = @quote.order
 
   <div class="stack cut-list">
@@ -40,12 +43,17 @@ pub view CutsTab(plan: Plan, prices: PriceList) {
     <div class="sections">
       <section class="stack">
         <h2>"What to buy"</h2>
-        <PurchaseTable lines={@quote.lines} prices={prices}/>
-        if @quote.bill is some(bill) {
-          <BillLines bill={bill} prices={prices}/>
-        } else {
-          <Total plan={plan} prices={prices} total={none}/>
-        }
+        <PurchaseTable lines={@quote.lines} prices={deck.prices}/>
+        <div class="stack bottom-line">
+          if @quote.bill is some(bill) {
+            <BillLines bill={bill} prices={deck.prices}/>
+          } else {
+            <Total plan={plan} prices={deck.prices} total={none}/>
+          }
+          if deck.standing.approved_at is not none and plan == deck.plan {
+            <ApprovedAmount deck={deck}/>
+          }
+        </div>
       </section>
       <section class="stack rows"><h2>"Cuts for each row"</h2><RowTable plan={plan}/></section>
       <section class="stack">
@@ -177,6 +185,16 @@ view BillLines(bill: Bill, prices: PriceList) {
     <div><dt>"Tax at {thousandths(prices.tax)}%"</dt><dd>{dollars(bill.tax)}</dd></div>
     <div><dt>"Total"</dt><dd>{dollars(bill.total)}</dd></div>
   </dl>
+}
+
+view ApprovedAmount(deck: ShownDeck) {
+  <p class="approved-amount">
+    if deck.approved_total is some(amount) {
+      "{homeowner_name(deck) else "The homeowner"} approved {dollars(amount)}."
+    } else {
+      "The approval covers no price."
+    }
+  </p>
 }
 
 // All of the diagrams are to one scale, on which the longest board fills the width.

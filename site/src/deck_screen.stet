@@ -77,7 +77,7 @@ view DeckTabs(deck: decks.ShownDeck, edit tab: Tab) {
     <tabs.Panel id="deck">
       match @tab {
         :plan => <PlanTab deck={deck} draft={@draft}/>
-        :cuts => <CutsTab plan={@draft.plan} prices={deck.prices}/>
+        :cuts => <CutsTab deck={deck} plan={@draft.plan}/>
         :prices => <PricesTab deck={deck} draft={@new_prices}/>
         :history => {}
         :people => <PeopleTab deck={deck}/>
