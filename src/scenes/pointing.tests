@@ -42,6 +42,18 @@ test "the finisher's joints land on the nearest joist, and stay in their rows"
   })
 }
 
+test "a click on a row's number shows its pieces, and leaves a joint near the edge alone"
+    with scenarios, test_tabs {
+  play(() => {
+    team = new_team(depth_feet: 12)
+    team.save_joists([8, 120])
+    team.save_joints([(3, 8), (3, 120)])
+    tab = team.open(team.finisher)
+    click_at(tab, 3, -3.5)
+    expect tab.texts(css(".row-sum")) == [`8" + 9' 4" + 10' = 20'`] and tab.is_disabled("Save")
+  })
+}
+
 test "a tap adds a joint, and a pinch doesn't" with scenarios, test_tabs {
   play(() => {
     team = new_team(depth_feet: 12)
