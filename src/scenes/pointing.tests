@@ -104,6 +104,22 @@ test "once it's zoomed in, a drag pans and a click still adds" with scenarios, t
   })
 }
 
+test "a pan that ends where it began isn't a click" with scenarios, test_tabs {
+  play(() => {
+    team = new_team(depth_feet: 12)
+    team.save_joists([48, 192])
+    tab = team.open(each(team.framer, team.finisher))
+    tab.click("Zoom in")
+    wait(1s)
+    frame = css(".sheet")
+    tab.point_at(frame, 400.0, 200.0)
+    tab.pointer_down()
+    for x in [450.0, 500.0, 400.0] { tab.point_at(frame, x, 200.0) }
+    tab.pointer_up()
+    expect tab.is_disabled("Save")
+  })
+}
+
 test "the homeowner's clicks change nothing" with scenarios, test_tabs {
   play(() => {
     team = new_team()
