@@ -50,6 +50,9 @@ README.md gives the limits, and what they count.
 20. A price that the builder types goes to the board that they were typing it for, whatever anyone else saves.
 21. A price list never cancels an approval that the builder wasn't asked about.
 
+### The drawing
+22. Looking around the drawing never changes a draft.
+
 ## Other rules
 - Whoever starts a deck is its builder, who sets its size and picks its people.
 - An invitation belongs to whoever has the link. They take the part under a name of their choice, so a builder can take a second part, or approve, from a second account. The link's code is in its path, where a proxy may log it.
@@ -73,6 +76,9 @@ README.md gives the limits, and what they count.
 - A draft lasts only while its screen is open, its author has that part, and it differs from what's saved. The page asks before the screen is left.
 - A deck can't be made smaller while a saved joist or joint is in the way. A draft just loses what no longer fits, and so do the joints in rows that wider boards do away with.
 - A click or a drag snaps a joint to the nearest joist within 12", and a joist to a joint that it's nearly under. Otherwise, or with Alt held, it goes to the nearest inch.
+- README.md gives the rule for fingers. The chosen joist is the one that's outlined, whether it was tapped on the drawing or in the list, or just added or moved. A finger drags it, or a joint, only from within 14 pixels of it.
+- A swipe is sideways until it's as far up or down as it has been to either side. From then on it's no drag, and whatever it had moved goes back. A second finger, anywhere on the screen, does the same.
+- A press that has strayed is no click, even if it comes back. A click beside the deck, as on a row's number, never takes a joint out. Two quick taps on the deck are two taps for the framer and the finisher, and don't zoom.
 - The finisher picks from nine usual lengths, from 6' to 24'. The server takes up to 20 of any length in that range, and the page shows those too.
 - Spacing joists evenly replaces all of them, and a pattern replaces all the joints. Both can be undone.
 - A pattern lines a joint up with the row before only if that row leaves no other way.

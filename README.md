@@ -8,6 +8,9 @@ A shared plan for a rectangular deck. The framer places the joists, the finisher
 
 Create an account, start a deck, and send the links on its People tab to the others. Each part needs its own account, so to try it alone, use private windows. An invitation belongs to whoever has its link. The app tells accounts apart, and can't tell if one person has two.
 
+## On a touch screen
+A finger moves a joist only if a tap has chosen that joist, and it's then dragged sideways. A joint needs no tap, since that would take it out, and is just dragged sideways. A swipe up or down never moves a joist or a joint. Once zoomed in, a swipe that isn't a drag pans, wherever it starts. A pinch zooms wherever it lands on the drawing. A tap does what a click does.
+
 ## Daily limits
 In one day, from midnight to midnight UTC, an account may, over all decks together:
 - start 50 decks;

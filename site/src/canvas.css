@@ -1,5 +1,5 @@
 .sheet { width: 100%; min-width: min(100%, 12rem); margin-inline: auto }
-.can-add :global(.drawing) { cursor: crosshair }
+.can-add :global(.drawing) { cursor: crosshair; touch-action: pan-y } /* Or the browser takes a drag. */
 .can-drag :global(.drawing) { cursor: ew-resize }
 .sheet :global(.drawing) { margin-bottom: 2.25rem } /* Room for the zoom buttons. */
 rect, line, text { pointer-events: none }

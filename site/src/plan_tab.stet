@@ -22,6 +22,13 @@ table hint_for(tool: Tool) -> Str {
   :joints => "Click a row to add a joint on the nearest joist. Drag one to move it, or click it to take it out. Click a row's number to see its pieces."
 }
 
+table finger_rule_for(tool: Tool) -> Str {
+  :joists => "With a finger, tap a joist to choose it, then drag it sideways."
+  :joints => "With a finger, drag a joint sideways."
+}
+
+const looking_rule = "A swipe up or down never moves one. Pinch to zoom. Once zoomed in, a swipe that isn't a drag pans."
+
 pub view PlanTab(deck: ShownDeck, draft: plan_draft) {
   live tool = tool_for(deck)
   var layers = if tool_for(deck) is some(:joists) { Layers.joists } else { Layers.both }
@@ -54,7 +61,9 @@ pub view PlanTab(deck: ShownDeck, draft: plan_draft) {
         chosen_joist={edit @chosen_joist}
         chosen_row={edit @chosen_row}
       />
-      if @tool is some(tool) { <p class="muted hint">{hint_for(tool)}</p> }
+      if @tool is some(tool) {
+        <p class="muted hint">{hint_for(tool)}<br/>"{finger_rule_for(tool)} {looking_rule}"</p>
+      }
     </div>
     <aside class="stack">
       if @tool is none or (deck.standing.approved_at is not none and not draft.has_changes) {

@@ -32,6 +32,10 @@ pub fn row_at(plan: Plan, spot: Spot) -> RowNumber? {
   RowNumber.of(min(spot.y / plan.boards.pitch() + 1, plan.row_count()))
 }
 
+pub fn is_on_deck(plan: Plan, spot: Spot) -> Bool {
+  row_at(plan, spot) is not none and 0 < spot.x < plan.outline.width
+}
+
 // A click that would put a joint where there's one already means that one.
 pub fn thing_at(plan: Plan, tool: Tool, spot: Spot) -> Thing? {
   row = try row_at(plan, spot)
@@ -45,6 +49,8 @@ pub fn thing_at(plan: Plan, tool: Tool, spot: Spot) -> Thing? {
       }
     }
     :joints => {
+      // Beside the deck are the rows' numbers, and a click on a joint would take it out.
+      if not is_on_deck(plan, spot) { return none }
       nearest = try plan.boards.joints
         .filter(joint => joint.row == row)
         .min_by(joint => (joint.at - spot.x).abs())
@@ -54,10 +60,18 @@ pub fn thing_at(plan: Plan, tool: Tool, spot: Spot) -> Thing? {
   }
 }
 
+// A finger is always near some joist, so it only drags the one that has been chosen.
+pub fn finger_may_drag(thing: Thing, spot: Spot, chosen_joist: Int?) -> Bool {
+  match thing {
+    :joist(joist) => chosen_joist == Int(joist.at)
+    :joint(joint) => (joint.at - spot.x).abs() <= spot.reach
+  }
+}
+
 // What a click here would add.
 pub fn new_thing(plan: Plan, tool: Tool, spot: Spot) -> Thing? {
   row = try row_at(plan, spot)
-  if not (0 < spot.x < plan.outline.width) { return none }
+  if not is_on_deck(plan, spot) { return none }
   match tool {
     :joists => :joist(Joist { at: joist_place(plan, spot) })
     :joints => :joint(Joint { row, at: joint_place(plan, spot) })

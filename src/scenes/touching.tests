@@ -86,6 +86,7 @@ test "the framer's swipes pan, until he taps a joist and drags it sideways"
   play(() => {
     team = framed_team()
     tab = on_a_phone(team, team.framer, is_zoomed_in: true)
+    expect tab.has_text(css(".hint"), "tap a joist to choose it, then drag it sideways")
     for inches in [106.0, 112.0, 118.0] { expect_to_pan(tab, at(tab, inches), 0.0, -24.0) }
     expect_to_pan(tab, at(tab, 118.0), -60.0, 0.0)
 
@@ -116,6 +117,7 @@ test "the finisher's swipe up from a joint pans" with scenarios, test_tabs {
   play(() => {
     team = framed_team()
     tab = on_a_phone(team, team.finisher, is_zoomed_in: true)
+    expect tab.has_text(css(".hint"), "A swipe up or down never moves one.")
     expect_to_pan(tab, at(tab, 112.0), 0.0, -60.0)
   })
 }
