@@ -121,10 +121,11 @@ pub fn Team.remove(self, part: Part) {
   @builder.send(Server.crew.remove(@id, Seen.of(@holder(part))))
 }
 
-pub fn Team.rename(self, name: DeckName) {
-  was = @deck().details
-  _ = @builder.send(Server.decks.update(@id, Edit.of(was, Details { ..was, name })))
+pub fn Team.change_details(self, changed: Details) {
+  _ = @builder.send(Server.decks.update(@id, Edit.of(@deck().details, changed)))
 }
+
+pub fn Team.rename(self, name: DeckName) { @change_details(Details { ..@deck().details, name }) }
 
 pub fn Team.delete(self) {
   @builder.send(Server.decks.delete(@id, Seen.of(@deck().standing)))
