@@ -1,8 +1,11 @@
 // The lengths under "How to cut each board", which someone saws by.
 import test_tabs { BrowserTab, css }
 import server/scenarios
-import ../../share/lengths { Feet, foot, inch }
-import ../../share/plan { Boards, Stock, joint_at }
+import ../../share/cutting
+import ../../share/lengths { Feet, foot, inch, show }
+import ../../share/plan {
+  Boards, Joint, Side, Stock, StockLength, joint_at, longest_side, shortest_piece,
+}
 import ../decks { Details }
 import ../main { play }
 import ../team { Team, new_team }
@@ -46,4 +49,52 @@ test "a short piece's length is given whole, on a phone, a desktop and paper"
       }
     }
   })
+}
+
+type PieceLength = Int where shortest_piece <= it <= 6 * foot
+type PieceLengths = List<PieceLength> where it.size <= 6
+
+// Each row has these pieces, and then one of 4' or more. A 24' board makes the scale its smallest.
+fn expect_whole_lengths(lengths: PieceLengths, last: Side, board: StockLength) {
+  places = List.filled_by(lengths.size, i => lengths[..i + 1].sum())
+  width = min(lengths.sum() + last, longest_side)
+  play(() => {
+    team = new_team()
+    team.change_details(Details { ..team.deck().details, width: Feet { length: width } })
+    joints = List.filled_by(9, i => i + 1).flat_map(row => places.map(at => Joint { row, at }))
+    stock: Stock = if board == 24 * foot { [board] } else { [board, 24 * foot] }
+    team.save_boards(Boards { stock, joints })
+    batches = cutting.order_of(team.deck().plan).batches()
+    tab = open_cuts(team)
+    for page in pages {
+      lay_out(tab, page)
+      expect not tab.overflows_horizontally(css("html, .batches *, .cut-list td, .cut-list td *"))
+      for i, batch in batches {
+        shown = tab.texts(css(".batches li:nth-child({i + 1}) :not(:has(*))"))
+        for length in batch.cut_lengths {
+          expect shown.count(it => it == show(length))
+            >= batch.cut_lengths.count(it => it == length)
+        }
+      }
+    }
+  })
+}
+
+test "each diagram gives all of its pieces' lengths, and nothing on the cut list is cut off" (
+  lengths: PieceLengths,
+  last: Side,
+  board: StockLength,
+) with scenarios, test_tabs {
+  set_time_limit(2m)
+  expect_whole_lengths(lengths, last, board)
+}
+
+test "that holds for the shortest pieces, and the lengths that take longest to write"
+    with scenarios, test_tabs {
+  set_time_limit(2m)
+  expect_whole_lengths([96, 96, 96, 175, 383, 1151], each(24 * foot - 1, 49 * foot + 10), 6 * foot)
+}
+
+test "that holds for a row's total of 18' 11 11/16\"" with scenarios, test_tabs {
+  expect_whole_lengths([497, 1045, 100], 2001, 6 * foot)
 }
