@@ -83,6 +83,7 @@ README.md gives the limits, and what they count.
 - Spacing joists evenly replaces all of them, and a pattern replaces all the joints. Both can be undone.
 - A pattern lines a joint up with the row before only if that row leaves no other way.
 - The cut list allows ⅛" for each saw cut, and nothing for a gap at a joint.
+- Each board's diagram has all of its pieces' lengths under it, in order. A piece also has its own inside it, if all of that fits. No length is shown in part, on paper or on a screen of 360 pixels or more.
 
 ### The price list
 - It has a price and a count on hand (0 to 9,999) for each wood, width and length, the joists' price per foot, a box of screws' price and size (1 to 10,000), spares (a whole percentage) and tax (to three decimals), each 0 to 25%. A price is blank, or $0.00 to $9,999.99. Prices start blank, a box at 350 and the rest at zero. A bad value is refused by name.

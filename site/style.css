@@ -54,9 +54,9 @@ h1 { overflow-wrap: anywhere }
 .approval p { color: var(--muted-foreground) }
 .approval strong { color: var(--foreground) }
 
-:is(.purchase-table, .price-list) :is(th, td) { min-width: 0; padding-inline: 0.4rem }
-:is(.purchase-table, .price-list) :is(th, td):first-child { padding-inline-start: 0 }
-:is(.purchase-table, .price-list) :is(th, td):last-child { padding-inline-end: 0 }
+:is(.purchase-table, .row-table, .price-list) :is(th, td) { min-width: 0; padding-inline: 0.4rem }
+:is(.purchase-table, .row-table, .price-list) :is(th, td):first-child { padding-inline-start: 0 }
+:is(.purchase-table, .row-table, .price-list) :is(th, td):last-child { padding-inline-end: 0 }
 
 .seats { display: grid; grid-template-columns: repeat(auto-fit, minmax(17rem, 1fr)); gap: 1rem; margin: 0; padding: 0; list-style: none }
 .seats .card { align-content: start; margin: 0 }

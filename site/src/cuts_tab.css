@@ -25,4 +25,10 @@ section { align-content: start }
 
 /* What shows past the pieces is the offcut. */
 .board { display: flex; border-radius: 3px; overflow: hidden; background: repeating-linear-gradient(135deg, var(--border) 0 3px, var(--muted) 3px 7px); print-color-adjust: exact }
-.board span { flex: none; overflow: hidden; white-space: nowrap; text-align: center; line-height: 1.9; font-weight: 600; color: #20150c; background: color-mix(in oklab, var(--wood), white 30%); box-shadow: inset -2px 0 var(--background) }
+.board span { flex: none; display: grid; place-items: center; height: 1.65rem; container-type: inline-size; color: #20150c; background: color-mix(in oklab, var(--wood), white 30%); box-shadow: inset -2px 0 var(--background) }
+.batches b { font-weight: 600; white-space: nowrap }
+.cut-lengths { max-width: none; margin: 0 }
+
+/* A piece's font size is the room that its label needs, so a label is shown whole or not at all. */
+.board b { font-size: 0.875rem }
+@container (width < 1em) { .board b { display: none } }

@@ -86,7 +86,7 @@ view RowTable(plan: Plan) {
   live columns = [
     data_table.column("row", "Row", sortable: false, width: 56),
     data_table.column("pieces", "Pieces, from the left", sortable: false),
-    data_table.column("total", "Total", sortable: false, width: 88, numeric: true),
+    data_table.column("total", "Total", sortable: false, width: 112, numeric: true),
   ]
 
   live table = data_table.table(@lines, line => "{line.row}", @columns, is_paged: false)
@@ -197,17 +197,33 @@ view ApprovedAmount(deck: ShownDeck) {
   </p>
 }
 
-// All of the diagrams are to one scale, on which the longest board fills the width.
+// All of the diagrams are to one scale, on which the longest board fills the width. A piece may be
+// too short for its label, so the lengths are always given underneath too.
 view BatchDiagram(batch: Batch, longest: Int) {
   <li>
     <strong>"{batch.boards.size} × {show(batch.length)}"</strong>
-    <div class="board" style.width="{100.0 * F64(batch.length) / F64(longest)}%">
+    <div class="board" aria-hidden="true" style.width="{100.0 * F64(batch.length) / F64(longest)}%">
       for i, length in batch.cut_lengths key i {
-        <span style.width="{100.0 * F64(length) / F64(batch.length)}%">{show(length)}</span>
+        <span
+          style.width="{100.0 * F64(length) / F64(batch.length)}%"
+          style.font-size="{room_for(show(length))}rem"
+        >
+          <b>{show(length)}</b>
+        </span>
       }
     </div>
+    <p class="cut-lengths">
+      "{batch.cut_lengths.size.with_noun("piece", "pieces")}: "
+      for i, length in batch.cut_lengths key i {
+        if i > 0 { " + " }
+        <b>{show(length)}</b>
+      }
+    </p>
     <small class="muted">
       "For {batch.boards.map(board => board.cuts.map(cut => cut.label()).join(" + ")).join(", ")}"
     </small>
   </li>
 }
+
+// How wide a piece has to be to hold this label, in rems, even in a wide font.
+fn room_for(label: Str) -> F64 { 0.65 * F64(label.char_count()) + 0.25 }

@@ -68,7 +68,7 @@ fn expect_whole_lengths(lengths: PieceLengths, last: Side, board: StockLength) {
     tab = open_cuts(team)
     for page in pages {
       lay_out(tab, page)
-      expect not tab.overflows_horizontally(css("html, .batches *, .cut-list td, .cut-list td *"))
+      expect not tab.overflows_horizontally(css("html, .batches *, .cut-list :is(th, td, td *)"))
       for i, batch in batches {
         shown = tab.texts(css(".batches li:nth-child({i + 1}) :not(:has(*))"))
         for length in batch.cut_lengths {
