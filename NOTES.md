@@ -1,7 +1,7 @@
 # Notes
 
 ## Open questions
-- **Should people who aren't on the deck that was copied from be told its name?** The history line is to say "starting from Alder Street", but someone who isn't on a deck may not even learn that it exists, and its name is often another customer's address. That rule is kept, so they read just "Bea saved the price list". Bea can tell them in a note.
+There are none.
 
 ## Rules that always hold
 

@@ -3,7 +3,7 @@
 A shared plan for a rectangular deck. The framer places the joists, the finisher lays out the boards, and the homeowner approves the pattern and its total once every joint lands on something. The app draws both layers, marks joints that hang in the air or line up, and lists what to cut and what to buy. With the builder's price list it prices that order and seeks the cheapest way to cut it, and the Thrifty pattern seeks the cheapest joints. A builder can copy the prices from another of their decks. NOTES.md has the rules, and any open questions.
 
     stet run --watch    # serves it at http://127.0.0.1:8081, and prints the mail that it would send
-    stet test           # needs Node 22.15 or later, and Chromium for the tests of the pointer
+    stet test           # needs Node 22.15 or later, and Chromium for the tests of the pointer and the layout
     stet prove
 
 Create an account, start a deck, and send the links on its People tab to the others. Each part needs its own account, so to try it alone, use private windows. An invitation belongs to whoever has its link. The app tells accounts apart, and can't tell if one person has two.
@@ -25,9 +25,11 @@ Apart from these limits, the store refuses an account's writes of any kind after
 
 **Someone with many accounts can still fill a site that anyone may join.** To close joining, set `anyone_may_join` to false in share/joining.stet, and release again. Staff then invite each new person at /people, where they can also disable accounts that have already joined.
 
-## Two known limits
+## Known limits
 - **The cutting plan is nearly always the cheapest, but not always.** Finding the very cheapest can take too long, so the search is bounded. It found it for 992 of 1,000 sample orders of up to 64 pieces. Seven of the others cost up to 2% more, and one 11%. So a lower price, or more boards on hand, can, rarely, raise the total. If that's above the approved amount it cancels the approval, and the builder is asked first, as for any higher total.
 - **An account's calls aren't limited by the minute.** To check an approval, the server works out the total, which on the largest deck takes about 40 ms while other saves wait. A call that's refused isn't counted, so a script that repeats one could slow everyone's saves.
+- **A printed plan can have its name and revision on one sheet, and the drawing on the next.** That happens to a 20' × 12' deck on upright Letter paper, for one. Keep the sheets together.
+- **An invitation ends partway through the day that it's said to work by.** It lasts 14 days from the moment it was made, and the People tab gives only the date. The builder can make another.
 
 ## What's proved
 These proofs are about what the server saves and sends, and how figures are worked out. What the screens show, ask and send is only tested. The proofs of privacy cover what a reply says, and not how long it takes.
@@ -89,7 +91,7 @@ The proofs take Stet's store and sign-in on trust, and say nothing of a call tha
 - Reading and writing lengths and prices, the lines for joists and screws, and the cut list's four figures.
 - How cheap a cutting plan or a Thrifty layout is, which isn't always the least possible. The cutting plan is compared with trying every way, for five pieces. That Thrifty doesn't depend on chance is tested too. Its speed was only measured by hand: about a second in Chromium, on a 60' × 60' deck with nine lengths.
 - That a crowded deck's lined-up joints are found quickly.
-- Everything on the screens. src/scenes/ opens them for several people at once, with lost replies and outages.
+- Everything on the screens. src/scenes/ opens them for several people at once, with lost replies and outages. That includes that a typed price goes to its own board, that looking around the drawing changes no draft, what the Cut list says was approved, and that its lengths are shown whole. Fingers and paper are tested in Chromium's imitation of them, and not on a real phone or printer.
 
 The app checks a layout, and not a structure. It knows nothing of loads, beams or building codes.
 

@@ -1,4 +1,5 @@
 # Reviews
+Each review tells of the code as it was then. Of the bugs below, only the second review's 5 and 6 remain, and README.md gives them as known limits. The owner has answered the questions: the Cut list now says what was approved, and on the other seven the rules stay.
 
 ## 2027-01-09, of 15a9750
 I found two bugs, and saw both on the built server, in Chromium. Neither loses a plan or miscounts money.
