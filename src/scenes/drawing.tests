@@ -2,7 +2,7 @@
 import test_tabs { BrowserTab, becomes_true, css }
 import server/scenarios
 import ../main { play }
-import ../team { new_team }
+import ../team { new_team, porch_team }
 
 // Some of the attributes of each element that matches, which are in sixteenths of an inch.
 fn drawn(tab: BrowserTab, selector: Str, names: [Str]) -> List<Text> {
@@ -25,6 +25,16 @@ test "the drawing has each joist and piece in its place" with scenarios, test_ta
     expect drawn(tab, ".seams > line", ["x1", "x2", "y1", "y2"]) == ["960 960 91 179"]
     expect tab.texts(css(".dimensions text")) == ["10'", "4'"]
     expect tab.texts(css(".joist-labels text")) == [`24"`, `60"`]
+  })
+}
+
+test "the framer's drawing opens on the joists, and everyone else's on both layers"
+    with scenarios, test_tabs {
+  play(() => {
+    team = porch_team()
+    people = [copy team.builder, copy team.framer, copy team.finisher, copy team.homeowner]
+    expect people.flat_map(it => team.open(it).texts(css(".segmented [aria-pressed=true]")))
+      == ["Both", "Joists", "Both", "Both"]
   })
 }
 

@@ -7,7 +7,7 @@ import ../../share/plan { Boards, Stock, joint_at }
 import ../decks
 import ../layers
 import ../main { play }
-import ../team { details, new_team }
+import ../team { details, new_team, porch_team }
 
 fn add_joint(tab: BrowserTab, at: Str) {
   tab.type("New joint, in inches from the left", at)
@@ -149,5 +149,17 @@ test "a pattern needs joists, and then makes the plan ready" with scenarios, tes
     expect tab.texts(css(".row-sum")) == ["4' + 16' = 20'"]
     tab.click("Save")
     expect tab.is_visible("Awaiting approval") and team.deck().plan.boards.joints.size == 9
+  })
+}
+
+test "a pattern takes every joint out if one board crosses the deck" with scenarios, test_tabs {
+  play(() => {
+    team = porch_team()
+    team.save_joints([(1, 49)])
+    tab = team.open(team.finisher)
+    tab.click("Stepped")
+    expect tab.is_visible("One board crosses the deck, so no row needs a joint.")
+    tab.click("Save")
+    expect team.deck().plan.boards.joints.is_empty()
   })
 }

@@ -1,9 +1,9 @@
 // The framer's screen, and how a draft behaves.
 import test_tabs { BrowserTab, becomes_true, css, wait }
 import server/scenarios
-import ../../share/plan { Joist, plan_of }
+import ../../share/plan { Joist, plan_of, porch }
 import ../main { play }
-import ../team { new_team }
+import ../team { new_team, porch_team }
 
 pub fn joists_listed(tab: BrowserTab) -> Text {
   tab.texts(css("[aria-label=Joists] button")).join(" ")
@@ -79,6 +79,30 @@ test "a draft can be undone, redone and discarded, and isn't left by accident"
   })
 }
 
+test "the keys for Undo and Save work on the Plan tab alone" with scenarios, test_tabs {
+  play(() => {
+    team = porch_team()
+    tab = team.open(team.framer)
+    add_joist(tab, "40")
+    add_joist(tab, "56")
+    tab.press("ctrl+z")
+    drafted = `16" 32" 40" 48" 64" 80" 96" 112" 128"`
+    expect joists_listed(tab) == drafted
+
+    tab.click("Cut list")
+    tab.press("ctrl+z")
+    tab.press("ctrl+s")
+    tab.click("Plan")
+    expect joists_listed(tab) == drafted and tab.is_visible("Unsaved draft")
+    expect team.deck().plan == porch()
+
+    tab.press("ctrl+s")
+    expect team.deck().plan.frame
+      == plan_of(12, 8, joists: [16, 32, 40, 48, 64, 80, 96, 112, 128]).frame
+    expect tab.texts(css(".total strong")) == ["$490.89"]
+  })
+}
+
 test "the finisher's work shows under the framer's draft, and isn't undone by it"
     with scenarios, test_tabs {
   play(() => {
@@ -90,6 +114,19 @@ test "the finisher's work shows under the framer's draft, and isn't undone by it
     tab.click("Add joists under hanging joints")
     tab.click("Save")
     expect team.deck().plan == plan_of(20, 4, joists: [48, 100], joints: [(1, 100)])
+  })
+}
+
+test "the framer is told when a hanging joint has no room for a joist" with scenarios, test_tabs {
+  play(() => {
+    team = porch_team()
+    team.save_joints([(1, 49)])
+    tab = team.open(team.framer)
+    tab.click("Add joists under hanging joints")
+    expect tab.is_visible(
+      "Some joints are too close to a joist to add another. Move or double that one."
+    )
+    expect tab.is_disabled("Save") and not tab.is_visible("Unsaved draft")
   })
 }
 
@@ -139,6 +176,24 @@ test "the framer is asked before a save cancels the approval" with scenarios, te
     tab.click("Save anyway")
     expect not team.is_approved()
     expect becomes_true(5s, () => homeowner.is_visible("Ready for your approval"))
+  })
+}
+
+test "the framer's Save anyway cancels whichever approval stands" with scenarios, test_tabs {
+  play(() => {
+    team = porch_team()
+    team.approve()
+    tab = team.open(team.framer)
+    tab.type("On center", "12")
+    tab.click("Space joists evenly")
+    tab.click("Save")
+    expect tab.is_visible("Hana has approved this plan, and will have to approve it again.")
+    team.withdraw()
+    team.approve()
+    wait(5s)
+    tab.click("Save anyway")
+    expect team.deck().plan.frame.joists.size == 11 and not team.is_approved()
+    expect tab.texts(css(".total strong")) == ["$512.54"]
   })
 }
 

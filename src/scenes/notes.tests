@@ -1,9 +1,10 @@
 // The Notes and history tab.
 import test_tabs { BrowserTab, becomes_true, css, wait }
 import server/scenarios
+import ../crew
 import ../history
 import ../main { play }
-import ../team { new_team }
+import ../team { details, new_team, porch_team }
 
 test "a note reaches the others, among the changes" with scenarios, test_tabs {
   play(() => {
@@ -26,6 +27,28 @@ test "a note reaches the others, among the changes" with scenarios, test_tabs {
       "Fred saved the frame, with 9 joists",
     ]
     expect fred.texts(css(".history .badge")) == ["Approval canceled", "Approved"]
+  })
+}
+
+test "taking back, resizing, leaving and removing each have their own words"
+    with scenarios, test_tabs {
+  play(() => {
+    team = porch_team()
+    team.approve()
+    team.withdraw()
+    team.change_details(details("Porch", 12, 10))
+    team.framer.send(Server.crew.leave(team.id))
+    team.remove(:finisher)
+    tab = team.open(team.builder)
+    tab.click("Notes and history")
+    expect tab.texts(css(".summary"))[..5] == [
+      "Bea removed the finisher",
+      "Fred left, and is no longer the framer",
+      "Bea resized the deck to 12' × 10'",
+      "Hana took back the approval",
+      "Hana approved the plan at $444.36",
+    ]
+    expect tab.texts(css(".history .badge")) == ["Approved"]
   })
 }
 

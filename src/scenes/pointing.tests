@@ -3,7 +3,7 @@ import test_tabs { BrowserTab, css, wait }
 import server/scenarios
 import ../../share/plan { joint_at, plan_of }
 import ../main { play }
-import ../team { new_team }
+import ../team { new_team, porch_team }
 
 // Points at the middle of a row, some inches from the left edge.
 fn point(tab: BrowserTab, row: Int, inches: F64) {
@@ -39,6 +39,21 @@ test "the finisher's joints land on the nearest joist, and stay in their rows"
     expect tab.is_visible("Row 7")
     tab.click("Save")
     expect team.deck().plan.boards.joints == [joint_at(1, 48), joint_at(3, 192)]
+  })
+}
+
+test "with Alt held, a joint goes to the nearest inch and not to a joist"
+    with scenarios, test_tabs {
+  play(() => {
+    team = porch_team()
+    tab = team.open(team.finisher)
+    click_at(tab, 1, 54.2)
+    tab.key_down("alt")
+    click_at(tab, 3, 54.2)
+    tab.key_up("alt")
+    expect tab.is_visible("1 joint hangs in the air")
+    tab.click("Save")
+    expect team.deck().plan.boards.joints == [joint_at(1, 48), joint_at(3, 54)]
   })
 }
 

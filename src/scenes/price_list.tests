@@ -142,6 +142,24 @@ test "the lengths available are marked, in the plan's wood and width alone"
   })
 }
 
+fn lengths_shown(tab: BrowserTab) -> Text { tab.texts(css(".price-list td:first-child")).join(" ") }
+
+test "a length that's taken away keeps its row until the tab is next opened"
+    with scenarios, test_tabs {
+  play(() => {
+    team = porch_team()
+    team.save_boards(Boards { stock: [12 * foot, 22 * foot] })
+    tab = open_prices(team, team.builder)
+    expect lengths_shown(tab) == "6' 8' 10' Available 12' 14' 16' 18' 20' Available 22' 24'"
+    team.save_boards(porch().boards)
+    wait(5s)
+    expect lengths_shown(tab) == "6' 8' 10' Available 12' 14' 16' 18' 20' 22' 24'"
+    tab.click("Plan")
+    tab.click("Prices")
+    expect lengths_shown(tab) == "6' 8' 10' Available 12' 14' 16' 18' 20' 24'"
+  })
+}
+
 // Presses each key wherever the cursor is, which `type` wouldn't do.
 fn key_in(tab: BrowserTab, text: Str) {
   for key in text.chars { tab.press("{key}") }
