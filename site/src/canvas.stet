@@ -1,49 +1,14 @@
 // The drawing, with zoom, and with clicking and dragging for whoever has a layer to edit.
-import browser
+// press.stet decides what each press means.
 import extra/zoomable { Zoom, Zoomable }
-import ../../share/flaws
 import ../../share/lengths { show, show_inches }
 import ../../share/plan { Plan }
 import ./drawing { Drawing, Layers, row_middle }
 import ./plan_draft { plan_draft }
 import ./pointing
 import ./pointing { Spot, Thing, Tool }
+import ./press { Motion, Press, is_second_finger }
 import ./sheet { Sheet }
-
-// A pointer that's down. `held` is what it came down on, and `moved` is where that has got to.
-data Press {
-  start: PointerEvent,
-  spot: Spot,
-  zoom: Zoom,
-  held: Thing?,
-  moved: Thing? = none,
-  farthest_across: F64 = 0.0,  // in pixels, either way
-}
-
-// A press that strays by fewer pixels than this is a click.
-const click_slack = 5.0
-
-fn Press.offset_of(self, event: PointerEvent) -> (F64, F64) {
-  (event.client_x - @start.client_x, event.client_y - @start.client_y)
-}
-
-fn Press.has_strayed(self, event: PointerEvent) -> Bool {
-  (across, up_or_down) = @offset_of(event)
-  across.abs() + up_or_down.abs() >= click_slack
-}
-
-// Where a finger has got to. The frame keeps it, so its events aren't measured from the drawing.
-fn Press.spot_of(self, event: PointerEvent, sheet: Sheet) -> Spot {
-  (across, up_or_down) = @offset_of(event)
-  pointing.spot_of(PointerEvent { ..@start, x: @start.x + across, y: @start.y + up_or_down }, sheet)
-}
-
-// Whether another finger was already down, anywhere on the screen.
-fn is_extra_finger(event: PointerEvent) -> Bool {
-  event.touch and browser.event_of(event.handle)?.as<browser.PointerEvent>()?.is_primary == false
-}
-
-fn is_possible(plan: Plan) -> Bool { flaws.first_flaw(plan) is none }
 
 pub view Canvas(
   draft: plan_draft,
@@ -56,12 +21,7 @@ pub view Canvas(
   var press: Press? = none
   var hover: Spot? = none
   live sheet = Sheet(draft.plan.outline)
-  live shown = if @press is some(Press { held: some(from), moved: some(to), .. }) {
-    pointing.add(pointing.remove(draft.plan, from), to)
-  } else {
-    draft.plan
-  }
-
+  live shown = if @press is some(down) { down.applied_to(draft.plan) } else { draft.plan }
   live hovered = if tool is some(own) and @hover is some(spot) {
     pointing.thing_at(draft.plan, own, spot)
   } else {
@@ -82,7 +42,7 @@ pub view Canvas(
 
   // A second finger ends a press, even if it misses the drawing.
   task watch_for_second_finger {
-    run while @press?.start.touch == true
+    run while @press?.is_finger() == true
 
     await Window.wait_for_press_outside("svg.drawing")
     @press = none
@@ -91,53 +51,43 @@ pub view Canvas(
   fn begin(event: PointerEvent) {
     own = tool else return
     if event.button != 0 { return }
+    if @press is not none or is_second_finger(event) {
+      @press = none
+      return
+    }
 
-    // A second finger makes it a pinch, so neither one is a click or a drag.
-    if @press.take() is not none or is_extra_finger(event) { return }
     spot = pointing.spot_of(event, @sheet)
-    held = pointing.thing_at(draft.plan, own, spot)
-    @press = Press { start: event, spot, zoom: @zoom, held }
-
-    // Otherwise the frame would take this for a pan, or for half of a double click. It has to hear
-    // of every finger, though, since any of them may go on to pan or pinch.
-    if not event.touch and (held is not none or @zoom.scale == 1.0) { event.stop_propagation() }
-  }
-
-  // A press that strays is a drag, or else it's left to the frame for good.
-  fn follow(event: PointerEvent) {
-    var down = copy (@press else return)
-    if event.id != down.start.id or (down.moved is none and not down.has_strayed(event)) { return }
-    @press = none
-    held = down.held else return
-    if event.touch {
-      (across, up_or_down) = down.offset_of(event)
-      down.farthest_across = max(down.farthest_across, across.abs())
-      is_sideways = down.farthest_across > up_or_down.abs()
-      if not is_sideways or not pointing.finger_may_drag(held, down.spot, @chosen_joist) { return }
-      @zoom = down.zoom  // The frame has just panned with it.
-    }
-
-    spot = if event.touch { down.spot_of(event, @sheet) } else { @hover else down.spot }
-    moved = pointing.dragged(draft.plan, held, spot)
-    if moved != down.moved and is_possible(pointing.add(pointing.remove(draft.plan, held), moved)) {
-      down.moved = moved
-    }
-
+    down = Press { start: event, spot, zoom: @zoom, held: pointing.thing_at(draft.plan, own, spot) }
+    if down.is_kept_from_zoomable() { event.stop_propagation() }
     @press = down
   }
 
-  fn finish(event: PointerEvent) {
-    dropped = copy @shown
-    down = @press.take() else return
-
-    // Two quick taps on the deck are two clicks, though the frame has just zoomed for them.
-    if event.touch and pointing.is_on_deck(draft.plan, down.spot) { @zoom = down.zoom }
-    if down.moved is some(moved) {
-      draft.change(dropped)
-      choose(moved)
-    } else if not down.has_strayed(event) {
-      click(down.spot, down.held)
+  fn follow(motion: Motion, event: PointerEvent) {
+    var down = copy (@press else return)
+    meaning = down.meaning(motion, event, @chosen_joist)
+    if down.holds_zoom(meaning, event, draft.plan) { @zoom = down.zoom }
+    match meaning {
+      :nothing_new => {}
+      :look => @press = none
+      :drag => {
+        down.drag(event, @hover, draft.plan, @sheet)
+        @press = down
+      }
+      :drop => {
+        @press = none
+        drop(down)
+      }
+      :click => {
+        @press = none
+        click(down.spot, down.held)
+      }
     }
+  }
+
+  fn drop(down: Press) {
+    moved = down.moved else return
+    draft.change(down.applied_to(draft.plan))
+    choose(moved)
   }
 
   fn click(spot: Spot, held: Thing?) {
@@ -159,14 +109,14 @@ pub view Canvas(
     }
   }
 
-  // The frame keeps the pointer during a pan, so the rest of a press is heard outside it.
+  // The Zoomable keeps the pointer during a pan, so the rest of a press is heard outside it.
   <div
     class="sheet"
     class.can-add={tool is not none}
     class.can-drag={@hovered is not none}
     style.max-width="{(@sheet.shape() * 64.0).round_to(1)}vh"
-    on.pointermove={follow(event)}
-    on.pointerup={finish(event)}
+    on.pointermove={follow(:moved, event)}
+    on.pointerup={follow(:lifted, event)}
     on.pointercancel={@press = none}
   >
     <Zoomable label="Plan" zoom={edit @zoom}>
@@ -174,7 +124,7 @@ pub view Canvas(
         plan={@shown}
         layers={layers}
         on.pointerdown={begin(event)}
-        on.pointermove={@hover = if event.touch { none } else { pointing.spot_of(event, @sheet) }}
+        on.pointermove={@hover = pointing.hover_of(event, @sheet)}
         on.pointerleave={@hover = none}
       >
         if tool is some(:joints) {

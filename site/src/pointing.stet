@@ -1,4 +1,4 @@
-// Works out what a pointer on the drawing means.
+// Works out what a pointer on the drawing is at, and where it would put a joist or a joint.
 import ../../share/checks
 import ../../share/lengths { inch }
 import ../../share/plan { Joint, Joist, Plan, Position, RowNumber }
@@ -23,6 +23,11 @@ pub fn spot_of(event: PointerEvent, sheet: Sheet) -> Spot {
     reach: whole(scale * if event.touch { 14.0 } else { 8.0 }),
     snaps: not event.alt,
   }
+}
+
+// Only a mouse hovers.
+pub fn hover_of(event: PointerEvent, sheet: Sheet) -> Spot? {
+  if event.touch { none } else { spot_of(event, sheet) }
 }
 
 fn whole(number: F64) -> Int { number.round().to_int_clamped(-1_000_000, 1_000_000) }
@@ -60,14 +65,6 @@ pub fn thing_at(plan: Plan, tool: Tool, spot: Spot) -> Thing? {
   }
 }
 
-// A finger is always near some joist, so it only drags the one that has been chosen.
-pub fn finger_may_drag(thing: Thing, spot: Spot, chosen_joist: Int?) -> Bool {
-  match thing {
-    :joist(joist) => chosen_joist == Int(joist.at)
-    :joint(joint) => (joint.at - spot.x).abs() <= spot.reach
-  }
-}
-
 // What a click here would add.
 pub fn new_thing(plan: Plan, tool: Tool, spot: Spot) -> Thing? {
   row = try row_at(plan, spot)
@@ -99,6 +96,8 @@ pub fn remove(plan: Plan, thing: Thing) -> Plan {
     :joint(joint) => finishing.remove(plan, joint)
   }
 }
+
+pub fn swap(plan: Plan, from: Thing, to: Thing) -> Plan { add(remove(plan, from), to) }
 
 // Each layer is drawn toward the other: a joist to a joint that it's nearly under, and a joint to
 // the nearest joist.

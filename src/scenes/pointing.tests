@@ -126,10 +126,10 @@ test "a pan that ends where it began isn't a click" with scenarios, test_tabs {
     tab = team.open(each(team.framer, team.finisher))
     tab.click("Zoom in")
     wait(1s)
-    frame = css(".sheet")
-    tab.point_at(frame, 400.0, 200.0)
+    sheet = css(".sheet")
+    tab.point_at(sheet, 400.0, 200.0)
     tab.pointer_down()
-    for x in [450.0, 500.0, 400.0] { tab.point_at(frame, x, 200.0) }
+    for x in [450.0, 500.0, 400.0] { tab.point_at(sheet, x, 200.0) }
     tab.pointer_up()
     expect tab.is_disabled("Save")
   })

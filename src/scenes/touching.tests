@@ -70,7 +70,7 @@ fn pinch(tab: BrowserTab, first: Point, second: Point) {
 fn has_draft(tab: BrowserTab) -> Bool { tab.is_enabled("Save") }
 
 // Swipes by some pixels, and expects the drawing to go with the finger. It goes a little less far
-// up or down, since the frame counts the 36 pixels for its buttons as part of the drawing.
+// up or down, since the Zoomable counts its 36 pixels for buttons as part of the drawing.
 fn expect_to_pan(tab: BrowserTab, from: Point, x: F64, y: F64) {
   before = deck_box(tab)
   touch(tab, [from, from.plus(x, y)])
@@ -179,8 +179,8 @@ type Look =
 
 // Returns whether it should zoom.
 fn look_around(tab: BrowserTab, look: Look, from: Point) -> Bool {
-  frame = tab.bounding_box(css(".sheet"))
-  bottom = frame.y + frame.height - tab.bounding_box(css("body")).y
+  sheet = tab.bounding_box(css(".sheet"))
+  bottom = sheet.y + sheet.height - tab.bounding_box(css("body")).y
   (by_the_buttons, off_the_drawing) =
     (Point { x: 80.0, y: bottom - 8.0 }, Point { x: 80.0, y: bottom + 30.0 })
   match look {
@@ -238,7 +238,7 @@ fn look_around(tab: BrowserTab, look: Look, from: Point) -> Bool {
     | :second_finger_again
 }
 
-// Goes back to the middle of the deck, by the frame's own keys.
+// Goes back to the middle of the deck, by the Zoomable's own keys.
 fn reset_view(tab: BrowserTab, is_zoomed_in: Bool) {
   tab.press_in(css(".zoomable-frame"), "0")
   if is_zoomed_in { tab.click("Zoom in") }
