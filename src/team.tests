@@ -155,3 +155,10 @@ pub fn Team.withdraw(self) {
 pub fn Team.is_approved(self) -> Bool { @deck().standing.approved_at is not none }
 
 pub fn Team.open(self, person: TestClient) -> BrowserTab { person.open_tab("/decks/{@id}") }
+pub fn Team.open_cuts(self, person: TestClient) -> BrowserTab { @open_at(person, "cuts") }
+pub fn Team.open_prices(self, person: TestClient) -> BrowserTab { @open_at(person, "prices") }
+pub fn Team.open_history(self, person: TestClient) -> BrowserTab { @open_at(person, "history") }
+
+fn Team.open_at(self, person: TestClient, tab: Str) -> BrowserTab {
+  person.open_tab("/decks/{@id}?tab={tab}")
+}

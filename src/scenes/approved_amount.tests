@@ -4,10 +4,7 @@ import server/scenarios { TestClient }
 import ../../share/prices { PriceList, cedar, porch_prices }
 import ../main { play }
 import ../team { Team, porch_team }
-
-fn open_cuts(team: Team, person: TestClient) -> BrowserTab {
-  person.open_tab("/decks/{team.id}?tab=cuts")
-}
+import ./controls { add_joint, space_joists }
 
 fn total_and_approval(tab: BrowserTab) -> List<Text> {
   tab.texts(css(".bill div:last-child dd, .approved-amount"))
@@ -22,7 +19,7 @@ test "the cut list says what was approved beside its total, unless that's a draf
     team.approve()
     team.save_prices(porch_prices())
     for person in [copy team.builder, copy team.framer, copy team.finisher, copy team.homeowner] {
-      tab = open_cuts(team, person)
+      tab = team.open_cuts(person)
       for is_printing in [false, true] {
         tab.set_printing(is_printing)
         expect total_and_approval(tab) == ["$444.36", "The approval covers no price."]
@@ -36,15 +33,14 @@ test "the cut list says what was approved beside its total, unless that's a draf
     team.withdraw()
     team.approve()
     team.save_prices(PriceList { ..porch_prices(), boards: [cedar(12, 18_00, 4)] })
-    fin = open_cuts(team, team.finisher)
+    fin = team.open_cuts(team.finisher)
     for is_printing in [true, false] {
       fin.set_printing(is_printing)
       expect total_and_approval(fin) == ["$436.24", "Hana approved $444.36."]
     }
 
     fin.click("Plan")
-    fin.type("New joint, in inches from the left", "48")
-    fin.click("Add")
+    add_joint(fin, "48")
     fin.click("Cut list")
     expect total_and_approval(fin).size == 1 and not fin.has_text(css(".cut-list"), "approv")
   })
@@ -74,10 +70,7 @@ test "each tab that has the saved total says what's approved, and no other total
     tab.click(if who == "Bea" { "Prices" } else { "Plan" })
     match who {
       "Bea" => tab.type("Tax", "9")
-      "Fred" => {
-        tab.type("On center", "12")
-        tab.click("Space joists evenly")
-      }
+      "Fred" => space_joists(tab, "12")
       else => tab.type("Gap", "tight")
     }
 

@@ -8,7 +8,6 @@ import ../approval
 import ../history
 import ../main { play }
 import ../team { Team, porch_team, proposal }
-import ./price_list { open_prices }
 
 fn save(tab: BrowserTab, label: Str, text: Str) {
   tab.type(label, text)
@@ -22,7 +21,7 @@ test "an approval stands until the total goes above its amount" with scenarios, 
     expect hana.texts(css(".approval .total")) == ["Total, with tax: $444.36"]
     hana.click("Approve this plan")
 
-    bea = open_prices(team, team.builder)
+    bea = team.open_prices(team.builder)
     for (price, total) in [("18.00", "$436.24"), ("18.50", "$444.36")] {
       save(bea, "Price of 12' cedar", price)
       wait(5s)
@@ -55,7 +54,7 @@ test "a list that leaves no total cancels the approval too" with scenarios, test
   play(() => {
     team = porch_team()
     team.approve()
-    tab = open_prices(team, team.builder)
+    tab = team.open_prices(team.builder)
     save(tab, "Joists, per foot", "")
     expect tab.is_visible("Hana approved $444.36, and these prices leave no total.")
     tab.click("Save anyway")
@@ -74,7 +73,7 @@ test "an approval with no total covers no price, and prices never cancel it"
     tab.click("Approve this plan")
     expect tab.is_visible("The approval covers no price.")
 
-    save(open_prices(team, team.builder), "Price of 12' ipe", "60")
+    save(team.open_prices(team.builder), "Price of 12' ipe", "60")
     wait(5s)
     expect tab.texts(css(".total")) == ["Total, with tax: $1,378.01"]
     expect tab.is_visible("The approval covers no price.") and team.is_approved()
@@ -103,7 +102,7 @@ test "an approval that comes in ahead of a higher list isn't canceled unasked"
     with scenarios, test_tabs {
   play(() => {
     team = porch_team()
-    tab = open_prices(team, team.builder)
+    tab = team.open_prices(team.builder)
     tab.set_network(:late_request(10s))
     save(tab, "Tax", "9")
     team.approve()
@@ -121,7 +120,7 @@ test "an approval that comes in ahead of a higher list isn't canceled unasked"
 fn asked_to_cancel() -> (Team, BrowserTab) {
   team = porch_team()
   team.approve()
-  tab = open_prices(team, team.builder)
+  tab = team.open_prices(team.builder)
   save(tab, "Price of 12' cedar", "$25")
   expect tab.is_visible("Hana approved $444.36, and these prices make it $549.90.")
   (team, tab)

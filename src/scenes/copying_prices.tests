@@ -6,19 +6,17 @@ import ../decks
 import ../history
 import ../main { play }
 import ../team { Team, details, two_decks }
-import ./price_list { open_prices }
 
 const usual = "Bea saved the price list"
 const from_alder = "Bea saved the price list, starting from Alder Street"
 
-pub fn copy_from(tab: BrowserTab, choice: Str = "Alder Street 20' × 4'") {
+fn copy_from(tab: BrowserTab, choice: Str = "Alder Street 20' × 4'") {
   tab.click("Copy prices from…")
   tab.click(choice)
 }
 
 fn lines(team: Team, reader: TestClient) -> List<Text> {
-  tab = reader.open_tab("/decks/{team.id}?tab=history")
-  tab.texts(css(".history .summary"))
+  team.open_history(reader).texts(css(".history .summary"))
 }
 
 fn last_line(team: Team) -> Text { lines(team, team.builder)[0] }
@@ -38,7 +36,7 @@ test "a copy fills the draft, and takes effect when it's saved" with scenarios, 
   play(() => {
     (porch, alder) = two_decks()
     (before, alder_before, alder_lines) = (porch.deck(), alder.deck(), lines(alder, alder.builder))
-    tab = open_prices(porch, porch.builder)
+    tab = porch.open_prices(porch.builder)
     copy_from(tab)
     labels = [
       "Price of 8' cedar", "8' cedar on hand", "Price of 12' cedar", "12' cedar on hand",
@@ -71,7 +69,7 @@ test "a copy fills the draft, and takes effect when it's saved" with scenarios, 
 test "an edited copy's line names the deck, and the next save's doesn't" with scenarios, test_tabs {
   play(() => {
     (porch, _) = two_decks()
-    tab = open_prices(porch, porch.builder)
+    tab = porch.open_prices(porch.builder)
     copy_from(tab)
     tab.type("Tax", "7%")
     tab.click("Save prices")
@@ -85,7 +83,7 @@ test "an edited copy's line names the deck, and the next save's doesn't" with sc
 test "a copy that's discarded is forgotten" with scenarios, test_tabs {
   play(() => {
     (porch, _) = two_decks()
-    tab = open_prices(porch, porch.builder)
+    tab = porch.open_prices(porch.builder)
     copy_from(tab)
     tab.click("Discard")
     tab.type("Price of 12' cedar", "18")
@@ -99,7 +97,7 @@ test "a copy keeps or cancels an approval as a typed list does" with scenarios, 
   play(() => {
     (porch, alder) = two_decks()
     porch.approve()
-    tab = open_prices(porch, porch.builder)
+    tab = porch.open_prices(porch.builder)
     copy_from(tab)
     tab.click("Save prices")
     expect porch.deck().approved_total == 444_36
@@ -123,7 +121,7 @@ test "a copy keeps or cancels an approval as a typed list does" with scenarios, 
 test "copying again saves nothing, and the line outlasts its deck" with scenarios, test_tabs {
   play(() => {
     (porch, alder) = two_decks()
-    tab = open_prices(porch, porch.builder)
+    tab = porch.open_prices(porch.builder)
     copy_from(tab)
     tab.click("Save prices")
     saved = (porch.deck().prices, lines(porch, porch.builder))
@@ -142,7 +140,7 @@ test "a typed count stays, and a deck that's deleted before the save isn't named
     with scenarios, test_tabs {
   play(() => {
     (porch, alder) = two_decks()
-    tab = open_prices(porch, porch.builder)
+    tab = porch.open_prices(porch.builder)
     tab.type("12' cedar on hand", "6")
     copy_from(tab)
     expect tab.value("12' cedar on hand") == "6"
@@ -165,16 +163,16 @@ test "only a builder is offered decks, and only their own" with scenarios, test_
     freds = Team { ..porch, id, builder: porch.framer }
     freds.seat(porch.builder, :framer)
 
-    tab = open_prices(porch, porch.builder)
+    tab = porch.open_prices(porch.builder)
     tab.click("Copy prices from…")
     expect tab.texts(css(".sources li"))
       == List.filled_by(13, i => "Deck {12 - i} 10' × 6'") + ["Alder Street 20' × 4'"]
     for person in [copy porch.framer, copy porch.finisher, copy porch.homeowner] {
-      other = open_prices(porch, person)
+      other = porch.open_prices(person)
       expect other.is_visible("Deck boards") and not other.is_visible("Copy prices from…")
     }
 
-    fred = open_prices(freds, freds.builder)
+    fred = freds.open_prices(freds.builder)
     fred.click("Copy prices from…")
     expect fred.has_text(css("dialog"), "There's no deck to copy from")
   })
@@ -185,7 +183,7 @@ test "the line names the last deck copied, by its name at the save" with scenari
     (porch, _) = two_decks()
     elm = Team { ..porch, id: porch.builder.send(Server.decks.start(details("Elm", 10, 6), none)) }
     elm.save_prices(PriceList { boards: [cedar(22, 40_00, 9)] })
-    tab = open_prices(porch, porch.builder)
+    tab = porch.open_prices(porch.builder)
     copy_from(tab)
     copy_from(tab, "Elm 10' × 6'")
     expect tab.value("Price of 22' cedar") == "$40.00"  // It isn't one of the usual lengths.
@@ -204,7 +202,7 @@ test "a copy that changes nothing is remembered until it's discarded" with scena
   play(() => {
     (porch, alder) = two_decks()
     alder.save_prices(porch.deck().prices)
-    tab = open_prices(porch, porch.builder)
+    tab = porch.open_prices(porch.builder)
     copy_from(tab)
     is_discarded = each(true, false)
     if is_discarded { tab.click("Discard") }
@@ -217,7 +215,7 @@ test "a copy that changes nothing is remembered until it's discarded" with scena
 test "what's typed while a copy is being saved gets the usual line" with scenarios, test_tabs {
   play(() => {
     (porch, _) = two_decks()
-    tab = open_prices(porch, porch.builder)
+    tab = porch.open_prices(porch.builder)
     copy_from(tab)
     tab.set_network(each(:late_request(5s), :lost_reply(1)))
     tab.click("Save prices")
@@ -234,7 +232,7 @@ test "a copy that's overtaken from another screen waits, as a typed list does"
     with scenarios, test_tabs {
   play(() => {
     (porch, _) = two_decks()
-    tab = open_prices(porch, porch.builder)
+    tab = porch.open_prices(porch.builder)
     copy_from(tab)
     porch.save_prices(PriceList { tax: 1_000 })
     wait(5s)
@@ -250,7 +248,7 @@ test "a choice that's canceled, or whose deck has just gone, leaves the draft al
     with scenarios, test_tabs {
   play(() => {
     (porch, alder) = two_decks()
-    tab = open_prices(porch, porch.builder)
+    tab = porch.open_prices(porch.builder)
     tab.click("Copy prices from…")
     tab.set_network(:late_request(5s), only: alder.id)
     tab.click("Alder Street 20' × 4'")

@@ -12,8 +12,7 @@ test "the cut list has each row's pieces, and the boards to cut them from"
   play(() => {
     team = new_team()
     team.draw()
-    tab = team.open(team.homeowner)
-    tab.click("Cut list")
+    tab = team.open_cuts(team.homeowner)
 
     // Nine 16' pieces take a board each, and the nine 4' ones come three to a board.
     expect tab.texts(css(".stats dd")) == ["18", "12", "192", "6%"]
@@ -69,8 +68,7 @@ test "the cut list follows a draft, and says what it can't cut" with scenarios, 
 test "a board's diagram is to scale" with scenarios, test_tabs {
   play(() => {
     team = new_team(width_feet: 6)
-    tab = team.open(team.homeowner)
-    tab.click("Cut list")
+    tab = team.open_cuts(team.homeowner)
 
     // Two 6' pieces and a saw cut need a 16' board, which wastes no less than two 8' ones.
     expect tab.texts(css(".batches strong")) == ["9 × 8'"]
@@ -83,8 +81,7 @@ test "each length of board is counted by itself" with scenarios, test_tabs {
   play(() => {
     team = new_team()
     team.save_joints(List.filled_by(9, i => (i + 1, if i < 2 { 48 } else { 96 })))
-    tab = team.open(team.homeowner)
-    tab.click("Cut list")
+    tab = team.open_cuts(team.homeowner)
 
     // Seven rows are 8' and 12', and two are 4' and 16'. The two 4' pieces share a 12' board, since
     // the saw cut keeps them off an 8' one.
@@ -98,8 +95,7 @@ test "each length of board is counted by itself" with scenarios, test_tabs {
 test "what to buy has prices, amounts, tax and a total" with scenarios, test_tabs {
   play(() => {
     team = porch_team()
-    tab = team.open(team.homeowner)
-    tab.click("Cut list")
+    tab = team.open_cuts(team.homeowner)
     cells = tab.texts(css(".purchase-table td"))
     expect cells[..5]
       == ["Deck boards 17 cut, 2 spares, 4 on hand", "12'", "15", "$18.50", "$277.50"]
@@ -142,8 +138,7 @@ test "what to buy comes first on a phone, and beside the rows on a wide screen"
     with scenarios, test_tabs {
   play(() => {
     team = porch_team()
-    tab = team.open(team.homeowner)
-    tab.click("Cut list")
+    tab = team.open_cuts(team.homeowner)
     targets = [
       css("h2", text: "What to buy"),
       css(".bill dd", text: "$444.36"),

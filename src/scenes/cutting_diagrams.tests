@@ -20,8 +20,6 @@ fn team_with(width: Size, stock: Stock) -> Team {
   team
 }
 
-fn open_cuts(team: Team) -> BrowserTab { team.finisher.open_tab("/decks/{team.id}?tab=cuts") }
-
 // Each is a width in pixels, and whether it's paper.
 const pages: List<(Int, Bool)> = [(360, false), (390, false), (1280, false), (720, true)]
 
@@ -37,7 +35,8 @@ test "a short piece's length is given whole, on a phone, a desktop and paper"
     (17 * foot + 10 * inch, [8 * foot, 12 * foot, 16 * foot, 24 * foot], `1' 10"`),
   )
   play(() => {
-    tab = open_cuts(team_with(width, stock))
+    team = team_with(width, stock)
+    tab = team.open_cuts(team.finisher)
     for page in pages {
       lay_out(tab, page)
       expect not tab.overflows_horizontally(css("html, .batches *"))
@@ -65,7 +64,7 @@ fn expect_whole_lengths(lengths: PieceLengths, last: Side, board: StockLength) {
     stock: Stock = if board == 24 * foot { [board] } else { [board, 24 * foot] }
     team.save_boards(Boards { stock, joints })
     batches = cutting.order_of(team.deck().plan).batches()
-    tab = open_cuts(team)
+    tab = team.open_cuts(team.finisher)
     for page in pages {
       lay_out(tab, page)
       expect not tab.overflows_horizontally(css("html, .batches *, .cut-list :is(th, td, td *)"))

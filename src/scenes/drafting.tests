@@ -4,7 +4,7 @@ import server/scenarios
 import ../../share/lengths { inch, show_inches }
 import ../main { play }
 import ../team { Team, new_team }
-import ./framing { add_joist, joists_listed }
+import ./controls { add_joist, joists_listed }
 
 fn joists_saved(team: Team) -> Text {
   team.deck().plan.frame.joists.map(joist => show_inches(joist.at)).join(" ")

@@ -8,11 +8,7 @@ import ../decks
 import ../layers
 import ../main { play }
 import ../team { details, new_team, porch_team }
-
-fn add_joint(tab: BrowserTab, at: Str) {
-  tab.type("New joint, in inches from the left", at)
-  tab.click("Add")
-}
+import ./controls { add_joint }
 
 test "a row's pieces always add up to the width, as joints come and go" with scenarios, test_tabs {
   play(() => {

@@ -4,23 +4,14 @@ import server/scenarios
 import ../../share/plan { Joist, plan_of, porch }
 import ../main { play }
 import ../team { new_team, porch_team }
-
-pub fn joists_listed(tab: BrowserTab) -> Text {
-  tab.texts(css("[aria-label=Joists] button")).join(" ")
-}
-
-pub fn add_joist(tab: BrowserTab, at: Str) {
-  tab.type("New joist, in inches from the left", at)
-  tab.click("Add")
-}
+import ./controls { add_joist, joists_listed, space_joists }
 
 test "the framer spaces, adds, moves, doubles and removes joists, and then saves"
     with scenarios, test_tabs {
   play(() => {
     team = new_team(width_feet: 8)
     tab = team.open(team.framer)
-    tab.type("On center", "24")
-    tab.click("Space joists evenly")
+    space_joists(tab, "24")
     expect joists_listed(tab) == `24" 48" 72"`
 
     add_joist(tab, "5'")
@@ -184,8 +175,7 @@ test "the framer's Save anyway cancels whichever approval stands" with scenarios
     team = porch_team()
     team.approve()
     tab = team.open(team.framer)
-    tab.type("On center", "12")
-    tab.click("Space joists evenly")
+    space_joists(tab, "12")
     tab.click("Save")
     expect tab.is_visible("Hana has approved this plan, and will have to approve it again.")
     team.withdraw()

@@ -6,7 +6,6 @@ import ../../share/plan { BoardWidth, Boards, StockLength, Wood }
 import ../../share/prices { PriceList, cedar, porch_prices }
 import ../main { play }
 import ../team { Team, porch_team }
-import ./price_list { open_prices }
 
 // Only the plan gives an odd length a row on the Prices tab, so these move the other rows too.
 type Feet = Int where it == 7 or it == 11 or it == 12 or it == 22
@@ -36,7 +35,7 @@ fn expect_typing_to_stay(feet: Feet, is_count: Bool, saves: [Save?]) {
     team = porch_team()
     team.save_prices(PriceList { ..porch_prices(), boards: [] })
     team.make(:boards(:cedar, :standard, [feet]))
-    tab = open_prices(team, team.builder)
+    tab = team.open_prices(team.builder)
     field: Text = if is_count { "{feet}' cedar on hand" } else { "Price of {feet}' cedar" }
     tab.press_in(field, "ctrl+a")
     for i, key in ["1", "9", "enter"] {

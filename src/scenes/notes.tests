@@ -5,6 +5,7 @@ import ../crew
 import ../history
 import ../main { play }
 import ../team { details, new_team, porch_team }
+import ./controls { note_box, post_note }
 
 test "a note reaches the others, among the changes" with scenarios, test_tabs {
   play(() => {
@@ -15,9 +16,8 @@ test "a note reaches the others, among the changes" with scenarios, test_tabs {
     (hana, fred) = (team.open(team.homeowner), team.open(team.framer))
     hana.click("Notes and history")
     fred.click("Notes and history")
-    hana.type("A note for everyone on this deck", "Where did the joists go?")
-    hana.click("Post note")
-    expect hana.value("A note for everyone on this deck") == ""
+    post_note(hana, "Where did the joists go?")
+    expect hana.value(note_box) == ""
     expect becomes_true(5s, () => fred.is_visible("Where did the joists go?"))
     expect fred.texts(css(".summary"))[..5] == [
       "Hana wrote",
@@ -39,8 +39,7 @@ test "taking back, resizing, leaving and removing each have their own words"
     team.change_details(details("Porch", 12, 10))
     team.framer.send(Server.crew.leave(team.id))
     team.remove(:finisher)
-    tab = team.open(team.builder)
-    tab.click("Notes and history")
+    tab = team.open_history(team.builder)
     expect tab.texts(css(".summary"))[..5] == [
       "Bea removed the finisher",
       "Fred left, and is no longer the framer",
@@ -59,8 +58,7 @@ test "older entries are a page away" with scenarios, test_tabs {
       team.builder.send(Server.history.add_note(team.id, "Note {number}"))
     }
 
-    tab = team.open(team.builder)
-    tab.click("Notes and history")
+    tab = team.open_history(team.builder)
     expect tab.count(css(".note")) == 30
     tab.click("Older")
     expect tab.texts(css(".note")) == ["Note 1"] and tab.is_visible("Bea started the deck")
@@ -72,15 +70,13 @@ test "a half-written note is still there after a look at the plan" with scenario
     team = new_team()
     tab = team.open(team.homeowner)
     tab.click("Notes and history")
-    tab.type("A note for everyone on this deck", "Could we move the joint in row")
+    tab.type(note_box, "Could we move the joint in row")
     tab.click("Plan")
     expect not tab.is_visible("Post note")
     tab.click("Notes and history")
-    expect tab.value("A note for everyone on this deck") == "Could we move the joint in row"
+    expect tab.value(note_box) == "Could we move the joint in row"
   })
 }
-
-const note_box = "A note for everyone on this deck"
 
 type Detour = plan | cut_list | people | reload | link_and_back
 

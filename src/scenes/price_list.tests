@@ -8,14 +8,10 @@ import ../layers
 import ../main { play }
 import ../team { Team, new_team, porch_team }
 
-pub fn open_prices(team: Team, person: TestClient) -> BrowserTab {
-  person.open_tab("/decks/{team.id}?tab=prices")
-}
-
 test "the builder fills in the list, and the others read it" with scenarios, test_tabs {
   play(() => {
     team = new_team()
-    tab = open_prices(team, team.builder)
+    tab = team.open_prices(team.builder)
     labels = [
       "Price of 12' cedar", "12' cedar on hand", "Joists, per foot", "A box of screws",
       "Screws in a box", "Spares", "Tax",
@@ -32,7 +28,7 @@ test "the builder fills in the list, and the others read it" with scenarios, tes
     tab.click("Save prices")
     expect team.deck().prices == porch_prices() and not tab.is_visible("Unsaved draft")
 
-    other = open_prices(team, team.homeowner)
+    other = team.open_prices(team.homeowner)
     expect labels.map(it => other.value(it))
       == ["$18.50", "4", "$1.25", "$32.99", "350", "10%", "8.25%"]
     expect labels.all(it => other.attribute(it, "readonly") is not none)
@@ -44,7 +40,7 @@ test "each wood and width has its own prices, even in an unusual length" with sc
   play(() => {
     team = new_team()
     team.finisher.send(Server.layers.save_boards(team.id, Boards {}, Boards { stock: [22 * foot] }))
-    tab = open_prices(team, team.builder)
+    tab = team.open_prices(team.builder)
     tab.type("Price of 22' cedar", "40")
     tab.type("Wood", "ipe")
     expect tab.value("Price of 22' ipe") == ""
@@ -60,7 +56,7 @@ test "a bad value is refused by name, and stays as it was typed" with scenarios,
   play(() => {
     team = new_team()
     team.save_prices(porch_prices())
-    tab = open_prices(team, team.builder)
+    tab = team.open_prices(team.builder)
     for (label, text, refusal) in [
       ("Price of 12' cedar", "$18.505", `The price of 12' cedar, 5½" wide, must be`),
       ("Joists, per foot", "$-1", "The joists' price per foot must be"),
@@ -81,7 +77,7 @@ test "a bad value is refused by name, and stays as it was typed" with scenarios,
 test "a draft that's overtaken from another screen is kept or dropped" with scenarios, test_tabs {
   play(() => {
     team = new_team()
-    tab = open_prices(team, team.builder)
+    tab = team.open_prices(team.builder)
 
     // This changes nothing, so the screen follows the other one.
     tab.type("Tax", "0.0")
@@ -108,7 +104,7 @@ test "a draft that's overtaken from another screen is kept or dropped" with scen
 test "what's typed while a list is on its way is kept, and can be saved" with scenarios, test_tabs {
   play(() => {
     team = new_team()
-    tab = open_prices(team, team.builder)
+    tab = team.open_prices(team.builder)
     tab.type("Spares", "5")
     tab.set_network(each(:late_request(5s), :lost_reply(1)))
     tab.click("Save prices")
@@ -127,7 +123,7 @@ test "the lengths available are marked, in the plan's wood and width alone"
     with scenarios, test_tabs {
   play(() => {
     team = porch_team()
-    tab = open_prices(team, team.builder)
+    tab = team.open_prices(team.builder)
     expect marked(tab) == ["Available 12'"]
     tab.type("Wood", "ipe")
     expect marked(tab).is_empty()
@@ -138,7 +134,7 @@ test "the lengths available are marked, in the plan's wood and width alone"
     team.save_boards(Boards { ..porch().boards, width: :wide, stock: [8 * foot, 22 * foot] })
     wait(5s)
     expect marked(tab) == ["Available 8'", "Available 22'"]
-    expect marked(open_prices(team, team.homeowner)) == marked(tab)
+    expect marked(team.open_prices(team.homeowner)) == marked(tab)
   })
 }
 
@@ -149,7 +145,7 @@ test "a length that's taken away keeps its row until the tab is next opened"
   play(() => {
     team = porch_team()
     team.save_boards(Boards { stock: [12 * foot, 22 * foot] })
-    tab = open_prices(team, team.builder)
+    tab = team.open_prices(team.builder)
     expect lengths_shown(tab) == "6' 8' 10' Available 12' 14' 16' 18' 20' Available 22' 24'"
     team.save_boards(porch().boards)
     wait(5s)
@@ -169,7 +165,7 @@ test "a price that's half typed when the plan's wood changes stays with its own 
     with scenarios, test_tabs {
   play(() => {
     team = porch_team()
-    tab = open_prices(team, team.builder)
+    tab = team.open_prices(team.builder)
     tab.type("Price of 12' cedar", "1")
     team.save_boards(Boards { ..porch().boards, wood: :ipe })
     wait(5s)
@@ -192,7 +188,7 @@ test "a new width leaves the cursor in its own price, and the tab next opens on 
     with scenarios, test_tabs {
   play(() => {
     team = porch_team()
-    tab = open_prices(team, team.builder)
+    tab = team.open_prices(team.builder)
     tab.focus("Price of 12' cedar")
     team.save_boards(Boards { ..porch().boards, width: :wide })
     wait(5s)
@@ -202,7 +198,7 @@ test "a new width leaves the cursor in its own price, and the tab next opens on 
     expect team.deck().prices.boards == [cedar(12, 19_25, 4)]
     expect tab.is_visible(`The plan uses 7¼" cedar.`)
 
-    hana = open_prices(team, team.homeowner)
+    hana = team.open_prices(team.homeowner)
     expect (hana.value("Wood"), hana.value("Width")) == ("cedar", "wide")
     expect hana.value("Price of 12' cedar") == "" and marked(hana) == ["Available 12'"]
   })

@@ -12,16 +12,8 @@ import ../quotas {
   change_joists, make_changes, no_more_changes, no_more_decks, no_more_notes, post_notes,
   start_decks, until_midnight,
 }
-import ../team { details, new_team }
-import ./framing { add_joist, joists_listed }
-import ./price_list { open_prices }
-
-const note_box = "A note for everyone on this deck"
-
-fn post(tab: BrowserTab, note: Str) {
-  tab.type(note_box, note)
-  tab.click("Post note")
-}
+import ../team { Team, details, new_team }
+import ./controls { add_joist, joists_listed, note_box, post_note }
 
 test "the 51st deck stays in its form until the next day" with scenarios, test_tabs {
   play(() => {
@@ -49,8 +41,8 @@ test "the 201st note is refused on any deck, and stays in its box" with scenario
     post_notes(team.homeowner, team.id, 120)
     post_notes(team.homeowner, other, 80)
     for id in [team.id, other] {
-      tab = team.homeowner.open_tab("/decks/{id}?tab=history")
-      post(tab, "Row 3, please.")
+      tab = Team { ..team, id }.open_history(team.homeowner)
+      post_note(tab, "Row 3, please.")
       expect tab.is_visible(no_more_notes) and tab.value(note_box) == "Row 3, please."
       expect team.homeowner.send(Server.history.list(id, none)).entries[0].what == :note("Hello")
     }
@@ -66,7 +58,7 @@ test "a blank note costs nothing, and nor does a repeat after a lost reply"
   play(() => {
     team = new_team()
     post_notes(team.homeowner, team.id, 199)
-    tab = team.homeowner.open_tab("/decks/{team.id}?tab=history")
+    tab = team.open_history(team.homeowner)
     blank = team.homeowner.new_request(
       "POST",
       "/_calls/history/add_note",
@@ -75,12 +67,12 @@ test "a blank note costs nothing, and nor does a repeat after a lost reply"
     expect blank.send().contains("Write a note of up to 1,000 characters.")
 
     tab.set_network(:lost_reply(1))
-    post(tab, "The last one.")
+    post_note(tab, "The last one.")
     wait(20s)
     expect tab.value(note_box) == "" and not tab.is_visible(no_more_notes)
     expect tab.texts(css(".note"))[..2] == ["The last one.", "Hello"]
 
-    post(tab, "One more.")
+    post_note(tab, "One more.")
     expect tab.is_visible(no_more_notes)
     expect blank.send().contains("Write a note of up to 1,000 characters.")
   })
@@ -124,7 +116,7 @@ test "a price list counts as a change, and stays on the screen if it's one too m
     make_changes(team.builder, 1_999)
     team.save_prices(porch_prices())
     lines = team.builder.send(Server.history.list(team.id, none))
-    tab = open_prices(team, team.builder)
+    tab = team.open_prices(team.builder)
     tab.type("Tax", "5")
     tab.click("Save prices")
     expect tab.has_text(css("body"), no_more_changes) and tab.value("Tax") == "5"
