@@ -7,12 +7,14 @@ pub fn plan_of(width: Int, depth: Int, joists: [Int] = [], joints: [(Int, Int)] 
   }
 }
 
+// Where the first `count` joists are from the left edge, in inches.
+pub fn joists_every(inches: Int, count: Size) -> List<Int> {
+  List.filled_by(count, i => inches * (i + 1))
+}
+
 // It's 12' by 8', with 8 joists, 17 rows, no joints and only 12' boards.
 pub fn porch() -> Plan {
-  Plan {
-    ..plan_of(12, 8, joists: List.filled_by(8, i => 16 * (i + 1))),
-    boards: Boards { stock: [12 * foot] },
-  }
+  Plan { ..plan_of(12, 8, joists: joists_every(16, 8)), boards: Boards { stock: [12 * foot] } }
 }
 
 pub fn joint_at(row: Int, inches: Int) -> Joint { Joint { row, at: inches * inch } }

@@ -1,4 +1,4 @@
-import calls { Edit, Seen }
+import calls { Seen }
 import server/access_test { Customer }
 import server/scenarios { TestClient, anonymous, checkpoint }
 import server/two_worlds
@@ -8,11 +8,12 @@ import ../share/prices { PriceList, porch_prices }
 import ./account { joined, mailed_code, signed_in }
 import ./main { play }
 import ./people { invited }
-import ./team { Team, details, invitation_code, new_team, proposal, seated }
+import ./team {
+  Team, details, give_part, invitation_code, new_team, proposal, seated, start_deck, team_for,
+}
 import ./decks
 import ./crew
 import ./approval
-import ./history
 import ./layers
 import ./pricing
 import ./reset
@@ -38,7 +39,7 @@ test "only staff can tell what a member's email address is" with scenarios {
   set_time_limit(5m)
   two_worlds.run(play, worlds => {
     (admin, (bo, _)) = (signed_in("admin"), invited("bo"))
-    id = bo.send(Server.decks.start(details("Elm Street", 12, 8), :framer))
+    id = start_deck(bo, "Elm Street", 12, 8, part: :framer)
     save_blank_prices(bo, id)
     _ = worlds.secretly_either(
       owner: admin,
@@ -58,7 +59,7 @@ test "nobody else, not even an admin, can tell that a deck exists" with scenario
   set_time_limit(5m)
   two_worlds.run(play, worlds => {
     (bea, sam, admin) = (joined("Bea"), joined("Sam"), signed_in("admin"))
-    id = sam.send(Server.decks.start(details("Elm Street", 12, 8), :framer))
+    id = start_deck(sam, "Elm Street", 12, 8, part: :framer)
     save_blank_prices(sam, id)
     _ = worlds.secretly(
       owner: bea,
@@ -84,8 +85,8 @@ test "someone who isn't on the deck that was copied from can't tell a copy from 
   set_time_limit(5m)
   two_worlds.run(play, worlds => {
     (bea, sam) = (joined("Bea"), joined("Sam"))
-    ids = List.filled_by(2, _ => bea.send(Server.decks.start(details("Porch", 12, 8), none)))
-    _ = sam.send(Server.crew.accept(invitation_code(bea, ids[0], :framer)))
+    ids = List.filled_by(2, _ => start_deck(bea, "Porch", 12, 8))
+    give_part(bea, ids[0], :framer, sam)
     _ = worlds.secretly_either(
       owner: bea,
       outsiders: [sam],
@@ -94,7 +95,7 @@ test "someone who isn't on the deck that was copied from can't tell a copy from 
     )
 
     // The test can't make up these calls.
-    own = sam.send(Server.decks.start(details("Elm Street", 12, 8), :framer))
+    own = start_deck(sam, "Elm Street", 12, 8, part: :framer)
     save_blank_prices(sam, own)
     sam.send(Server.decks.delete(own, Seen.of(sam.send(Server.decks.get(own)).standing)))
     reset_passwords([sam])
@@ -144,7 +145,7 @@ fn set_up_users(name: Str) -> Customer {
 
   // A second deck has a part that's still open, and a framer whose account will be disabled.
   // Someone who is only taken off a deck keeps their own, so crew.tests covers that.
-  id = user.send(Server.decks.start(details("{name}'s porch", 12, 4), none))
+  id = start_deck(user, "{name}'s porch", 12, 4)
   leaver = seated(user, id, :framer, "left-{name}")
   holder = user.send(Server.decks.get(id)).seats[0].holder else panic("they've just accepted")
 
@@ -162,23 +163,13 @@ fn set_up_users(name: Str) -> Customer {
 
 // A deck that has been through each kind of change.
 fn busy_team(builder: TestClient, name: Str) -> Team {
-  id = builder.send(Server.decks.start(details("{name}'s deck", 20, 5), none))
-  team = Team {
-    framer: seated(builder, id, :framer, "framer-{name}"),
-    finisher: seated(builder, id, :finisher, "finisher-{name}"),
-    homeowner: seated(builder, id, :homeowner, "homeowner-{name}"),
-    id,
-    builder,
-  }
-
-  _ = builder.send(
-    Server.decks.update(id, Edit.of(team.deck().details, details("{name}'s deck", 20, 4)))
-  )
+  team = team_for(builder, start_deck(builder, "{name}'s deck", 20, 5), suffix: "-{name}")
+  team.change_details(details("{name}'s deck", 20, 4))
   team.draw()
   for _ in 0..2 { team.save_prices(porch_prices()) }  // The second save can be repeated.
   team.approve()
-  team.homeowner.send(Server.approval.withdraw(id, Seen.of(team.deck().standing)))
+  team.withdraw()
   team.approve()
-  team.homeowner.send(Server.history.add_note(id, "A note about {name}'s deck"))
+  team.add_note(team.homeowner, "A note about {name}'s deck")
   team
 }

@@ -4,9 +4,8 @@ import ../share/lengths { inch }
 import ../share/plan { Boards, Frame }
 import ../share/prices { PriceList, porch_prices }
 import ./main { play }
-import ./team { Team, invitation_code, new_team, porch_team, proposal }
+import ./team { Team, new_team, porch_team, proposal }
 import ./layers
-import ./crew
 import ./pricing
 
 test "a plan can't be approved until everything lands, and the homeowner is told why"
@@ -63,8 +62,7 @@ test "a change to either layer cancels the approval, and changing back doesn't r
     expect not team.is_approved()
 
     team.approve()
-    boards = team.deck().plan.boards
-    team.finisher.send(Server.layers.save_boards(team.id, boards, Boards { ..boards, wood: :ipe }))
+    team.save_boards(Boards { ..team.deck().plan.boards, wood: :ipe })
     expect not team.is_approved()
   })
 }
@@ -74,9 +72,9 @@ test "the approval goes with the homeowner, but not with anyone else" with scena
     team = new_team()
     team.draw()
     team.approve()
-    team.framer.send(Server.crew.leave(team.id))
+    team.leave(team.framer)
     expect team.is_approved()
-    team.builder.send(Server.crew.remove(team.id, Seen.of(team.holder(:homeowner))))
+    team.remove(:homeowner)
     expect not team.is_approved()
   })
 }
@@ -171,8 +169,8 @@ fn Team.make(self, move: Move) {
     :move_a_joist =>
       @save_joists([48, if @deck().plan.frame.joists[1].at == 96 * inch { 120 } else { 96 }, 192])
     :leave_and_return => {
-      @homeowner.send(Server.crew.leave(@id))
-      _ = @homeowner.send(Server.crew.accept(invitation_code(@builder, @id, :homeowner)))
+      @leave(@homeowner)
+      @seat(@homeowner, :homeowner)
     }
   }
 }

@@ -5,13 +5,13 @@ import ./account { joined, signed_in }
 import ./decks
 import ./main { play }
 import ./people { set_disabled_by_name }
-import ./team { details, invitation_code, new_team, seated }
+import ./team { invitation_code, new_team, seated, start_deck }
 import ./layers
 
 test "an invitation gives its part to the first person who accepts it" with scenarios {
   play(() => {
     (bea, fin, sam) = (joined("Bea"), joined("Fin"), joined("Sam"))
-    id = bea.send(Server.decks.start(details("Alder Street", 20, 4), :framer))
+    id = start_deck(bea, part: :framer)
     code = invitation_code(bea, id, :finisher)
     expect fin.send(Server.crew.offer(code))
       == Offer { deck_name: "Alder Street", builder_name: "Bea", part: :finisher }
@@ -30,7 +30,7 @@ test "an invitation gives its part to the first person who accepts it" with scen
 test "when several people accept at once, one of them gets the part" with scenarios {
   play(() => {
     (bea, people) = (joined("Bea"), [joined("Fin"), joined("Flo"), joined("Fay")])
-    id = bea.send(Server.decks.start(details("Alder Street", 20, 4), none))
+    id = start_deck(bea)
     accepting = Server.crew.accept(invitation_code(bea, id, :finisher))
     statuses = tasks.map(people, person => person.post_call(accepting).status())
     expect statuses.sorted() == [200, 404, 404]
@@ -43,7 +43,7 @@ test "when several people accept at once, one of them gets the part" with scenar
 test "an invitation ends when it's replaced, canceled or two weeks old" with scenarios {
   play(() => {
     (bea, fin) = (joined("Bea"), joined("Fin"))
-    id = bea.send(Server.decks.start(details("Alder Street", 20, 4), none))
+    id = start_deck(bea)
     (replaced, canceled) = (invitation_code(bea, id, :finisher), invitation_code(bea, id, :framer))
     latest = invitation_code(bea, id, :finisher)
     bea.send(Server.crew.cancel_invitation(id, :framer))
@@ -74,7 +74,7 @@ test "a disabled builder's link is held back, and works again if it has time lef
   days_disabled = each(2, 15)
   play(() => {
     (ann, bo) = (joined("Ann"), joined("Bo"))
-    id = ann.send(Server.decks.start(details("Alder Street", 20, 4), none))
+    id = start_deck(ann)
     fred = seated(ann, id, :framer, "Fred")
     code = invitation_code(ann, id, :homeowner)
 
@@ -100,7 +100,7 @@ test "a disabled builder's link is held back, and works again if it has time lef
 test "nobody takes a second part, and only the builder sees a link" with scenarios {
   play(() => {
     bea = joined("Bea")
-    id = bea.send(Server.decks.start(details("Alder Street", 20, 4), none))
+    id = start_deck(bea)
     fred = seated(bea, id, :framer, "Fred")
     code = invitation_code(bea, id, :finisher)
     expect not fred.post_call(Server.decks.get(id)).contains(code)
@@ -114,8 +114,8 @@ test "nobody takes a second part, and only the builder sees a link" with scenari
 test "someone who leaves or is removed loses the deck" with scenarios {
   play(() => {
     team = new_team()
-    team.builder.send(Server.crew.remove(team.id, Seen.of(team.holder(:framer))))
-    team.finisher.send(Server.crew.leave(team.id))
+    team.remove(:framer)
+    team.leave(team.finisher)
     for person in [copy team.framer, copy team.finisher] {
       expect person.send(Server.decks.get(team.id)) fails e and e.kind is :not_found
       expect person.send(Server.history.list(team.id, none)) fails e and e.kind is :not_found
@@ -136,7 +136,7 @@ test "a late Remove doesn't remove whoever has the part now" with scenarios {
   play(() => {
     team = new_team()
     fred = team.holder(:framer)
-    team.framer.send(Server.crew.leave(team.id))
+    team.leave(team.framer)
     _ = seated(team.builder, team.id, :framer, "Flo")
     expect team.builder.send(Server.crew.remove(team.id, Seen.of(fred))) fails e
       and e.message.contains("changed")
@@ -147,7 +147,7 @@ test "a late Remove doesn't remove whoever has the part now" with scenarios {
 test "the builder keeps their own part, and only they pick the others" with scenarios {
   play(() => {
     bea = joined("Bea")
-    id = bea.send(Server.decks.start(details("Alder Street", 20, 4), :framer))
+    id = start_deck(bea, part: :framer)
     fin = seated(bea, id, :finisher, "Fin")
     own = Seen.of(bea.send(Server.decks.get(id)).seats[0].holder else panic("Bea is the framer"))
     expect bea.send(Server.crew.leave(id)) fails e and e.kind is :forbidden

@@ -2,7 +2,7 @@ import test_tabs { css }
 import server/scenarios { stored_rows }
 import ./account { joined }
 import ./main { play }
-import ./team { details, new_team }
+import ./team { details, new_team, start_deck }
 
 test "a builder starts a deck, once its size makes sense" with scenarios, test_tabs {
   play(() => {
@@ -26,9 +26,7 @@ test "a builder starts a deck, once its size makes sense" with scenarios, test_t
 test "the list has only one's own decks, newest first, a page at a time" with scenarios {
   play(() => {
     (bea, sam) = (joined("bea"), joined("sam"))
-    for number in 1..=14 {
-      _ = bea.send(Server.decks.start(details("{number}", 20, 12), none))
-    }
+    for number in 1..=14 { _ = start_deck(bea, "{number}", 20, 12) }
 
     first = bea.send(Server.decks.list(none))
     expect first.decks.size == 12 and first.decks[0].name == "14"
@@ -42,13 +40,10 @@ test "a new size cancels the approval, and a new name doesn't" with scenarios {
     team = new_team()
     team.draw()
     team.approve()
-    renamed = details("Elm Street", 20, 4)
-    _ = team.builder.send(Server.decks.update(team.id, Edit.of(team.deck().details, renamed)))
-    expect team.is_approved() and team.deck().details == renamed
+    team.rename("Elm Street")
+    expect team.is_approved() and team.deck().details == details("Elm Street", 20, 4)
 
-    _ = team.builder.send(
-      Server.decks.update(team.id, Edit.of(renamed, details("Elm Street", 19, 4)))
-    )
+    team.change_details(details("Elm Street", 19, 4))
     expect not team.is_approved()
     expect team.deck().plan.pieces_in(1).map(it => it.length() / 192) == [4, 15]
   })
@@ -60,12 +55,10 @@ test "a deck can't shrink past someone's work" with scenarios {
     team.save_joists([216])
     team.save_joints([(11, 216)])
     was = team.deck().details
-    expect team.builder.send(
-      Server.decks.update(team.id, Edit.of(was, details("Alder", 18, 5)))
-    ) fails e and e.message == `The joist at 216" wouldn't be inside the rim joists.`
-    expect team.builder.send(
-      Server.decks.update(team.id, Edit.of(was, details("Alder", 20, 4)))
-    ) fails e and e.message == "There would be a joint in row 11, which is off the deck."
+    expect team.change_details(details("Alder", 18, 5)) fails e
+      and e.message == `The joist at 216" wouldn't be inside the rim joists.`
+    expect team.change_details(details("Alder", 20, 4)) fails e
+      and e.message == "There would be a joint in row 11, which is off the deck."
     expect team.deck().details == was
   })
 }
@@ -73,7 +66,7 @@ test "a deck can't shrink past someone's work" with scenarios {
 test "only the builder changes or deletes a deck, and its history goes with it" with scenarios {
   play(() => {
     team = new_team()
-    team.homeowner.send(Server.history.add_note(team.id, "Lovely."))
+    team.add_note(team.homeowner, "Lovely.")
     renaming = Server.decks.update(team.id, Edit.of(team.deck().details, details("Mine", 20, 4)))
     deleting = Server.decks.delete(team.id, Seen.of(team.deck().standing))
     for person in [copy team.framer, copy team.finisher, copy team.homeowner] {

@@ -9,10 +9,10 @@ test "the history says who did what, and which change ended the approval" with s
     team.draw()
     team.approve()
     team.draw()
-    team.homeowner.send(Server.history.add_note(team.id, "Lovely."))
+    team.add_note(team.homeowner, "Lovely.")
     team.save_joists([48, 192])
 
-    entries = team.finisher.send(Server.history.list(team.id, none)).entries
+    entries = team.lines(team.finisher)
     expected: List<(Text, Happening, Int, Bool)> = [
       ("Fred", :saved_joists(2), 4, true),
       ("Hana", :note("Lovely."), 3, false),
@@ -38,7 +38,7 @@ test "a note that's sent again after a crash is saved once" with scenarios {
     kill()
     start([])
     same_call.send(Server.history.add_note(team.id, "Lovely."))
-    entries = team.framer.send(Server.history.list(team.id, none)).entries
+    entries = team.lines(team.framer)
     expect entries.count(it => it.what is :note(_)) == 1
   })
 }

@@ -15,7 +15,7 @@ import ./layers
 import ./main { play }
 import ./people { set_disabled_by_name }
 import ./pricing
-import ./team { Team, details, invitation_code, new_team, proposal }
+import ./team { details, invitation_code, new_team, proposal }
 
 // Bea is the builder, and Sam starts as a stranger.
 type Person = bea | fred | fin | hana | sam
@@ -173,20 +173,14 @@ test "the server agrees with a plain model" (steps: Steps) with scenarios {
   set_time_limit(2m)
   play(() => {
     var team = new_team()
-    var people = [
-      copy team.builder,
-      copy team.framer,
-      copy team.finisher,
-      copy team.homeowner,
-      joined("Sam"),
-    ]
+    var people = team.everyone() + [joined("Sam")]
     team.save_joists([48])
     team.save_joints(List.filled_by(9, i => (i + 1, 48)))
     team.save_prices(Level.cheap.prices())
     team.approve()
 
     // Prices are copied from this deck, which only Bea and Fred are on.
-    other = Team { ..team, id: team.builder.send(Server.decks.start(details("Elm", 12, 8), none)) }
+    other = team.another_deck(team.builder, "Elm", 12, 8)
     other.seat(team.framer, :framer)
     other_at_first = other.deck()
 
@@ -262,7 +256,7 @@ test "the server agrees with a plain model" (steps: Steps) with scenarios {
       expect team.builder.send(Server.decks.get(other.id)) == other_at_first
       for viewer in Person.all {
         if model.includes(viewer) {
-          lines = people[Int(viewer)].send(Server.history.list(id, none)).entries
+          lines = team.lines(people[Int(viewer)])
           expect lines.count(it => it.what is :saved_copied_prices(_))
             == if viewer is :bea | :fred { model.copied_lines } else { 0 }
         }

@@ -4,7 +4,7 @@ import ../share/prices { alder_prices, porch_prices }
 import ./account { joined }
 import ./decks
 import ./main { play }
-import ./team { Team, details, new_team, seated, two_decks }
+import ./team { Team, details, new_team, seated, start_deck, two_decks }
 
 test "everyone on a deck reads its price list, and only the builder saves it" with scenarios {
   play(() => {
@@ -32,7 +32,7 @@ test "a changed list adds a line but no revision, and an unchanged one adds noth
   play(() => {
     team = new_team()
     for _ in 0..2 { team.save_prices(porch_prices()) }
-    lines = team.builder.send(Server.history.list(team.id, none)).entries
+    lines = team.lines(team.builder)
     expect lines[..2].map(it => copy it.what) == [:saved_prices, :joined(:homeowner)]
     expect lines[0].name == "Bea" and team.deck().standing.revision == 1
   })
@@ -81,7 +81,7 @@ test "the server refuses a bad value by name, whatever the page does" with scena
 
 // The deck that the newest price list's line names, as this person reads it.
 fn source_named(team: Team, reader: TestClient) -> Text? {
-  lines = reader.send(Server.history.list(team.id, none)).entries
+  lines = team.lines(reader)
   line = lines.first_where(it => it.what is :saved_prices | :saved_copied_prices(_))
   if line?.what is some(:saved_copied_prices(source)) { source.name } else { none }
 }
@@ -104,12 +104,9 @@ test "a save can't name this deck, a deleted one or someone else's" with scenari
   play(() => {
     (porch, alder) = two_decks()
     alder.delete()
-    ids = List.filled_by(
-      2,
-      _ => porch.framer.send(Server.decks.start(details("Fred's", 12, 8), none)),
-    )
-    Team { ..porch, id: ids[0], builder: porch.framer }.seat(porch.builder, :framer)
-    for i, id in [porch.id, alder.id, ids[0], ids[1], "made-up"] {
+    freds = List.filled_by(2, _ => porch.another_deck(porch.framer, "Fred's", 12, 8))
+    freds[0].seat(porch.builder, :framer)
+    for i, id in [porch.id, alder.id, freds[0].id, freds[1].id, "made-up"] {
       porch.save_prices(PriceList { spares: i }, copied_from: id)
       expect porch.deck().prices.spares == i and source_named(porch, porch.builder) is none
     }
@@ -156,17 +153,15 @@ test "a deleted deck's crew is kept only if a line names the deck, even after a 
 test "a builder is offered all their other decks, newest first, and nobody else's" with scenarios {
   play(() => {
     (porch, _) = two_decks()
-    for i in 0..13 {
-      _ = porch.builder.send(Server.decks.start(details("Deck {i}", 10, 6), none))
-    }
+    for i in 0..13 { _ = start_deck(porch.builder, "Deck {i}", 10, 6) }
 
-    freds = porch.framer.send(Server.decks.start(details("Fred's", 12, 8), none))
-    Team { ..porch, id: freds, builder: porch.framer }.seat(porch.builder, :framer)
+    freds = porch.another_deck(porch.framer, "Fred's", 12, 8)
+    freds.seat(porch.builder, :framer)
 
     offered = porch.builder.send(Server.decks.price_sources(porch.id))
     expect offered.map(it => copy it.details)
       == List.filled_by(13, i => details("Deck {12 - i}", 10, 6)) + [details("Alder Street", 20, 4)]
-    expect porch.framer.send(Server.decks.price_sources(freds)).is_empty()
+    expect porch.framer.send(Server.decks.price_sources(freds.id)).is_empty()
     expect porch.framer.send(Server.decks.price_sources(porch.id)) fails e and e.kind is :forbidden
   })
 }

@@ -1,16 +1,15 @@
 // What one account may add in a day. These go up to the real limits, through the real server.
-import calls { Edit, Seen }
+import calls { Seen }
 import tasks
 import server/scenarios { TestClient, checkpoint, kill, move_clock, start }
 import ../share/plan { Frame, plan_of }
 import ./account { joined }
-import ./approval
 import ./crew
 import ./decks
 import ./history
 import ./layers
 import ./main { play }
-import ./team { details, invitation_code, new_team }
+import ./team { details, invitation_code, new_team, start_deck }
 
 pub const no_more_decks =
   "You've reached the limit of 50 new decks a day. It starts again at midnight UTC."
@@ -22,12 +21,10 @@ pub const no_more_changes =
   "You've reached the limit of 2,000 changes a day. It starts again at midnight UTC."
 
 // Whoever starts it is its framer too.
-fn start_deck(person: TestClient) -> Text {
-  person.send(Server.decks.start(details("Elm Street", 20, 4), :framer))
-}
+fn start_own_deck(person: TestClient) -> Text { start_deck(person, "Elm Street", part: :framer) }
 
 pub fn start_decks(person: TestClient, count: Int) {
-  for _ in 0..count { _ = start_deck(person) }
+  for _ in 0..count { _ = start_own_deck(person) }
 }
 
 pub fn post_notes(person: TestClient, id: Str, count: Int) {
@@ -45,7 +42,7 @@ pub fn change_joists(framer: TestClient, id: Str, count: Int) {
 
 // They make the changes on a new deck of their own.
 pub fn make_changes(person: TestClient, count: Int) {
-  change_joists(person, start_deck(person), count)
+  change_joists(person, start_own_deck(person), count)
 }
 
 pub fn until_midnight() -> Duration { Duration.from_ms(86_400_000 - checkpoint().at % 86_400_000) }
@@ -54,24 +51,24 @@ test "an account starts 50 decks in a day, whatever it deletes and through a res
     with scenarios {
   play(() => {
     (ann, bo) = (joined("Ann"), joined("Bo"))
-    (kept, deleted) = (start_deck(ann), start_deck(ann))
+    (kept, deleted) = (start_own_deck(ann), start_own_deck(ann))
     start_decks(ann, 48)
-    expect start_deck(ann) fails e and e.message == no_more_decks
+    expect start_own_deck(ann) fails e and e.message == no_more_decks
 
     ann.send(Server.decks.delete(deleted, Seen.of(ann.send(Server.decks.get(deleted)).standing)))
     kill()
     start([])
-    expect start_deck(ann) fails e and e.message == no_more_decks
+    expect start_own_deck(ann) fails e and e.message == no_more_decks
     expect ann.send(Server.decks.start(details("Tiny", 1, 4), none)) fails e
       and e.message == "Enter a width from 4' to 60'."
-    _ = start_deck(bo)
+    _ = start_own_deck(bo)
     post_notes(ann, kept, 1)
 
     move_clock(until_midnight() - 1s)
-    expect start_deck(ann) fails e and e.message == no_more_decks
+    expect start_own_deck(ann) fails e and e.message == no_more_decks
     move_clock(1s)
     start_decks(ann, 50)
-    expect start_deck(ann) fails e and e.message == no_more_decks
+    expect start_own_deck(ann) fails e and e.message == no_more_decks
   })
 }
 
@@ -96,12 +93,12 @@ test "at the limit of changes, a homeowner can still take back an approval, and 
     team.approve()
     team.approve()  // It's already approved, so this changes nothing.
 
-    team.homeowner.send(Server.approval.withdraw(team.id, Seen.of(team.deck().standing)))
-    latest = copy team.homeowner.send(Server.history.list(team.id, none)).entries[0]
+    team.withdraw()
+    latest = team.lines(team.homeowner)[0]
     expect latest.name == "Hana" and latest.what is :withdrew
     expect team.approve() fails e and e.message == no_more_changes
     expect not team.is_approved()
-    team.homeowner.send(Server.crew.leave(team.id))
+    team.leave(team.homeowner)
     expect team.deck().seats[2].holder is none
   })
 }
@@ -114,18 +111,17 @@ test "a builder who is at all three limits can still run a deck, but not resize 
     make_changes(bea, 2_000)
     start_decks(bea, 48)
     post_notes(bea, id, 200)
-    expect start_deck(bea) fails e and e.message == no_more_decks
+    expect start_own_deck(bea) fails e and e.message == no_more_decks
     expect post_notes(bea, id, 1) fails e and e.message == no_more_notes
-    expect bea.send(Server.decks.update(id, Edit.of(was, details("Ash Lane", 16, 4)))) fails e
-      and e.message == no_more_changes
+    expect team.change_details(details("Ash Lane", 16, 4)) fails e and e.message == no_more_changes
     expect team.deck().details == was
 
-    _ = bea.send(Server.decks.update(id, Edit.of(was, details("Ash Lane", 20, 4))))
+    team.rename("Ash Lane")
     expect team.deck().details.name == "Ash Lane"
-    bea.send(Server.crew.remove(id, Seen.of(team.holder(:framer))))
+    team.remove(:framer)
     _ = invitation_code(bea, id, :framer)
     bea.send(Server.crew.cancel_invitation(id, :framer))
-    bea.send(Server.decks.delete(id, Seen.of(team.deck().standing)))
+    team.delete()
     expect team.deck() fails e and e.kind is :not_found
   })
 }
@@ -134,7 +130,7 @@ test "someone at the limit of changes doesn't use up a link, or learn of a deck"
   set_time_limit(3m)
   play(() => {
     (ann, bo, cy) = (joined("Ann"), joined("Bo"), joined("Cy"))
-    id = start_deck(ann)
+    id = start_own_deck(ann)
     code = invitation_code(ann, id, :homeowner)
     make_changes(bo, 2_000)
     expect bo.send(Server.crew.offer(code)).part == :homeowner

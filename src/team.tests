@@ -1,10 +1,11 @@
-// A deck with someone in each part, for scenes to start from.
+// A deck with someone in each part, for scenes to start from. A test makes a call itself only if
+// that call is what it tests, and otherwise uses these.
 import calls { Edit, Seen }
 import test_tabs { BrowserTab }
 import server/scenarios { TestClient }
 import ../share/lengths { Feet, foot }
 import ../share/parts { Part }
-import ../share/plan { Boards, joint_at, plan_of, porch }
+import ../share/plan { Boards, Frame, joint_at, joists_every, plan_of, porch }
 import ../share/prices { PriceList, alder_prices, cedar, porch_prices }
 import ../share/quotes
 import ./account { joined }
@@ -12,6 +13,7 @@ import ./approval
 import ./crew
 import ./deck { DeckName }
 import ./decks { Details, ShownDeck }
+import ./history
 import ./layers
 import ./pricing
 
@@ -31,17 +33,42 @@ pub fn details(name: DeckName, width_feet: Size, depth_feet: Size) -> Details {
   }
 }
 
-// The usual deck is 20' by 4', and has nine rows.
+// Returns its id. The usual deck is 20' by 4', and has nine rows.
+pub fn start_deck(
+  builder: TestClient,
+  name: DeckName = "Alder Street",
+  width_feet: Size = 20,
+  depth_feet: Size = 4,
+  part: Part? = none,
+) -> Text {
+  builder.send(Server.decks.start(details(name, width_feet, depth_feet), part))
+}
+
 pub fn new_team(width_feet: Size = 20, depth_feet: Size = 4) -> Team {
   builder = joined("Bea")
-  id = builder.send(Server.decks.start(details("Alder Street", width_feet, depth_feet), none))
+  team_for(builder, start_deck(builder, "Alder Street", width_feet, depth_feet))
+}
+
+// Gives each part to a new account. A second team needs a `suffix` for its names.
+pub fn team_for(builder: TestClient, id: Str, suffix: Str = "") -> Team {
   Team {
-    framer: seated(builder, id, :framer, "Fred"),
-    finisher: seated(builder, id, :finisher, "Fin"),
-    homeowner: seated(builder, id, :homeowner, "Hana"),
+    framer: seated(builder, id, :framer, "Fred{suffix}"),
+    finisher: seated(builder, id, :finisher, "Fin{suffix}"),
+    homeowner: seated(builder, id, :homeowner, "Hana{suffix}"),
     id,
     builder,
   }
+}
+
+// Nobody but `builder` is on it, until they're seated.
+pub fn Team.another_deck(
+  self,
+  builder: TestClient,
+  name: DeckName,
+  width_feet: Size,
+  depth_feet: Size,
+) -> Team {
+  Team { ..self, builder, id: start_deck(builder, name, width_feet, depth_feet) }
 }
 
 pub fn invitation_code(builder: TestClient, id: Str, part: Part) -> Text {
@@ -50,46 +77,59 @@ pub fn invitation_code(builder: TestClient, id: Str, part: Part) -> Text {
     else panic("it was just made")
 }
 
+pub fn give_part(builder: TestClient, id: Str, part: Part, person: TestClient) {
+  _ = person.send(Server.crew.accept(invitation_code(builder, id, part)))
+}
+
 pub fn seated(builder: TestClient, id: Str, part: Part, name: Str) -> TestClient {
   person = joined(name)
-  _ = person.send(Server.crew.accept(invitation_code(builder, id, part)))
+  give_part(builder, id, part, person)
   person
 }
 
+pub fn Team.everyone(self) -> List<TestClient> { [@builder, @framer, @finisher, @homeowner] }
+
 pub fn Team.deck(self) -> ShownDeck { @builder.send(Server.decks.get(@id)) }
+
+// The newest page of its history, as `reader` gets it.
+pub fn Team.lines(self, reader: TestClient) -> List<history.Entry> {
+  reader.send(Server.history.list(@id, none)).entries
+}
 
 pub fn Team.holder(self, part: Part) -> crew.Holder {
   @deck().seats[Int(part)].holder else panic("that part is empty")
 }
 
-// The joists' positions are in inches.
-pub fn Team.save_joists(self, joists: [Int]) {
-  frame = plan_of(60, 60, joists: joists).frame
+pub fn Team.save_frame(self, frame: Frame) {
   @framer.send(Server.layers.save_frame(@id, @deck().plan.frame, frame))
-}
-
-// Each joint is a row and a position in inches.
-pub fn Team.save_joints(self, joints: [(Int, Int)]) {
-  saved = @deck().plan.boards
-  boards = Boards { ..saved, joints: joints.map(((row, at)) => joint_at(row, at)) }
-  @finisher.send(Server.layers.save_boards(@id, saved, boards))
-}
-
-// Gives the usual deck a plan that can be approved. Its joists are 24" apart, and its rows have a
-// joint at 4', 16', 4' and so on.
-pub fn Team.draw(self) {
-  @save_joists(List.filled_by(9, i => 24 * (i + 1)))
-  @save_joints(List.filled_by(9, i => (i + 1, if i % 2 == 0 { 48 } else { 192 })))
 }
 
 pub fn Team.save_boards(self, boards: Boards) {
   @finisher.send(Server.layers.save_boards(@id, @deck().plan.boards, boards))
 }
 
+// The joists' positions are in inches.
+pub fn Team.save_joists(self, joists: [Int]) { @save_frame(plan_of(60, 60, joists: joists).frame) }
+
+// Each joint is a row and a position in inches.
+pub fn Team.save_joints(self, joints: [(Int, Int)]) {
+  @save_boards(Boards {
+    ..@deck().plan.boards,
+    joints: joints.map(((row, at)) => joint_at(row, at)),
+  })
+}
+
+// Gives the usual deck a plan that can be approved. Its joists are 24" apart, and its rows have a
+// joint at 4', 16', 4' and so on.
+pub fn Team.draw(self) {
+  @save_joists(joists_every(24, 9))
+  @save_joints(List.filled_by(9, i => (i + 1, if i % 2 == 0 { 48 } else { 192 })))
+}
+
 // A deck that's ready and priced, at $444.36.
 pub fn porch_team() -> Team {
   team = new_team(12, 8)
-  team.framer.send(Server.layers.save_frame(team.id, team.deck().plan.frame, porch().frame))
+  team.save_frame(porch().frame)
   team.save_boards(porch().boards)
   team.save_prices(porch_prices())
   team
@@ -104,8 +144,7 @@ pub fn two_decks() -> (Team, Team) {
     boards: [cedar(8, 12_00, 3), cedar(12, 18_50, 4)],
   })
 
-  id = team.builder.send(Server.decks.start(details("Alder Street", 20, 4), none))
-  alder = Team { ..team, id }
+  alder = team.another_deck(team.builder, "Alder Street", 20, 4)
   alder.seat(alder.framer, :framer)
   alder.seat(alder.finisher, :finisher)
   alder.seat(alder.homeowner, :homeowner)
@@ -113,9 +152,9 @@ pub fn two_decks() -> (Team, Team) {
   (team, alder)
 }
 
-pub fn Team.seat(self, person: TestClient, part: Part) {
-  _ = person.send(Server.crew.accept(invitation_code(@builder, @id, part)))
-}
+pub fn Team.seat(self, person: TestClient, part: Part) { give_part(@builder, @id, part, person) }
+
+pub fn Team.leave(self, person: TestClient) { person.send(Server.crew.leave(@id)) }
 
 pub fn Team.remove(self, part: Part) {
   @builder.send(Server.crew.remove(@id, Seen.of(@holder(part))))
@@ -150,6 +189,10 @@ pub fn Team.approve(self) {
 
 pub fn Team.withdraw(self) {
   @homeowner.send(Server.approval.withdraw(@id, Seen.of(@deck().standing)))
+}
+
+pub fn Team.add_note(self, person: TestClient, note: Str) {
+  person.send(Server.history.add_note(@id, note))
 }
 
 pub fn Team.is_approved(self) -> Bool { @deck().standing.approved_at is not none }

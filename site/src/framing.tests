@@ -1,5 +1,11 @@
 import ../../share/lengths { foot, inch }
-import ../../share/plan { Outline, Side, plan_of }
+import ../../share/plan { Boards, Outline, Side, Stock, plan_of }
+
+// A deck with joists every 16" from the left edge, as the framer's tool spaces them.
+pub fn framed(width_feet: Int, depth_feet: Int = 4, stock: Stock = Boards {}.stock) -> Plan {
+  bare = Plan { ..plan_of(width_feet, depth_feet), boards: Boards { stock } }
+  space_evenly(bare, 16 * inch, :left)
+}
 
 fn inches(plan: Plan) -> List<Int> { plan.frame.joists.map(joist => joist.at / inch) }
 

@@ -4,11 +4,7 @@ import ../../share/lengths { foot }
 import ../../share/plan {
   BoardWidth, Boards, Frame, Joist, Outline, Side, Stock, StockLength, plan_of,
 }
-import ./framing
-
-fn framed(width_feet: Int) -> Plan {
-  framing.space_evenly(plan_of(width_feet, 4), 16 * inch, :left)
-}
+import ./framing { framed }
 
 fn joint_feet(plan: Plan?) -> List<Int> {
   plan?.boards.joints.map(joint => joint.at / foot) else []

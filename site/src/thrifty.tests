@@ -1,18 +1,10 @@
 import random
 import ../../share/flaws
 import ../../share/lengths { foot, inch }
-import ../../share/plan { Boards, Outline, Stock, joint_at, plan_of }
+import ../../share/plan { Boards, Outline, joint_at }
 import ../../share/prices { cedar, porch_prices }
-import ./framing
+import ./framing { framed }
 import ./patterns { Pattern, lay }
-
-fn framed(width_feet: Int, depth_feet: Int, stock: Stock) -> Plan {
-  framing.space_evenly(
-    Plan { ..plan_of(width_feet, depth_feet), boards: Boards { stock } },
-    16 * inch,
-    :left,
-  )
-}
 
 fn laid_in(plan: Plan, pattern: Pattern, prices: PriceList = PriceList {}) -> Plan {
   lay(plan, pattern, 0, prices) else panic("these joists are close enough")

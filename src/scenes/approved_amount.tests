@@ -1,9 +1,9 @@
 // What's said of the approval beside a total.
 import test_tabs { BrowserTab, css, role }
-import server/scenarios { TestClient }
+import server/scenarios
 import ../../share/prices { PriceList, cedar, porch_prices }
 import ../main { play }
-import ../team { Team, porch_team }
+import ../team { porch_team }
 import ./controls { add_joint, space_joists }
 
 fn total_and_approval(tab: BrowserTab) -> List<Text> {
@@ -18,7 +18,7 @@ test "the cut list says what was approved beside its total, unless that's a draf
     team.save_prices(PriceList {})
     team.approve()
     team.save_prices(porch_prices())
-    for person in [copy team.builder, copy team.framer, copy team.finisher, copy team.homeowner] {
+    for person in team.everyone() {
       tab = team.open_cuts(person)
       for is_printing in [false, true] {
         tab.set_printing(is_printing)

@@ -1,11 +1,8 @@
 // The homeowner's screen.
-import calls { Seen }
 import test_tabs { becomes_true, css, wait }
 import server/scenarios
-import ../approval
-import ../crew
 import ../main { play }
-import ../team { invitation_code, new_team }
+import ../team { new_team }
 
 test "the homeowner approves once it's ready, and can take that back" with scenarios, test_tabs {
   play(() => {
@@ -109,9 +106,9 @@ test "a framer who comes back as the homeowner sees the saved plan, and not thei
 
     // This screen misses the moment when they're off the deck.
     tab.set_network(:offline)
-    team.framer.send(Server.crew.leave(team.id))
-    team.homeowner.send(Server.crew.leave(team.id))
-    _ = team.framer.send(Server.crew.accept(invitation_code(team.builder, team.id, :homeowner)))
+    team.leave(team.framer)
+    team.leave(team.homeowner)
+    team.seat(team.framer, :homeowner)
     tab.set_network(:ok)
     expect becomes_true(1m, () => tab.is_visible("Approve this plan"))
     expect not tab.is_visible("Unsaved draft")
@@ -129,7 +126,7 @@ test "an Approve that's held up doesn't bring back an approval that has been tak
 
     // The homeowner gives up on that screen, and decides on another.
     team.approve()
-    team.homeowner.send(Server.approval.withdraw(team.id, Seen.of(team.deck().standing)))
+    team.withdraw()
     wait(1m)
     expect not team.is_approved()
     expect tab.has_text(css("body"), "has changed since")

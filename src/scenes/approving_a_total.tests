@@ -2,10 +2,9 @@
 import calls { Seen }
 import test_tabs { BrowserTab, becomes_true, css, wait }
 import server/scenarios
-import ../../share/plan { Boards, porch }
+import ../../share/plan { Boards, joists_every, porch }
 import ../../share/prices { PriceList, cedar, porch_prices }
 import ../approval
-import ../history
 import ../main { play }
 import ../team { Team, porch_team, proposal }
 
@@ -130,8 +129,6 @@ fn dearer_prices() -> PriceList {
   PriceList { ..porch_prices(), boards: [cedar(12, 25_00, 4)] }
 }
 
-fn Team.lines(self) -> List<history.Entry> { @builder.send(Server.history.list(@id, none)).entries }
-
 test "Save anyway is refused for a newer approval, and saving again asks about that one"
     with scenarios, test_tabs {
   play(() => {
@@ -142,13 +139,13 @@ test "Save anyway is refused for a newer approval, and saving again asks about t
       tab.click("Save anyway")
     }
 
-    team.save_joists(List.filled_by(11, i => 12 * (i + 1)))
+    team.save_joists(joists_every(12, 11))
     team.approve()
-    (approved, lines) = (team.deck(), team.lines())
+    (approved, lines) = (team.deck(), team.lines(team.builder))
     expect approved.approved_total == 512_54 and approved.prices == porch_prices()
     wait(20s)
     if not is_on_its_way { tab.click("Save anyway") }
-    expect team.deck() == approved and team.lines() == lines
+    expect team.deck() == approved and team.lines(team.builder) == lines
     expect tab.has_text(css("body"), "They weren't saved.")
     expect tab.value("Price of 12' cedar") == "$25"
 
@@ -178,7 +175,7 @@ test "Save anyway just saves, once the approval has been taken back" with scenar
     team.withdraw()
     wait(5s)
     tab.click("Save anyway")
-    line = team.lines()[0]
+    line = team.lines(team.builder)[0]
     expect team.deck().prices == dearer_prices()
     expect line.what is :saved_prices and not line.ended_approval
   })

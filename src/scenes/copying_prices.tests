@@ -2,10 +2,8 @@
 import test_tabs { BrowserTab, css, wait }
 import server/scenarios { TestClient }
 import ../../share/prices { PriceList, alder_prices, cedar }
-import ../decks
-import ../history
 import ../main { play }
-import ../team { Team, details, two_decks }
+import ../team { Team, start_deck, two_decks }
 
 const usual = "Bea saved the price list"
 const from_alder = "Bea saved the price list, starting from Alder Street"
@@ -15,11 +13,11 @@ fn copy_from(tab: BrowserTab, choice: Str = "Alder Street 20' × 4'") {
   tab.click(choice)
 }
 
-fn lines(team: Team, reader: TestClient) -> List<Text> {
+fn summaries(team: Team, reader: TestClient) -> List<Text> {
   team.open_history(reader).texts(css(".history .summary"))
 }
 
-fn last_line(team: Team) -> Text { lines(team, team.builder)[0] }
+fn last_line(team: Team) -> Text { summaries(team, team.builder)[0] }
 
 // What the Cut list tab has for `selector`.
 fn on_cut_list(tab: BrowserTab, selector: Str) -> List<Text> {
@@ -35,7 +33,8 @@ test "a copy fills the draft, and takes effect when it's saved" with scenarios, 
   set_time_limit(2m)
   play(() => {
     (porch, alder) = two_decks()
-    (before, alder_before, alder_lines) = (porch.deck(), alder.deck(), lines(alder, alder.builder))
+    (before, alder_before, alder_lines) =
+      (porch.deck(), alder.deck(), summaries(alder, alder.builder))
     tab = porch.open_prices(porch.builder)
     copy_from(tab)
     labels = [
@@ -52,17 +51,10 @@ test "a copy fills the draft, and takes effect when it's saved" with scenarios, 
     expect on_cut_list(tab, ".purchase-table td:is(:nth-child(3), :nth-child(5))")
       == ["14", "$238.00", "10", "$88.00", "4", "$38.00"]
     expect on_cut_list(tab, ".bill dd") == ["$364.00", "$21.84", "$385.84"]
-    for reader in [
-      copy porch.builder,
-      copy porch.framer,
-      copy porch.finisher,
-      copy porch.homeowner,
-    ] {
-      expect lines(porch, reader)[0] == from_alder
-    }
+    for reader in porch.everyone() { expect summaries(porch, reader)[0] == from_alder }
 
     expect porch.deck().standing == before.standing
-    expect alder.deck() == alder_before and lines(alder, alder.builder) == alder_lines
+    expect alder.deck() == alder_before and summaries(alder, alder.builder) == alder_lines
   })
 }
 
@@ -76,7 +68,7 @@ test "an edited copy's line names the deck, and the next save's doesn't" with sc
     expect total(tab) == "$389.48" and last_line(porch) == from_alder
     tab.type("Tax", "6%")
     tab.click("Save prices")
-    expect lines(porch, porch.builder)[..2] == [usual, from_alder]
+    expect summaries(porch, porch.builder)[..2] == [usual, from_alder]
   })
 }
 
@@ -124,15 +116,15 @@ test "copying again saves nothing, and the line outlasts its deck" with scenario
     tab = porch.open_prices(porch.builder)
     copy_from(tab)
     tab.click("Save prices")
-    saved = (porch.deck().prices, lines(porch, porch.builder))
+    saved = (porch.deck().prices, summaries(porch, porch.builder))
     expect saved.1[0] == from_alder
 
     copy_from(tab)
     expect tab.is_disabled("Save prices") and not tab.is_visible("Unsaved draft")
     alder.rename("Birch Lane")
-    expect (porch.deck().prices, lines(porch, porch.builder)) == saved
+    expect (porch.deck().prices, summaries(porch, porch.builder)) == saved
     alder.delete()
-    expect (porch.deck().prices, lines(porch, porch.builder)) == saved
+    expect (porch.deck().prices, summaries(porch, porch.builder)) == saved
   })
 }
 
@@ -155,12 +147,9 @@ test "a typed count stays, and a deck that's deleted before the save isn't named
 test "only a builder is offered decks, and only their own" with scenarios, test_tabs {
   play(() => {
     (porch, _) = two_decks()
-    for i in 0..13 {
-      _ = porch.builder.send(Server.decks.start(details("Deck {i}", 10, 6), none))
-    }
+    for i in 0..13 { _ = start_deck(porch.builder, "Deck {i}", 10, 6) }
 
-    id = porch.framer.send(Server.decks.start(details("Fred's", 12, 8), none))
-    freds = Team { ..porch, id, builder: porch.framer }
+    freds = porch.another_deck(porch.framer, "Fred's", 12, 8)
     freds.seat(porch.builder, :framer)
 
     tab = porch.open_prices(porch.builder)
@@ -181,7 +170,7 @@ test "only a builder is offered decks, and only their own" with scenarios, test_
 test "the line names the last deck copied, by its name at the save" with scenarios, test_tabs {
   play(() => {
     (porch, _) = two_decks()
-    elm = Team { ..porch, id: porch.builder.send(Server.decks.start(details("Elm", 10, 6), none)) }
+    elm = porch.another_deck(porch.builder, "Elm", 10, 6)
     elm.save_prices(PriceList { boards: [cedar(22, 40_00, 9)] })
     tab = porch.open_prices(porch.builder)
     copy_from(tab)
@@ -224,7 +213,7 @@ test "what's typed while a copy is being saved gets the usual line" with scenari
     wait(20s)
     tab.set_network(:ok)
     tab.click("Save prices")
-    expect lines(porch, porch.builder)[..3] == [usual, from_alder, usual]
+    expect summaries(porch, porch.builder)[..3] == [usual, from_alder, usual]
   })
 }
 

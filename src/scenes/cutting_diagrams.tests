@@ -4,7 +4,7 @@ import server/scenarios
 import ../../share/cutting
 import ../../share/lengths { Feet, foot, inch, show }
 import ../../share/plan {
-  Boards, Joint, Side, Stock, StockLength, joint_at, longest_side, shortest_piece,
+  Boards, Joint, Side, Stock, StockLength, joint_at, joists_every, longest_side, shortest_piece,
 }
 import ../decks { Details }
 import ../main { play }
@@ -14,7 +14,7 @@ import ../team { Team, new_team }
 fn team_with(width: Size, stock: Stock) -> Team {
   team = new_team()
   team.change_details(Details { ..team.deck().details, width: Feet { length: width } })
-  team.save_joists(List.filled_by(12, i => 16 * (i + 1)))
+  team.save_joists(joists_every(16, 12))
   joints = List.filled_by(9, i => joint_at(i + 1, if i % 2 == 0 { 192 } else { 96 }))
   team.save_boards(Boards { stock, joints })
   team

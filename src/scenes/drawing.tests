@@ -32,7 +32,7 @@ test "the framer's drawing opens on the joists, and everyone else's on both laye
     with scenarios, test_tabs {
   play(() => {
     team = porch_team()
-    people = [copy team.builder, copy team.framer, copy team.finisher, copy team.homeowner]
+    people = team.everyone()
     expect people.flat_map(it => team.open(it).texts(css(".segmented [aria-pressed=true]")))
       == ["Both", "Joists", "Both", "Both"]
   })

@@ -1,11 +1,8 @@
 // The finisher's screen.
-import calls { Edit }
-import test_tabs { BrowserTab, becomes_true, css }
+import test_tabs { becomes_true, css }
 import server/scenarios
 import ../../share/lengths { foot, show }
 import ../../share/plan { Boards, Stock, joint_at }
-import ../decks
-import ../layers
 import ../main { play }
 import ../team { details, new_team, porch_team }
 import ./controls { add_joint }
@@ -53,8 +50,7 @@ test "an unusual length that's been saved is shown, and can be taken away"
     with scenarios, test_tabs {
   play(() => {
     team = new_team()
-    boards = Boards { stock: [8 * foot, 22 * foot] }
-    team.finisher.send(Server.layers.save_boards(team.id, Boards {}, boards))
+    team.save_boards(Boards { stock: [8 * foot, 22 * foot] })
     tab = team.open(team.finisher)
     tab.click(css(".chips button", text: "22'"))
     expect tab.is_visible("9 pieces are over 8' long")
@@ -65,7 +61,7 @@ test "the lengths that are shown as available are the ones that are saved" (stoc
     with scenarios, test_tabs {
   play(() => {
     team = new_team()
-    team.finisher.send(Server.layers.save_boards(team.id, Boards {}, Boards { stock }))
+    team.save_boards(Boards { stock })
     shown =
       team.open(team.finisher).texts(css("[aria-label='Lengths available'] [aria-pressed=true]"))
     expect Set.of(shown) == Set.of(stock.map(length => show(length)))
@@ -94,9 +90,7 @@ test "a draft loses only what's off the deck when the builder shrinks it"
     tab = team.open(team.finisher)
     add_joint(tab, "4'")
     add_joint(tab, "16'")
-    _ = team.builder.send(
-      Server.decks.update(team.id, Edit.of(team.deck().details, details("Alder", 12, 4)))
-    )
+    team.change_details(details("Alder", 12, 4))
     expect becomes_true(5s, () => tab.is_visible("4' + 8' = 12'"))
     tab.click("Save")
     expect team.deck().plan.boards.joints == [joint_at(1, 48)]
@@ -109,9 +103,7 @@ test "a draft that's all off the deck has ended, and doesn't hide a later save"
     team = new_team()
     tab = team.open(team.finisher)
     add_joint(tab, "16'")
-    _ = team.builder.send(
-      Server.decks.update(team.id, Edit.of(team.deck().details, details("Alder", 12, 4)))
-    )
+    team.change_details(details("Alder", 12, 4))
     expect becomes_true(5s, () => not tab.is_visible("Unsaved draft"))
     team.save_joints([(1, 48)])
     expect becomes_true(5s, () => tab.is_visible("4' + 8' = 12'"))

@@ -1,5 +1,5 @@
 // The framer's screen, and how a draft behaves.
-import test_tabs { BrowserTab, becomes_true, css, wait }
+import test_tabs { becomes_true, css, wait }
 import server/scenarios
 import ../../share/plan { Joist, plan_of, porch }
 import ../main { play }

@@ -2,16 +2,15 @@
 import test_tabs { becomes_true, css, open_tab }
 import server/scenarios
 import ../account { join_by_form, joined }
-import ../decks
 import ../main { play }
 import ../people { set_disabled_by_name }
-import ../team { details, invitation_code, new_team }
+import ../team { invitation_code, new_team, start_deck }
 
 test "someone with no account follows a link, joins and takes their part"
     with scenarios, test_tabs {
   play(() => {
     bea = joined("Bea")
-    id = bea.send(Server.decks.start(details("Alder Street", 20, 4), :framer))
+    id = start_deck(bea, part: :framer)
     office = bea.open_tab("/decks/{id}?tab=people")
     office.click("Invite a homeowner")
     office.click("Copy link")
@@ -38,7 +37,7 @@ test "someone with no account follows a link, joins and takes their part"
 test "a disabled builder's link shows nothing of the deck" with scenarios, test_tabs {
   play(() => {
     (ann, bo) = (joined("Ann"), joined("Bo"))
-    id = ann.send(Server.decks.start(details("Alder Street", 20, 4), none))
+    id = start_deck(ann)
     path: Text = "/join/{invitation_code(ann, id, :homeowner)}"
     already_open = bo.open_tab(path)
     expect already_open.is_visible("Alder Street")

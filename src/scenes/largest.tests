@@ -1,6 +1,6 @@
 import test_tabs { css }
 import server/scenarios
-import ../../share/plan { Boards }
+import ../../share/plan { Boards, joists_every }
 import ../../share/prices { PriceList, cedar, porch_prices }
 import ../main { play }
 import ../team { new_team }
@@ -10,7 +10,7 @@ test "the largest deck, in the smallest boards, can be laid, saved, cut and appr
   set_time_limit(3m)
   play(() => {
     team = new_team(width_feet: 60, depth_feet: 60)
-    team.save_joists(List.filled_by(59, i => 12 * (i + 1)))
+    team.save_joists(joists_every(12, 59))
     tab = team.open(team.finisher)
     tab.type("Width", "narrow")
     tab.type("Gap", "tight")
@@ -35,7 +35,7 @@ test "the largest deck, with every length priced, gets the same total from the p
   set_time_limit(3m)
   play(() => {
     team = new_team(width_feet: 60, depth_feet: 60)
-    team.save_joists(List.filled_by(59, i => 12 * (i + 1)))
+    team.save_joists(joists_every(12, 59))
     var boards = [6, 8, 10, 12, 14, 16, 18, 20, 24].map(
       feet => cedar(feet, feet * (140 + feet * 7 % 30), feet)
     )

@@ -1,8 +1,6 @@
 // The Notes and history tab.
 import test_tabs { BrowserTab, becomes_true, css, wait }
 import server/scenarios
-import ../crew
-import ../history
 import ../main { play }
 import ../team { details, new_team, porch_team }
 import ./controls { note_box, post_note }
@@ -37,7 +35,7 @@ test "taking back, resizing, leaving and removing each have their own words"
     team.approve()
     team.withdraw()
     team.change_details(details("Porch", 12, 10))
-    team.framer.send(Server.crew.leave(team.id))
+    team.leave(team.framer)
     team.remove(:finisher)
     tab = team.open_history(team.builder)
     expect tab.texts(css(".summary"))[..5] == [
@@ -54,9 +52,7 @@ test "taking back, resizing, leaving and removing each have their own words"
 test "older entries are a page away" with scenarios, test_tabs {
   play(() => {
     team = new_team()
-    for number in 1..=31 {
-      team.builder.send(Server.history.add_note(team.id, "Note {number}"))
-    }
+    for number in 1..=31 { team.add_note(team.builder, "Note {number}") }
 
     tab = team.open_history(team.builder)
     expect tab.count(css(".note")) == 30

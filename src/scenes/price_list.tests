@@ -1,12 +1,11 @@
 // The Prices tab.
 import test_tabs { BrowserTab, css, wait }
-import server/scenarios { TestClient }
+import server/scenarios
 import ../../share/lengths { foot }
 import ../../share/plan { Boards, porch }
 import ../../share/prices { BoardKind, Listing, PriceList, cedar, porch_prices }
-import ../layers
 import ../main { play }
-import ../team { Team, new_team, porch_team }
+import ../team { new_team, porch_team }
 
 test "the builder fills in the list, and the others read it" with scenarios, test_tabs {
   play(() => {
@@ -39,7 +38,7 @@ test "the builder fills in the list, and the others read it" with scenarios, tes
 test "each wood and width has its own prices, even in an unusual length" with scenarios, test_tabs {
   play(() => {
     team = new_team()
-    team.finisher.send(Server.layers.save_boards(team.id, Boards {}, Boards { stock: [22 * foot] }))
+    team.save_boards(Boards { stock: [22 * foot] })
     tab = team.open_prices(team.builder)
     tab.type("Price of 22' cedar", "40")
     tab.type("Wood", "ipe")

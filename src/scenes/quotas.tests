@@ -1,18 +1,16 @@
 // What someone sees at a day's limit. Their work stays on the screen, to be sent later.
-import test_tabs { BrowserTab, css, wait }
+import test_tabs { css, wait }
 import server/scenarios { move_clock }
 import ../../share/plan { Frame }
 import ../../share/prices { porch_prices }
 import ../account { joined }
-import ../decks
-import ../history
 import ../layers
 import ../main { play }
 import ../quotas {
   change_joists, make_changes, no_more_changes, no_more_decks, no_more_notes, post_notes,
   start_decks, until_midnight,
 }
-import ../team { Team, details, new_team }
+import ../team { new_team }
 import ./controls { add_joist, joists_listed, note_box, post_note }
 
 test "the 51st deck stays in its form until the next day" with scenarios, test_tabs {
@@ -37,14 +35,14 @@ test "the 201st note is refused on any deck, and stays in its box" with scenario
   play(() => {
     team = new_team()
     team.draw()
-    other = team.homeowner.send(Server.decks.start(details("Elm Street", 12, 8), none))
+    other = team.another_deck(team.homeowner, "Elm Street", 12, 8)
     post_notes(team.homeowner, team.id, 120)
-    post_notes(team.homeowner, other, 80)
-    for id in [team.id, other] {
-      tab = Team { ..team, id }.open_history(team.homeowner)
+    post_notes(team.homeowner, other.id, 80)
+    for deck in [copy team, copy other] {
+      tab = deck.open_history(team.homeowner)
       post_note(tab, "Row 3, please.")
       expect tab.is_visible(no_more_notes) and tab.value(note_box) == "Row 3, please."
-      expect team.homeowner.send(Server.history.list(id, none)).entries[0].what == :note("Hello")
+      expect deck.lines(team.homeowner)[0].what == :note("Hello")
     }
 
     team.approve()
@@ -115,7 +113,7 @@ test "a price list counts as a change, and stays on the screen if it's one too m
     team = new_team()
     make_changes(team.builder, 1_999)
     team.save_prices(porch_prices())
-    lines = team.builder.send(Server.history.list(team.id, none))
+    lines = team.lines(team.builder)
     tab = team.open_prices(team.builder)
     tab.type("Tax", "5")
     tab.click("Save prices")
@@ -123,7 +121,7 @@ test "a price list counts as a change, and stays on the screen if it's one too m
     expect team.deck().prices == porch_prices()
 
     team.save_prices(porch_prices())
-    expect team.builder.send(Server.history.list(team.id, none)) == lines
+    expect team.lines(team.builder) == lines
 
     move_clock(until_midnight())
     tab.click("Save prices")

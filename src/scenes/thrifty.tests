@@ -2,7 +2,7 @@
 import test_tabs { css }
 import server/scenarios
 import ../../share/lengths { foot }
-import ../../share/plan { Boards, joint_at }
+import ../../share/plan { Boards, joint_at, joists_every }
 import ../../share/prices { PriceList, cedar, porch_prices }
 import ../main { play }
 import ../team { new_team }
@@ -12,7 +12,7 @@ test "Thrifty is a draft with a lower total, which can be undone or approved"
   set_time_limit(2m)
   play(() => {
     team = new_team(24, 12)
-    team.save_joists(List.filled_by(17, i => 16 * (i + 1)))
+    team.save_joists(joists_every(16, 17))
     team.save_boards(Boards { stock: [16 * foot] })
     team.save_prices(PriceList {
       ..porch_prices(),
@@ -43,7 +43,7 @@ test "Thrifty mixes two lengths of board, where that's cheapest" with scenarios,
   set_time_limit(2m)
   play(() => {
     team = new_team()
-    team.save_joists(List.filled_by(14, i => 16 * (i + 1)))
+    team.save_joists(joists_every(16, 14))
     team.save_prices(PriceList {
       ..porch_prices(),
       boards: [cedar(8, 12_00), cedar(12, 18_50, 4), cedar(16, 30_00)],

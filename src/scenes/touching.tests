@@ -1,16 +1,16 @@
 // Fingers on the drawing, on a phone.
 import test_tabs { BoundingBox, BrowserTab, css, wait }
 import server/scenarios { TestClient }
-import ../../share/plan { joint_at, plan_of }
+import ../../share/plan { joint_at, joists_every, plan_of }
 import ../main { play }
 import ../team { Team, new_team }
 
-fn joists() -> List<Int> { List.filled_by(14, i => 16 * (i + 1)) }
+const joists = joists_every(16, 14)
 
 // It's 20' by 12', with joists every 16", and a joint at 112" in row 13.
 fn framed_team() -> Team {
   team = new_team(depth_feet: 12)
-  team.save_joists(joists())
+  team.save_joists(joists)
   team.save_joints([(13, 112)])
   team
 }
@@ -98,7 +98,7 @@ test "the framer's swipes pan, until he taps a joist and drags it sideways"
     touch(tab, [at(tab, 112.0), at(tab, 120.0)])
     expect has_draft(tab) and deck_box(tab) == before
     tab.click("Save")
-    moved = joists().map(inches => if inches == 112 { 120 } else { inches })
+    moved = joists.map(inches => if inches == 112 { 120 } else { inches })
     expect team.deck().plan.frame == plan_of(20, 12, joists: moved).frame
   })
 }
@@ -142,7 +142,7 @@ test "a finger drags a chosen joist or a joint, zoomed in or not" with scenarios
     tab.click("Save")
     plan = team.deck().plan
     if is_framer {
-      moved = joists().map(inches => if inches == 112 { 90 } else { inches }).sorted()
+      moved = joists.map(inches => if inches == 112 { 90 } else { inches }).sorted()
       expect plan.frame == plan_of(20, 12, joists: moved).frame
     } else {
       expect plan.boards.joints == [joint_at(13, 96)]
