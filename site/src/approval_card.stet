@@ -4,15 +4,13 @@ import icons { Icon }
 import locale
 import widgets/dialog
 import ../../share/checks
-import ../../share/parts { Part }
 import ../../share/plan { Plan }
 import ../../share/quotes
 import ../../src/approval
 import ../../src/decks { ShownDeck }
+import ./homeowner { homeowner_name }
 import ./money { dollars }
 import ./total_card { Total }
-
-pub fn homeowner_name(deck: ShownDeck) -> Text? { deck.seats[Int(Part.homeowner)].holder?.name }
 
 pub view ApprovalCard(deck: ShownDeck) {
   live decision = calls.deciding_on(deck.standing)
@@ -47,7 +45,7 @@ pub view ApprovalCard(deck: ShownDeck) {
     if deck.standing.approved_at is some(at) {
       <h2 class="success"><Icon name={icons.badge_check}/>"Approved"</h2>
       <p>
-        "{homeowner_name(deck) else "The homeowner"} approved revision {deck.standing.revision} on {locale.moment_date(at)}. Any change to the plan cancels that."
+        "{homeowner_name(deck)} approved revision {deck.standing.revision} on {locale.moment_date(at)}. Any change to the plan cancels that."
       </p>
       if deck.approved_total is some(most) {
         <p>"The approval is for "<strong>{dollars(most)}</strong>". A higher total cancels it."</p>
@@ -69,7 +67,7 @@ pub view ApprovalCard(deck: ShownDeck) {
         <p>"Every joint sits on a joist. Choose Boards to see how the deck will look."</p>
       } else {
         <h2>"Ready for approval"</h2>
-        <p>"It's waiting for {homeowner_name(deck) else "a homeowner to join"}."</p>
+        <p>"It's waiting for {homeowner_name(deck, if_none: "a homeowner to join")}."</p>
       }
       if @obstacles.is_empty() {
         <Total plan={deck.plan} prices={deck.prices} total={@total}/>

@@ -9,7 +9,7 @@ import ../../share/plan { Plan }
 import ../../share/prices { PriceList }
 import ../../share/quotes { Bill, Line, Need, quote_of }
 import ../../src/decks { ShownDeck }
-import ./approval_card { homeowner_name }
+import ./homeowner { homeowner_name }
 import ./money { dollars, thousandths }
 import ./total_card { Total }
 
@@ -190,7 +190,7 @@ view BillLines(bill: Bill, prices: PriceList) {
 view ApprovedAmount(deck: ShownDeck) {
   <p class="approved-amount">
     if deck.approved_total is some(amount) {
-      "{homeowner_name(deck) else "The homeowner"} approved {dollars(amount)}."
+      "{homeowner_name(deck)} approved {dollars(amount)}."
     } else {
       "The approval covers no price."
     }

@@ -1,4 +1,4 @@
-// The buttons that undo, discard and save a draft.
+// The buttons that undo, discard and save a layer's draft.
 import icons { Icon }
 import ./plan_draft { plan_draft }
 
@@ -27,20 +27,10 @@ pub view DraftBar(draft: plan_draft) {
     </button>
     <button
       class="primary"
-      disabled={not draft.has_changes or draft.is_outdated}
+      disabled={not draft.has_changes or draft.has_conflict}
       on.click={draft.save()}
     >
       "Save"
     </button>
   </div>
-}
-
-pub view OutdatedAlert(draft: plan_draft) {
-  if draft.is_outdated {
-    <div class="alert warning row" role="alert">
-      <p>"This layer has been saved from another screen since you began."</p>
-      <button on.click={draft.discard()}>"Use that one"</button>
-      <button on.click={draft.keep_mine()}>"Keep mine"</button>
-    </div>
-  }
 }

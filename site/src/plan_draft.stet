@@ -1,15 +1,15 @@
 // The framer's or the finisher's unsaved work. It holds only their own layer, so the other one
-// follows the server while they work.
+// follows the server while they work. drafts.stet says how it differs from the price list's.
 import calls
 import extra/undo
-import widgets/dialog
 import widgets/toasts
 import ../../share/flaws
 import ../../share/plan { Boards, Frame, Plan }
 import ../../src/decks { ShownDeck }
 import ../../src/layers
-import ./approval_card { homeowner_name }
+import ./drafts { ask_to_cancel_approval }
 import ./finishing
+import ./homeowner { homeowner_name }
 
 type Layer = joists(Frame) | boards(Boards)
 
@@ -40,8 +40,10 @@ pub helper plan_draft(deck: ShownDeck) {
   pub live can_undo = @steps.can_undo()
   pub live can_redo = @steps.can_redo()
 
-  // Whether this layer has been saved from another screen since the draft began.
-  pub live is_outdated = @has_changes and @unsaved?.began_from != @saved_layer and not save.running
+  live was_saved_elsewhere =
+    @unsaved is some(work) and work.began_from != @saved_layer and not save.running
+
+  pub live has_conflict = @has_changes and @was_saved_elsewhere
 
   // A draft ends once it's the same as what's saved, whichever of them changed. It waits for a save
   // that's on its way, since going back to the old layer is then a change too.
@@ -84,7 +86,11 @@ pub helper plan_draft(deck: ShownDeck) {
   pub action save() {
     skip if running
 
-    if not @has_changes or not await may_cancel_approval(deck) { return }
+    if not @has_changes { return }
+
+    // Any change to a layer cancels whichever approval stands, so the yes isn't sent with it.
+    cancels = deck.standing.approved_at is not none
+    if cancels and not await ask_to_cancel_approval(what_was_approved(deck)) { return }
     work = copy (@unsaved else return)
     sent = own_layer(deck, @plan)
     match (work.began_from, sent) {
@@ -102,12 +108,6 @@ pub helper plan_draft(deck: ShownDeck) {
   }
 }
 
-fn may_cancel_approval(deck: ShownDeck) -> Bool {
-  if deck.standing.approved_at is none { return true }
-  await dialog.confirm(
-    "Cancel the approval?",
-    detail: "{homeowner_name(deck) else "The homeowner"} has approved this plan, and will have to approve it again.",
-    accept: "Save anyway",
-    decline: "Don't save",
-  )
+fn what_was_approved(deck: ShownDeck) -> Text {
+  "{homeowner_name(deck)} has approved this plan, and will have to approve it again."
 }

@@ -4,7 +4,8 @@ import ../../src/decks { ShownDeck }
 import ./approval_card { ApprovalCard }
 import ./canvas { Canvas }
 import ./checks_panel { ChecksPanel }
-import ./draft_bar { DraftBar, OutdatedAlert }
+import ./draft_bar { DraftBar }
+import ./drafts { ConflictAlert }
 import ./drawing { Layers }
 import ./finisher_tools { FinisherTools }
 import ./framer_tools { FramerTools }
@@ -53,7 +54,14 @@ pub view PlanTab(deck: ShownDeck, draft: plan_draft) {
           <DraftBar draft={draft}/>
         }
       </div>
-      <OutdatedAlert draft={draft}/>
+      if draft.has_conflict {
+        <ConflictAlert
+          message="This layer has been saved from another screen since you began."
+          discard_label="Use that one"
+          on.discard={draft.discard()}
+          on.keep={draft.keep_mine()}
+        />
+      }
       <Canvas
         draft={draft}
         layers={@layers}

@@ -1,13 +1,13 @@
 // The builder's unsaved price list. It's kept as it was typed, so that a bad value stays to be
-// corrected.
+// corrected. drafts.stet says how it differs from a layer's.
 import calls
-import widgets/dialog
 import widgets/toasts
 import ../../share/prices { PriceList }
 import ../../share/quotes
 import ../../src/decks { ShownDeck }
 import ../../src/pricing
-import ./approval_card { homeowner_name }
+import ./drafts { ask_to_cancel_approval }
+import ./homeowner { homeowner_name }
 import ./money { dollars }
 import ./price_form { Entry, PriceForm }
 
@@ -22,15 +22,16 @@ pub helper price_draft(deck: ShownDeck) {
   pub live has_changes = @prices != deck.prices
   pub live is_a_copy = @unsaved?.copied_from is not none
   pub live is_saving = save.running
-  live is_overtaken = @unsaved is some(work) and work.began_from != deck.prices and not save.running
 
-  // Whether the list has been saved from another screen since the draft began.
-  pub live is_outdated = @has_changes and @is_overtaken
+  live was_saved_elsewhere =
+    @unsaved is some(work) and work.began_from != deck.prices and not save.running
+
+  pub live has_conflict = @has_changes and @was_saved_elsewhere
 
   // A draft that changes nothing lasts until another list is saved. If it ended at once, 18.5 would
   // turn into $18.50 as it was being typed.
   task end_finished_draft {
-    run while @is_overtaken and (not @has_changes or @prices == @unsaved?.began_from)
+    run while @was_saved_elsewhere and (not @has_changes or @prices == @unsaved?.began_from)
 
     @unsaved = none
   }
@@ -67,10 +68,11 @@ pub helper price_draft(deck: ShownDeck) {
     sent = work.typed.prices()
       else fail calls.invalid(work.typed.bad_entries().map(it => it.rule()).join(" "))
 
-    // This is read before the question, since `deck` may have a newer approval by its answer.
+    // The yes is sent as the number of the approval that it's for. That's read before the question,
+    // since `deck` may have a newer approval by its answer.
     cancels = not quotes.is_covered(deck.plan, sent, deck.approved_total)
     asked_about = if cancels { some(deck.standing.approval_count) } else { none }
-    if cancels and not await may_cancel_approval(deck, sent) { return }
+    if cancels and not await ask_to_cancel_approval(what_was_approved(deck, sent)) { return }
     await Server.pricing.save(deck.id, work.began_from, sent, asked_about, work.copied_from)
 
     // They may have gone on typing while it was being sent, but can't have copied.
@@ -80,17 +82,12 @@ pub helper price_draft(deck: ShownDeck) {
   }
 }
 
-fn may_cancel_approval(deck: ShownDeck, prices: PriceList) -> Bool {
-  approved = deck.approved_total else return true
+fn what_was_approved(deck: ShownDeck, prices: PriceList) -> Text {
+  approved = deck.approved_total else panic("no list cancels an approval that covers no price")
   outcome: Text = match quotes.total_of(deck.plan, prices) {
     some(total) => "make it {dollars(total)}"
     none => "leave no total"
   }
 
-  await dialog.confirm(
-    "Cancel the approval?",
-    detail: "{homeowner_name(deck) else "The homeowner"} approved {dollars(approved)}, and these prices {outcome}.",
-    accept: "Save anyway",
-    decline: "Don't save",
-  )
+  "{homeowner_name(deck)} approved {dollars(approved)}, and these prices {outcome}."
 }

@@ -6,6 +6,7 @@ import ../../share/plan { BoardWidth, Wood }
 import ../../share/prices { BoardKind }
 import ../../src/decks { ShownDeck }
 import ./copy_prices { CopyPricesDialog }
+import ./drafts { ConflictAlert }
 import ./finisher_tools { usual_lengths }
 import ./price_draft { price_draft }
 import ./price_form { Entry, board_name }
@@ -36,18 +37,19 @@ pub view PricesTab(deck: ShownDeck, draft: price_draft) {
           >
             "Discard"
           </button>
-          <button class="primary" disabled={not draft.has_changes or draft.is_outdated}>
+          <button class="primary" disabled={not draft.has_changes or draft.has_conflict}>
             "Save prices"
           </button>
         </div>
       }
     </div>
-    if draft.is_outdated {
-      <div class="alert warning row" role="alert">
-        <p>"The prices have been saved from another screen since you began."</p>
-        <button type="button" on.click={draft.discard()}>"Use those"</button>
-        <button type="button" on.click={draft.keep_mine()}>"Keep mine"</button>
-      </div>
+    if draft.has_conflict {
+      <ConflictAlert
+        message="The prices have been saved from another screen since you began."
+        discard_label="Use those"
+        on.discard={draft.discard()}
+        on.keep={draft.keep_mine()}
+      />
     }
     <div class="columns">
       <BoardPrices deck={deck} draft={draft} may_edit={@may_edit}/>
