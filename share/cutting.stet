@@ -1,7 +1,8 @@
-// Works out which boards to buy, and which pieces to cut from each.
+// Works out which pieces to cut from which boards. What to buy for that, with spares and without
+// the boards on hand, is for quotes.stet.
 import ./checks
 import ./lengths { inch }
-import ./plan { Plan, Stock, joist_thickness }
+import ./plan { Plan, Stock }
 
 // What the saw takes out between two pieces.
 pub const kerf = inch / 8
@@ -63,7 +64,7 @@ spec fn can_be_bought(cuts: [Cut], stock: Stock) -> Bool {
   }
 }
 
-// `left_out` has the pieces that are longer than any board.
+// A cutting plan. `left_out` has the pieces that are longer than any board.
 pub data Order { boards: List<Board>, left_out: List<Cut> }
 
 // What the cut list promises of any order that it shows.
@@ -139,7 +140,7 @@ fn follow(recipe: Recipe, edit waiting: List<Cut>) -> Board {
   Board { length: recipe.length, cuts }
 }
 
-// Takes the longest piece that's left, and buys whichever length it and the others fill best. That
+// Takes the longest piece that's left, and cuts whichever length it and the others fill best. That
 // wastes little, though not always the least possible.
 fn order_for(cuts: [Cut], stock: Stock) -> Order {
   // Every piece is cut just once, or is reported.
@@ -148,7 +149,7 @@ fn order_for(cuts: [Cut], stock: Stock) -> Order {
     every length in stock { cut.length > length }
   }
 
-  // Every board can be bought, and is long enough for its pieces and the saw cuts between them.
+  // Every board is available, and is long enough for its pieces and the saw cuts between them.
   claim every board in result.boards {
     (any length in stock { length == board.length })
       and board.cuts.size > 0
@@ -215,7 +216,7 @@ fn fill(length: Int, waiting: [Cut]) -> (Board, List<Cut>) {
 
 pub fn Order.piece_count(self) -> Int { @boards.sum(board => board.cuts.size) + @left_out.size }
 
-// How many boards of one length to buy.
+// How many boards of one length are cut.
 pub data Lot { length: Int, count: Int }
 
 // The shortest come first.
@@ -250,19 +251,13 @@ pub fn Order.lots(self) -> List<Lot> {
   lots
 }
 
-// It includes the two rims, and a doubled joist counts twice.
-pub fn joists_to_buy(plan: Plan) -> Int {
-  claim result == 2 + plan.frame.joists.size + plan.frame.joists.count(joist => joist.is_doubled)
-
-  (plan.frame.joists + plan.outline.rim_joists()).sum(joist => joist.thickness() / joist_thickness)
-}
-
-pub fn Order.bought(self) -> Int { @boards.sum(board => board.length) }
+// The whole length of the boards that are cut, with their offcuts.
+pub fn Order.length_cut(self) -> Int { @boards.sum(board => board.length) }
 
 pub fn Order.waste_percent(self) -> Int {
   if @boards.is_empty() { return 0 }
-  wasted = @bought() - @boards.sum(board => board.cuts.sum(cut => cut.length))
-  (wasted * 100 + @bought() / 2) / @bought()
+  wasted = @length_cut() - @boards.sum(board => board.cuts.sum(cut => cut.length))
+  (wasted * 100 + @length_cut() / 2) / @length_cut()
 }
 
 // Boards that are all cut the same way.

@@ -5,18 +5,18 @@ fn cuts_of(inches: [Int]) -> List<Cut> {
   List.filled_by(inches.size, i => Cut { row: i + 1, index: 0, length: inches[i] * inch })
 }
 
-fn feet_bought(inches: [Int], stock: Stock = [8 * foot, 12 * foot, 16 * foot]) -> List<Int> {
+fn feet_cut(inches: [Int], stock: Stock = [8 * foot, 12 * foot, 16 * foot]) -> List<Int> {
   order_for(cuts_of(inches), stock).boards.map(board => board.length / foot)
 }
 
 test "a piece that's a whole board needs no saw cut, but two halves do" {
-  expect feet_bought([96], [8 * foot]) == [8]
-  expect feet_bought([48, 48], [8 * foot]) == [8, 8]
-  expect feet_bought([48, 47], [8 * foot]) == [8]
+  expect feet_cut([96], [8 * foot]) == [8]
+  expect feet_cut([48, 48], [8 * foot]) == [8, 8]
+  expect feet_cut([48, 47], [8 * foot]) == [8]
 }
 
 test "short pieces come out of what the long ones leave" {
-  expect feet_bought([60, 130, 96, 60, 130]) == [16, 16, 8]
+  expect feet_cut([60, 130, 96, 60, 130]) == [16, 16, 8]
 }
 
 test "a piece that no board can make is reported, and not counted as waste" {

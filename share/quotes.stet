@@ -5,7 +5,7 @@ import ./cutting
 import ./cutting { Order, Recipe }
 import ./lengths { foot }
 import ./packing
-import ./plan { Plan, Side, StockLength }
+import ./plan { Plan, Side, StockLength, joist_thickness }
 import ./prices { PriceList }
 import ./yard { Bundle, priced_yard }
 
@@ -148,9 +148,16 @@ fn joist_line(plan: Plan, prices: PriceList) -> Line {
   (parts, feet) = joist_parts(plan.outline.depth)
   Line {
     item: :joists(feet * foot),
-    count: cutting.joists_to_buy(plan) * parts,
+    count: joist_count(plan) * parts,
     price: prices.joist_foot.map(price => feet * price),
   }
+}
+
+// It includes the two rims, and a doubled joist counts twice.
+fn joist_count(plan: Plan) -> Int {
+  claim result == 2 + plan.frame.joists.size + plan.frame.joists.count(joist => joist.is_doubled)
+
+  (plan.frame.joists + plan.outline.rim_joists()).sum(joist => joist.thickness() / joist_thickness)
 }
 
 // How many parts each joist is bought in, and how many feet long each of those is.

@@ -13,7 +13,8 @@ import ./pricing
 import ./reset
 import ./state { database }
 
-// To keep one user from filling the server, add `calls_per_tenant` (`stet doc OVERLOAD`).
+// It doesn't limit an account's calls by the minute, which README.md gives as a known limit. The
+// daily limits are in quotas.stet.
 pub fn config() -> http.Config {
   http.Config {
     logged_params: ["id"],  // The log shows each mutation's id, so it mustn't be a secret.

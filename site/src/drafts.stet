@@ -1,6 +1,6 @@
 // What a layer's draft (plan_draft.stet) and the price list's (price_draft.stet) have in common.
-// Only a layer has Undo. Both ask before they cancel an approval, but only the builder's yes is tied
-// to the one approval that was asked about.
+// Only a layer has Undo. Both ask before they cancel an approval, but only the builder's yes is
+// tied to the one approval that was asked about.
 import widgets/dialog
 
 // `detail` says what was approved.

@@ -35,7 +35,7 @@ pub fn improve_on(alternating: Plan, stepped: Plan, prices: PriceList) -> Plan {
 
 // The total or, with prices missing, the length of all the boards that are cut.
 pub fn cost_of(plan: Plan, prices: PriceList) -> Int {
-  quotes.total_of(plan, prices) else cutting.order_of(plan).bought()
+  quotes.total_of(plan, prices) else cutting.order_of(plan).length_cut()
 }
 
 fn is_as_sound(laid: Plan, rival: Plan) -> Bool {

@@ -31,11 +31,11 @@ test "a 24' deck in 16' boards takes fewer of them, and costs less" {
 test "a 10' deck in 8' and 20' boards gets joints that it could do without" {
   plan = framed(10, 9, [8 * foot, 20 * foot])
   for pattern in [Pattern.alternating, :stepped] {
-    expect cutting.order_of(laid_in(plan, pattern)).bought() == 380 * foot
+    expect cutting.order_of(laid_in(plan, pattern)).length_cut() == 380 * foot
   }
 
   laid = laid_in(plan, :thrifty)
-  expect cutting.order_of(laid).bought() <= 208 * foot
+  expect cutting.order_of(laid).length_cut() <= 208 * foot
   expect laid.rows().all(row => laid.joints_in(row).size <= 1)
 }
 
