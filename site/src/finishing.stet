@@ -1,6 +1,11 @@
 // The finisher's changes to a draft. Each gives a new plan, which the draft then tests for flaws.
 import ../../share/checks
+import ../../share/lengths { inch }
 import ../../share/plan { Boards, Joint, Plan, Position, Stock, StockLength, shortest_piece }
+
+// A piece that's shorter than this is a stub, which rests on too few joists to stay flat. It's
+// allowed, but the patterns avoid it.
+pub const comfortable_length = 30 * inch
 
 // Leaves out any joint that's no longer on the deck, as when wider boards make fewer rows.
 pub fn with_boards(plan: Plan, boards: Boards) -> Plan {

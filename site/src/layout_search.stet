@@ -1,18 +1,20 @@
 // Looks for layouts that cost less than a rival one. Again and again it makes up a row, lays that
-// at regular intervals, and keeps the change if a quick estimate is no worse.
+// at regular intervals, and keeps the change if a quick estimate is no worse. It only proposes:
+// thrifty.stet works out each finalist's real cost, and checks it.
 import ../../share/dice { Dice }
 import ../../share/packing
 import ../../share/plan { Joint, Plan, Position, max_joints, shortest_piece }
 import ../../share/prices { PriceList }
 import ../../share/quotes
 import ../../share/yard { Yard, priced_yard, yard_by_length }
-import ./finishing
-import ./patterns { comfortable_length }
+import ./finishing { comfortable_length }
 
-// The work is bounded in steps and not in time, so that every device finds the same layout.
+// The work is bounded in steps and not in time, so that every device finds the same layout. A step
+// is about one turn of an inner loop. Counting them differently would change the layouts.
 const climb_count = 6
-const steps_per_climb = 600_000
-const steps_per_try = 40
+const most_steps_per_climb = 600_000
+const steps_per_crossing = 2_000  // A deck where few rows cross few joists has less to try.
+const steps_to_vary = 40          // Every try costs this, so a climb ends even if none fits.
 
 // A row's joints, from left to right.
 type Row = List<Position>
@@ -29,8 +31,13 @@ data Search {
   prices: PriceList,  // These are blank if any is missing.
 }
 
-// The estimate decides, then how many joints there are, and then how many lengths to measure.
-data Layout { rows: List<Row>, score: (Int, Int, Int) }
+// Lower is better. The estimate decides, then how many joints there are, and then how many lengths
+// there are to measure. The estimate is of the boards and screws, since the joists don't change.
+data Score { estimate: Int, joint_count: Int, length_count: Int }
+
+Score is Ordered
+
+data Layout { rows: List<Row>, score: Score }
 
 // Half of the climbs begin from `other`, if that's within the rival's limits.
 pub fn finalists(rival: Plan, other: Plan, prices: PriceList) -> List<Plan> {
@@ -69,24 +76,26 @@ fn with_rows(plan: Plan, rows: [Row]) -> Plan {
     .flat_map(row => rows[row - 1].map(at => Joint { row, at })))
 }
 
-// At first it changes every other row at once, and will go a little uphill. Then it settles, with
-// changes to fewer rows too.
+// For the first half of its steps it explores: it changes every other row at once, and will take a
+// layout that's a little worse. Then it settles, by going back to its best and only taking what's
+// no worse, with changes to fewer rows too.
 fn Search.climb(self, start: Layout, edit dice: Dice) -> Layout {
   var best = copy start, layout = copy start
-  all_steps = min(steps_per_climb, 2_000 * @places.size * start.rows.size)
-  var steps = all_steps
-  while steps > 0 {
-    steps -= steps_per_try
-    is_settling = steps < all_steps / 2
+  all_steps = min(most_steps_per_climb, steps_per_crossing * @places.size * start.rows.size)
+  var steps_left = all_steps
+  while steps_left > 0 {
+    steps_left -= steps_to_vary
+    is_settling = steps_left < all_steps / 2
     rows = @vary(layout.rows, is_settling, edit dice) else continue
-    steps -= rows.sum(row => row.size + 1)
-      + if @most_lined_up > 0 { rows.size * @places.size } else { 0 }
+    steps_left -= @steps_to_check(rows)
     tried = @judge(rows) else continue
-    steps -= tried.score.2 * @yard.supplies.size
-      * if @yard.spares > 0 { @yard.supplies.size } else { 2 }
+    steps_left -= @steps_to_estimate(tried.score)
 
-    slack = if is_settling { 0 } else { start.score.0 * (2 * steps - all_steps) / all_steps / 30 }
-    if tried.score <= layout.score or tried.score.0 < layout.score.0 + slack { layout = tried }
+    slack = if is_settling { 0 } else { slack_for(start.score, steps_left, all_steps) }
+    if tried.score <= layout.score or tried.score.estimate < layout.score.estimate + slack {
+      layout = tried
+    }
+
     if layout.score < best.score { best = layout }
     if is_settling and best.score < layout.score { layout = best }
   }
@@ -94,7 +103,27 @@ fn Search.climb(self, start: Layout, edit dice: Dice) -> Layout {
   best
 }
 
-// It's none if the new row can't go where it's first wanted.
+// How much dearer a layout may be and still be taken, since a cheaper one may lie just beyond it.
+// That's a thirtieth of the starting estimate at first, and falls evenly to nothing by halfway.
+fn slack_for(start: Score, steps_left: Int, all_steps: Int) -> Int {
+  start.estimate * (2 * steps_left - all_steps) / all_steps / 30
+}
+
+// `judge` looks at each piece. If joints may line up, it also looks at each joist for each row.
+fn Search.steps_to_check(self, rows: [Row]) -> Int {
+  piece_count = rows.sum(row => row.size + 1)
+  if @most_lined_up > 0 { piece_count + rows.size * @places.size } else { piece_count }
+}
+
+// A packing tries each length of piece on each length of board. With spares, the estimate makes up
+// to one packing for each length of board. Without them it makes just one, which is charged as two.
+fn Search.steps_to_estimate(self, score: Score) -> Int {
+  packing_count = if @yard.spares > 0 { @yard.supplies.size } else { 2 }
+  score.length_count * @yard.supplies.size * packing_count
+}
+
+// Makes up a row by nudging one that's there, and lays it every `period` rows from `first` to
+// `end`. It's none if that row is no change, or can't go at `first`.
 fn Search.vary(self, rows: [Row], is_settling: Bool, edit dice: Dice) -> List<Row>? {
   period = if is_settling { 2 + dice.below(3) } else { 2 }
   first = dice.below(if is_settling and dice.below(2) == 0 { rows.size } else { period })
@@ -144,7 +173,7 @@ fn Search.fits(self, row: Row, index: Int) -> Bool {
   })
 }
 
-// It's none if the rows break a rule.
+// Scores the rows. It's none if they break a rule.
 fn Search.judge(self, take rows: List<Row>) -> Layout? {
   var counts = Map<Int, Int>(), stubs = 0
   for i, row in rows {
@@ -160,6 +189,7 @@ fn Search.judge(self, take rows: List<Row>) -> Layout? {
     return none
   }
 
+  // As in any pattern, a row lines up with the one before no more than it has to.
   for i in 1..rows.size {
     shared = rows[i].count(at => rows[i - 1].has(at))
     if shared > 0 and shared > @fewest_shared(rows[i - 1]) { return none }
@@ -167,7 +197,10 @@ fn Search.judge(self, take rows: List<Row>) -> Layout? {
 
   boards = packing.estimate(packing.demands_in(counts), @yard)
   screws = quotes.screw_line(@rival, @prices, joint_count).amount() else 0
-  Layout { rows, score: (boards + screws, joint_count, counts.size) }
+  Layout {
+    rows,
+    score: Score { estimate: boards + screws, joint_count, length_count: counts.size },
+  }
 }
 
 fn lined_up_count(rows: [Row]) -> Int {

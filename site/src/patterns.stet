@@ -5,7 +5,7 @@ import random
 import ../../share/lengths { inch }
 import ../../share/plan { Joint, Plan, Position, shortest_piece }
 import ../../share/prices { PriceList }
-import ./finishing
+import ./finishing { comfortable_length }
 import ./thrifty
 
 pub table Pattern | label: Str {
@@ -20,9 +20,6 @@ pub table Pattern | label: Str {
 const lined_up_penalty = 10_000
 const stub_penalty = 200
 const crowded_penalty = 80
-
-// A piece that's shorter than this is a stub, which rests on too few joists to stay flat.
-pub const comfortable_length = 30 * inch
 
 // Returns none if some row can't be crossed with the lengths available.
 pub fn lay(plan: Plan, pattern: Pattern, seed: u64, prices: PriceList = PriceList {}) -> Plan? {

@@ -5,8 +5,8 @@ import ../../share/cutting
 import ../../share/plan { Plan }
 import ../../share/prices { PriceList }
 import ../../share/quotes
+import ./finishing { comfortable_length }
 import ./layout_search
-import ./patterns { comfortable_length }
 
 pub fn improve_on(alternating: Plan, stepped: Plan, prices: PriceList) -> Plan {
   claim if (
