@@ -3,18 +3,16 @@ import calls
 import icons { Icon }
 import widgets/toasts
 import ../../share/checks
-import ../../share/lengths { Inches, foot, show, show_inches }
+import ../../share/lengths { Inches, show, show_inches }
 import ../../share/plan { BoardWidth, Boards, Gap, Joint, StockLength, Wood }
 import ../../share/prices { PriceList }
 import ./finishing
-import ./framer_tools { position_of }
 import ./layout { Field }
+import ./offered_lengths { usual_lengths_and }
 import ./patterns
 import ./patterns { Pattern }
 import ./plan_draft { plan_draft }
-
-pub const usual_lengths: List<StockLength> =
-  [6, 8, 10, 12, 14, 16, 18, 20, 24].map(feet => feet * foot)
+import ./typed_position { position_of }
 
 pub view FinisherTools(draft: plan_draft, prices: PriceList, edit row: Int) {
   fn land_hanging_joints() {
@@ -119,9 +117,7 @@ view RowCard(draft: plan_draft, row: Int, on.choose: Int) {
 
 view BoardsCard(draft: plan_draft) {
   live boards = draft.plan.boards
-
-  // The server takes other lengths too, and none that's in use may be hidden.
-  live offered = Set.of((usual_lengths + @boards.stock).sorted())
+  live offered = usual_lengths_and(@boards.stock)
 
   fn change(changed: Boards) { draft.change(finishing.with_boards(draft.plan, changed)) }
 

@@ -1,17 +1,13 @@
 // The framer's side panel.
-import calls
 import widgets/toasts
 import ../../share/checks
 import ../../share/lengths { Inches, inch, show_inches }
-import ../../share/plan { Joist, Position }
+import ../../share/plan { Joist }
 import ./framing
 import ./framing { Origin }
 import ./layout { Field }
 import ./plan_draft { plan_draft }
-
-pub fn position_of(typed: Inches) -> Position {
-  Position.of(typed.length) else fail calls.invalid("That's off the deck.")
-}
+import ./typed_position { position_of }
 
 // `chosen_at` is the position of the joist that's being worked on.
 pub view FramerTools(draft: plan_draft, edit chosen_at: Int?) {

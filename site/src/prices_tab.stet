@@ -7,7 +7,7 @@ import ../../share/prices { BoardKind }
 import ../../src/decks { ShownDeck }
 import ./copy_prices { CopyPricesDialog }
 import ./drafts { ConflictAlert }
-import ./finisher_tools { usual_lengths }
+import ./offered_lengths { lengths_to_price }
 import ./price_draft { price_draft }
 import ./price_form { Entry, board_name }
 
@@ -94,19 +94,7 @@ view BoardPrices(deck: ShownDeck, draft: price_draft, may_edit: Bool) {
   live planned = deck.plan.boards
   var wood = deck.plan.boards.wood
   var width = deck.plan.boards.width
-  var offered = usual_lengths
-
-  task keep_offered_lengths {
-    restart on @planned.stock
-
-    @offered += @planned.stock.filter(length => not @offered.has(length))
-  }
-
-  // The server takes other lengths too, and none that's available or listed may be hidden.
-  live listed = (deck.prices.boards.map(it => it.kind) + draft.typed.kinds())
-    .filter(kind => kind.wood == @wood and kind.width == @width)
-    .map(kind => kind.length)
-  live lengths = Set.of((@offered + @planned.stock + @listed).sorted())
+  live lengths = lengths_to_price(deck, draft.typed, @wood, @width)
   live is_as_planned = @wood == @planned.wood and @width == @planned.width
   live columns = [
     data_table.column("length", "Length", sortable: false, width: 112, cell_class: "wrap"),
@@ -115,7 +103,7 @@ view BoardPrices(deck: ShownDeck, draft: price_draft, may_edit: Bool) {
   ]
 
   live table = data_table.table(
-    @lengths.map(length => LengthLine { length }),
+    @lengths.all.map(length => LengthLine { length }),
     line => "{line.length}",
     @columns,
     is_paged: false,
