@@ -1,12 +1,45 @@
 # Boards over Joists
 
-A shared plan for a rectangular deck. The framer places the joists, the finisher lays out the boards, and the homeowner approves the pattern and its total once every joint lands on something. The app draws both layers, marks joints that hang in the air or line up, and lists what to cut and what to buy. With the builder's price list it prices that order and seeks the cheapest way to cut it, and the Thrifty pattern seeks the cheapest joints. A builder can copy the prices from another of their decks. NOTES.md has the rules, and any open questions.
+This is a web app for planning and pricing a rectangular deck. Wherever two deck boards meet end to end, that joint has to land on a joist, which is one of the beams underneath. The joists and the boards are planned by different people, so the app draws both and marks each joint that hangs in the air or lines up with the next row's. It then works out what to cut, what to buy and what that costs.
 
-    stet run --watch    # serves it at http://127.0.0.1:8081, and prints the mail that it would send
-    stet test           # needs Node 22.15 or later, and Chromium for the tests of the pointer and the layout
-    stet prove
+Four people share a deck, and each has their own account.
+- **The builder** runs the job. They start the deck, set its size, invite the other three and keep the price list. They may also take one of the other parts.
+- **The framer** places the joists.
+- **The finisher** chooses the boards and lays out their joints, by hand or in a pattern. The Thrifty pattern seeks the cheapest joints.
+- **The homeowner** approves the plan and its total, once every joint lands on a joist.
 
-Create an account, start a deck, and send the links on its People tab to the others. Each part needs its own account, so to try it alone, use private windows. An invitation belongs to whoever has its link. The app tells accounts apart, and can't tell if one person has two.
+NOTES.md has the rules in detail, and any open questions.
+
+## Your first deck
+This example plans a deck called Porch, with you as all four people in one browser. Start the server from this folder:
+
+    stet run --watch
+
+When it prints `Open http://127.0.0.1:8081`, open that address. It saves its data in data/.
+
+1. **Join as Bea.** Press Create an account. Enter `bea@example.com`, the name `Bea` and the password `a-password`, and press Join. The server sends no mail here, and prints it in its terminal instead:
+
+       mail: not sent, to "bea@example.com": "Your code to join"
+       mail:   v6ey-95ia-rifv
+
+   Your code will differ. Enter it, and press Join again.
+2. **Start the deck.** Press Start a deck. Enter the name `Porch`, a width of `12` and a depth of `8`, and press Start. Bea is now its builder.
+3. **Invite the others.** On the People tab, press Invite a framer, Invite a finisher and Invite a homeowner. Copy the three links somewhere.
+4. **Enter the prices.** On the Prices tab, give 12' boards a price of `18.50`, with `4` on hand. Enter `1.25` for joists, `32.99` for a box of screws, `10` for spares and `8.25` for tax. Press Save prices.
+5. **Place the joists as Fred.** Sign out, open the framer's link, and create an account for `Fred` as in step 1, with his own address. Press Join as the framer, then Space joists evenly, and then Save. That makes 8 joists, 16" apart.
+6. **Choose the boards as Fin.** Sign out, and join as `Fin` by the finisher's link. Under Lengths available, press 8' and 16' to turn them off, so that only 12' is left. Press Save. One board crosses this deck, so it needs no joints. On a wider one, you would press a pattern or click the drawing.
+7. **Approve it as Hana.** Sign out, and join as `Hana` by the homeowner's link. The Plan tab says "Total, with tax: $444.36". Press Approve this plan.
+8. **Read the cut list.** The Cut list tab has each row's pieces, how to cut each board, and this order, under which it says "Hana approved $444.36."
+
+| Item | Length | How many | Each | Amount |
+|-|-|-|-|-|
+| Deck boards: 17 cut, 2 spares, 4 on hand | 12' | 15 | $18.50 | $277.50 |
+| Joists, with both rims | 8' | 10 | $10.00 | $100.00 |
+| Screws, in boxes of 350: 340 needed | | 1 | $32.99 | $32.99 |
+| Tax at 8.25% of $410.49 | | | | $33.87 |
+| **Total** | | | | **$444.36** |
+
+On her next deck, Bea can press "Copy prices from…" in place of typing them again.
 
 ## On a touch screen
 A finger moves a joist only if a tap has chosen that joist, and it's then dragged sideways. A joint needs no tap, since that would take it out, and is just dragged sideways. A swipe up or down never moves a joist or a joint. Once zoomed in, a swipe that isn't a drag pans, wherever it starts. A pinch zooms wherever it lands on the drawing. A tap does what a click does.
@@ -26,74 +59,83 @@ Apart from these limits, the store refuses an account's writes of any kind after
 **Someone with many accounts can still fill a site that anyone may join.** To close joining, set `anyone_may_join` to false in share/joining.stet, and release again. Staff then invite each new person at /people, where they can also disable accounts that have already joined.
 
 ## Known limits
+- **The app checks a layout, and not a structure.** It knows nothing of loads, beams or building codes.
+- **An invitation belongs to whoever has its link.** The app tells accounts apart, and can't tell if one person has two. Two accounts can have the same name.
 - **The cutting plan is nearly always the cheapest, but not always.** Finding the very cheapest can take too long, so the search is bounded. It found it for 992 of 1,000 sample orders of up to 64 pieces. Seven of the others cost up to 2% more, and one 11%. So a lower price, or more boards on hand, can, rarely, raise the total. If that's above the approved amount it cancels the approval, and the builder is asked first, as for any higher total.
 - **An account's calls aren't limited by the minute.** To check an approval, the server works out the total, which on the largest deck takes about 40 ms while other saves wait. A call that's refused isn't counted, so a script that repeats one could slow everyone's saves.
 - **A printed plan can have its name and revision on one sheet, and the drawing on the next.** That happens to a 20' × 12' deck on upright Letter paper, for one. Keep the sheets together.
 - **An invitation ends partway through the day that it's said to work by.** It lasts 14 days from the moment it was made, and the People tab gives only the date. The builder can make another.
+- **A half-typed joint can go to another row.** If a resize takes away the row that the finisher has chosen, the joint that they're typing goes to the last row of their draft. Undo takes it out again.
 
 ## What's proved
-These proofs are about what the server saves and sends, and how figures are worked out. What the screens show, ask and send is only tested. The proofs of privacy cover what a reply says, and not how long it takes.
+`stet prove` proves these for every input. The proofs are about what the server saves and sends, and how figures are worked out. They take Stet's store and sign-in on trust, and say nothing of a call that panics, or that the store itself refuses. Those about privacy cover what a reply says, and not how long it takes.
 
-**For every change that the server saves,** even by code that's added later (src/state.stet):
-- Only the framer changes the joists, and only the finisher changes the boards. Only the builder changes the price list, and that makes no new revision.
+**These hold for every change that the server saves,** even by code that's added later (src/state.stet).
+- Only the framer changes the joists, and only the finisher changes the boards. Only the builder changes the price list, renames, resizes or deletes the deck, or invites people.
 - A saved plan has nothing off the deck, no joist that overlaps another or a rim, and no piece under 6".
-- Any change to the plan gives it a new revision number. That, or a change of homeowner, cancels the approval. So does a price list that puts the total above an approved amount, or leaves no total. Otherwise only the homeowner gives it or takes it back.
-- Approvals are numbered, so an Approve that arrives late can't bring back one that has ended.
+- Any change to the plan gives it a new revision number, and a new price list doesn't.
+- An approved plan has joists, each of its joints sits on one, and no piece is longer than the longest board available.
 - An approval is for the deck's total at that moment, or for no price if there's none, and its amount never changes. One that covers a price never stands while the total is higher or missing.
-- An approved plan has joists, each of its joints sits on one, and no piece in any row is longer than the longest board available.
-- Only the builder renames, resizes or deletes a deck, or invites people. Anyone else gets a part only while an invitation for it is open and the builder's account isn't disabled, and uses that invitation up. Only the builder ends an open invitation in any other way. A part is ended only by whoever has it, or by the builder.
-- Nobody changes a deck's history while the deck exists. Only its own people add to it, each under their own account. Two accounts can have the same name.
-- Each change to a deck's plan, price list, approval or people adds a line to its history. A line has the right time, revision and kind of change, and the right details: the new size, how many joists or joints, the amount approved, or which part was joined, left or taken away.
-- A line that says where prices were copied from names another of its writer's own decks, by the name that it had then. That doesn't prove that any price came from there, since the server takes the page's word for it.
+- A change to the plan or of the homeowner cancels the approval, and so does a price list that its amount doesn't cover. Otherwise only the homeowner gives it or takes it back. Approvals are numbered, so a late Approve can't bring back one that has ended.
+- Anyone but the builder gets a part only by using up an open invitation for it, while the builder's account isn't disabled. Only the builder ends an open invitation in any other way. A part is ended only by whoever has it, or by the builder.
+- Each change to a deck's plan, price list, approval or people adds a line to its history, with the right time, revision and kind of change. The line also has the right size, count of joists or joints, amount or part.
+- Nobody changes a deck's history while the deck exists. Only its own people add to it, each under their own account.
+- A line that says where prices were copied from names another of its writer's own decks, by the name that it had then. The server takes the page's word that any price came from there.
 - Any record of who was on a deleted deck is true to the moment it was deleted, and never changes.
-- Each deck, note and other change that the daily limits cover is counted once, for the account that made it and on that day, and nothing else is. A count never goes down, or past its limit.
+- Whatever the daily limits cover is counted once, for the account that did it and on that day, and nothing else is. A count never goes down, or past its limit.
 
-**Of the requests that the server takes today** (src/promises.stet, src/privacy.stet). A new one would need claims of its own.
-- A deck's plan is sent with its own revision number, and Approve only approves the revision and the total that it's given. It's accepted just when it comes from the homeowner, matches the latest plan, price list, total and approval, and is for a plan that's ready. A new approval also has to be within their daily limit.
-- Whatever their counts for the day, a homeowner who is up to date can take their approval back, a builder who is up to date can remove someone, and anyone but the builder can leave. An approval that's taken back is gone. A Remove that's accepted empties the part that it names, and takes off nobody but the person who was shown. That an accepted Leave takes the person off is only tested.
+**These hold for the requests that the server takes today** (src/promises.stet and src/privacy.stet). A new request would need claims of its own.
+- A plan is sent with its own revision number, and Approve only approves the revision and the total that it's given. It's accepted just when it comes from the homeowner, matches the latest plan, price list, total and approval, and is for a plan that's ready. A new approval also has to be within their daily limit.
 - A layer's save is accepted just when it comes from that layer's owner, began from what's saved, and either changes nothing, or fits the deck and is within their daily limit. It saves what was sent.
-- A price list is accepted just when it comes from the builder, began from what's saved, and either changes nothing, or is within their daily limit and cancels no approval but the one whose number comes with it. It saves what was sent. That the page sends a number only after the builder's yes, and for the approval that it asked about, is only tested.
-- A copied list is saved on the same terms, and saving it changes no other deck. That its line in the history names the deck that was copied is only tested.
-- A builder is offered only their own other decks to copy from. That they're offered all of those, newest first, is only tested.
+- A price list is accepted just when it comes from the builder, began from what's saved, and either changes nothing, or is within their daily limit and cancels no approval but the one whose number comes with it. It saves what was sent. A copied list has the same terms, and changes no other deck.
+- Whatever their counts for the day, a homeowner who is up to date can take their approval back, and it's then gone. A builder who is up to date can remove someone, which empties that part and takes off nobody but the person who was shown. A request to leave is accepted from anyone on the deck but the builder.
 - A new deck of a proper size, or a note from someone on its deck, is refused only at that day's limit.
-- Accepting takes the code of an open invitation to that deck, and gives the part that it was for.
-- Whoever opens or accepts a disabled builder's link is told just what a made-up link would tell them. That opening a link looks at the latest accounts is only tested.
+- Accepting takes the code of an open invitation to that deck, and gives the part that it was for. Given accounts in which its builder is disabled, opening or accepting a link gets just the answer that a made-up one would.
 - A stranger who asks for a deck, with its prices, or its history, or who sends it a price list, is told just what they would be if it didn't exist. Opening a deck tells nobody but its builder anything of its invitations.
-- The list of decks has only ones that its reader is on, each with its own name, plan and approval. That it has all of those is only tested.
+- Each deck in someone's list is one that they're on, with its own name, plan and approval. Each deck that a builder is offered to copy from is another of their own.
 
-**Of the functions that work things out** (share/, src/access.stet, and site/src/'s thrifty.stet and price_form.stet). Finding a length's price and count on hand in the price list, which the order and the total rest on, is only tested.
+**These hold for the functions that work things out** (share/, src/access.stet and site/src/price_form.stet). Those about the order start from whatever price and count on hand were looked up for each length.
 - The rows cover the deck's depth, to within an inch and a gap, and only the last is ripped. Each row's pieces run end to end, meet just at its joints, and add up exactly to the deck's width.
-- The cut list has every row's pieces once and no others, so each of its rows adds up to the width too. Each piece is on a board that's available and is long enough for its pieces and saw cuts, and each board is under a diagram of its own cuts. A piece is left out only if no board is that long, which never happens in a plan that can be approved.
-- The boards bought and on hand are enough for the cutting plan. Each line of boards is those cut, plus spares, less those on hand, and the spares are the right number, in the longest length cut.
-- The count of joists has every one and both rims, and a joist's parts are the fewest and shortest that reach, in even feet from 8' to 24'. That the order buys and prices just those, has the right screws, and lists nothing twice is only tested.
-- There's a total just when the plan is ready and nothing that needs a price lacks one. It's exactly its lines plus tax, rounded half up. It's never more than it would be with the plain cutting plan, which ignores prices. That plan is used when there's no total.
-- Against the cheaper of Alternating and Stepped, Thrifty never costs more, has more lined-up joints or more pieces under 30", or adds more than one joint to a row. That's checked on every call, and that pattern is kept if no layout passes. The check's own counting and costing are only tested.
 - The marks are exactly the joints that hang, the joints that line up with the next row's at one place or on one joist, the pieces that are too long, and the spans over 24".
-- Copying a list into the draft leaves every count on hand as it was typed. That it brings all the prices, and that Save sends what the draft has, are only tested.
-- "Starting from Alder Street" is shown just to the builder and the people on Alder Street, or those who were on it when it was deleted. Anyone else gets the usual line. That the history applies this rule to every line, and that deleting a deck records who was on it, are only tested.
+- The cut list has every row's pieces once and no others. Each piece is on a board that's available and is long enough for its pieces and saw cuts, and each board is under a diagram of its own cuts. A piece is left out only if no board is that long, which never happens in a plan that can be approved.
+- The boards bought and on hand are enough for the cutting plan. Each line of boards is those cut, plus spares, less those on hand, and the spares are the right number, in the longest length cut.
+- The count of joists has every one and both rims. A joist's parts are the fewest and shortest that reach, in even feet from 8' to 24'.
+- There's a total just when the plan is ready and nothing that needs a price lacks one. It's exactly its lines plus tax, rounded half up. It's never more than it would be with the plain cutting plan, which ignores prices and is used when there's no total.
+- Copying a list into the draft leaves every count on hand as it was typed.
+- The function that hides "starting from Alder Street" leaves it just for the builder and the people on Alder Street, or those recorded as on it when it was deleted. Anyone else gets the usual line.
 - A deck opens only for someone who is on it, or for an open invitation's code while the builder's account is enabled. Only src/access.stet and the server's own rules can look inside a saved deck or its history. Other server code can still see who is on which deck, who was on a deleted one, and which decks were copied from, though not an invitation's code.
 
-The proofs take Stet's store and sign-in on trust, and say nothing of a call that panics, or that the store itself refuses.
-
 ## What's checked as it runs
-- On every change: that nobody has two parts on a deck, and that only staff set someone else's name.
-- When a release starts on decks that another saved: that each plan is possible, that each approved one is ready, and that no approved total is exceeded or missing.
+- Every change is checked to see that nobody has two parts on a deck, and that only staff set someone else's name.
+- A release that starts on another's decks checks that each plan is possible, that each approved one is ready, and that no approved total is exceeded or missing.
+- Each Thrifty layout is checked against the cheaper of Alternating and Stepped. It may not cost more, have more lined-up joints or more pieces under 30", or add more than one joint to a row. If no layout passes, that pattern is kept.
 
 ## What's only tested
-- That the other proper requests are accepted and do what they should. src/model.tests compares the server with a plain model, through crashes, as five people take generated steps.
-- That no other reply, or a list's cursor, tells a stranger anything, and that a disabled account can do nothing.
-- That an invitation lasts 14 days, that it works again once its builder is enabled, and that a deck's history is deleted with it.
-- That the page and the server work out the same total, and that the largest deck can be priced, approved and copied from (test/largest.mjs).
-- That the daily counts last through a restart, that a repeat after a lost reply is free, and which message a refusal has.
-- That the daily limits don't refuse reading, renaming, inviting, canceling or deleting, or a resize or an acceptance that's within them.
-- That Take back and Remove still work when the server is short of memory (test/full_server.mjs).
-- The patterns, against a plain model on uneven and doubled joists and mixed boards. The other drafting tools have examples, and even spacing has generated decks too.
-- Reading and writing lengths and prices, the lines for joists and screws, and the cut list's four figures.
-- How cheap a cutting plan or a Thrifty layout is, which isn't always the least possible. The cutting plan is compared with trying every way, for five pieces. That Thrifty doesn't depend on chance is tested too. Its speed was only measured by hand: about a second in Chromium, on a 60' × 60' deck with nine lengths.
-- That a crowded deck's lined-up joints are found quickly.
-- Everything on the screens. src/scenes/ opens them for several people at once, with lost replies and outages. That includes that a typed price goes to its own board, that looking around the drawing changes no draft, what the Cut list says was approved, and that its lengths are shown whole. Fingers and paper are tested in Chromium's imitation of them, and not on a real phone or printer.
+`stet test` runs the tests, and with `--scripts` those of the built server too. They need Node 22.15 or later, and Chromium. Nothing in this list is proved.
 
-The app checks a layout, and not a structure. It knows nothing of loads, beams or building codes.
+**The screens** are opened for several people at once, with lost replies and outages (src/scenes/). Fingers and paper are tested in Chromium's imitation of them, and not on a real phone or printer.
+- Everything that a screen shows, asks and sends is only tested, including the example above.
+- A typed price goes to its own board, a copy brings all of the prices, and Save sends what the draft has.
+- The page sends an approval's number only after the builder's yes, and for the approval that it asked about.
+- Looking around the drawing changes no draft. The Cut list says what was approved, and shows its lengths whole.
+
+**The server** is compared with a plain model, through crashes, as five people take generated steps (src/model.tests), and has tests of its own.
+- The other proper requests are accepted and do what they should. For one, Leave takes the person off the deck.
+- No other reply, or a list's cursor, tells a stranger anything. A disabled account can do nothing, and opening a link looks at the latest accounts.
+- An invitation lasts 14 days, and works again once its builder is enabled.
+- Someone's list has all of their decks, and a builder is offered all of their others to copy from, newest first.
+- A copy's line names the deck that was copied, and the history hides that name in every line where it should. Deleting a deck records who was on it, and deletes its history.
+- The daily counts last through a restart, a repeat after a lost reply is free, and each refusal has the right message. The limits don't refuse reading, renaming, inviting, canceling or deleting, or a resize or an acceptance that's within them.
+- Take back and Remove still work when the server is short of memory (test/full_server.mjs).
+- The page and the server work out the same total, and the largest deck can be priced, approved and copied from (test/largest.mjs).
+
+**The figures** are compared with examples and plain models.
+- The right price and count on hand are looked up for each length. The order and the total rest on that.
+- The order buys and prices just the joists that were counted, has the right screws, and lists nothing twice. The cut list's four figures are right.
+- Lengths and prices are read and written correctly, and a crowded deck's lined-up joints are found quickly.
+- The patterns agree with a plain model, on uneven and doubled joists and mixed boards. The other drafting tools have examples, and even spacing has generated decks too.
+- A cutting plan or a Thrifty layout is cheap, though not always the cheapest. The cutting plan is compared with trying every way, for five pieces.
+- Thrifty's check counts and costs correctly, and its layout doesn't depend on chance. Its speed was only measured by hand, at about a second in Chromium for a 60' × 60' deck with nine lengths.
 
 ## Where things are
 - share/ has the plan's geometry, checks and order, which the server and the page both use. For the order, start with quotes.stet.
@@ -102,9 +144,9 @@ The app checks a layout, and not a structure. It knows nothing of loads, beams o
 
 The page uses Stet's look, data tables, zoomable frame, undo, dialogs, tabs, toasts, tooltips and shortcuts. It leaves out menus and the combobox, since every choice fits a button, a plain select or a dialog. The decks to copy from are in a dialog, so that nothing can be typed or saved while their prices are on the way. It also leaves out the data table's grid, since a refused price has to stay as it was typed while others are edited.
 
+## Putting it online
 Anyone can join, with a code that's mailed to them, unless share/joining.stet says otherwise. Admins give roles, and can demote or disable each other. Staff can invite and disable members. Neither can see a deck that they aren't on.
 
-## Putting it online
 For a hosting service, run `stet release --verify --target x86_64-linux-gnu` and then `stet deploy docker`, which adds a Dockerfile and out/backup. Ship everything in out/, and give it these settings. `stet doc DEPLOY BACKUPS` has the rest.
 - HOST=0.0.0.0 serves other machines, and PORT is 8080 by default. HOSTS lists the names that people call it by, separated by commas, such as notes.example.com or a router's nas.lan or nas.fritz.box. The server refuses any other, apart from an address or a local name such as localhost.
 - STET_BEHIND_PROXY=https says that a proxy in front of it handles TLS. With no proxy, as on a local network, set it to `none`. Passwords and cookies then travel unencrypted.
