@@ -18,6 +18,7 @@ pub fn usual_lengths_and(others: [StockLength]) -> Set<StockLength> {
 pub helper lengths_to_price(deck: ShownDeck, typed: PriceForm, wood: Wood, width: BoardWidth) {
   var once_available = List<StockLength>()
   live available = deck.plan.boards.stock
+
   live listed = (deck.prices.boards.map(it => it.kind) + typed.kinds())
     .filter(kind => kind.wood == wood and kind.width == width)
     .map(kind => kind.length)
