@@ -51,7 +51,7 @@ Nobody may do more than this table gives them.
 ### People
 - The builder's own part is chosen at the start and stays, so that they can't get at both layers by swapping. Anyone else who leaves can be invited back to another part.
 - A new invitation for the same part ends the old one. The link's code is in its path, where a proxy may log it.
-- Those who are already on a deck carry on while its builder's account is disabled.
+- Those who are already on a deck carry on while its builder's account is disabled. The builder's links work again if they're enabled within their 14 days.
 - A request that would be refused for another reason gets that answer, even at a daily limit. A form that both renames and resizes a deck is a resize, so at the limit neither is saved.
 
 ### The deck
@@ -87,24 +87,25 @@ Nobody may do more than this table gives them.
 
 ### The price list
 - It has a price and a count on hand (0 to 9,999) for each wood, width and length, the joists' price per foot, a box of screws' price and size (1 to 10,000), spares (a whole percentage) and tax (to three decimals), each 0 to 25%. A price is blank, or $0.00 to $9,999.99. Prices start blank, a box at 350 and the rest at zero. A bad value is refused by name.
+- Saving a changed list makes no new revision.
 - A blank count on hand, spares or tax means zero. $0.00 is a price.
 - The Prices tab opens on the plan's wood and width, and stays on what it shows until its reader chooses another. On the saved plan's, it marks the lengths available. On any other, it says which the plan uses.
 - It lists the usual lengths, any other that's already listed, and any that has been available since the tab was opened. The server takes as many as fit in a request, which is at least 10,000.
 
 ### Copying prices
-- The decks to copy from are offered by name and size, or the builder is told that there are none. Nothing can be copied while a save is on its way.
+- The builder is offered every other deck that they're the builder of, newest first, by name and size, or is told that there are none. Nothing can be copied while a save is on its way.
 - Choosing one fills the draft from its saved list at that moment: every price, blank ones too, the box's size, spares and tax. Later changes to either list don't reach the other.
 - That save's line names the last deck copied into the draft, even if prices were edited afterwards, or the copy itself changed nothing. Saving or discarding the draft forgets that deck. If it was deleted before the save, or isn't another of the builder's own, the line is the usual one.
-- When a deck that a line names is deleted, the ids of its crew are kept, so that they can still read its name.
+- The name is shown only to the people who are on that deck now or, once it's deleted, who were on it at the end. Anyone else reads the usual line. So when a deck that a line names is deleted, the ids of its crew are kept.
 
 ### The order and the cut list
 - There's a total only if the joists, the screws and every length available have prices, in the plan's wood and width. Whenever there's none, the page says what's missing.
 - For each length, the order buys the boards cut, plus spares, less those on hand, and never fewer than none. Spares are their percentage of all the boards cut, rounded up, in the longest length cut.
-- A joist that's bought in parts has equal ones.
+- Each joist is bought in the fewest equal parts of 24' or less, rounded up to even feet, and at least 8'.
 - It takes two screws wherever a row crosses a joist, whether single, doubled or a rim, and two more for each joint. They're bought in whole boxes.
-- Tax is on the sum of the lines.
+- Tax is on the sum, rounded half up to a cent.
 - The cut list allows ⅛" for each saw cut, and nothing for a gap at a joint.
-- The plain cutting plan takes the longest piece left, and the length that it and the others fill best. It's kept unless another costs less. A cheaper one may cut a single board that's longer than it needs, if that makes the spares cheaper.
+- The plain cutting plan takes the longest piece left, and the length that it and the others fill best. It's used whenever there's no total, and otherwise kept unless another costs less. A cheaper one may cut a single board that's longer than it needs, if that makes the spares cheaper.
 - "Boards to buy" and "Linear feet" count what's bought, with the spares and without those on hand. "Offcuts" is a share of the boards that are cut.
 - Each board's diagram has all of its pieces' lengths under it, in order. A piece also has its own inside it, if all of that fits. No length is shown in part, on paper or on a screen of 360 pixels or more.
 - On a screen that's too narrow for two columns, such as a phone's, "What to buy" and its total come before "Cuts for each row".

@@ -60,7 +60,7 @@ Apart from these limits, the store refuses an account's writes of any kind after
 
 ## Known limits
 - **The app checks a layout, and not a structure.** It knows nothing of loads, beams or building codes.
-- **An invitation belongs to whoever has its link.** The app tells accounts apart, and can't tell if one person has two. Two accounts can have the same name.
+- **An invitation belongs to whoever has its link.** The app can't tell if one person has two accounts, and two accounts can have the same name. So a builder can take a second part, or approve, from a second account.
 - **The cutting plan is nearly always the cheapest, but not always.** Finding the very cheapest can take too long, so the search is bounded. It found it for 992 of 1,000 sample orders of up to 64 pieces. Seven of the others cost up to 2% more, and one 11%. So a lower price, or more boards on hand, can, rarely, raise the total. If that's above the approved amount it cancels the approval, and the builder is asked first, as for any higher total.
 - **An account's calls aren't limited by the minute.** To check an approval, the server works out the total, which on the largest deck takes about 40 ms while other saves wait. A call that's refused isn't counted, so a script that repeats one could slow everyone's saves.
 - **A printed plan can have its name and revision on one sheet, and the drawing on the next.** That happens to a 20' × 12' deck on upright Letter paper, for one. Keep the sheets together.
@@ -68,42 +68,35 @@ Apart from these limits, the store refuses an account's writes of any kind after
 - **A half-typed joint can go to another row.** If a resize takes away the row that the finisher has chosen, the joint that they're typing goes to the last row of their draft. Undo takes it out again.
 
 ## What's proved
-`stet prove` proves these for every input. The proofs are about what the server saves and sends, and how figures are worked out. They take Stet's store and sign-in on trust, and say nothing of a call that panics, or that the store itself refuses. Those about privacy cover what a reply says, and not how long it takes.
+`stet prove` proves these for every input. The proofs take Stet's store and sign-in on trust, and say nothing of a call that panics, or that the store itself refuses. Those about privacy cover what a reply says, and not how long it takes.
 
 **These hold for every change that the server saves,** even by code that's added later (src/state.stet).
 - Only the framer changes the joists, and only the finisher changes the boards. Only the builder changes the price list, renames, resizes or deletes the deck, or invites people.
-- A saved plan has nothing off the deck, no joist that overlaps another or a rim, and no piece under 6".
-- Any change to the plan gives it a new revision number, and a new price list doesn't.
+- A saved plan has nothing off the deck, no joists that overlap, and no piece under 6". Each change to it is a new revision.
 - An approved plan has joists, each of its joints sits on one, and no piece is longer than the longest board available.
-- An approval is for the deck's total at that moment, or for no price if there's none, and its amount never changes. One that covers a price never stands while the total is higher or missing.
-- A change to the plan or of the homeowner cancels the approval, and so does a price list that its amount doesn't cover. Otherwise only the homeowner gives it or takes it back. Approvals are numbered, so a late Approve can't bring back one that has ended.
-- Anyone but the builder gets a part only by using up an open invitation for it, while the builder's account isn't disabled. Only the builder ends an open invitation in any other way. A part is ended only by whoever has it, or by the builder.
-- Each change to a deck's plan, price list, approval or people adds a line to its history, with the right time, revision and kind of change. The line also has the right size, count of joists or joints, amount or part.
-- Nobody changes a deck's history while the deck exists. Only its own people add to it, each under their own account.
-- A line that says where prices were copied from names another of its writer's own decks, by the name that it had then. The server takes the page's word that any price came from there.
-- Any record of who was on a deleted deck is true to the moment it was deleted, and never changes.
-- Whatever the daily limits cover is counted once, for the account that did it and on that day, and nothing else is. A count never goes down, or past its limit.
+- An approval is for the total at that moment, or for no price if there's none, and its amount never changes.
+- A change to the plan or of the homeowner cancels the approval. If it covers a price, so does a price list that puts the total above that, or leaves no total. Otherwise only the homeowner gives it or takes it back.
+- Anyone but the builder gets a part only by using up an open invitation, while the builder's account is enabled. Only they or the builder can end that part.
+- Each change to the plan, prices, approval or people adds a true line to the history. Only the deck's people add lines, each under their own account, and nobody changes one while the deck exists.
+- A line that says where prices were copied from names another of its writer's own decks, as it was called then. The server takes the page's word that any price came from there.
+- Whatever the daily limits cover is counted once, for the right account and day, and never past its limit.
 
-**These hold for the requests that the server takes today** (src/promises.stet and src/privacy.stet). A new request would need claims of its own.
-- A plan is sent with its own revision number, and Approve only approves the revision and the total that it's given. It's accepted just when it comes from the homeowner, matches the latest plan, price list, total and approval, and is for a plan that's ready. A new approval also has to be within their daily limit.
-- A layer's save is accepted just when it comes from that layer's owner, began from what's saved, and either changes nothing, or fits the deck and is within their daily limit. It saves what was sent.
-- A price list is accepted just when it comes from the builder, began from what's saved, and either changes nothing, or is within their daily limit and cancels no approval but the one whose number comes with it. It saves what was sent. A copied list has the same terms, and changes no other deck.
-- Whatever their counts for the day, a homeowner who is up to date can take their approval back, and it's then gone. A builder who is up to date can remove someone, which empties that part and takes off nobody but the person who was shown. A request to leave is accepted from anyone on the deck but the builder.
-- A new deck of a proper size, or a note from someone on its deck, is refused only at that day's limit.
-- Accepting takes the code of an open invitation to that deck, and gives the part that it was for. Given accounts in which its builder is disabled, opening or accepting a link gets just the answer that a made-up one would.
-- A stranger who asks for a deck, with its prices, or its history, or who sends it a price list, is told just what they would be if it didn't exist. Opening a deck tells nobody but its builder anything of its invitations.
-- Each deck in someone's list is one that they're on, with its own name, plan and approval. Each deck that a builder is offered to copy from is another of their own.
+**These hold for the requests that the server takes today** (src/promises.stet and src/privacy.stet).
+- Approve only approves the revision and the total that it's given, and a late one can't bring back an approval that has ended. It's accepted from a homeowner who is up to date and within their daily limit, if the plan is ready.
+- A layer or a price list is saved as it was sent, and only if it began from what's saved. Its owner's save is otherwise refused only at the daily limit, if a layer doesn't fit, or if a list would cancel an approval whose number didn't come with it. Saving a copied list changes no other deck.
+- The daily limits never refuse Take back, Remove or Leave. Remove takes off nobody but the person who was shown.
+- A stranger who asks for a deck or its history, or sends it a price list, is told just what they would be if it didn't exist. Opening a deck shows its invitations only to its builder.
+- Someone's list has only decks that they're on, and a builder is offered only their own other decks to copy from.
 
-**These hold for the functions that work things out** (share/, src/access.stet and site/src/price_form.stet). Those about the order start from whatever price and count on hand were looked up for each length.
-- The rows cover the deck's depth, to within an inch and a gap, and only the last is ripped. Each row's pieces run end to end, meet just at its joints, and add up exactly to the deck's width.
+**These hold for the functions that work things out.** Those about the order start from whatever price and count on hand were looked up for each length.
+- The rows cover the deck's depth, to within an inch and a gap. Each row's pieces meet just at its joints, and add up exactly to the deck's width.
 - The marks are exactly the joints that hang, the joints that line up with the next row's at one place or on one joist, the pieces that are too long, and the spans over 24".
-- The cut list has every row's pieces once and no others. Each piece is on a board that's available and is long enough for its pieces and saw cuts, and each board is under a diagram of its own cuts. A piece is left out only if no board is that long, which never happens in a plan that can be approved.
-- The boards bought and on hand are enough for the cutting plan. Each line of boards is those cut, plus spares, less those on hand, and the spares are the right number, in the longest length cut.
-- The count of joists has every one and both rims. A joist's parts are the fewest and shortest that reach, in even feet from 8' to 24'.
-- There's a total just when the plan is ready and nothing that needs a price lacks one. It's exactly its lines plus tax, rounded half up. It's never more than it would be with the plain cutting plan, which ignores prices and is used when there's no total.
+- The cut list of a plan that's ready has every piece once, on an available board that's long enough for its pieces and saw cuts. Each board is under a diagram of its own cuts.
+- The boards bought and on hand are enough for that, with the right number of spares. The count of joists has every one and both rims, and each joist's parts are the fewest and shortest that reach.
+- There's a total just when the plan is ready and nothing lacks a price that it needs. It's exactly its lines plus tax, and never more than with the plain cutting plan, which ignores prices.
 - Copying a list into the draft leaves every count on hand as it was typed.
-- The function that hides "starting from Alder Street" leaves it just for the builder and the people on Alder Street, or those recorded as on it when it was deleted. Anyone else gets the usual line.
-- A deck opens only for someone who is on it, or for an open invitation's code while the builder's account is enabled. Only src/access.stet and the server's own rules can look inside a saved deck or its history. Other server code can still see who is on which deck, who was on a deleted one, and which decks were copied from, though not an invitation's code.
+- A deck opens only for its own people, or for an open invitation's code. Only src/access.stet and the server's rules can look inside a saved deck or its history, though other server code can see who is or was on it, and whether it was copied from.
+- The function that hides the name of a deck that was copied from leaves it just for that deck's people, or for those recorded as its last.
 
 ## What's checked as it runs
 - Every change is checked to see that nobody has two parts on a deck, and that only staff set someone else's name.
@@ -111,31 +104,16 @@ Apart from these limits, the store refuses an account's writes of any kind after
 - Each Thrifty layout is checked against the cheaper of Alternating and Stepped. It may not cost more, have more lined-up joints or more pieces under 30", or add more than one joint to a row. If no layout passes, that pattern is kept.
 
 ## What's only tested
-`stet test` runs the tests, and with `--scripts` those of the built server too. They need Node 22.15 or later, and Chromium. Nothing in this list is proved.
+`stet test --scripts` runs the tests, which need Node 22.15 or later, and Chromium.
 
-**The screens** are opened for several people at once, with lost replies and outages (src/scenes/). Fingers and paper are tested in Chromium's imitation of them, and not on a real phone or printer.
-- Everything that a screen shows, asks and sends is only tested, including the example above.
-- A typed price goes to its own board, a copy brings all of the prices, and Save sends what the draft has.
-- The page sends an approval's number only after the builder's yes, and for the approval that it asked about.
-- Looking around the drawing changes no draft. The Cut list says what was approved, and shows its lengths whole.
-
-**The server** is compared with a plain model, through crashes, as five people take generated steps (src/model.tests), and has tests of its own.
-- The other proper requests are accepted and do what they should. For one, Leave takes the person off the deck.
-- No other reply, or a list's cursor, tells a stranger anything. A disabled account can do nothing, and opening a link looks at the latest accounts.
-- An invitation lasts 14 days, and works again once its builder is enabled.
-- Someone's list has all of their decks, and a builder is offered all of their others to copy from, newest first.
-- A copy's line names the deck that was copied, and the history hides that name in every line where it should. Deleting a deck records who was on it, and deletes its history.
-- The daily counts last through a restart, a repeat after a lost reply is free, and each refusal has the right message. The limits don't refuse reading, renaming, inviting, canceling or deleting, or a resize or an acceptance that's within them.
-- Take back and Remove still work when the server is short of memory (test/full_server.mjs).
-- The page and the server work out the same total, and the largest deck can be priced, approved and copied from (test/largest.mjs).
-
-**The figures** are compared with examples and plain models.
-- The right price and count on hand are looked up for each length. The order and the total rest on that.
-- The order buys and prices just the joists that were counted, has the right screws, and lists nothing twice. The cut list's four figures are right.
-- Lengths and prices are read and written correctly, and a crowded deck's lined-up joints are found quickly.
-- The patterns agree with a plain model, on uneven and doubled joists and mixed boards. The other drafting tools have examples, and even spacing has generated decks too.
-- A cutting plan or a Thrifty layout is cheap, though not always the cheapest. The cutting plan is compared with trying every way, for five pieces.
-- Thrifty's check counts and costs correctly, and its layout doesn't depend on chance. Its speed was only measured by hand, at about a second in Chromium for a 60' × 60' deck with nine lengths.
+- **Everything that the screens show, ask and send** is tested for several people at once, with lost replies and outages (src/scenes/). That includes the example above, that a typed price goes to its own board, that a copy brings every price, that the builder's yes is sent for the approval that was asked about, and that looking around changes no draft. Fingers and paper are tested in Chromium's imitation of them, and not on a real phone or printer.
+- **The rest of what the server does** is tested by examples, and against a plain model, through crashes (src/model.tests). That includes that Leave takes the person off, that the lists of decks are complete, that a copy's line names the right deck, and that deleting a deck records its last people and deletes its history.
+- **The rest of privacy** is tested: no other reply tells a stranger anything, every line of history hides what it should, and a disabled account can do nothing. An invitation lasts 14 days, and opening its link goes by the latest accounts.
+- **The rest of the daily limits** is tested: the counts last through a restart, a repeat is free, and the limits refuse nothing else. Take back and Remove still work when the server is short of memory (test/full_server.mjs).
+- **Looking up a length's price and count on hand** is tested, and the order and the total rest on it. So are the lines for joists and screws, that nothing is listed twice, the cut list's four figures, and reading and writing lengths and prices.
+- **The patterns and the other drafting tools** are tested on examples, and the patterns against a plain model too. So are the counting and costing in Thrifty's check, and that Thrifty doesn't depend on chance.
+- **The cost of a cutting plan or a Thrifty layout** is tested on small cases, and isn't always the least possible.
+- **The largest deck** can be priced, approved and copied from, and the page and the server agree on its total (test/largest.mjs). A crowded deck is marked quickly. Thrifty's speed was only measured by hand, at about a second in Chromium for a 60' × 60' deck with nine lengths.
 
 ## Where things are
 - share/ has the plan's geometry, checks and order, which the server and the page both use. For the order, start with quotes.stet.
